@@ -1,0 +1,56 @@
+// The work that a household plans, and what each job costs.
+import json { Json }
+import ./money { Dollars, Price }
+
+pub table Job  | label: Str               | noun: Str          | typical_price: Price {
+  attic        | "Attic insulation"       | "attic insulation" | 2_400
+  walls        | "Wall insulation"        | "wall insulation"  | 5_200
+  sealing      | "Draft sealing"          | "draft sealing"    | 900
+  heat_pump    | "Heat pump"              | "heat pump"        | 14_000
+  water_heater | "Heat pump water heater" | "water heater"     | 3_200
+  panel        | "Electrical panel"       | "electrical panel" | 2_800
+}
+
+// A job keeps its price while it's out of the plan, in case it's put back.
+pub type Work { planned: Set<Job> = Set(), prices: Map<Job, Price> = Map() }
+
+pub Work is Json
+
+pub fn Work.of(quotes: [(Job, Price)]) -> Work {
+  var work = Work {}
+  for (job, price) in quotes {
+    work.set_planned(job, true)
+    work.set_price(job, price)
+  }
+
+  work
+}
+
+pub fn Work.has(self, job: Job) -> Bool { @planned.has(job) }
+pub fn Work.jobs(self) -> List<Job> { Job.all.filter(job => @has(job)) }
+pub fn Work.price(self, job: Job) -> Price { @prices.get(job) else job.typical_price }
+pub fn Work.is_quoted(self, job: Job) -> Bool { @prices.has(job) }
+
+// A job that isn't planned costs nothing, so it can't draw any aid.
+pub fn Work.cost(self, job: Job) -> Dollars {
+  if @has(job) { @price(job) } else { 0 }
+}
+
+pub fn Work.total_cost(self) -> Int { Job.all.sum(job => Int(@cost(job))) }
+
+pub fn Work.set_planned(edit self, job: Job, is_planned: Bool) {
+  if is_planned { _ = @planned.add(job) } else { _ = @planned.swap_remove(job) }
+}
+
+pub fn Work.set_price(edit self, job: Job, price: Price) { @prices[job] = price }
+
+test "only planned jobs are counted, at their quoted or typical prices" {
+  var work = Work.of([(:heat_pump, 9_000), (:walls, 100)])
+  work.set_planned(:attic, true)
+  work.set_planned(:walls, false)
+  expect work.jobs() == [:attic, :heat_pump]
+  expect work.total_cost() == 11_400
+
+  work.set_planned(:walls, true)
+  expect work.total_cost() == 11_500
+}
