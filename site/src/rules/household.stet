@@ -1,0 +1,69 @@
+// Narrows the catalog to the programs that one household can claim, or may be able to.
+import json { Json }
+import ./answers { Answer, Answers, Question }
+import ./catalog { Program }
+import ./work { Work }
+
+pub data Household {
+  answers: Answers = Answers.of([]),
+  work: Work = Work.of([]),
+  left_out: Set<Program> = Set(),  // Those that she has chosen not to apply for.
+}
+
+pub Household is Json
+
+pub table Status | label: Str {
+  eligible       | "Eligible"
+  possible       | "Possible"
+  left_out       | "Left out by you"
+  not_eligible   | "Not eligible"
+  other_work     | "For other work"
+}
+
+pub fn asks(program: Program, question: Question) -> Bool {
+  program.terms().accepts.any(answer => answer.question == question)
+}
+
+// Any answer will do for a question that the program doesn't ask.
+pub fn allows(program: Program, answer: Answer) -> Bool {
+  program.terms().accepts.has(answer) or not asks(program, answer.question)
+}
+
+pub fn Household.status(self, program: Program) -> Status {
+  spec accepts = program.terms().accepts
+  spec is_answered = every wanted in accepts { @answers.to(wanted.question) is not none }
+  spec fits = every wanted in accepts {
+    if @answers.to(wanted.question) is some(given) { accepts.has(given) }
+  }
+
+  spec is_wanted = not @left_out.has(program) and any job in program.terms().jobs { @work.has(job) }
+  claim (result == :eligible) == (is_wanted and fits and is_answered)
+  claim (result == :possible) == (is_wanted and fits and not is_answered)
+
+  terms = program.terms()
+  if not terms.jobs.any(job => @work.has(job)) { return :other_work }
+  if terms.accepts.any(wanted => @misses(program, wanted.question)) { return :not_eligible }
+  if @left_out.has(program) { return :left_out }
+  if terms.accepts.any(wanted => @answers.to(wanted.question) is none) { return :possible }
+  :eligible
+}
+
+// Whether her answer to this question rules the program out.
+pub fn Household.misses(self, program: Program, question: Question) -> Bool {
+  @answers.to(question) is some(answer) and not allows(program, answer)
+}
+
+pub fn Household.open_questions(self, program: Program) -> List<Question> {
+  Question.all.filter(question => asks(program, question) and @answers.to(question) is none)
+}
+
+pub fn Household.programs(self, status: Status) -> List<Program> {
+  claim every program: Program { result.has(program) == (@status(program) == status) }
+
+  Program.all.filter(program => @status(program) == status)
+}
+
+// The possible programs that an answer to this question would help to settle.
+pub fn Household.waiting_on(self, question: Question) -> List<Program> {
+  @programs(:possible).filter(program => @open_questions(program).has(question))
+}
