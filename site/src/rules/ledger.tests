@@ -1,0 +1,45 @@
+import ./money { Price }
+
+fn amounts(quotes: [(Job, Price)], programs: [Program]) -> List<(Int, Limit?)> {
+  Ledger(Work.of(quotes), programs).payments.map(payment => (Int(payment.amount), payment.limit))
+}
+
+test "a share of the price is rounded down, and stops at the program's cap" {
+  expect amounts([(:heat_pump, 9_999)], [:state_heat_pump]) == [(2_499, none)]
+  expect amounts([(:heat_pump, 12_000)], [:state_heat_pump]) == [(3_000, none)]
+  expect amounts([(:heat_pump, 14_000)], [:state_heat_pump]) == [(3_000, Limit.own_cap)]
+}
+
+test "a program's cap covers all of its jobs together" {
+  paid = amounts([(:attic, 2_000), (:walls, 5_000), (:sealing, 900)], [:state_insulation])
+  expect paid == [(800, none), (1_200, Limit.own_cap), (0, Limit.own_cap)]
+}
+
+test "a shared cap cuts the program that pays later" {
+  paid = amounts([(:heat_pump, 12_000), (:walls, 5_000)], [:state_heat_pump, :state_insulation])
+  expect paid == [(3_000, none), (1_000, Limit.shared_cap(:state))]
+}
+
+test "a rebate after other aid counts that aid, whatever order they're listed in" {
+  // The town pays 10% of 6,000 - 1,500, and the credit is 30% of 6,000 - 1,500 - 450.
+  paid = amounts([(:heat_pump, 6_000)], [:heat_pump_credit, :town_top_up, :state_heat_pump])
+  expect paid == [(1_500, none), (450, none), (1_215, none)]
+}
+
+test "aid for one job doesn't reduce a rebate for another" {
+  paid = amounts([(:heat_pump, 6_000), (:attic, 1_000)], [:state_heat_pump, :insulation_credit])
+  expect paid == [(1_500, none), (300, none)]
+}
+
+test "flat rebates stop at the cost of their job, even if other work is unpaid" {
+  programs: List<Program> = [:brightwater_heat_pump, :furnace_retirement, :mobile_home]
+  paid = amounts([(:heat_pump, 2_000), (:walls, 9_000)], programs)
+  expect paid == [(1_600, none), (400, Limit.cost_of_job), (0, Limit.cost_of_job)]
+}
+
+test "only a discount lowers what's due at the purchase" {
+  programs: List<Program> = [:brightwater_instant, :furnace_retirement, :heat_pump_credit]
+  ledger = Ledger(Work.of([(:heat_pump, 10_000)]), programs)
+  expect Payout.all.map(payout => ledger.paid_as(payout)) == [750, 1_200, 2_000]
+  expect (ledger.total(), ledger.due_at_purchase(), ledger.left_to_pay()) == (3_950, 9_250, 6_050)
+}
