@@ -2,6 +2,7 @@
 import json { Json }
 import ./answers { Answer, Answers, Question }
 import ./catalog { Program }
+import ./ledger { Ledger }
 import ./work { Work }
 
 pub data Household {
@@ -66,4 +67,11 @@ pub fn Household.programs(self, status: Status) -> List<Program> {
 // The possible programs that an answer to this question would help to settle.
 pub fn Household.waiting_on(self, question: Question) -> List<Program> {
   @programs(:possible).filter(program => @open_questions(program).has(question))
+}
+
+// What these programs would pay toward her work, supposing that she could have them all.
+pub fn Household.aid_from(self, programs: [Program]) -> Int {
+  claim 0 <= result <= @work.total_cost()
+
+  Ledger(@work, programs).total()
 }

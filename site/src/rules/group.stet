@@ -1,0 +1,105 @@
+// A group is some programs that one household can claim together.
+import ./answers { Question }
+import ./catalog { Program }
+import ./household { Household, allows }
+import ./ledger { Ledger }
+
+pub type Group {
+  pub readonly household: Household,
+  pub readonly firm: List<Program>,
+  pub readonly possible: List<Program>,
+  pub readonly firm_aid: Ledger,
+}
+  // Programs that exclude each other never appear in one group, even as possibilities.
+  claim are_compatible(@firm + @possible)
+  claim every program in @firm { @household.status(program) == :eligible }
+  claim every program in @possible { @household.status(program) == :possible }
+  // The firm total is for this household's work, and has nothing from a possible program.
+  claim identical(@firm_aid.work, @household.work)
+  claim every payment in @firm_aid.payments { @firm.has(payment.program) }
+
+pub spec fn are_compatible(programs: [Program]) -> Bool {
+  every one in programs {
+    every other in programs { not one.excludes(other) }
+  }
+}
+
+// The harm to avoid is that she counts on money which hangs on something she never told us.
+pub proof fn no_firm_dollar_is_a_guess(group: Group) {
+  claim every payment in group.firm_aid.payments {
+    every wanted in payment.program.terms().accepts {
+      group.household.answers.to(wanted.question) is some(given)
+        and payment.program.terms().accepts.has(given)
+    }
+  }
+}
+
+pub fn Group.new(household: Household, firm: [Program]) -> Group {
+  proved require are_compatible(firm)
+  proved require every program in firm { household.status(program) == :eligible }
+  claim identical(result.household, household) and result.firm == firm
+
+  possible = possible_extras(household, firm)
+  Group { household, firm, possible, firm_aid: Ledger(household.work, firm) }
+}
+
+// Picks the possible programs to go with the firm ones, taking whichever adds most until none
+// adds anything.
+fn possible_extras(household: Household, firm: [Program]) -> List<Program> {
+  proved require are_compatible(firm)
+  claim are_compatible(firm + result)
+  claim every program in result { household.status(program) == :possible }
+
+  var extras = List<Program>()
+  loop { extras.push(next_extra(household, firm, extras) else break) }
+
+  extras
+}
+
+fn next_extra(household: Household, firm: [Program], extras: [Program]) -> Program? {
+  members = firm + extras
+  joiners = household.programs(:possible).filter(program => {
+    can_join(program, members) and could_all_qualify(plus(extras, program))
+  })
+
+  best = try joiners.max_by(program => household.aid_from(plus(members, program)))
+  if adds_aid(household, members, best) { best } else { none }
+}
+
+pub fn adds_aid(household: Household, members: [Program], program: Program) -> Bool {
+  household.aid_from(plus(members, program)) > household.aid_from(members)
+}
+
+pub fn plus(members: [Program], program: Program) -> List<Program> { members + [program] }
+
+pub fn can_join(program: Program, members: [Program]) -> Bool {
+  members.all(member => member != program and not member.excludes(program))
+}
+
+// Nobody is a customer of both suppliers, so their rebates mustn't be added up as one hope.
+fn could_all_qualify(programs: [Program]) -> Bool {
+  Question.all.all(question => {
+    question.choices().any(answer => programs.all(program => allows(program, answer)))
+  })
+}
+
+pub fn Group.firm_total(self) -> Int {
+  claim 0 <= result <= @household.work.total_cost()
+
+  @firm_aid.total()
+}
+
+// What the group would pay if all of its possible programs came through.
+pub fn Group.hoped_total(self) -> Int {
+  claim 0 <= result <= @household.work.total_cost()
+
+  @household.aid_from(@programs())
+}
+
+pub fn Group.programs(self) -> List<Program> {
+  claim every program: Program {
+    result.has(program) == (@firm.has(program) or @possible.has(program))
+  }
+
+  Program.all.filter(program => @firm.has(program) or @possible.has(program))
+}
