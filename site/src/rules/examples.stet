@@ -1,0 +1,33 @@
+// Households to try the page with.
+import ./answers { Answers }
+import ./household { Household }
+import ./work { Work }
+
+pub table Example | label: Str {
+  older_house     | "A family in an older house"
+  retiree         | "A retiree in a mobile home"
+  renter          | "A renter with questions still open"
+}
+
+pub fn Example.household(self) -> Household {
+  match self {
+    :older_house => Household {
+      answers: Answers.of([
+        :owner, :house, :before_1980, :in_town, :gas, :brightwater, :under_65, :filer, :certified,
+        :cold_climate,
+      ]),
+      work: Work.of([(:attic, 2_600), (:sealing, 800), (:heat_pump, 13_000)]),
+    }
+    :retiree => Household {
+      answers: Answers.of([
+        :owner, :mobile_home, :from_1980, :out_of_town, :oil, :coop, :low_income, :senior,
+        :non_filer, :certified, :standard,
+      ]),
+      work: Work.of([(:attic, 2_000), (:heat_pump, 9_000)]),
+    }
+    :renter => Household {
+      answers: Answers.of([:renter, :house, :in_town, :gas]),
+      work: Work.of([(:attic, 1_800), (:sealing, 500)]),
+    }
+  }
+}

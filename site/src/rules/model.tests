@@ -1,0 +1,76 @@
+// A slow, plain version of the rules, for tests to compare with. It shares only the catalog's data
+// with the real code.
+import random
+import ./answers { Answer, Question }
+import ./catalog { Program }
+import ./household { Household }
+import ./terms { Pool }
+import ./work { Job, Work }
+
+// Most questions are answered, and prices range from tiny to large enough to reach every cap.
+pub fn random_household(seed: u32) -> Household {
+  var dice = random.new(seed), household = Household {}
+  for question in Question.all {
+    choices = question.choices()
+    if dice.below(5) > 0 { household.answers.give(choices[dice.below(choices.size)]) }
+  }
+
+  for job in Job.all {
+    household.work.set_planned(job, dice.below(3) > 0)
+    highest = if dice.below(2) == 0 { 2_000 } else { 20_000 }
+    household.work.set_price(job, 1 + dice.below(highest))
+  }
+
+  household
+}
+
+pub fn best_total(household: Household) -> Int {
+  given = Question.all.filter_map(question => household.answers.to(question))
+  eligible = Program.all.filter(program => qualifies(given, program))
+
+  var best = 0
+  for bits in 0..(1 << eligible.size) {
+    var chosen = List<Program>()
+    for place, program in eligible {
+      if ((bits >> place) & 1) == 1 { chosen.push(program) }
+    }
+
+    if chosen.all(one => chosen.all(other => not one.excludes(other))) {
+      best = max(best, total(household.work, chosen))
+    }
+  }
+
+  best
+}
+
+fn qualifies(given: [Answer], program: Program) -> Bool {
+  accepts = program.terms().accepts
+  given.count(answer => accepts.has(answer)) == Set.of(accepts.map(answer => answer.question)).size
+}
+
+pub fn total(work: Work, programs: [Program]) -> Int {
+  var unpaid = Job.all.map(job => Int(work.cost(job)))
+  var pools = Pool.all.map(pool => Int(pool.cap))
+  var sum = 0
+  for program in programs.sorted_by(program => Int(program)) {
+    terms = program.terms()
+    var budget = Int(terms.cap)
+    if terms.pool is some(pool) { budget = min(budget, pools[Int(pool)]) }
+
+    for job in terms.jobs {
+      wanted = match terms.formula {
+        :flat(amount) => Int(amount)
+        :of_price(percent) => Int(work.cost(job)) * percent / 100
+        :after_other_aid(percent) => unpaid[Int(job)] * percent / 100
+      }
+
+      paid = min(wanted, min(budget, unpaid[Int(job)]))
+      budget -= paid
+      unpaid[Int(job)] -= paid
+      if terms.pool is some(pool) { pools[Int(pool)] -= paid }
+      sum += paid
+    }
+  }
+
+  sum
+}

@@ -1,0 +1,63 @@
+// Finds the best few groups for a household.
+import ./catalog { Program }
+import ./group { Group, adds_aid, are_compatible, can_join, plus }
+import ./household { Household }
+
+const max_groups = 3
+
+data Candidate { programs: List<Program>, total: Int }
+
+// The groups are in order of their firm totals. Each clashes with every one before it, since the
+// runners-up would otherwise just be the best group without one of its smallest rebates.
+pub fn best_groups(household: Household) -> List<Group> {
+  claim every group in result { identical(group.household, household) }
+
+  var groups = List<Group>()
+  for candidate in ranked_candidates(household) {
+    if groups.size == max_groups { break }
+    is_new = groups.all(better => clash(better.firm, candidate.programs))
+    if is_new and is_worthwhile(household, candidate.programs) {
+      groups.push(Group(household, candidate.programs))
+    }
+  }
+
+  groups
+}
+
+// Of two that pay the same, the one with less paperwork comes first.
+fn ranked_candidates(household: Household) -> List<Candidate> {
+  claim every candidate in result {
+    are_compatible(candidate.programs)
+      and every program in candidate.programs { household.status(program) == :eligible }
+  }
+
+  sets = compatible_sets(household.programs(:eligible))
+  candidates =
+    sets.map(programs => Candidate { programs: copy programs, total: household.aid_from(programs) })
+  candidates.sorted_by(candidate => (-candidate.total, candidate.programs.size))
+}
+
+// Every set is tried, and not just the largest ones, because one more program can use up a shared
+// cap and so lower the total.
+fn compatible_sets(programs: [Program]) -> List<List<Program>> {
+  claim every set in result {
+    are_compatible(set) and every member in set { programs.has(member) }
+  }
+
+  last = programs.last() else return [[]]
+  without = compatible_sets(programs[..programs.size - 1])
+  with_last = without.filter(set => can_join(last, set)).map(set => plus(set, last))
+  without + with_last
+}
+
+fn clash(ones: [Program], others: [Program]) -> Bool {
+  ones.any(one => others.any(other => one.excludes(other)))
+}
+
+// Whether each member adds to the total, and no program that would add to it is missing.
+fn is_worthwhile(household: Household, members: [Program]) -> Bool {
+  household.programs(:eligible).all(program => {
+    others = members.filter(member => member != program)
+    members.has(program) == (can_join(program, others) and adds_aid(household, others, program))
+  })
+}
