@@ -38,6 +38,7 @@ pub fn Group.new(household: Household, firm: [Program]) -> Group {
   proved require are_compatible(firm)
   proved require every program in firm { household.status(program) == :eligible }
   claim identical(result.household, household) and result.firm == firm
+  claim result.firm_total() == household.aid_from(firm)
 
   possible = possible_extras(household, firm)
   Group { household, firm, possible, firm_aid: Ledger(household.work, firm) }
@@ -59,7 +60,9 @@ fn possible_extras(household: Household, firm: [Program]) -> List<Program> {
 fn next_extra(household: Household, firm: [Program], extras: [Program]) -> Program? {
   members = firm + extras
   joiners = household.programs(:possible).filter(program => {
-    can_join(program, members) and could_all_qualify(plus(extras, program))
+    not extras.has(program)
+      and can_join(program, members)
+      and could_all_qualify(plus(extras, program))
   })
 
   best = try joiners.max_by(program => household.aid_from(plus(members, program)))
@@ -73,7 +76,7 @@ pub fn adds_aid(household: Household, members: [Program], program: Program) -> B
 pub fn plus(members: [Program], program: Program) -> List<Program> { members + [program] }
 
 pub fn can_join(program: Program, members: [Program]) -> Bool {
-  members.all(member => member != program and not member.excludes(program))
+  members.all(member => not member.excludes(program))
 }
 
 // Nobody is a customer of both suppliers, so their rebates mustn't be added up as one hope.

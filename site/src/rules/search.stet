@@ -11,9 +11,19 @@ data Candidate { programs: List<Program>, total: Int }
 // runners-up would otherwise just be the best group without one of its smallest rebates.
 pub fn best_groups(household: Household) -> List<Group> {
   claim every group in result { identical(group.household, household) }
+  claim 1 <= result.size <= max_groups
 
-  var groups = List<Group>()
-  for candidate in ranked_candidates(household) {
+  // No choice of eligible programs that she could claim together pays more than the first group.
+  claim every choice: List<Program> {
+    if are_compatible(choice)
+        and household.aid_from(among(household.programs(:eligible), choice)) returns total {
+      total <= result[0].firm_total()
+    }
+  }
+
+  candidates = ranked_candidates(household)
+  var groups: List<Group> = [Group(household, candidates[0].programs)]
+  for candidate in candidates[1..] {
     if groups.size == max_groups { break }
     is_new = groups.all(better => clash(better.firm, candidate.programs))
     if is_new and is_worthwhile(household, candidate.programs) {
@@ -24,11 +34,26 @@ pub fn best_groups(household: Household) -> List<Group> {
   groups
 }
 
+// Those of the programs that are in her choice.
+spec fn among(programs: [Program], choice: [Program]) -> [Program] {
+  programs.filter(program => choice.has(program))
+}
+
 // Of two that pay the same, the one with less paperwork comes first.
 fn ranked_candidates(household: Household) -> List<Candidate> {
   claim every candidate in result {
     are_compatible(candidate.programs)
       and every program in candidate.programs { household.status(program) == :eligible }
+  }
+
+  claim every candidate in result { candidate.total == household.aid_from(candidate.programs) }
+  claim every candidate in result { candidate.total <= result[0].total }
+  claim every choice: List<Program> {
+    if are_compatible(choice) {
+      any candidate in result {
+        candidate.programs == among(household.programs(:eligible), choice)
+      }
+    }
   }
 
   sets = compatible_sets(household.programs(:eligible))
@@ -42,6 +67,12 @@ fn ranked_candidates(household: Household) -> List<Candidate> {
 fn compatible_sets(programs: [Program]) -> List<List<Program>> {
   claim every set in result {
     are_compatible(set) and every member in set { programs.has(member) }
+  }
+
+  claim every choice: List<Program> {
+    if are_compatible(choice) {
+      any set in result { set == among(programs, choice) }
+    }
   }
 
   last = programs.last() else return [[]]
