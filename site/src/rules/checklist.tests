@@ -1,0 +1,32 @@
+test "papers come first, then applications, approvals, purchases and claims" {
+  work = Work.of([(:heat_pump, 9_000), (:attic, 2_000)])
+  programs: List<Program> = [
+    :heat_pump_credit, :furnace_retirement, :deep_retrofit, :brightwater_instant,
+  ]
+  expect Checklist(work, programs).steps == [
+    :get_quotes,
+    :obtain(:assessment),
+    :apply(:deep_retrofit),
+    :apply(:furnace_retirement),
+    :get_approval(:furnace_retirement),
+    :get_approval(:deep_retrofit),
+    :buy(:attic),
+    :buy(:heat_pump),
+    :collect(:furnace_retirement),
+    :collect(:deep_retrofit),
+    :collect(:heat_pump_credit),
+  ]
+}
+
+test "a paper that two programs ask for is only obtained once" {
+  checklist = Checklist(Work.of([(:attic, 2_000)]), [:state_insulation, :gas_insulation])
+  expect checklist.steps.filter(step => step is :obtain(_)) == [:obtain(:assessment)]
+}
+
+test "a claim waits only for aid that reduces it" {
+  (seniors, coop) = (Step.collect(:warm_seniors), Step.collect(:coop_heat))
+  heat_pump = Work.of([(:heat_pump, 9_000)])
+  expect seniors.waits_for(coop, heat_pump)
+  expect not seniors.waits_for(coop, Work.of([(:attic, 900), (:water_heater, 3_000)]))
+  expect not coop.waits_for(:collect(:state_heat_pump), heat_pump)
+}
