@@ -1,0 +1,36 @@
+import test_tabs { css, open_tab }
+
+with test_tabs
+
+test "a job starts at a typical price, and is colored in on the house" {
+  tab = open_tab("/")
+  expect tab.count(css(".part.planned")) == 0
+  tab.click("Heat pump")
+  expect tab.value("Price of the heat pump") == "14,000" and tab.is_visible("A typical price")
+  expect tab.count(css(".part.planned")) == 1 and tab.count(css(".heat_pump.planned")) == 1
+}
+
+test "a quote is kept through unticking its job, and a reload" {
+  tab = open_tab("/")
+  tab.click("Heat pump")
+  tab.type("Price of the heat pump", "$9500.75")
+  tab.click("Heat pump")
+  tab.reload()
+  tab.click("Heat pump")
+  expect tab.value("Price of the heat pump") == "9,500" and tab.is_visible("Your price")
+}
+
+test "a price that can't be read is explained, and the last good one stands" {
+  tab = open_tab("/")
+  tab.click("Heat pump")
+  for mistake in ["12k", "", "0", "1000000"] {
+    tab.type("Price of the heat pump", mistake)
+    tab.press("enter")
+    expect tab.value("Price of the heat pump") == mistake
+    expect tab.is_visible("Enter $1 to $999,999. Until then we'll use $14,000.")
+  }
+
+  tab.type("Price of the heat pump", "12000")
+  tab.press("enter")
+  expect tab.value("Price of the heat pump") == "12,000" and tab.is_visible("Your price")
+}
