@@ -11,11 +11,23 @@
   --firm-wash: light-dark(#e3f1e9, #183127);
   --possible: light-dark(#8a5400, #f2bd62);
   --possible-wash: light-dark(#fdf1d7, #352a14);
+  --possible-stripes: repeating-linear-gradient(135deg, #e9a635 0 4px, #f7d48f 4px 8px);
 }
 
 html, body { background: var(--paper) }
 h2 { font-family: var(--font-heading); font-size: 1.55rem }
 hgroup p { max-width: 48rem; color: var(--muted-foreground) }
+
+.eyebrow {
+  font-size: 0.75rem;
+  font-weight: 600;
+  letter-spacing: 0.06em;
+  text-transform: uppercase;
+  color: var(--muted-foreground);
+}
+
+.figure { font: 700 2.6rem / 1.15 var(--font-heading); color: var(--primary-text) }
+.is-possible { color: var(--possible) }
 
 .page-width { max-width: 76rem; margin-inline: auto; padding-inline: clamp(1rem, 3vw, 2rem) }
 

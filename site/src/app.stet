@@ -1,5 +1,6 @@
 import icons { Icon }
 import site
+import widgets/tooltips
 import ./views/home { Home }
 
 const config = site.Config { base: "./" }
@@ -16,4 +17,5 @@ view Page() {
   <footer class="small-print page-width">
     "Larch County and all of its programs are made up. Your answers stay in this browser."
   </footer>
+  <tooltips.Tooltips/>
 }
