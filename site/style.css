@@ -28,6 +28,9 @@ hgroup p { max-width: 48rem; color: var(--muted-foreground) }
 
 .figure { font: 700 2.6rem / 1.15 var(--font-heading); color: var(--primary-text) }
 .is-possible { color: var(--possible) }
+.two-lines { display: grid; justify-items: start; gap: 0.1rem; white-space: normal; text-align: start }
+.two-lines small { color: var(--muted-foreground) }
+td .two-lines { padding-block: 0.25rem }
 
 .page-width { max-width: 76rem; margin-inline: auto; padding-inline: clamp(1rem, 3vw, 2rem) }
 

@@ -2,10 +2,10 @@
 import json { Json }
 
 pub table Question | topic: Str             | prompt: Str {
-  tenure           | "Own or rent"          | "Do you own your home or rent it?"
+  tenure           | "Ownership"            | "Do you own your home or rent it?"
   home             | "Kind of home"         | "What kind of home is it?"
   built            | "Year built"           | "When was it built?"
-  place            | "Where you live"       | "Where in Larch County is it?"
+  place            | "Location"             | "Where in Larch County is it?"
   fuel             | "Heating fuel"         | "What heats it today?"
   supplier         | "Electricity supplier" | "Who sends your electric bill?"
   income           | "Household income"     | "What is your household's yearly income?"

@@ -1,0 +1,53 @@
+// Puts the rules into sentences. They're built from the catalog, so they follow any change to it.
+import ./rules/answers { Question }
+import ./rules/catalog { Program }
+import ./rules/household { Household }
+import ./rules/money { dollars }
+import ./rules/work { Job }
+
+pub fn listed(items: [Text], conjunction: Str = "and") -> Text {
+  if items.size < 2 { return items.join("") }
+  "{items[..items.size - 1].join(", ")} {conjunction} {items[items.size - 1]}"
+}
+
+pub fn titles(programs: [Program]) -> Text { listed(programs.map(program => program.title())) }
+pub fn weeks(count: Int) -> Text { count.with_noun("week", "weeks") }
+
+pub fn job_names(jobs: [Job]) -> Text { listed(jobs.map(job => "{job.noun}")) }
+
+pub fn offer(program: Program) -> Text {
+  terms = program.terms()
+  match terms.formula {
+    :flat(amount) if terms.jobs.size == 1 => dollars(amount)
+    :flat(amount) => "{dollars(amount)} a job, up to {dollars(terms.cap)}"
+    :of_price(percent) => "{percent}% of the price, up to {dollars(terms.cap)}"
+    :after_other_aid(percent) => "{percent}% after other aid, up to {dollars(terms.cap)}"
+  }
+}
+
+// What she most needs to know about a program's status.
+pub fn reason(household: Household, program: Program) -> Text {
+  match household.status(program) {
+    :eligible if program.needs_approval() => "Get approval before you buy"
+    :eligible => "No approval needed"
+    :possible => "Depends on {topics(household.open_questions(program))}"
+    :left_out => "Open it to bring it back"
+    :not_eligible =>
+      "Ruled out by {topics(Question.all.filter(question => household.misses(program, question)))}"
+    :other_work => "Covers {job_names(program.terms().jobs)}"
+  }
+}
+
+pub fn topics(questions: [Question]) -> Text {
+  listed(questions.map(question => question.topic.lower_ascii()))
+}
+
+expect titles([]) == ""
+
+expect job_names([:attic, :sealing, :panel])
+  == "attic insulation, draft sealing and electrical panel"
+
+expect offer(:state_wiring) == "$800"
+expect offer(:renters) == "$600 a job, up to $1,200"
+expect offer(:state_heat_pump) == "25% of the price, up to $3,000"
+expect offer(:town_top_up) == "10% after other aid, up to $1,000"
