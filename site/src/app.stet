@@ -3,6 +3,7 @@ import site
 import widgets/tabs
 import widgets/tooltips
 import ./navigation
+import ./views/compare { Compare }
 import ./views/home { Home }
 import ./views/programs { Programs }
 import ./views/top_bar { TopBar }
@@ -23,6 +24,7 @@ view Page() {
       match navigation.screen {
         :home => <Home/>
         :programs => <Programs/>
+        :compare => <Compare/>
       }
     </tabs.Panel>
   </main>

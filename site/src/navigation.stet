@@ -4,6 +4,7 @@ import router
 pub table Screen | label: Str {
   home           | "Your home"
   programs       | "Programs"
+  compare        | "Compare"
 }
 
 pub live screen = Screen.from_name(router.query("screen") else "") else :home

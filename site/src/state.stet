@@ -2,12 +2,17 @@
 import json { Json }
 import storage
 import ./rules/answers { Answer, Question }
+import ./rules/catalog { Program }
 import ./rules/household { Household }
 import ./rules/money { Price }
 import ./rules/search
 import ./rules/work { Job }
 
-data Saved { household: Household = Household {} }
+data Saved {
+  household: Household = Household {},
+  // A group is remembered by its firm programs, since its rank can change with a price.
+  choice: List<Program>? = none,
+}
 
 Saved is Json
 
@@ -16,6 +21,12 @@ live store = storage.slot("rebate-finder", Saved {})
 pub live home = @store.value.household
 pub live has_work = not @home.work.jobs().is_empty()
 pub live groups = search.best_groups(@home)
+pub live has_aid = not @groups[0].programs().is_empty()
+
+live choice_rank = @groups.find_where(group => @store.value.choice == group.firm)
+pub live is_choice_gone = @store.value.choice is not none and @choice_rank is none
+pub live chosen_rank = @choice_rank else 0
+pub live chosen = @groups[@chosen_rank]
 
 pub fn set_planned(job: Job, is_planned: Bool) {
   @store.change(saved => saved.household.work.set_planned(job, is_planned))
@@ -29,4 +40,9 @@ pub fn give_answer(answer: Answer) { @store.change(saved => saved.household.answ
 
 pub fn withdraw_answer(question: Question) {
   @store.change(saved => saved.household.answers.withdraw(question))
+}
+
+pub fn choose(rank: Int) {
+  firm = @groups[rank].firm
+  @store.change(saved => saved.choice = copy firm)
 }

@@ -11,6 +11,7 @@ pub fn listed(items: [Text], conjunction: Str = "and") -> Text {
 }
 
 pub fn titles(programs: [Program]) -> Text { listed(programs.map(program => program.title())) }
+pub fn group_name(rank: Int) -> Text { "Group {rank + 1}" }
 pub fn weeks(count: Int) -> Text { count.with_noun("week", "weeks") }
 
 pub fn job_names(jobs: [Job]) -> Text { listed(jobs.map(job => "{job.noun}")) }
@@ -40,6 +41,12 @@ pub fn reason(household: Household, program: Program) -> Text {
 
 pub fn topics(questions: [Question]) -> Text {
   listed(questions.map(question => question.topic.lower_ascii()))
+}
+
+pub fn difference(best: [Program], other: [Program]) -> Text {
+  gained = other.filter(program => not best.has(program))
+  lost = best.filter(program => not other.has(program))
+  "Takes {titles(gained)} in place of {titles(lost)}."
 }
 
 expect titles([]) == ""

@@ -1,4 +1,5 @@
 // The screen on which she describes her home and her plans.
+import ../navigation
 import ../rules/answers { Question }
 import ../state
 import ./house { House }
@@ -26,6 +27,10 @@ pub view Home() {
       <House work={state.home.work}/>
       if state.has_work {
         <Tally/>
+        <div class="row">
+          <button on.click={navigation.open(:programs)}>"See programs"</button>
+          <button class="primary" on.click={navigation.open(:compare)}>"Compare groups"</button>
+        </div>
       } else {
         <hgroup>
           <h2>"What could you get back?"</h2>

@@ -1,0 +1,63 @@
+import test_tabs { css, open_tab }
+import ./helpers { click_each, open_older_house }
+
+with test_tabs
+
+test "each card shows its programs, its totals and what it asks of her" {
+  tab = open_older_house()
+  tab.click("Compare groups")
+  expect tab.texts(css("article .figure")) == ["$10,028", "$9,794", "$9,475"]
+  expect tab.texts(css("article .badge")) == ["Most firm aid", "$234 less", "$553 less"]
+
+  // The grant is 35% of 2,400 and of 11,200. The insulation credit is 30% of 1,560.
+  expect tab.texts(css("#group-1 .firm li")) == [
+    "Brightwater Cold-Climate Rebate $1,600",
+    "Furnace Retirement Bonus $1,200",
+    "Older Home Retrofit Grant $4,760",
+    "Heat Pump Tax Credit $2,000",
+    "Insulation Tax Credit $468",
+  ]
+
+  // The town would add 156 and 728, and the credits would fall by 47 and 35.
+  expect tab.texts(css("#group-1 .hoped li"))
+    == ["Millbrook Top-Up Possible", "Total if you qualify $10,830"]
+  expect tab.texts(css("#group-3 .demands li"))
+    == ["Wait before buying 8 weeks", "To pay when you buy $15,650"]
+  expect tab.texts(css("#group-2 .difference"))
+    == ["Takes Gas Saver Rebate in place of Furnace Retirement Bonus."]
+}
+
+test "the bar divides the cost as its legend does" {
+  tab = open_older_house()
+  tab.click("Compare")
+  expect tab.texts(css("#group-3 .shares li")) == [
+    "Off the invoice $750",
+    "By check, after the work $6,257",
+    "At tax time $2,468",
+    "Your cost in the end $6,925",
+  ]
+
+  for (part, share) in [("discount", 750), ("check", 6257), ("tax_credit", 2468), ("yours", 6925)] {
+    expect tab.attribute(css("#group-3 .cost-bar .{part}"), "style") == "flex-grow: {share};"
+  }
+}
+
+test "her choice follows its group when a new price changes the ranking" {
+  tab = open_older_house()
+  click_each(tab, ["Compare", "Choose Group 2", "Your home"])
+  tab.type("Price of the attic insulation", "400")
+  tab.click("Compare")
+  tab.reload()
+  expect tab.texts(css(".chosen h3")) == ["Group 3"]
+  expect tab.texts(css(".chosen .firm li")).has("Gas Saver Rebate $200")
+}
+
+test "with no work, no firm aid or no aid at all, the screen says so" {
+  tab = open_tab("/?screen=compare")
+  click_each(tab, ["Choose the work", "Electrical panel", "Compare"])
+  expect tab.texts(css("article .figure")) == ["$0"]
+  expect tab.is_visible("Nothing is firm until you've answered more questions.")
+
+  click_each(tab, ["Your home", "Rent", "Over $110,000", "Don't file", "Compare"])
+  expect tab.is_visible("No program is left for this work")
+}

@@ -1,0 +1,105 @@
+import ../rules/group { Group }
+import ../rules/ledger { Ledger }
+import ../rules/money { dollars }
+import ../rules/schedule
+import ../rules/terms { Payout }
+import ../state
+import ../wording
+
+pub view GroupCard(group: Group, rank: Int) {
+  name = wording.group_name(rank)
+  best = state.groups[0]
+  shortfall = best.firm_total() - group.firm_total()
+  is_chosen = rank == state.chosen_rank
+
+  <article id="group-{rank + 1}" class="box" class.chosen={is_chosen} aria-label={name}>
+    <header>
+      <div class="row">
+        <h3>{name}</h3>
+        <span class="badge end" class.success={shortfall == 0}>
+          if shortfall == 0 { "Most firm aid" } else { "{dollars(shortfall)} less" }
+        </span>
+      </div>
+      <div><strong class="figure">{dollars(group.firm_total())}</strong> " firm"</div>
+    </header>
+    <Split aid={group.firm_aid}/>
+    <Members group={group}/>
+    <div class="part">
+      <Demands group={group}/>
+      if rank > 0 {
+        <small class="difference muted">{wording.difference(best.firm, group.firm)}</small>
+      }
+    </div>
+    <footer>
+      <button class.primary={is_chosen} on.click={state.choose(rank)}>
+        if is_chosen { "Chosen" } else { "Choose {name}" }
+      </button>
+    </footer>
+  </article>
+}
+
+// The whole cost of the work, divided by who pays it and when.
+view Split(aid: Ledger) {
+  <div>
+    <div class="cost-bar" aria-hidden="true">
+      for payout in Payout.all {
+        <span class={payout.name} style.flex-grow="{aid.paid_as(payout)}"></span>
+      }
+      <span class="yours" style.flex-grow="{aid.left_to_pay()}"></span>
+    </div>
+    <ul class="shares">
+      for payout in Payout.all if aid.paid_as(payout) > 0 {
+        <li>
+          <span><i class={payout.name}></i>{payout.label}</span> " "
+          <b>{dollars(aid.paid_as(payout))}</b>
+        </li>
+      }
+      <li>
+        <span><i class="yours"></i>"Your cost in the end"</span> " "
+        <b>{dollars(aid.left_to_pay())}</b>
+      </li>
+    </ul>
+  </div>
+}
+
+view Members(group: Group) {
+  <div class="part">
+    if group.firm.is_empty() {
+      <p class="muted">"Nothing is firm until you've answered more questions."</p>
+    }
+    <ul class="firm">
+      for program in group.firm {
+        <li>
+          <span>{program.title()}</span> " " <b>{dollars(group.firm_aid.paid_by(program))}</b>
+        </li>
+      }
+    </ul>
+    if not group.possible.is_empty() {
+      <ul class="hoped">
+        for program in group.possible {
+          <li><span>{program.title()}</span> " " <span class="is-possible">"Possible"</span></li>
+        }
+        <li class="is-possible">
+          <span>"Total if you qualify"</span> " " <b>{dollars(group.hoped_total())}</b>
+        </li>
+      </ul>
+    }
+  </div>
+}
+
+// The wait includes possible programs, since buying before their approvals would lose them.
+view Demands(group: Group) {
+  weeks = schedule.weeks_before_buying(group.programs())
+
+  <ul class="demands">
+    <li>
+      <span>"Wait before buying"</span> " "
+      <b>
+        if weeks == 0 { "None" } else { "{wording.weeks(weeks)}" }
+      </b>
+    </li>
+    <li>
+      <span>"To pay when you buy"</span> " " <b>{dollars(group.firm_aid.due_at_purchase())}</b>
+    </li>
+  </ul>
+}
