@@ -75,3 +75,8 @@ td .two-lines { padding-block: 0.25rem }
 @media screen and (min-width: 58rem) and (min-height: 42rem) {
   .with-aside > aside { position: sticky; top: 4.75rem }
 }
+
+@media print {
+  html, body { background: none }
+  .screen-only { display: none !important }
+}

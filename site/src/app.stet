@@ -5,6 +5,7 @@ import widgets/tooltips
 import ./navigation
 import ./views/compare { Compare }
 import ./views/home { Home }
+import ./views/plan { Plan }
 import ./views/programs { Programs }
 import ./views/top_bar { TopBar }
 
@@ -25,6 +26,7 @@ view Page() {
         :home => <Home/>
         :programs => <Programs/>
         :compare => <Compare/>
+        :checklist => <Plan/>
       }
     </tabs.Panel>
   </main>

@@ -5,6 +5,7 @@ pub table Screen | label: Str {
   home           | "Your home"
   programs       | "Programs"
   compare        | "Compare"
+  checklist      | "Checklist"
 }
 
 pub live screen = Screen.from_name(router.query("screen") else "") else :home

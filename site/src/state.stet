@@ -3,8 +3,10 @@ import json { Json }
 import storage
 import ./rules/answers { Answer, Question }
 import ./rules/catalog { Program }
+import ./rules/checklist { Checklist, Step }
 import ./rules/household { Household }
 import ./rules/money { Price }
+import ./rules/progress { Progress }
 import ./rules/search
 import ./rules/work { Job }
 
@@ -12,6 +14,7 @@ data Saved {
   household: Household = Household {},
   // A group is remembered by its firm programs, since its rank can change with a price.
   choice: List<Program>? = none,
+  progress: Progress = Progress(),
 }
 
 Saved is Json
@@ -27,6 +30,8 @@ live choice_rank = @groups.find_where(group => @store.value.choice == group.firm
 pub live is_choice_gone = @store.value.choice is not none and @choice_rank is none
 pub live chosen_rank = @choice_rank else 0
 pub live chosen = @groups[@chosen_rank]
+pub live plan = Checklist(@home.work, @chosen.programs())
+pub live ticks = @store.value.progress
 
 pub fn set_planned(job: Job, is_planned: Bool) {
   @store.change(saved => saved.household.work.set_planned(job, is_planned))
@@ -45,4 +50,13 @@ pub fn withdraw_answer(question: Question) {
 pub fn choose(rank: Int) {
   firm = @groups[rank].firm
   @store.change(saved => saved.choice = copy firm)
+}
+
+// A tick also settles her choice, so that a new price can't quietly switch the list under her.
+pub fn set_done(step: Step, is_done: Bool) {
+  (shown, firm) = (@plan, @chosen.firm)
+  @store.change(saved => {
+    saved.choice = copy firm
+    if is_done { saved.progress.tick(step, shown) } else { saved.progress.untick(step) }
+  })
 }

@@ -1,3 +1,4 @@
+import ../navigation
 import ../rules/group { Group }
 import ../rules/ledger { Ledger }
 import ../rules/money { dollars }
@@ -31,8 +32,14 @@ pub view GroupCard(group: Group, rank: Int) {
       }
     </div>
     <footer>
-      <button class.primary={is_chosen} on.click={state.choose(rank)}>
-        if is_chosen { "Chosen" } else { "Choose {name}" }
+      <button
+        class.primary={is_chosen}
+        on.click={
+          state.choose(rank)
+          navigation.open(:checklist)
+        }
+      >
+        if is_chosen { "See the checklist for {name}" } else { "Choose {name}" }
       </button>
     </footer>
   </article>

@@ -1,0 +1,91 @@
+import test_tabs { BrowserTab, css, open_tab }
+import ./helpers { click_each, open_older_house }
+
+with test_tabs
+
+// Her only program is the state's insulation rebate, and it has been approved.
+fn open_approved() -> BrowserTab {
+  tab = open_tab("/")
+  click_each(tab, [
+    "Attic insulation", "Rent", "Apartment", "1980 to 2009", "Outside Millbrook", "Oil",
+    "Over $110,000",
+  ])
+  click_each(tab, [
+    "Checklist",
+    "Get written quotes",
+    "Get a home energy assessment",
+    "Apply for State Insulation Rebate",
+  ])
+  expect tab.is_disabled("Buy the attic insulation")
+  tab.click("Get approval for State Insulation Rebate")
+  tab
+}
+
+test "every approval comes before the first purchase, even one that's only possible" {
+  tab = open_older_house()
+  click_each(tab, ["Compare", "Choose Group 3"])
+  expect tab.texts(css(".step")) == [
+    "Get written quotes",
+    "Get a home energy assessment",
+    "Get a proof of income letter",
+    "Apply for Older Home Retrofit Grant",
+    "Apply for Furnace Retirement Bonus",
+    "Apply for Millbrook Top-Up",
+    "Get approval for Furnace Retirement Bonus",
+    "Get approval for Millbrook Top-Up",
+    "Get approval for Older Home Retrofit Grant",
+    "Buy the attic insulation",
+    "Buy the heat pump",
+    "Claim Furnace Retirement Bonus",
+    "Claim Older Home Retrofit Grant",
+    "Claim Millbrook Top-Up",
+    "Claim Heat Pump Tax Credit",
+    "Claim Insulation Tax Credit",
+  ]
+
+  expect tab.count(css("li .badge")) == 3 and tab.texts(css(".figure")) == ["$9,475"]
+  expect tab.texts(css(".detail"))[9..13] == [
+    "You pay $2,400.",
+    "You pay $13,250. Check that the invoice takes off $750 for Brightwater Instant Discount.",
+    "Send the invoice to Clean Air District within 30 days of buying.",
+    "Send the invoice to State Energy Office within 120 days of buying. Declare any aid from Brightwater Instant Discount and Furnace Retirement Bonus.",
+  ]
+
+  expect tab.has_text(
+    css(".at-stake"),
+    "for Weatherization Grant, Clean Heat Assist and Millbrook Top-Up.",
+  )
+}
+
+test "an approval unlocks the purchase, and taking it back afterward is flagged" {
+  tab = open_approved()
+  tab.click("Buy the attic insulation")
+  tab.reload()
+  expect tab.texts(css(".done-count")) == ["5 of 6 steps done"]
+    and tab.count(css(".out-of-order")) == 0
+
+  tab.click("Get approval for State Insulation Rebate")
+  expect tab.has_text(
+    css(".out-of-order"),
+    "Done without “Get approval for State Insulation Rebate”.",
+  )
+}
+
+test "an approval doesn't cover a job that's added later" {
+  tab = open_approved()
+  click_each(tab, ["Your home", "Wall insulation", "Checklist"])
+  expect tab.is_disabled("Buy the wall insulation") and tab.count(css(".redo")) == 3
+  expect tab.is_checked("Get a home energy assessment")
+
+  click_each(tab, ["Your home", "Wall insulation", "Checklist"])
+  expect tab.texts(css(".done-count")) == ["4 of 6 steps done"]
+}
+
+test "she's told when an answer changes her group, and its new approval locks the purchase" {
+  notice = "The group that you chose has changed, so this list is for the best one now."
+  tab = open_approved()
+  click_each(tab, ["Your home", "Gas", "Checklist"])
+  expect tab.is_visible(notice) and tab.is_disabled("Buy the attic insulation")
+  tab.click("Use this group")
+  expect not tab.is_visible(notice)
+}

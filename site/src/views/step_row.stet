@@ -1,0 +1,51 @@
+import icons { Icon }
+import ../instructions
+import ../rules/checklist { Step }
+import ../state
+import ../wording
+
+pub view StepRow(step: Step) {
+  live is_done = state.ticks.is_done(step, state.home.work)
+  live blockers = state.ticks.blockers(step, state.plan)
+  live is_locked = not @is_done and not @blockers.is_empty()
+  live added = state.ticks.added_since(step, state.home.work)
+
+  <li class.done={@is_done}>
+    <div class="row">
+      <label>
+        <input
+          type="checkbox"
+          checked={@is_done}
+          disabled={@is_locked}
+          on.change={state.set_done(step, checked)}
+        />
+        <span class="step">{instructions.title(step)}</span>
+      </label>
+      if is_only_possible(step) { <span class="badge warning">"Possible"</span> }
+    </div>
+    <small class="detail">{instructions.detail(step, state.chosen, state.plan)}</small>
+    if @is_locked {
+      <small class="locked screen-only">
+        <Icon name={icons.lock}/>" Waits for {@blockers.size.with_noun("step", "steps")} above"
+      </small>
+    } else if not @blockers.is_empty() {
+      skipped = wording.listed(@blockers.map(blocker => "“{instructions.title(blocker)}”"))
+      <small class="out-of-order" role="alert">
+        "Done without {skipped}. That aid may be lost, so ask the office."
+      </small>
+    }
+    if not @added.is_empty() {
+      <small class="redo">
+        "You did this before adding the {wording.job_names(@added)}, so it needs doing again."
+      </small>
+    }
+  </li>
+}
+
+fn is_only_possible(step: Step) -> Bool {
+  match step {
+    :apply(program) | :get_approval(program) | :collect(program) =>
+      state.chosen.possible.has(program)
+    else => false
+  }
+}
