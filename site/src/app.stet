@@ -1,11 +1,13 @@
 import icons { Icon }
 import site
 import widgets/tabs
+import widgets/toasts
 import widgets/tooltips
 import ./navigation
 import ./views/compare { Compare }
 import ./views/home { Home }
 import ./views/plan { Plan }
+import ./views/program_sheet { ProgramSheet }
 import ./views/programs { Programs }
 import ./views/top_bar { TopBar }
 
@@ -33,5 +35,7 @@ view Page() {
   <footer class="small-print page-width">
     "Larch County and all of its programs are made up. Your answers stay in this browser."
   </footer>
+  <ProgramSheet/>
+  <toasts.ToastList/>
   <tooltips.Tooltips/>
 }

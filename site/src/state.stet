@@ -47,6 +47,14 @@ pub fn withdraw_answer(question: Question) {
   @store.change(saved => saved.household.answers.withdraw(question))
 }
 
+pub fn leave_out(program: Program) {
+  _ = @store.change(saved => saved.household.left_out.add(program))
+}
+
+pub fn bring_back(program: Program) {
+  _ = @store.change(saved => saved.household.left_out.swap_remove(program))
+}
+
 pub fn choose(rank: Int) {
   firm = @groups[rank].firm
   @store.change(saved => saved.choice = copy firm)

@@ -6,6 +6,7 @@ import ../rules/schedule
 import ../rules/terms { Payout }
 import ../state
 import ../wording
+import ./program_sheet { ProgramLink }
 
 pub view GroupCard(group: Group, rank: Int) {
   name = wording.group_name(rank)
@@ -77,14 +78,18 @@ view Members(group: Group) {
     <ul class="firm">
       for program in group.firm {
         <li>
-          <span>{program.title()}</span> " " <b>{dollars(group.firm_aid.paid_by(program))}</b>
+          <span><ProgramLink program={program}/></span> " "
+          <b>{dollars(group.firm_aid.paid_by(program))}</b>
         </li>
       }
     </ul>
     if not group.possible.is_empty() {
       <ul class="hoped">
         for program in group.possible {
-          <li><span>{program.title()}</span> " " <span class="is-possible">"Possible"</span></li>
+          <li>
+            <span><ProgramLink program={program}/></span> " "
+            <span class="is-possible">"Possible"</span>
+          </li>
         }
         <li class="is-possible">
           <span>"Total if you qualify"</span> " " <b>{dollars(group.hoped_total())}</b>

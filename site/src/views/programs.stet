@@ -6,6 +6,7 @@ import ../rules/household { Household, Status }
 import ../rules/money { dollars }
 import ../state
 import ../wording
+import ./program_sheet { ProgramLink }
 
 data Row {
   program: Program,
@@ -69,7 +70,7 @@ pub view Programs() {
 view Cell(row: Row, field: Str) {
   match field {
     "title" => <div class="two-lines">
-      <strong class="program">{row.title}</strong><small>{row.office}</small>
+      <strong><ProgramLink program={row.program}/></strong><small>{row.office}</small>
     </div>
     "offer" => "{row.offer}"
     "status" => <div class="two-lines">

@@ -3,6 +3,7 @@ import ../instructions
 import ../rules/checklist { Step }
 import ../state
 import ../wording
+import ./program_sheet
 
 pub view StepRow(step: Step) {
   live is_done = state.ticks.is_done(step, state.home.work)
@@ -22,6 +23,16 @@ pub view StepRow(step: Step) {
         <span class="step">{instructions.title(step)}</span>
       </label>
       if is_only_possible(step) { <span class="badge warning">"Possible"</span> }
+      if step is :get_approval(program) and not @is_done {
+        <button
+          class="ghost small end screen-only"
+          aria-label="Go without {program.title()}"
+          data-tip="If you're turned down, or would rather not wait"
+          on.click={program_sheet.leave_out(program)}
+        >
+          "Go without"
+        </button>
+      }
     </div>
     <small class="detail">{instructions.detail(step, state.chosen, state.plan)}</small>
     if @is_locked {

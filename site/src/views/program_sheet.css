@@ -1,0 +1,8 @@
+.program { font: inherit; text-align: start; white-space: normal; text-decoration: underline dotted var(--input); text-underline-offset: 0.25em; cursor: pointer }
+.program:hover { color: var(--primary-text); text-decoration-style: solid }
+
+.terms { display: grid; gap: 1.25rem }
+.heading, .condition { display: flex; align-items: start; justify-content: space-between; gap: 1rem }
+.condition { padding-block: 0.2rem }
+.condition .badge { flex: none }
+h3 { margin-bottom: 0.2rem; font-size: 0.95rem }
