@@ -1,6 +1,7 @@
 // The steps for claiming a group, in an order that keeps each of its programs valid.
 import json { Json }
 import ./catalog { Program }
+import ./schedule
 import ./terms { Paper }
 import ./work { Job, Work }
 
@@ -102,12 +103,14 @@ fn Step.is_needed(self, work: Work, programs: [Program]) -> Bool {
   }
 }
 
-// The slowest application goes in first, and the quickest approval comes back first.
-fn Step.place_in_stage(self) -> Int {
+// The slowest application goes in first, and the quickest approval comes back first. Claims go by
+// their deadlines, and are followed by those that count other aid, in the order that they pay.
+fn Step.place_in_stage(self) -> (Int, Int) {
   match self {
-    :apply(program) => -(program.terms().approval_weeks else 0)
-    :get_approval(program) => program.terms().approval_weeks else 0
-    :collect(program) => Int(program)
-    else => 0
+    :apply(program) => (0, -schedule.approval_weeks(program))
+    :get_approval(program) => (0, schedule.approval_weeks(program))
+    :collect(program) if program.counts_other_aid() => (1, Int(program))
+    :collect(program) => (0, program.terms().claim_days else 0)
+    else => (0, 0)
   }
 }

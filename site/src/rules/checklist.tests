@@ -30,3 +30,11 @@ test "a claim waits only for aid that reduces it" {
   expect not seniors.waits_for(coop, Work.of([(:attic, 900), (:water_heater, 3_000)]))
   expect not coop.waits_for(:collect(:state_heat_pump), heat_pump)
 }
+
+test "a claim never comes after one with a later deadline" (programs: List<Program>) {
+  days = Checklist(Work.of([]), programs).steps.filter_map(step => {
+    if step is :collect(program) { program.terms().claim_days } else { none }
+  })
+
+  expect days == days.sorted()
+}

@@ -42,7 +42,8 @@ pub view Plan() {
 }
 
 view Cautions() {
-  at_stake = state.home.programs(:possible).filter(program => program.needs_approval())
+  at_stake = state.home.programs(:possible)
+    .filter(program => program.needs_approval() or program.terms().payout == :discount)
 
   if state.is_choice_gone {
     <div class="caution" role="status">

@@ -89,3 +89,11 @@ test "she's told when an answer changes her group, and its new approval locks th
   tab.click("Use this group")
   expect not tab.is_visible(notice)
 }
+
+test "a possible discount is at stake too, though it needs no approval" {
+  tab = open_tab("/")
+  click_each(tab, ["Heat pump water heater", "Rent", "Over $110,000", "Checklist"])
+  expect tab.has_text(css(".at-stake"), "too late for Brightwater Instant Discount.")
+  click_each(tab, ["Answer them", "Valley Co-op", "Checklist"])
+  expect tab.count(css(".at-stake")) == 0
+}
