@@ -2,8 +2,9 @@
 import ./rules/answers { Question }
 import ./rules/catalog { Program }
 import ./rules/household { Household }
+import ./rules/ledger { Payment }
 import ./rules/money { dollars }
-import ./rules/work { Job }
+import ./rules/work { Job, Work }
 
 pub fn listed(items: [Text], conjunction: Str = "and") -> Text {
   if items.size < 2 { return items.join("") }
@@ -23,6 +24,23 @@ pub fn offer(program: Program) -> Text {
     :flat(amount) => "{dollars(amount)} a job, up to {dollars(terms.cap)}"
     :of_price(percent) => "{percent}% of the price, up to {dollars(terms.cap)}"
     :after_other_aid(percent) => "{percent}% after other aid, up to {dollars(terms.cap)}"
+  }
+}
+
+pub fn working(payment: Payment, work: Work) -> Text {
+  terms = payment.program.terms()
+  formula = match terms.formula {
+    :flat(amount) => "A flat {dollars(amount)}"
+    :of_price(percent) => "{percent}% of {dollars(work.cost(payment.job))}"
+    :after_other_aid(percent) => "{percent}% of the {dollars(payment.unpaid)} still unpaid"
+  }
+
+  match payment.limit {
+    none => formula
+    some(:cost_of_job) => "{formula}, cut to what's left of the cost"
+    some(:own_cap) => "{formula}, cut by its {dollars(terms.cap)} cap"
+    some(:shared_cap(pool)) =>
+      "{formula}, cut by the {dollars(pool.cap)} cap that {pool.label} share"
   }
 }
 

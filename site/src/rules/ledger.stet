@@ -11,7 +11,6 @@ pub data Payment {
   program: Program,
   job: Job,
   unpaid: Dollars,  // What earlier programs had left of the job's cost.
-  offer: Dollars,   // What the formula gives, before any limit.
   amount: Dollars,
   limit: Limit?,
 }
@@ -59,7 +58,7 @@ fn Ledger.pay(edit self, program: Program, job: Job) {
   unpaid = Dollars(@work.cost(job) - @paid_for(job))
   offer = offer_of(terms.formula, @work.cost(job), unpaid)
 
-  var payment = Payment { program, job, unpaid, offer, amount: offer, limit: none }
+  var payment = Payment { program, job, unpaid, amount: offer, limit: none }
   payment.hold_to(unpaid, :cost_of_job)
   payment.hold_to(terms.cap - @paid_by(program), :own_cap)
   if terms.pool is some(pool) {

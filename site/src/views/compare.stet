@@ -1,5 +1,7 @@
 // The best few groups, side by side.
 import ../state
+import ../wording
+import ./breakdown { Breakdown }
 import ./group_card { GroupCard }
 import ./no_aid { NoAid }
 
@@ -28,5 +30,28 @@ pub view Compare() {
         for rank, group in state.groups key rank { <GroupCard group={group} rank={rank}/> }
       </div>
     </section>
+    if not state.chosen.firm.is_empty() { <Arithmetic/> }
   </div>
+}
+
+// Looking at another group's figures doesn't change which one she has chosen.
+view Arithmetic() {
+  var picked = state.chosen_rank
+  live shown = if @picked < state.groups.size { @picked } else { 0 }
+
+  <section>
+    <div class="row">
+      <h2>"How {wording.group_name(@shown)} adds up"</h2>
+      if state.groups.size > 1 {
+        <div class="segmented end screen-only" role="group" aria-label="Group to explain">
+          for rank in 0..state.groups.size {
+            <button aria-pressed={rank == @shown} on.click={@picked = rank}>
+              {wording.group_name(rank)}
+            </button>
+          }
+        </div>
+      }
+    </div>
+    <Breakdown aid={state.groups[@shown].firm_aid}/>
+  </section>
 }
