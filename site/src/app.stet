@@ -1,11 +1,12 @@
-import icons { Icon }
 import site
+import widgets/dialog
 import widgets/tabs
 import widgets/toasts
 import widgets/tooltips
 import ./navigation
 import ./views/compare { Compare }
 import ./views/home { Home }
+import ./views/masthead { Masthead }
 import ./views/plan { Plan }
 import ./views/program_sheet { ProgramSheet }
 import ./views/programs { Programs }
@@ -14,13 +15,7 @@ import ./views/top_bar { TopBar }
 const config = site.Config { base: "./" }
 
 view Page() {
-  <header id="top" class="masthead page-width">
-    <span class="logo"><Icon name={icons.house_plug}/></span>
-    <hgroup>
-      <h1>"Home Energy Rebate Finder"</h1>
-      <p>"See which rebates you can claim together, and what to apply for before you buy."</p>
-    </hgroup>
-  </header>
+  <Masthead/>
   <TopBar/>
   <main class="page-width">
     <tabs.Panel id="screens">
@@ -36,6 +31,7 @@ view Page() {
     "Larch County and all of its programs are made up. Your answers stay in this browser."
   </footer>
   <ProgramSheet/>
+  <dialog.ConfirmDialog/>
   <toasts.ToastList/>
   <tooltips.Tooltips/>
 }

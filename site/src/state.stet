@@ -4,6 +4,7 @@ import storage
 import ./rules/answers { Answer, Question }
 import ./rules/catalog { Program }
 import ./rules/checklist { Checklist, Step }
+import ./rules/examples { Example }
 import ./rules/household { Household }
 import ./rules/money { Price }
 import ./rules/progress { Progress }
@@ -32,6 +33,11 @@ pub live chosen_rank = @choice_rank else 0
 pub live chosen = @groups[@chosen_rank]
 pub live plan = Checklist(@home.work, @chosen.programs())
 pub live ticks = @store.value.progress
+
+pub live has_own_entries = @store.value != Saved {}
+  and Example.all.all(example => @store.value != Saved { household: example.household() })
+
+pub fn start_with(household: Household) { @store.set(Saved { household }) }
 
 pub fn set_planned(job: Job, is_planned: Bool) {
   @store.change(saved => saved.household.work.set_planned(job, is_planned))

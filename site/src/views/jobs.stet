@@ -37,6 +37,13 @@ view PriceField(job: Job) {
   var refused: Text? = none
   live price = state.home.work.price(job)
 
+  // A mistyped entry mustn't hide a price that an example or another tab has set since.
+  task forget_mistake {
+    restart on @price
+
+    @refused = none
+  }
+
   fn enter(text: Str) {
     if read_price(text) is some(entered) {
       state.set_price(job, entered)
