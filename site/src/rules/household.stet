@@ -75,3 +75,9 @@ pub fn Household.aid_from(self, programs: [Program]) -> Int {
 
   Ledger(@work, programs).total()
 }
+
+// The questions that still matter, starting with the one that has the most aid waiting on it.
+pub fn Household.questions_by_stake(self) -> List<Question> {
+  open = Question.all.filter(question => not @waiting_on(question).is_empty())
+  open.sorted_by(question => -@waiting_on(question).sum(program => @aid_from([program])))
+}

@@ -4,6 +4,7 @@ import ../wording
 import ./breakdown { Breakdown }
 import ./group_card { GroupCard }
 import ./no_aid { NoAid }
+import ./question { QuestionField }
 
 pub view Compare() {
   if not state.has_aid {
@@ -28,6 +29,7 @@ pub view Compare() {
       </hgroup>
       <div class="groups">
         for rank, group in state.groups key rank { <GroupCard group={group} rank={rank}/> }
+        <WorthAnswering/>
       </div>
     </section>
     if not state.chosen.firm.is_empty() { <Arithmetic/> }
@@ -54,4 +56,19 @@ view Arithmetic() {
     </div>
     <Breakdown aid={state.groups[@shown].firm_aid}/>
   </section>
+}
+
+// The questions are picked once, so that one doesn't vanish from under her as she answers it.
+view WorthAnswering() {
+  var questions = state.home.questions_by_stake()
+
+  if not @questions.is_empty() {
+    <aside class="box screen-only" aria-label="Worth answering">
+      <hgroup>
+        <h3>"Worth answering"</h3>
+        <p>"The most aid hangs on these, and an answer could change your groups."</p>
+      </hgroup>
+      for question in @questions[..min(3, @questions.size)] { <QuestionField question={question}/> }
+    </aside>
+  }
 }

@@ -61,3 +61,20 @@ test "with no work, no firm aid or no aid at all, the screen says so" {
   click_each(tab, ["Your home", "Rent", "Over $110,000", "Don't file", "Compare"])
   expect tab.is_visible("No program is left for this work")
 }
+
+test "the questions with the most at stake can be answered beside the groups" {
+  tab = open_tab("/")
+  click_each(tab, ["Electrical panel", "Own", "Certified", "2010 or later", "Compare"])
+
+  // Income decides 1,960 + 280, the tax return 840, and the town 280.
+  prompts: List<Text> = [
+    "What is your household's yearly income?",
+    "Do you file a national tax return?",
+    "Where in Larch County is it?",
+  ]
+
+  expect tab.texts(css(".prompt strong")) == prompts
+  tab.click("File a return")
+  expect tab.texts(css("article .figure")) == ["$1,400"]
+  expect tab.texts(css(".prompt strong")) == prompts
+}
