@@ -14,6 +14,9 @@
   --possible-stripes: repeating-linear-gradient(135deg, #e9a635 0 4px, #f7d48f 4px 8px);
 }
 
+/* The focus mustn't scroll to a place behind the sticky tabs. */
+html { scroll-padding-top: 6rem }
+
 html, body { background: var(--paper) }
 h2 { font-family: var(--font-heading); font-size: 1.55rem }
 hgroup p { max-width: 48rem; color: var(--muted-foreground) }
@@ -29,7 +32,9 @@ hgroup p { max-width: 48rem; color: var(--muted-foreground) }
 .figure { font: 700 2.6rem / 1.15 var(--font-heading); color: var(--primary-text) }
 .is-possible { color: var(--possible) }
 .two-lines { display: grid; justify-items: start; gap: 0.1rem; white-space: normal; text-align: start }
-.two-lines small { color: var(--muted-foreground) }
+.two-lines small { font-weight: 400; color: var(--muted-foreground) }
+tr { --row-background: var(--card) }
+th { background: var(--card) }
 td .two-lines { padding-block: 0.25rem }
 
 .page-width { max-width: 76rem; margin-inline: auto; padding-inline: clamp(1rem, 3vw, 2rem) }
@@ -57,7 +62,6 @@ td .two-lines { padding-block: 0.25rem }
 .with-aside { display: grid; grid-template-columns: minmax(0, 1fr); gap: 2rem; align-items: start }
 
 .box {
-  --background: var(--card);
   display: grid;
   grid-template-columns: minmax(0, 1fr);
   gap: 1rem;
