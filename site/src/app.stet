@@ -4,6 +4,7 @@ import widgets/tabs
 import widgets/toasts
 import widgets/tooltips
 import ./navigation
+import ./state
 import ./views/compare { Compare }
 import ./views/home { Home }
 import ./views/masthead { Masthead }
@@ -18,7 +19,7 @@ view Page() {
   <Masthead/>
   <TopBar/>
   <main class="page-width">
-    <tabs.Panel id="screens">
+    <tabs.Panel id="screens" key={state.fresh_starts}>
       match navigation.screen {
         :home => <Home/>
         :programs => <Programs/>

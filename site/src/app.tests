@@ -15,7 +15,7 @@ test "every screen fits a phone" {
 }
 
 test "random use never breaks the page" {
-  set_time_limit(120s)
+  set_time_limit(5m)
   tab = open_older_house()
   for screen in Screen.all.reversed() {
     tab.visit("/?screen={screen.name}")

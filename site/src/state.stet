@@ -37,7 +37,13 @@ pub live ticks = @store.value.progress
 pub live has_own_entries = @store.value != Saved {}
   and Example.all.all(example => @store.value != Saved { household: example.household() })
 
-pub fn start_with(household: Household) { @store.set(Saved { household }) }
+// The screens start afresh whenever this changes, so that they keep nothing of the last household.
+pub var fresh_starts = 0
+
+pub fn start_with(household: Household) {
+  @store.set(Saved { household })
+  @fresh_starts += 1
+}
 
 pub fn set_planned(job: Job, is_planned: Bool) {
   @store.change(saved => saved.household.work.set_planned(job, is_planned))

@@ -37,7 +37,7 @@ view PriceField(job: Job) {
   var refused: Text? = none
   live price = state.home.work.price(job)
 
-  // A mistyped entry mustn't hide a price that an example or another tab has set since.
+  // A mistyped entry mustn't hide a price that another tab has set since.
   task forget_mistake {
     restart on @price
 

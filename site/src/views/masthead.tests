@@ -9,6 +9,7 @@ test "one example follows another with no question asked" {
   expect tab.texts(css("article .figure")) == ["$10,325", "$10,025", "$9,550"]
   click_each(tab, ["Try an example", "A renter with questions still open"])
   expect tab.texts(css("article .figure")) == ["$2,000"]
+  expect tab.is_visible("Worth answering")
   tab.click("Start over")
   expect tab.is_visible("What could you get back?")
 }
