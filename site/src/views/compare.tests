@@ -78,3 +78,11 @@ test "the questions with the most at stake can be answered beside the groups" {
   expect tab.texts(css("article .figure")) == ["$1,400"]
   expect tab.texts(css(".prompt strong")) == prompts
 }
+
+test "the wait before buying allows for a possible program's approval" {
+  tab = open_tab("/?screen=compare")
+  click_each(tab, ["Try an example", "A renter with questions still open"])
+  expect tab.texts(css(".demands li"))[0] == "Wait before buying 5 weeks"
+  click_each(tab, ["2010 or later", "Over $110,000"])
+  expect tab.texts(css(".demands li"))[0] == "Wait before buying 3 weeks"
+}
