@@ -35,6 +35,21 @@ pub fn Step.stage(self) -> Stage {
 
 // Whether `other` has to be done first, if it's in the same checklist.
 pub fn Step.waits_for(self, other: Step, work: Work) -> Bool {
+  claim if self is :get_quotes | :obtain(_) { not result }
+  claim if self is :apply(program) {
+    result
+      == (other == :get_quotes or any paper in program.terms().papers { other == :obtain(paper) })
+  }
+
+  claim if self is :get_approval(program) { result == (other == :apply(program)) }
+  claim if self is :buy(_) { result == (other is :get_approval(_)) }
+  claim if self is :collect(program) {
+    result == any job in program.terms().jobs {
+      other == :buy(job)
+        or (work.has(job) and other is :collect(earlier) and has_to_declare(program, earlier, job))
+    }
+  }
+
   match (self, other) {
     (:apply(_), :get_quotes) => true
     (:apply(program), :obtain(paper)) => program.terms().papers.has(paper)
@@ -44,6 +59,12 @@ pub fn Step.waits_for(self, other: Step, work: Work) -> Bool {
     (:collect(program), :collect(earlier)) => is_reduced_by(program, earlier, work)
     else => false
   }
+}
+
+spec fn has_to_declare(program: Program, earlier: Program, job: Job) -> Bool {
+  program.terms().formula is :after_other_aid(_)
+    and Int(earlier) < Int(program)
+    and earlier.terms().jobs.has(job)
 }
 
 // A claim for such a program has to state the earlier one's aid.
@@ -66,17 +87,37 @@ pub type Checklist { pub readonly work: Work, pub readonly steps: List<Step> }
       if step is :buy(_) and other is :apply(_) | :get_approval(_) { j < i }
     }
   }
+  // A step can't wait for one that's missing, so the list has all that each of its steps needs.
+  claim @steps.has(:get_quotes)
+  claim every program: Program {
+    if @steps.has(:apply(program)) {
+      every paper in program.terms().papers { @steps.has(:obtain(paper)) }
+    }
+  }
+  claim every program: Program {
+    @steps.has(:apply(program)) == @steps.has(:get_approval(program))
+  }
+  claim every job: Job { @steps.has(:buy(job)) == @work.has(job) }
+  // The page draws the steps stage by stage, which mustn't change their order.
+  claim every i in 1..@steps.size { Int(@steps[i - 1].stage()) <= Int(@steps[i].stage()) }
 
 pub fn Checklist.new(work: Work, programs: [Program]) -> Checklist {
+  claim identical(result.work, work)
   claim every program: Program {
-    result.steps.has(:get_approval(program)) == (programs.has(program) and program.needs_approval())
+    result.steps.has(:get_approval(program))
+      == (programs.has(program) and program.terms().approval_weeks is not none)
   }
 
-  claim every program: Program {
-    result.steps.has(:apply(program)) == result.steps.has(:get_approval(program))
+  claim every paper: Paper {
+    result.steps.has(:obtain(paper))
+      == any program in programs { program.terms().papers.has(paper) }
   }
 
-  claim every job: Job { result.steps.has(:buy(job)) == work.has(job) }
+  // A discount comes off the invoice, and all other aid has to be claimed.
+  claim every program: Program {
+    result.steps.has(:collect(program))
+      == (programs.has(program) and program.terms().payout is :check | :tax_credit)
+  }
 
   needed = every_step().filter(step => step.is_needed(work, programs))
   Checklist { work, steps: needed.sorted_by(step => (Int(step.stage()), step.place_in_stage())) }

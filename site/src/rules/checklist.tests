@@ -18,6 +18,38 @@ test "papers come first, then applications, approvals, purchases and claims" {
   ]
 }
 
+test "each step waits for just those that it depends on" {
+  work = Work.of([(:heat_pump, 9_000), (:attic, 2_000)])
+  steps = Checklist(work, [:state_heat_pump, :gas_insulation, :town_top_up]).steps
+  cases: List<(Step, List<Step>)> = [
+    (:obtain(:assessment), []),
+    (:apply(:state_heat_pump), [:get_quotes]),
+    (:apply(:gas_insulation), [:get_quotes, :obtain(:assessment)]),
+    (:get_approval(:town_top_up), [:apply(:town_top_up)]),
+    (
+      :buy(:attic),
+      [
+        :get_approval(:gas_insulation), :get_approval(:town_top_up),
+        :get_approval(:state_heat_pump),
+      ],
+    ),
+    (:collect(:state_heat_pump), [:buy(:heat_pump)]),
+    (
+      :collect(:town_top_up),
+      [:buy(:attic), :buy(:heat_pump), :collect(:gas_insulation), :collect(:state_heat_pump)],
+    ),
+  ]
+
+  for (step, awaited) in cases {
+    expect steps.filter(other => step.waits_for(other, work)) == awaited
+  }
+}
+
+test "no step is listed twice" {
+  steps = Checklist(Work.of(Job.all.map(job => (job, job.typical_price))), Program.all).steps
+  expect Set.of(steps).size == steps.size
+}
+
 test "a paper that two programs ask for is only obtained once" {
   checklist = Checklist(Work.of([(:attic, 2_000)]), [:state_insulation, :gas_insulation])
   expect checklist.steps.filter(step => step is :obtain(_)) == [:obtain(:assessment)]
