@@ -8,14 +8,44 @@ pub type Progress { ticks: Map<Step, List<Job>> = Map() }
 
 pub Progress is Json
 
-pub fn Progress.new() -> Progress { Progress {} }
+pub fn Progress.new() -> Progress {
+  claim every step: Step { not result.ticks.has(step) }
+
+  Progress {}
+}
+
+// Whether the job was planned when this step was ticked.
+spec fn Progress.is_ticked_for(self, step: Step, job: Job) -> Bool {
+  @ticks.get(step) is some(jobs) and jobs.has(job)
+}
 
 pub fn Progress.is_done(self, step: Step, work: Work) -> Bool {
+  // Quotes have to cover all the work, and a program's steps all the work that it pays for.
+  spec to_cover = match step {
+    :get_quotes => Job.all
+    :apply(program) | :get_approval(program) | :collect(program) => program.terms().jobs
+    :obtain(_) | :buy(_) => []
+  }
+
+  spec is_covered = every job in to_cover {
+    if work.has(job) { @is_ticked_for(step, job) }
+  }
+
+  claim result == (@ticks.has(step) and is_covered)
+
   @ticks.has(step) and @added_since(step, work).is_empty()
 }
 
 // The jobs that were planned after this step was ticked, and that it has to be done again for.
 pub fn Progress.added_since(self, step: Step, work: Work) -> List<Job> {
+  claim every job: Job {
+    result.has(job)
+      == (@ticks.has(step)
+        and work.has(job)
+        and concerns(step, job)
+        and not @is_ticked_for(step, job))
+  }
+
   covered = @ticks.get(step) else return []
   work.jobs().filter(job => concerns(step, job) and not covered.has(job))
 }
@@ -29,23 +59,73 @@ fn concerns(step: Step, job: Job) -> Bool {
 }
 
 pub fn Progress.blockers(self, step: Step, checklist: Checklist) -> List<Step> {
+  claim every other: Step {
+    result.has(other)
+      == (checklist.steps.has(other)
+        and step.waits_for(other, checklist.work)
+        and not @is_done(other, checklist.work))
+  }
+
   checklist.steps.filter(
     other => step.waits_for(other, checklist.work) and not @is_done(other, checklist.work)
   )
 }
 
-// This does nothing while the step is still waiting for another.
+// This does nothing while the step is still waiting for another, or if it isn't in the checklist.
 pub fn Progress.tick(edit self, step: Step, checklist: Checklist) {
-  // A purchase can't be ticked while an approval is outstanding.
-  claim every other in checklist.steps {
-    if step is :buy(_)
-        and other is :get_approval(_)
-        and not (old self).is_done(other, checklist.work) {
-      identical(self, old self)
-    }
+  spec before = old self
+  spec work = checklist.work
+  spec is_unlocked = checklist.steps.has(step) and every other in checklist.steps {
+    if step.waits_for(other, work) { before.is_done(other, work) }
   }
 
-  if @blockers(step, checklist).is_empty() { @ticks[step] = checklist.work.jobs() }
+  claim if is_unlocked { @is_done(step, work) } else { identical(self, before) }
+  claim if is_unlocked {
+    every job: Job { @is_ticked_for(step, job) == work.has(job) }
+  }
+
+  claim every other: Step {
+    other == step or @ticks.get(other) == before.ticks.get(other)
+  }
+
+  // The harm to avoid is that she's led to take a step too soon, and loses aid by it.
+  claim if is_too_soon(before, step, checklist) { identical(self, before) }
+
+  if checklist.steps.has(step) and @blockers(step, checklist).is_empty() {
+    @ticks[step] = checklist.work.jobs()
+  }
 }
 
-pub fn Progress.untick(edit self, step: Step) { _ = @ticks.swap_remove(step) }
+// This is stated without `waits_for`, so that a slip there can't hide in it.
+spec fn is_too_soon(progress: Progress, step: Step, checklist: Checklist) -> Bool {
+  work = checklist.work
+  match step {
+    :get_quotes | :obtain(_) => false
+    :apply(program) => not progress.is_done(:get_quotes, work)
+      or any paper in program.terms().papers { not progress.is_done(:obtain(paper), work) }
+    :get_approval(program) => not progress.is_done(:apply(program), work)
+    :buy(_) => any other in checklist.steps {
+      other is :get_approval(_) and not progress.is_done(other, work)
+    }
+    :collect(program) => any job in program.terms().jobs {
+      work.has(job) and not progress.is_done(:buy(job), work)
+    }
+  }
+}
+
+pub fn Progress.untick(edit self, step: Step) {
+  claim every work: Work { not @is_done(step, work) }
+  claim every other: Step {
+    other == step or @ticks.get(other) == (old @ticks).get(other)
+  }
+
+  _ = @ticks.swap_remove(step)
+}
+
+// She's never stuck, since the first step that she hasn't done is always unlocked.
+pub proof fn the_next_step_is_unlocked(progress: Progress, checklist: Checklist, next: Int) {
+  require 0 <= next < checklist.steps.size
+  require every step in checklist.steps[..next] { progress.is_done(step, checklist.work) }
+
+  claim progress.blockers(checklist.steps[next], checklist).is_empty()
+}

@@ -27,7 +27,13 @@ pub fn Work.of(quotes: [(Job, Price)]) -> Work {
 }
 
 pub fn Work.has(self, job: Job) -> Bool { @planned.has(job) }
-pub fn Work.jobs(self) -> List<Job> { Job.all.filter(job => @has(job)) }
+
+pub fn Work.jobs(self) -> List<Job> {
+  claim every job: Job { result.has(job) == @has(job) }
+
+  Job.all.filter(job => @has(job))
+}
+
 pub fn Work.price(self, job: Job) -> Price { @prices.get(job) else job.typical_price }
 pub fn Work.is_quoted(self, job: Job) -> Bool { @prices.has(job) }
 

@@ -1,0 +1,65 @@
+import ./catalog { Program }
+
+const attic_job = Work.of([(:attic, 2_000)])
+
+fn finished(checklist: Checklist) -> Progress {
+  var progress = Progress()
+  for step in checklist.steps { progress.tick(step, checklist) }
+
+  progress
+}
+
+fn steps_left(progress: Progress, checklist: Checklist) -> List<Step> {
+  checklist.steps.filter(step => not progress.is_done(step, checklist.work))
+}
+
+test "ticking from the bottom up only gets one stage further each time" {
+  checklist = Checklist(attic_job, [:state_insulation])
+  var progress = Progress()
+  for left in [4, 3, 2, 1, 0] {
+    for step in reverse checklist.steps { progress.tick(step, checklist) }
+    expect steps_left(progress, checklist) == checklist.steps[6 - left..]
+  }
+}
+
+test "any checklist can be finished from the top down" (work: Work, programs: List<Program>) {
+  checklist = Checklist(work, programs)
+  expect steps_left(finished(checklist), checklist) == []
+}
+
+test "an approval can't be ticked from a checklist that doesn't have it" {
+  var progress = Progress()
+  progress.tick(:get_approval(:state_insulation), Checklist(attic_job, [:coop_insulation]))
+  expect not progress.is_done(:get_approval(:state_insulation), attic_job)
+}
+
+test "unticking a step leaves the others ticked" {
+  checklist = Checklist(attic_job, [:state_insulation, :town_top_up])
+  step = each(checklist.steps)
+  var progress = finished(checklist)
+  progress.untick(step)
+  expect steps_left(progress, checklist) == [step]
+}
+
+test "a new job reopens the quotes and the programs that cover it, and a new price doesn't" {
+  programs: List<Program> = [:state_insulation, :renters]
+  progress = finished(Checklist(attic_job, programs))
+  expect steps_left(progress, Checklist(Work.of([(:attic, 9_000)]), programs)) == []
+
+  more_work = Work.of([(:attic, 2_000), (:walls, 5_000)])
+  expect progress.added_since(:get_approval(:state_insulation), more_work) == [:walls]
+  expect steps_left(progress, Checklist(more_work, programs)) == [
+    :get_quotes,
+    :apply(:state_insulation),
+    :get_approval(:state_insulation),
+    :buy(:walls),
+    :collect(:state_insulation),
+  ]
+}
+
+test "a tick counts in another group, whose own approvals still lock the purchase" {
+  var progress = finished(Checklist(attic_job, [:state_insulation]))
+  progress.untick(:buy(:attic))
+  other = Checklist(attic_job, [:state_insulation, :gas_insulation])
+  expect progress.blockers(:buy(:attic), other) == [:get_approval(:gas_insulation)]
+}
