@@ -34,21 +34,42 @@ pub fn Work.jobs(self) -> List<Job> {
   Job.all.filter(job => @has(job))
 }
 
-pub fn Work.price(self, job: Job) -> Price { @prices.get(job) else job.typical_price }
+pub fn Work.price(self, job: Job) -> Price {
+  claim @is_quoted(job) or result == job.typical_price
+
+  @prices.get(job) else job.typical_price
+}
+
 pub fn Work.is_quoted(self, job: Job) -> Bool { @prices.has(job) }
 
 // A job that isn't planned costs nothing, so it can't draw any aid.
 pub fn Work.cost(self, job: Job) -> Dollars {
+  claim if @jobs().has(job) { result == @price(job) } else { result == 0 }
+
   if @has(job) { @price(job) } else { 0 }
 }
 
-pub fn Work.total_cost(self) -> Int { Job.all.sum(job => Int(@cost(job))) }
+pub fn Work.total_cost(self) -> Int {
+  claim result == Job.all.sum(job => if @has(job) { Int(@price(job)) } else { 0 })
+
+  Job.all.sum(job => Int(@cost(job)))
+}
 
 pub fn Work.set_planned(edit self, job: Job, is_planned: Bool) {
+  claim @has(job) == is_planned
+  claim every other: Job { other == job or @has(other) == (old self).has(other) }
+  claim identical(@prices, old @prices)
+
   if is_planned { _ = @planned.add(job) } else { _ = @planned.swap_remove(job) }
 }
 
-pub fn Work.set_price(edit self, job: Job, price: Price) { @prices[job] = price }
+pub fn Work.set_price(edit self, job: Job, price: Price) {
+  claim @price(job) == price
+  claim every other: Job { other == job or @price(other) == (old self).price(other) }
+  claim identical(@planned, old @planned)
+
+  @prices[job] = price
+}
 
 test "only planned jobs are counted, at their quoted or typical prices" {
   var work = Work.of([(:heat_pump, 9_000), (:walls, 100)])
