@@ -2,7 +2,7 @@
 import ./answers { Question }
 import ./catalog { Program }
 import ./household { Household, allows }
-import ./ledger { Ledger }
+import ./ledger { Ledger, is_total_aid }
 
 pub type Group {
   pub readonly household: Household,
@@ -17,6 +17,7 @@ pub type Group {
   // The firm total is for this household's work, and has nothing from a possible program.
   claim identical(@firm_aid.work, @household.work)
   claim every payment in @firm_aid.payments { @firm.has(payment.program) }
+  claim @firm_aid.is_paid_by(@firm)
 
 pub spec fn are_compatible(programs: [Program]) -> Bool {
   every one in programs {
@@ -87,6 +88,7 @@ fn could_all_qualify(programs: [Program]) -> Bool {
 }
 
 pub fn Group.firm_total(self) -> Int {
+  claim is_total_aid(result, @household.work, @firm)
   claim 0 <= result <= @household.work.total_cost()
 
   @firm_aid.total()
@@ -94,6 +96,7 @@ pub fn Group.firm_total(self) -> Int {
 
 // What the group would pay if all of its possible programs came through.
 pub fn Group.hoped_total(self) -> Int {
+  claim is_total_aid(result, @household.work, @programs())
   claim 0 <= result <= @household.work.total_cost()
 
   @household.aid_from(@programs())

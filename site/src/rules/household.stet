@@ -2,7 +2,7 @@
 import json { Json }
 import ./answers { Answer, Answers, Question }
 import ./catalog { Program }
-import ./ledger { Ledger }
+import ./ledger { Ledger, is_total_aid }
 import ./work { Work }
 
 pub data Household {
@@ -71,6 +71,7 @@ pub fn Household.waiting_on(self, question: Question) -> List<Program> {
 
 // What these programs would pay toward her work, supposing that she could have them all.
 pub fn Household.aid_from(self, programs: [Program]) -> Int {
+  claim is_total_aid(result, @work, programs)
   claim 0 <= result <= @work.total_cost()
 
   Ledger(@work, programs).total()

@@ -20,6 +20,60 @@ pub type Ledger { pub readonly work: Work, pub readonly payments: List<Payment> 
   claim every job: Job { aid_for(@payments, job) <= @work.cost(job) }
   claim every program: Program { aid_by(@payments, program) <= program.terms().cap }
   claim every pool: Pool { aid_from(@payments, pool) <= pool.cap }
+  // Each payment is its program's whole offer, or as much of that as those limits leave room for.
+  claim every at, payment in @payments { is_due(payment, @payments[..at], @work) }
+
+// This works a payment out afresh from the terms, so don't share any of it with `Ledger.pay`.
+spec fn is_due(payment: Payment, earlier: [Payment], work: Work) -> Bool {
+  terms = payment.program.terms()
+  cost = work.cost(payment.job)
+  unpaid = cost - aid_for(earlier, payment.job)
+  offer = match terms.formula {
+    :flat(amount) => Int(amount)
+    :of_price(percent) => cost * percent / 100
+    :after_other_aid(percent) => unpaid * percent / 100
+  }
+
+  own_room = terms.cap - aid_by(earlier, payment.program)
+  shared_room = if terms.pool is some(pool) { pool.cap - aid_from(earlier, pool) } else { own_room }
+  is_explained = match payment.limit {
+    none => payment.amount == offer
+    some(:cost_of_job) => payment.amount == unpaid < offer
+    some(:own_cap) => payment.amount == own_room < offer
+    some(:shared_cap(pool)) => terms.pool == pool and payment.amount == shared_room < offer
+  }
+
+  payment.amount == min(min(offer, unpaid), min(own_room, shared_room))
+    and payment.unpaid == unpaid
+    and is_explained
+}
+
+// Whether these programs, and no others, have paid in the catalog's order, once for each planned
+// job that they cover. With `is_due`, that settles every amount.
+pub spec fn Ledger.is_paid_by(self, programs: [Program]) -> Bool {
+  turns_taken(@payments) == Program.all.flat_map(program => turns_due(program, programs, @work))
+}
+
+// Whether this is what the programs pay together toward the work.
+pub spec fn is_total_aid(total: Int, work: Work, programs: [Program]) -> Bool {
+  any ledger: Ledger {
+    identical(ledger.work, work)
+      and ledger.is_paid_by(programs)
+      and total == ledger.payments.sum(payment => Int(payment.amount))
+  }
+}
+
+spec fn turns_taken(payments: [Payment]) -> [(Program, Job)] {
+  payments.map(payment => (payment.program, payment.job))
+}
+
+spec fn turns_due(program: Program, programs: [Program], work: Work) -> [(Program, Job)] {
+  if programs.has(program) { turns_for(program, program.terms().jobs, work) } else { [] }
+}
+
+spec fn turns_for(program: Program, jobs: [Job], work: Work) -> [(Program, Job)] {
+  jobs.filter(job => work.has(job)).map(job => (program, job))
+}
 
 spec fn aid_for(payments: [Payment], job: Job) -> Int {
   payments.sum(payment => if payment.job == job { Int(payment.amount) } else { 0 })
@@ -41,11 +95,19 @@ spec fn aid_from(payments: [Payment], pool: Pool) -> Int {
 pub fn Ledger.new(work: Work, programs: [Program]) -> Ledger {
   claim identical(result.work, work)
   claim every payment in result.payments { programs.has(payment.program) }
+  claim result.is_paid_by(programs)
 
   var ledger = Ledger { work, payments: [] }
-  for program in Program.all {
+  for rank, program in Program.all {
+    invariant turns_taken(ledger.payments)
+      == Program.all[..rank].flat_map(earlier => turns_due(earlier, programs, work))
+
     if not programs.has(program) { continue }
-    for job in program.terms().jobs {
+    spec before = turns_taken(ledger.payments)
+    for at, job in program.terms().jobs {
+      invariant turns_taken(ledger.payments)
+        == before + turns_for(program, program.terms().jobs[..at], work)
+
       if work.has(job) { ledger.pay(program, job) }
     }
   }
@@ -107,16 +169,31 @@ pub fn Ledger.paid_from(self, pool: Pool) -> Int {
 }
 
 pub fn Ledger.paid_as(self, payout: Payout) -> Int {
+  claim result == @payments.sum(payment => if payment.program.terms().payout == payout {
+    Int(payment.amount)
+  } else {
+    0
+  })
+
   @payments.sum(payment => payment.amount_if(payment.program.terms().payout == payout))
 }
 
 pub fn Ledger.total(self) -> Int {
+  claim result == @payments.sum(payment => Int(payment.amount))
   claim 0 <= result <= @work.total_cost()
 
   Job.all.sum(job => @paid_for(job))
 }
 
-pub fn Ledger.left_to_pay(self) -> Int { @work.total_cost() - @total() }
+pub fn Ledger.left_to_pay(self) -> Int {
+  claim result >= 0 and result + @total() == @work.total_cost()
+
+  @work.total_cost() - @total()
+}
 
 // Checks and tax credits come later, so she has to find this much when she buys.
-pub fn Ledger.due_at_purchase(self) -> Int { @work.total_cost() - @paid_as(:discount) }
+pub fn Ledger.due_at_purchase(self) -> Int {
+  claim result == @left_to_pay() + @paid_as(:check) + @paid_as(:tax_credit)
+
+  @work.total_cost() - @paid_as(:discount)
+}

@@ -1,3 +1,4 @@
+import ./model
 import ./money { Price }
 
 fn amounts(quotes: [(Job, Price)], programs: [Program]) -> List<(Int, Limit?)> {
@@ -42,4 +43,21 @@ test "only a discount lowers what's due at the purchase" {
   ledger = Ledger(Work.of([(:heat_pump, 10_000)]), programs)
   expect Payout.all.map(payout => ledger.paid_as(payout)) == [750, 1_200, 2_000]
   expect (ledger.total(), ledger.due_at_purchase(), ledger.left_to_pay()) == (3_950, 9_250, 6_050)
+}
+
+test "the largest prices reach each cap, and the smallest are paid no more than they cost" {
+  programs: List<Program> = [:weatherization, :furnace_retirement, :heat_pump_credit]
+  expect amounts([(:attic, 999_999), (:heat_pump, 999_999)], programs)
+    == [(6_000, Limit.own_cap), (1_200, none), (2_000, Limit.own_cap)]
+  expect amounts([(:attic, 1), (:heat_pump, 1)], programs)
+    == [(1, none), (1, Limit.cost_of_job), (0, none)]
+}
+
+test "any programs, listed in any order, pay what the model does" (
+  seed: u32,
+  programs: List<Program>,
+) {
+  work = model.random_household(seed).work
+  expect Ledger(work, programs).total()
+    == model.total(work, Program.all.filter(program => programs.has(program)))
 }
