@@ -45,6 +45,8 @@ pub table Answer | question: Question | label: Str {
 }
 
 pub fn Question.choices(self) -> List<Answer> {
+  claim every answer: Answer { result.has(answer) == (answer.question == self) }
+
   Answer.all.filter(answer => answer.question == self)
 }
 

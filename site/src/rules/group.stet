@@ -14,6 +14,8 @@ pub type Group {
   claim are_compatible(@firm + @possible)
   claim every program in @firm { @household.status(program) == :eligible }
   claim every program in @possible { @household.status(program) == :possible }
+  // No two possible programs need different answers to one question.
+  claim have_answers_in_common(@possible)
   // The firm total is for this household's work, and has nothing from a possible program.
   claim identical(@firm_aid.work, @household.work)
   claim every payment in @firm_aid.payments { @firm.has(payment.program) }
@@ -22,6 +24,14 @@ pub type Group {
 pub spec fn are_compatible(programs: [Program]) -> Bool {
   every one in programs {
     every other in programs { not one.excludes(other) }
+  }
+}
+
+pub spec fn have_answers_in_common(programs: [Program]) -> Bool {
+  every question: Question {
+    any answer in question.choices() {
+      every program in programs { allows(program, answer) }
+    }
   }
 }
 
@@ -49,16 +59,22 @@ pub fn Group.new(household: Household, firm: [Program]) -> Group {
 // adds anything.
 fn possible_extras(household: Household, firm: [Program]) -> List<Program> {
   proved require are_compatible(firm)
-  claim are_compatible(firm + result)
+  claim are_compatible(firm + result) and have_answers_in_common(result)
   claim every program in result { household.status(program) == :possible }
 
   var extras = List<Program>()
-  loop { extras.push(next_extra(household, firm, extras) else break) }
+  loop {
+    invariant have_answers_in_common(extras)
+
+    extras.push(next_extra(household, firm, extras) else break)
+  }
 
   extras
 }
 
 fn next_extra(household: Household, firm: [Program], extras: [Program]) -> Program? {
+  claim if result is some(program) { have_answers_in_common(extras + [program]) }
+
   members = firm + extras
   joiners = household.programs(:possible).filter(program => {
     not extras.has(program)
@@ -82,6 +98,8 @@ pub fn can_join(program: Program, members: [Program]) -> Bool {
 
 // Nobody is a customer of both suppliers, so their rebates mustn't be added up as one hope.
 fn could_all_qualify(programs: [Program]) -> Bool {
+  claim result == have_answers_in_common(programs)
+
   Question.all.all(question => {
     question.choices().any(answer => programs.all(program => allows(program, answer)))
   })

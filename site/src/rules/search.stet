@@ -35,7 +35,7 @@ pub fn best_groups(household: Household) -> List<Group> {
 }
 
 // Those of the programs that are in her choice.
-spec fn among(programs: [Program], choice: [Program]) -> [Program] {
+pub spec fn among(programs: [Program], choice: [Program]) -> [Program] {
   programs.filter(program => choice.has(program))
 }
 

@@ -86,3 +86,13 @@ test "the wait before buying allows for a possible program's approval" {
   click_each(tab, ["2010 or later", "Over $110,000"])
   expect tab.texts(css(".demands li"))[0] == "Wait before buying 3 weeks"
 }
+
+test "each total if she qualifies becomes firm once she does" {
+  tab = open_older_house()
+  tab.click("Compare")
+  hoped = tab.texts(css(".hoped b"))
+  expect hoped.size == 3 and hoped[0] == "$10,830"
+
+  tab.click("$50,000 to $110,000")
+  expect tab.texts(css("article .figure")) == hoped and tab.count(css(".hoped")) == 0
+}
