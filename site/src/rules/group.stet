@@ -2,7 +2,7 @@
 import ./answers { Question }
 import ./catalog { Program }
 import ./household { Household, allows }
-import ./ledger { Ledger, is_total_aid }
+import ./ledger { Ledger, aid_in, is_total_aid }
 
 pub type Group {
   pub readonly household: Household,
@@ -49,7 +49,7 @@ pub fn Group.new(household: Household, firm: [Program]) -> Group {
   proved require are_compatible(firm)
   proved require every program in firm { household.status(program) == :eligible }
   claim identical(result.household, household) and result.firm == firm
-  claim result.firm_total() == household.aid_from(firm)
+  claim if household.aid_from(firm) returns total { aid_in(result.firm_aid.payments) == total }
 
   possible = possible_extras(household, firm)
   Group { household, firm, possible, firm_aid: Ledger(household.work, firm) }
@@ -106,6 +106,7 @@ fn could_all_qualify(programs: [Program]) -> Bool {
 }
 
 pub fn Group.firm_total(self) -> Int {
+  claim result == aid_in(@firm_aid.payments)
   claim is_total_aid(result, @household.work, @firm)
   claim 0 <= result <= @household.work.total_cost()
 

@@ -59,7 +59,7 @@ pub spec fn is_total_aid(total: Int, work: Work, programs: [Program]) -> Bool {
   any ledger: Ledger {
     identical(ledger.work, work)
       and ledger.is_paid_by(programs)
-      and total == ledger.payments.sum(payment => Int(payment.amount))
+      and total == aid_in(ledger.payments)
   }
 }
 
@@ -74,6 +74,8 @@ spec fn turns_due(program: Program, programs: [Program], work: Work) -> [(Progra
 spec fn turns_for(program: Program, jobs: [Job], work: Work) -> [(Program, Job)] {
   jobs.filter(job => work.has(job)).map(job => (program, job))
 }
+
+pub spec fn aid_in(payments: [Payment]) -> Int { payments.sum(payment => Int(payment.amount)) }
 
 spec fn aid_for(payments: [Payment], job: Job) -> Int {
   payments.sum(payment => if payment.job == job { Int(payment.amount) } else { 0 })
@@ -179,7 +181,7 @@ pub fn Ledger.paid_as(self, payout: Payout) -> Int {
 }
 
 pub fn Ledger.total(self) -> Int {
-  claim result == @payments.sum(payment => Int(payment.amount))
+  claim result == aid_in(@payments)
   claim 0 <= result <= @work.total_cost()
 
   Job.all.sum(job => @paid_for(job))

@@ -1,5 +1,5 @@
 // A slow, plain version of the rules, for tests to compare with. It shares only the catalog's data
-// with the real code.
+// with the real code, and catalog.tests checks that.
 import random
 import ./answers { Answer, Question }
 import ./catalog { Program }
@@ -7,7 +7,8 @@ import ./household { Household }
 import ./terms { Pool }
 import ./work { Job, Work }
 
-// Most questions are answered, and prices range from tiny to large enough to reach every cap.
+// Most questions are answered, a few programs are left out, and prices range from tiny to large
+// enough to reach every cap.
 pub fn random_household(seed: u32) -> Household {
   var dice = random.new(seed), household = Household {}
   for question in Question.all {
@@ -21,26 +22,59 @@ pub fn random_household(seed: u32) -> Household {
     household.work.set_price(job, 1 + dice.below(highest))
   }
 
+  for _ in 0..dice.below(3) {
+    _ = household.left_out.add(Program.all[dice.below(Program.all.size)])
+  }
+
   household
 }
 
-pub fn best_total(household: Household) -> Int {
+// Every set of programs that she could claim together.
+fn choices(household: Household) -> List<List<Program>> {
   given = Question.all.filter_map(question => household.answers.to(question))
-  eligible = Program.all.filter(program => qualifies(given, program))
+  eligible =
+    Program.all.filter(program => qualifies(given, program) and not household.left_out.has(program))
 
-  var best = 0
+  var all = List<List<Program>>()
   for bits in 0..(1 << eligible.size) {
     var chosen = List<Program>()
     for place, program in eligible {
       if ((bits >> place) & 1) == 1 { chosen.push(program) }
     }
 
-    if chosen.all(one => chosen.all(other => not one.excludes(other))) {
-      best = max(best, total(household.work, chosen))
-    }
+    if not clash(chosen, chosen) { all.push(chosen) }
   }
 
-  best
+  all
+}
+
+pub fn best_total(household: Household) -> Int {
+  choices(household).map(chosen => total(household.work, chosen)).max() else 0
+}
+
+// The firm programs of the three groups to offer. After the best choice, each is the best that
+// clashes with those before it, and that gains by each member and would gain by no other.
+pub fn offers(household: Household) -> List<List<Program>> {
+  totals = Map.of(choices(household), chosen => (copy chosen, total(household.work, chosen)))
+  var offered = List<List<Program>>()
+  for chosen in totals.keys().sorted_by(chosen => (-totals[chosen], chosen.size)) {
+    if offered.size == 3 { break }
+    if not offered.all(better => clash(better, chosen)) { continue }
+
+    is_worthwhile = Program.all.all(toggled => {
+      neighbor = Program.all.filter(program => chosen.has(program) != (program == toggled))
+      other_total = totals.get(neighbor) else return true
+      if chosen.has(toggled) { other_total < totals[chosen] } else { other_total <= totals[chosen] }
+    })
+
+    if offered.is_empty() or is_worthwhile { offered.push(chosen) }
+  }
+
+  offered
+}
+
+fn clash(ones: [Program], others: [Program]) -> Bool {
+  ones.any(one => one.rivals().any(rival => others.has(rival)))
 }
 
 fn qualifies(given: [Answer], program: Program) -> Bool {

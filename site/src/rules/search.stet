@@ -2,6 +2,7 @@
 import ./catalog { Program }
 import ./group { Group, adds_aid, are_compatible, can_join, plus }
 import ./household { Household }
+import ./ledger { aid_in }
 
 const max_groups = 3
 
@@ -21,17 +22,36 @@ pub fn best_groups(household: Household) -> List<Group> {
     }
   }
 
+  claim are_ranked_alternatives(result)
+
   candidates = ranked_candidates(household)
   var groups: List<Group> = [Group(household, candidates[0].programs)]
-  for candidate in candidates[1..] {
+  for at, candidate in candidates[1..] {
+    invariant are_ranked_alternatives(groups)
+    invariant every better in groups { candidates[at].total <= aid_in(better.firm_aid.payments) }
+
     if groups.size == max_groups { break }
     is_new = groups.all(better => clash(better.firm, candidate.programs))
     if is_new and is_worthwhile(household, candidate.programs) {
-      groups.push(Group(household, candidate.programs))
+      group = Group(household, candidate.programs)
+      prove aid_in(group.firm_aid.payments) == candidate.total
+      groups.push(group)
     }
   }
 
   groups
+}
+
+// Each runner-up pays no more than those before it, and can't be claimed along with any of them.
+pub spec fn are_ranked_alternatives(groups: [Group]) -> Bool {
+  every rank, group in groups {
+    every higher in 0..rank {
+      aid_in(group.firm_aid.payments) <= aid_in(groups[higher].firm_aid.payments)
+        and any one in groups[higher].firm {
+          any other in group.firm { one.excludes(other) }
+        }
+    }
+  }
 }
 
 // Those of the programs that are in her choice.
@@ -47,7 +67,10 @@ fn ranked_candidates(household: Household) -> List<Candidate> {
   }
 
   claim every candidate in result { candidate.total == household.aid_from(candidate.programs) }
-  claim every candidate in result { candidate.total <= result[0].total }
+  claim every rank, candidate in result {
+    every higher in 0..rank { candidate.total <= result[higher].total }
+  }
+
   claim every choice: List<Program> {
     if are_compatible(choice) {
       any candidate in result {

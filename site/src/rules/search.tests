@@ -42,6 +42,7 @@ test "the groups agree with a model that tries everything" (seed: u32) {
   household = model.random_household(seed)
   groups = best_groups(household)
   expect groups[0].firm_total() == model.best_total(household)
+  expect groups.map(group => copy group.firm) == model.offers(household)
 
   for rank, group in groups {
     expect group.firm_total() == model.total(household.work, group.firm)
