@@ -102,6 +102,7 @@ pub type Checklist { pub readonly work: Work, pub readonly steps: List<Step> }
   claim every i in 1..@steps.size { Int(@steps[i - 1].stage()) <= Int(@steps[i].stage()) }
 
 pub fn Checklist.new(work: Work, programs: [Program]) -> Checklist {
+  claim never panics
   claim identical(result.work, work)
   claim every program: Program {
     result.steps.has(:get_approval(program))

@@ -64,16 +64,21 @@ fn possible_extras(household: Household, firm: [Program]) -> List<Program> {
 
   var extras = List<Program>()
   loop {
-    invariant have_answers_in_common(extras)
+    invariant have_answers_in_common(extras) and extras.all_distinct(program => program)
+    decreases Program.all.size - extras.size
 
+    proof pigeonhole(extras, program => program, Program.all)
     extras.push(next_extra(household, firm, extras) else break)
+    proof pigeonhole(extras, program => program, Program.all)
   }
 
   extras
 }
 
 fn next_extra(household: Household, firm: [Program], extras: [Program]) -> Program? {
-  claim if result is some(program) { have_answers_in_common(extras + [program]) }
+  claim if result is some(program) {
+    not extras.has(program) and have_answers_in_common(extras + [program])
+  }
 
   members = firm + extras
   joiners = household.programs(:possible).filter(program => {

@@ -24,6 +24,10 @@ pub fn best_groups(household: Household) -> List<Group> {
 
   claim are_ranked_alternatives(result)
 
+  // Every household gets an answer. The only recursion goes one level deep for each program.
+  claim terminates
+  claim never panics except ["deep recursion"]
+
   candidates = ranked_candidates(household)
   var groups: List<Group> = [Group(household, candidates[0].programs)]
   for at, candidate in candidates[1..] {
