@@ -1,5 +1,9 @@
-import test_tabs { css }
+import json
+import test_tabs { css, open_tab }
 import ./navigation { Screen }
+import ./rules/model
+import ./rules/money { dollars }
+import ./rules/search
 import ./views/helpers { open_older_house }
 
 with test_tabs
@@ -21,4 +25,49 @@ test "random use never breaks the page" {
     tab.visit("/?screen={screen.name}")
     tab.run_random_steps(30)
   }
+}
+
+test "any household sees the model's totals, and each group's own approvals before its purchases" (
+  seed: u32,
+) {
+  set_time_limit(5m)
+  household = model.random_household(seed)
+  groups = search.best_groups(household).filter(group => not group.programs().is_empty())
+  tab = open_tab("/?screen=compare")
+  tab.store(:local, "rebate-finder", `{"household":` + json.encode(household) + "}")
+
+  totals = model.offers(household).map(firm => dollars(model.total(household.work, firm)))
+  expect tab.texts(css("article .figure")) == totals[..groups.size]
+
+  for rank, group in groups {
+    tab.click(css("#group-{rank + 1} footer button"))
+    expect tab.texts(css(".figure")) == [totals[rank]]
+
+    steps = tab.texts(css(".step"))
+    first_purchase = steps.find_where(step => step.starts_with("Buy ")) else panic("no purchase")
+    approvals = steps[..first_purchase].filter_map(
+      step => step.strip_prefix("Get approval for ").map(title => "{title}")
+    )
+    needed = group.programs().filter(program => program.terms().approval_weeks is not none)
+    expect approvals.sorted() == needed.map(program => program.title()).sorted()
+    expect tab.is_disabled(steps[first_purchase]) == not needed.is_empty()
+    tab.click("Compare")
+  }
+}
+
+test "saved data that breaks a rule is set aside" {
+  tab = open_tab("/")
+  tab.store(:local, "rebate-finder", `{"household":{"work":{"planned":["panel"],"prices":[]}}}`)
+  expect tab.is_checked("Electrical panel")
+
+  tab.store(
+    :local,
+    "rebate-finder",
+    each(
+      `{"household":{"work":{"planned":["panel"],"prices":[["panel",-5]]}}}`,
+      `{"household":{"work":{"planned":["panel"],"prices":[]},"answers":{"given":[["tax","owner"]]}}}`,
+    ),
+  )
+  tab.reload()
+  expect tab.is_visible("What could you get back?") and not tab.is_checked("Electrical panel")
 }

@@ -3,7 +3,7 @@ import json { Json }
 import storage
 import ./rules/answers { Answer, Question }
 import ./rules/catalog { Program }
-import ./rules/checklist { Checklist, Step }
+import ./rules/checklist { Step }
 import ./rules/examples { Example }
 import ./rules/household { Household }
 import ./rules/money { Price }
@@ -31,7 +31,7 @@ live choice_rank = @groups.find_where(group => @store.value.choice == group.firm
 pub live is_choice_gone = @store.value.choice is not none and @choice_rank is none
 pub live chosen_rank = @choice_rank else 0
 pub live chosen = @groups[@chosen_rank]
-pub live plan = Checklist(@home.work, @chosen.programs())
+pub live plan = @chosen.checklist()
 pub live ticks = @store.value.progress
 
 pub live has_own_entries = @store.value != Saved {}

@@ -1,6 +1,7 @@
 // A group is some programs that one household can claim together.
 import ./answers { Question }
 import ./catalog { Program }
+import ./checklist { Checklist }
 import ./household { Household, allows }
 import ./ledger { Ledger, aid_in, is_total_aid }
 
@@ -132,4 +133,22 @@ pub fn Group.programs(self) -> List<Program> {
   }
 
   Program.all.filter(program => @firm.has(program) or @possible.has(program))
+}
+
+pub fn Group.checklist(self) -> Checklist {
+  claim identical(result.work, @household.work)
+
+  // A possible program's approval is here too, since buying first would lose it.
+  claim every program in @firm + @possible {
+    if program.terms().approval_weeks is not none { result.steps.has(:get_approval(program)) }
+  }
+
+  // She's never sent to apply to, or claim from, a program of another group.
+  claim every step in result.steps {
+    if step is :apply(program) | :get_approval(program) | :collect(program) {
+      (@firm + @possible).has(program)
+    }
+  }
+
+  Checklist(@household.work, @programs())
 }

@@ -3,15 +3,19 @@ import ./helpers { click_each, open_older_house }
 
 with test_tabs
 
-// Her only program is the state's insulation rebate, and it has been approved.
-fn open_approved() -> BrowserTab {
+// Her only firm program is the state's insulation rebate.
+fn open_checklist() -> BrowserTab {
   tab = open_tab("/")
   click_each(tab, [
     "Attic insulation", "Rent", "Apartment", "1980 to 2009", "Outside Millbrook", "Oil",
-    "Over $110,000",
+    "Over $110,000", "Checklist",
   ])
+  tab
+}
+
+fn open_approved() -> BrowserTab {
+  tab = open_checklist()
   click_each(tab, [
-    "Checklist",
     "Get written quotes",
     "Get a home energy assessment",
     "Apply for State Insulation Rebate",
@@ -96,4 +100,49 @@ test "a possible discount is at stake too, though it needs no approval" {
   expect tab.has_text(css(".at-stake"), "too late for Brightwater Instant Discount.")
   click_each(tab, ["Answer them", "Valley Co-op", "Checklist"])
   expect tab.count(css(".at-stake")) == 0
+}
+
+test "each tick unlocks just the next step" {
+  tab = open_checklist()
+  steps = tab.texts(css(".step"))
+  expect steps.size == 6
+
+  // The quotes and the assessment don't wait for each other.
+  tab.click("Get written quotes")
+  for next in 1..steps.size {
+    expect steps.filter(step => tab.is_disabled(step)) == steps[next + 1..]
+    tab.click(steps[next])
+  }
+
+  expect tab.texts(css(".done-count")) == ["6 of 6 steps done"]
+}
+
+test "ticks from two tabs are all kept, and an untick in one locks the purchase in the other" {
+  one = open_approved()
+  other = open_tab("/?screen=checklist")
+  expect other.is_enabled("Buy the attic insulation")
+  one.click("Get approval for State Insulation Rebate")
+  expect other.is_disabled("Buy the attic insulation")
+
+  other.click("Get approval for State Insulation Rebate")
+  one.click("Buy the attic insulation")
+  expect other.texts(css(".done-count")) == ["5 of 6 steps done"]
+}
+
+test "a purchase isn't ticked if another tab has just taken back its approval" {
+  tab = open_approved()
+  approved = tab.stored(:local, "rebate-finder") else panic("nothing is saved")
+  tab.click("Get approval for State Insulation Rebate")
+  taken_back = tab.stored(:local, "rebate-finder")
+  tab.store(:local, "rebate-finder", approved)
+  tab.store(:local, "rebate-finder", taken_back, is_heard: false)
+
+  tab.click("Buy the attic insulation")
+  expect not tab.is_checked("Buy the attic insulation")
+  expect tab.texts(css(".done-count")) == ["3 of 6 steps done"]
+}
+
+test "with no work planned, there's no checklist" {
+  tab = open_tab("/?screen=checklist")
+  expect tab.is_visible("Tell us what you're planning first") and tab.count(css(".step")) == 0
 }
