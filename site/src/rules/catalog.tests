@@ -114,6 +114,29 @@ test "the shared caps and the waits for papers are as stated" {
   expect (Paper.assessment.weeks, Paper.income_letter.weeks) == (2, 1)
 }
 
+test "the answers that programs accept mean what's stated" {
+  expect Question.all.map(
+    question => question.choices().map(answer => "{answer.name}: {answer.label}").join("; ")
+  )
+    == [
+      "owner: Own; renter: Rent",
+      "house: House; apartment: Apartment; mobile_home: Mobile home",
+      "before_1980: Before 1980; from_1980: 1980 to 2009; from_2010: 2010 or later",
+      "in_town: In Millbrook; out_of_town: Outside Millbrook",
+      "gas: Gas; oil: Oil; electricity: Electricity",
+      "brightwater: Brightwater Electric; coop: Valley Co-op",
+      "low_income: Under $50,000; middle_income: $50,000 to $110,000; high_income: Over $110,000",
+      "under_65: Under 65; senior: 65 or older",
+      "filer: File a return; non_filer: Don't file",
+      "certified: Certified; uncertified: Not certified",
+      "cold_climate: Cold-climate; standard: Standard",
+    ]
+}
+
+test "the typical prices are as stated" {
+  expect Job.all.map(job => Int(job.typical_price)) == [2_400, 5_200, 900, 14_000, 3_200, 2_800]
+}
+
 // Unlike the catalog, this gives each pair from both sides.
 table stated_rivals(program: Program) -> List<Program> {
   :weatherization                                  => [:state_insulation, :coop_insulation, :gas_insulation, :deep_retrofit]

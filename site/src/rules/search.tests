@@ -33,6 +33,13 @@ test "a compatible program is left out if it would lower the total" {
   expect best.firm_total() == 3_000 + 800 + 1_800 + 750 + 1_250
 }
 
+test "a runner-up isn't offered if the program that sets it apart would pay nothing" {
+  // Brightwater's 1,600 covers the heat pump, which leaves nothing for the Gas Saver's rival.
+  answers = Answers.of([:owner, :gas, :brightwater, :cold_climate])
+  groups = best_groups(Household { answers, work: Work.of([(:attic, 2_000), (:heat_pump, 1_500)]) })
+  expect groups.map(group => copy group.firm) == [[:brightwater_heat_pump, :gas_insulation]]
+}
+
 test "with nothing answered, there's one group and nothing in it is firm" {
   [group] = best_groups(Household { work: Work.of([(:heat_pump, 9_000)]) }) else panic("not one")
   expect group.firm_total() == 0 and group.hoped_total() > 0
