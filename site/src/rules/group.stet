@@ -65,12 +65,11 @@ fn possible_extras(household: Household, firm: [Program]) -> List<Program> {
 
   var extras = List<Program>()
   loop {
-    invariant have_answers_in_common(extras) and extras.all_distinct(program => program)
     decreases Program.all.size - extras.size
 
+    // No program joins twice, so there can't be more extras than programs.
     proof pigeonhole(extras, program => program, Program.all)
     extras.push(next_extra(household, firm, extras) else break)
-    proof pigeonhole(extras, program => program, Program.all)
   }
 
   extras

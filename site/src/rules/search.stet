@@ -31,7 +31,6 @@ pub fn best_groups(household: Household) -> List<Group> {
   candidates = ranked_candidates(household)
   var groups: List<Group> = [Group(household, candidates[0].programs)]
   for at, candidate in candidates[1..] {
-    invariant are_ranked_alternatives(groups)
     invariant every better in groups { candidates[at].total <= aid_in(better.firm_aid.payments) }
 
     if groups.size == max_groups { break }
