@@ -22,24 +22,32 @@ These are proved of the code in site/src/rules, for every household, whenever th
 |-|-|
 | Programs that the catalog says exclude each other are never in one group, even as possibilities. | group.stet |
 | Combined aid never exceeds the cost of a job or of all the work, a program's cap, or a shared cap. | ledger.stet |
+| Each program pays once for each planned job that it covers, in the catalog's order. It pays its whole offer, or as much as those limits leave room for. A rebate after other aid is its share of what earlier programs left unpaid for that job. | ledger.stet |
 | A program that covers a planned job, and isn't left out, is eligible exactly when all of its questions have answers that it accepts. If no answer rules it out but one is missing, it's possible. | household.stet |
-| The firm total has payments from eligible programs only. | group.stet |
-| No compatible choice of eligible programs pays more than the first group, by the page's own arithmetic. | search.stet |
-| A checklist has an application and an approval for each of its programs that needs one, all before the first purchase. | checklist.stet |
-| A purchase can't be ticked while an approval in its checklist is outstanding. | progress.stet |
+| The firm total is just what the group's eligible programs pay, with nothing from a possible one. | group.stet |
+| No compatible choice of eligible programs pays more than the first group. Each runner-up pays no more than those before it, and clashes with each of them. | search.stet |
+| "Total if you qualify" can be reached. The open questions have answers that make all of a group's programs eligible. They then pay that total, and the first group pays at least as much. | best_case.stet |
+| A group's checklist has an application and an approval for each of its programs that needs one, even a possible one, all before the first purchase. It also has the papers that they ask for, and a claim for all aid but discounts. | group.stet, checklist.stet |
+| An application can't be ticked before its quotes and papers, an approval before its application, a purchase before every approval in its checklist, or a claim before its purchases and the claims that reduce it. | checklist.stet, progress.stet |
+| A step that waits for nothing more can be ticked, and the first step that isn't done is never locked. A tick or an untick leaves the other steps alone. | progress.stet |
+| A ticked step stays done until it's unticked, except that the quotes, and a program's steps, reopen for a job of theirs that wasn't planned at the tick. | progress.stet |
+| The search always ends, and neither it nor the making of a checklist panics, given enough memory and stack, and that Stet's library works as it says. | search.stet, checklist.stet |
 
-The rest is only tested:
+The proofs stop in two places. They take the catalog as given, and they say nothing of what the page passes to these rules or draws from them. So these are only tested:
 
-- The amount of each payment, against figures worked out by hand and a separate plain model.
-- Which runners-up are offered, and which possible programs join a group.
-- Waiting times, the order of claims by deadline, and when a ticked step has to be done again.
-- Reading prices, saving, and all that the page shows, including that it shows the chosen group's checklist.
+- The catalog's facts: who qualifies, what's paid, the paperwork and the exclusions. catalog.tests states each a second time, so a change has to be made in both. Those tables were written from the catalog, since the brief gives no figures.
+- Which runners-up are offered, and that a tie goes to fewer programs, against a separate plain model.
+- Which possible programs join a group, and the reason given for a program that's set aside.
+- Waiting times, the order of claims by deadline, and that no step is listed twice.
+- Reading prices, saving, and all that the page shows, including that it shows the chosen group's totals and checklist.
+
+Saved data is checked at run time, as it's read. If it has a price that's out of range, or an answer to the wrong question, the page starts empty.
 
 ## Decisions where the brief is silent
 
 - Programs pay in the catalog's order: discounts, plain rebates, rebates after other aid, and tax credits. "Other aid" is what earlier programs paid for the same job. Money is in whole dollars, rounded down, and a tax credit doesn't depend on the tax that's owed.
 - Groups are ranked by firm total, and then by fewest programs. A runner-up has to clash with every better group, so that it's a real alternative.
-- Possible programs join a group one at a time, the most valuable first, as long as one household could qualify for them all. So "Total if you qualify" can be reached, but may not be the highest possible.
+- Possible programs join a group one at a time, the most valuable first, as long as one household could qualify for them all. So "Total if you qualify" can be reached, but may not be the highest possible. Answering ranks the groups afresh, so a better one may then replace it.
 - A possible program's approval also comes before the purchase, since buying first would lose it. "Go without" drops a program.
 - A tick counts in every group. Adding a job reopens the quotes and the approvals that cover it, but changing a price doesn't. If a purchase is ticked and an approval is later found to be missing, the checklist warns of that, and the totals don't change.
 
