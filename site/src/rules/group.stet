@@ -142,6 +142,10 @@ pub fn Group.checklist(self) -> Checklist {
     if program.terms().approval_weeks is not none { result.steps.has(:get_approval(program)) }
   }
 
+  claim every program in @firm + @possible {
+    program.terms().payout == :discount or result.steps.has(:collect(program))
+  }
+
   // She's never sent to apply to, or claim from, a program of another group.
   claim every step in result.steps {
     if step is :apply(program) | :get_approval(program) | :collect(program) {
