@@ -94,6 +94,26 @@ test "she's told when an answer changes her group, and its new approval locks th
   expect not tab.is_visible(notice)
 }
 
+test "her group stays hers when she qualifies for what it hoped for" {
+  tab = open_older_house()
+  click_each(tab, ["Compare", "Choose Group 2"])
+  steps = tab.texts(css(".step"))
+  click_each(tab, ["Your home", "$50,000 to $110,000", "Checklist"])
+  tab.reload()
+  expect tab.texts(css(".step")) == steps and tab.count(css(".caution")) == 0
+}
+
+test "going without one program doesn't move her to a group that excludes her others" {
+  tab = open_older_house()
+  click_each(tab, ["Compare", "Choose Group 2", "Go without Brightwater Cold-Climate Rebate"])
+  steps = tab.texts(css(".step"))
+  expect steps.has("Apply for Gas Saver Rebate")
+  expect not steps.has("Apply for Furnace Retirement Bonus")
+
+  tab.click("Use this group")
+  expect tab.texts(css(".step")) == steps and not tab.is_visible("Use this group")
+}
+
 test "a possible discount is at stake too, though it needs no approval" {
   tab = open_tab("/")
   click_each(tab, ["Heat pump water heater", "Rent", "Over $110,000", "Checklist"])
