@@ -4,6 +4,7 @@ import storage
 import ./rules/answers { Answer, Question }
 import ./rules/catalog { Program }
 import ./rules/checklist { Step }
+import ./rules/choice { Choice }
 import ./rules/examples { Example }
 import ./rules/household { Household }
 import ./rules/money { Price }
@@ -27,10 +28,10 @@ pub live has_work = not @home.work.jobs().is_empty()
 pub live groups = search.best_groups(@home)
 pub live has_aid = not @groups[0].programs().is_empty()
 
-live choice_rank = @groups.find_where(group => @store.value.choice == group.firm)
-pub live is_choice_gone = @store.value.choice is not none and @choice_rank is none
-pub live chosen_rank = @choice_rank else 0
+live choice = @store.value.choice.map(firm => Choice { firm, possible: [] })
+pub live chosen_rank = @choice?.rank_in(@groups) else 0
 pub live chosen = @groups[@chosen_rank]
+pub live is_choice_gone = @choice is some(choice) and choice.firm != @chosen.firm
 pub live plan = @chosen.checklist()
 pub live ticks = @store.value.progress
 
