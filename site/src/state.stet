@@ -6,6 +6,7 @@ import ./rules/catalog { Program }
 import ./rules/checklist { Step }
 import ./rules/choice { Choice }
 import ./rules/examples { Example }
+import ./rules/group { Group }
 import ./rules/household { Household }
 import ./rules/money { Price }
 import ./rules/progress { Progress }
@@ -14,12 +15,18 @@ import ./rules/work { Job }
 
 data Saved {
   household: Household = Household {},
-  // A group is remembered by its firm programs, since its rank can change with a price.
+  // A group is remembered by its firm and possible programs, since its rank can change.
   choice: List<Program>? = none,
+  hoped_for: List<Program> = [],
   progress: Progress = Progress(),
 }
 
 Saved is Json
+
+fn Saved.choose(edit self, group: Group) {
+  @choice = group.firm
+  @hoped_for = group.possible
+}
 
 live store = storage.slot("rebate-finder", Saved {})
 
@@ -28,10 +35,10 @@ pub live has_work = not @home.work.jobs().is_empty()
 pub live groups = search.best_groups(@home)
 pub live has_aid = not @groups[0].programs().is_empty()
 
-live choice = @store.value.choice.map(firm => Choice { firm, possible: [] })
+live choice = @store.value.choice.map(firm => Choice { firm, possible: @store.value.hoped_for })
 pub live chosen_rank = @choice?.rank_in(@groups) else 0
 pub live chosen = @groups[@chosen_rank]
-pub live is_choice_gone = @choice is some(choice) and choice.firm != @chosen.firm
+pub live has_choice_changed = @choice is some(choice) and not choice.is_still(@chosen)
 pub live plan = @chosen.checklist()
 pub live ticks = @store.value.progress
 
@@ -69,15 +76,15 @@ pub fn bring_back(program: Program) {
 }
 
 pub fn choose(rank: Int) {
-  firm = @groups[rank].firm
-  @store.change(saved => saved.choice = copy firm)
+  group = @groups[rank]
+  @store.change(saved => saved.choose(group))
 }
 
 // A tick also settles her choice, so that a new price can't quietly switch the list under her.
 pub fn set_done(step: Step, is_done: Bool) {
-  (shown, firm) = (@plan, @chosen.firm)
+  (shown, group) = (@plan, @chosen)
   @store.change(saved => {
-    saved.choice = copy firm
+    saved.choose(group)
     if is_done { saved.progress.tick(step, shown) } else { saved.progress.untick(step) }
   })
 }

@@ -1,11 +1,12 @@
 // Follows the group that she chose, as her answers and prices rank the groups afresh.
 import ./catalog { Program }
-import ./group { Group }
+import ./group { Group, can_join }
 import ./search { are_ranked_alternatives }
 
 // A group's programs, as they were when she chose it.
 pub data Choice { firm: List<Program>, possible: List<Program> }
 
+// The group that cancels the fewest of her programs, and the best of those if several tie.
 pub fn Choice.rank_in(self, groups: [Group]) -> Int {
   require not groups.is_empty()
   claim 0 <= result < groups.size
@@ -17,7 +18,26 @@ pub fn Choice.rank_in(self, groups: [Group]) -> Int {
 
   claim every better in groups[..result] { not @is_spared_by(better) }
 
-  groups.find_where(group => group.firm == @firm) else 0
+  var closest = 0
+  for rank, group in groups {
+    if @canceled_by(group) < @canceled_by(groups[closest]) { closest = rank }
+  }
+
+  closest
+}
+
+fn Choice.canceled_by(self, group: Group) -> Int {
+  claim result >= 0 and (result == 0) == @is_spared_by(group)
+
+  (@firm + @possible).count(chosen => {
+    group.household.status(chosen) == :eligible and not can_join(chosen, group.firm)
+  })
+}
+
+// A group is still the one that she chose if all that it has gained is what it hoped for.
+pub fn Choice.is_still(self, group: Group) -> Bool {
+  @firm.all(program => group.firm.has(program))
+    and group.firm.all(program => @firm.has(program) or @possible.has(program))
 }
 
 // Whether the group's firm programs exclude nothing that she chose and is eligible for.

@@ -45,10 +45,12 @@ view Cautions() {
   at_stake = state.home.programs(:possible)
     .filter(program => program.needs_approval() or program.terms().payout == :discount)
 
-  if state.is_choice_gone {
+  if state.has_choice_changed {
     <div class="caution" role="status">
-      <span>"The group that you chose has changed, so this list is for the best one now."</span>
-      <button class="small screen-only" on.click={state.choose(0)}>"Use this group"</button>
+      <span>"The group that you chose has changed, so this list is for the closest one now."</span>
+      <button class="small screen-only" on.click={state.choose(state.chosen_rank)}>
+        "Use this group"
+      </button>
     </div>
   }
   if not at_stake.is_empty() {

@@ -86,7 +86,7 @@ test "an approval doesn't cover a job that's added later" {
 }
 
 test "she's told when an answer changes her group, and its new approval locks the purchase" {
-  notice = "The group that you chose has changed, so this list is for the best one now."
+  notice = "The group that you chose has changed, so this list is for the closest one now."
   tab = open_approved()
   click_each(tab, ["Your home", "Gas", "Checklist"])
   expect tab.is_visible(notice) and tab.is_disabled("Buy the attic insulation")
