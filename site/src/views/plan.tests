@@ -114,6 +114,32 @@ test "going without one program doesn't move her to a group that excludes her ot
   expect tab.texts(css(".step")) == steps and not tab.is_visible("Use this group")
 }
 
+// The Older Home Retrofit Grant is her best, and it excludes the State Wiring Rebate.
+fn open_applied_for_grant() -> BrowserTab {
+  tab = open_tab("/")
+  click_each(tab, [
+    "Electrical panel", "Own", "House", "Before 1980", "Certified", "Over $110,000", "Don't file",
+    "Checklist", "Get written quotes", "Get a home energy assessment",
+    "Apply for Older Home Retrofit Grant",
+  ])
+  tab
+}
+
+test "she's warned before she claims the rival of a program that she has claimed" {
+  tab = open_applied_for_grant()
+  click_each(tab, [
+    "Get approval for Older Home Retrofit Grant",
+    "Buy the electrical panel",
+    "Claim Older Home Retrofit Grant",
+  ])
+  expect tab.count(css(".caution")) == 0
+
+  click_each(tab, ["Compare", "Choose Group 2"])
+  expect tab.texts(css(".clash")) == [
+    "State Wiring Rebate can't be combined with Older Home Retrofit Grant, which you've already gone for.",
+  ]
+}
+
 test "a possible discount is at stake too, though it needs no approval" {
   tab = open_tab("/")
   click_each(tab, ["Heat pump water heater", "Rent", "Over $110,000", "Checklist"])
