@@ -3,6 +3,7 @@ import test_tabs { css, open_tab }
 import ./navigation { Screen }
 import ./rules/model
 import ./rules/money { dollars }
+import ./rules/progress { Progress }
 import ./rules/search
 import ./views/helpers { open_older_house }
 
@@ -51,6 +52,36 @@ test "any household sees the model's totals, and each group's own approvals befo
     needed = group.programs().filter(program => program.terms().approval_weeks is not none)
     expect approvals.sorted() == needed.map(program => program.title()).sorted()
     expect tab.is_disabled(steps[first_purchase]) == not needed.is_empty()
+    tab.click("Compare")
+  }
+}
+
+test "whatever she has done in one group, the others warn of just the programs that clash with it" (
+  seed: u32,
+  steps_done: u8,
+) {
+  set_time_limit(5m)
+  household = model.random_household(seed)
+  groups = search.best_groups(household)
+  if groups.size == 1 { return }
+
+  first = groups[seed % groups.size].checklist()
+  done = first.steps[..first.steps.size - steps_done % first.steps.size]
+  var progress = Progress()
+  for step in done { progress.tick(step, first) }
+
+  tab = open_tab("/?screen=compare")
+  saved = `{"household":` + json.encode(household) + `,"progress":` + json.encode(progress) + "}"
+  tab.store(:local, "rebate-finder", saved)
+
+  for rank, group in groups {
+    tab.click(css("#group-{rank + 1} footer button"))
+    clashing = group.programs().filter(program => {
+      program.rivals().any(rival => done.has(:apply(rival)) or done.has(:collect(rival)))
+    })
+
+    warned = tab.texts(css(".clash")).map(text => "{text.cut_text(" can't be").0}")
+    expect warned == clashing.map(program => program.title())
     tab.click("Compare")
   }
 }
