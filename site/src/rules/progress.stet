@@ -1,6 +1,8 @@
 // The steps that she has ticked off. A tick counts in every group that has its step.
 import json { Json }
+import ./catalog { Program }
 import ./checklist { Checklist, Step }
+import ./household { Household }
 import ./work { Job, Work }
 
 // Each tick keeps the jobs that were planned then, since an approval doesn't cover later additions.
@@ -69,6 +71,25 @@ pub fn Progress.blockers(self, step: Step, checklist: Checklist) -> List<Step> {
   checklist.steps.filter(
     other => step.waits_for(other, checklist.work) and not @is_done(other, checklist.work)
   )
+}
+
+// The programs that exclude this one, and that she has claimed or applied for, in any group. An
+// application lapses if she leaves its program out, or an answer rules it out. A claim doesn't.
+pub fn Progress.rivals_taken(self, program: Program, household: Household) -> List<Program> {
+  claim every rival in result { program.excludes(rival) }
+
+  // The harm to avoid is that she's sent, unwarned, to claim two programs that cancel each other.
+  claim every rival: Program {
+    is_taken = @is_done(:collect(rival), household.work)
+      or (@is_done(:apply(rival), household.work) and household.status(rival) is :eligible | :possible)
+    if is_taken and rival.excludes(program) { result.has(rival) }
+  }
+
+  program.rivals().filter(rival => {
+    has_applied = @ticks.has(:apply(rival)) or @ticks.has(:get_approval(rival))
+    has_lapsed = household.left_out.has(rival) or household.status(rival) == :not_eligible
+    @ticks.has(:collect(rival)) or (has_applied and not has_lapsed)
+  })
 }
 
 // This does nothing while the step is still waiting for another, or if it isn't in the checklist.

@@ -53,6 +53,18 @@ view Cautions() {
       </button>
     </div>
   }
+  for program in state.chosen.programs() {
+    rivals = state.ticks.rivals_taken(program, state.home)
+    if rivals.is_empty() { continue }
+    <div class="caution" role="alert">
+      <span>
+        <strong class="clash">
+          "{program.title()} can't be combined with {wording.titles(rivals)}, which you've already gone for."
+        </strong>
+        " Choose another group. Or withdraw what you sent, and leave that out under Programs."
+      </span>
+    </div>
+  }
   if not at_stake.is_empty() {
     <div class="caution">
       <span class="at-stake">

@@ -140,6 +140,21 @@ test "she's warned before she claims the rival of a program that she has claimed
   ]
 }
 
+test "the warning of a rival goes once her application is left out or ruled out" {
+  tab = open_applied_for_grant()
+  click_each(tab, ["Compare", "Choose Group 2"])
+  expect tab.count(css(".clash")) == 1
+
+  if each(true, false) {
+    click_each(tab, ["Programs", "Older Home Retrofit Grant", "Leave it out of my groups"])
+  } else {
+    click_each(tab, ["Your home", "Not certified"])
+  }
+
+  tab.click("Checklist")
+  expect tab.is_visible("Claim State Wiring Rebate") and tab.count(css(".clash")) == 0
+}
+
 test "a possible discount is at stake too, though it needs no approval" {
   tab = open_tab("/")
   click_each(tab, ["Heat pump water heater", "Rent", "Over $110,000", "Checklist"])
