@@ -85,6 +85,17 @@ test "an approval doesn't cover a job that's added later" {
   expect tab.texts(css(".done-count")) == ["4 of 6 steps done"]
 }
 
+test "adding a job doesn't say that aid for the finished one may be lost" {
+  tab = open_approved()
+  click_each(tab, ["Buy the attic insulation", "Your home", "Wall insulation", "Checklist"])
+  expect tab.is_checked("Buy the attic insulation") and tab.count(css(".out-of-order")) == 0
+
+  click_each(tab, ["Your home", "Wall insulation", "Heat pump", "Cold-climate", "Checklist"])
+  expect tab.is_visible("Get approval for Brightwater Cold-Climate Rebate")
+  expect tab.is_checked("Apply for State Insulation Rebate")
+  expect tab.is_disabled("Buy the heat pump") and tab.count(css(".out-of-order")) == 0
+}
+
 test "she's told when an answer changes her group, and its new approval locks the purchase" {
   notice = "The group that you chose has changed, so this list is for the closest one now."
   tab = open_approved()
