@@ -73,6 +73,26 @@ pub fn Progress.blockers(self, step: Step, checklist: Checklist) -> List<Step> {
   )
 }
 
+// The steps that a finished step was done without, which may have cost her aid.
+pub fn Progress.skipped(self, step: Step, checklist: Checklist) -> List<Step> {
+  claim every other in result { step.waits_for(other, checklist.work) }
+
+  // A purchase puts at risk just those programs that pay for its job, and hadn't approved that job.
+  claim if step is :buy(job) and checklist.steps.has(step) {
+    every program: Program {
+      approval = Step.get_approval(program)
+      result.has(approval)
+        == (@ticks.has(step)
+          and checklist.steps.has(approval)
+          and program.terms().jobs.has(job)
+          and not @is_ticked_for(approval, job))
+    }
+  }
+
+  if not @is_done(step, checklist.work) { return [] }
+  @blockers(step, checklist)
+}
+
 // The programs that exclude this one, and that she has claimed or applied for, in any group. An
 // application lapses if she leaves its program out, or an answer rules it out. A claim doesn't.
 pub fn Progress.rivals_taken(self, program: Program, household: Household) -> List<Program> {
@@ -81,7 +101,8 @@ pub fn Progress.rivals_taken(self, program: Program, household: Household) -> Li
   // The harm to avoid is that she's sent, unwarned, to claim two programs that cancel each other.
   claim every rival: Program {
     is_taken = @is_done(:collect(rival), household.work)
-      or (@is_done(:apply(rival), household.work) and household.status(rival) is :eligible | :possible)
+      or (@is_done(:apply(rival), household.work)
+        and household.status(rival) is :eligible | :possible)
     if is_taken and rival.excludes(program) { result.has(rival) }
   }
 

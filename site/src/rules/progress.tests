@@ -63,3 +63,28 @@ test "a tick counts in another group, whose own approvals still lock the purchas
   other = Checklist(attic_job, [:state_insulation, :gas_insulation])
   expect progress.blockers(:buy(:attic), other) == [:get_approval(:gas_insulation)]
 }
+
+test "steps that were done in order have skipped nothing, whatever jobs are added later" (
+  work: Work,
+  programs: List<Program>,
+  added: List<Job>,
+) {
+  progress = finished(Checklist(work, programs))
+  var more_work = copy work
+  for job in added { more_work.set_planned(job, true) }
+
+  for_new_jobs = Program.all.filter(program => not work.jobs().any(job => program.covers(job)))
+  later = Checklist(more_work, programs + for_new_jobs)
+  expect later.steps.flat_map(step => progress.skipped(step, later)) == []
+}
+
+test "a step that's taken back was skipped by each later one that needed it" {
+  checklist = Checklist(attic_job, [:state_insulation, :town_top_up])
+  taken_back = each(checklist.steps)
+  var progress = finished(checklist)
+  progress.untick(taken_back)
+  for step in checklist.steps {
+    expected: List<Step> = if step.waits_for(taken_back, attic_job) { [taken_back] } else { [] }
+    expect progress.skipped(step, checklist) == expected
+  }
+}

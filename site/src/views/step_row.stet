@@ -9,6 +9,7 @@ pub view StepRow(step: Step) {
   live is_done = state.ticks.is_done(step, state.home.work)
   live blockers = state.ticks.blockers(step, state.plan)
   live is_locked = not @is_done and not @blockers.is_empty()
+  live skipped = state.ticks.skipped(step, state.plan)
   live added = state.ticks.added_since(step, state.home.work)
 
   <li class.done={@is_done}>
@@ -39,10 +40,10 @@ pub view StepRow(step: Step) {
       <small class="locked screen-only">
         <Icon name={icons.lock}/>" Waits for {@blockers.size.with_noun("step", "steps")} above"
       </small>
-    } else if not @blockers.is_empty() {
-      skipped = wording.listed(@blockers.map(blocker => "“{instructions.title(blocker)}”"))
+    } else if not @skipped.is_empty() {
+      titles = wording.listed(@skipped.map(other => "“{instructions.title(other)}”"))
       <small class="out-of-order" role="alert">
-        "Done without {skipped}. That aid may be lost, so ask the office."
+        "Done without {titles}. That aid may be lost, so ask the office."
       </small>
     }
     if not @added.is_empty() {
