@@ -89,8 +89,27 @@ pub fn Progress.skipped(self, step: Step, checklist: Checklist) -> List<Step> {
     }
   }
 
-  if not @is_done(step, checklist.work) { return [] }
-  @blockers(step, checklist)
+  work = checklist.work
+  if not @is_done(step, work) { return [] }
+  jobs = work.jobs().filter(job => is_for(step, job))
+  checklist.steps.filter(other => {
+    step.waits_for(other, work) and jobs.any(job => @is_missing_for(other, job))
+  })
+}
+
+fn Progress.is_missing_for(self, step: Step, job: Job) -> Bool {
+  if not is_for(step, job) { return false }
+  covered = @ticks.get(step) else return true
+  concerns(step, job) and not covered.has(job)
+}
+
+// Whether the step is part of getting aid for this job.
+fn is_for(step: Step, job: Job) -> Bool {
+  match step {
+    :obtain(_) => true
+    :buy(bought) => bought == job
+    else => concerns(step, job)
+  }
 }
 
 // The programs that exclude this one, and that she has claimed or applied for, in any group. An

@@ -90,7 +90,13 @@ test "adding a job doesn't say that aid for the finished one may be lost" {
   click_each(tab, ["Buy the attic insulation", "Your home", "Wall insulation", "Checklist"])
   expect tab.is_checked("Buy the attic insulation") and tab.count(css(".out-of-order")) == 0
 
-  click_each(tab, ["Your home", "Wall insulation", "Heat pump", "Cold-climate", "Checklist"])
+  click_each(tab, [
+    "Your home",
+    "Wall insulation",
+    "Heat pump",
+    "Brightwater Electric",
+    "Checklist",
+  ])
   expect tab.is_visible("Get approval for Brightwater Cold-Climate Rebate")
   expect tab.is_checked("Apply for State Insulation Rebate")
   expect tab.is_disabled("Buy the heat pump") and tab.count(css(".out-of-order")) == 0
