@@ -75,6 +75,25 @@ test "an approval unlocks the purchase, and taking it back afterward is flagged"
   )
 }
 
+test "an approval that comes after the purchase doesn't clear the warning" {
+  tab = open_approved()
+  click_each(tab, [
+    "Buy the attic insulation",
+    "Your home",
+    "Gas",
+    "Checklist",
+    "Apply for Gas Saver Rebate",
+    "Get approval for Gas Saver Rebate",
+  ])
+  tab.reload()
+  expect tab.count(css(".out-of-order")) == 1
+  expect tab.has_text(css(".out-of-order"), "“Get approval for Gas Saver Rebate”.")
+
+  // If she hadn't really bought yet, she can tick the purchase again.
+  click_each(tab, ["Buy the attic insulation", "Buy the attic insulation"])
+  expect tab.is_checked("Buy the attic insulation") and tab.count(css(".out-of-order")) == 0
+}
+
 test "an approval doesn't cover a job that's added later" {
   tab = open_approved()
   click_each(tab, ["Your home", "Wall insulation", "Checklist"])
