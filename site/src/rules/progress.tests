@@ -88,3 +88,26 @@ test "a step that's taken back was skipped by each later one that needed it" {
     expect progress.skipped(step, checklist) == expected
   }
 }
+
+test "a purchase has skipped just the approvals for its job that were ticked after it" (
+  work: Work,
+  in_time: List<Program>,
+  late: List<Program>,
+) {
+  var progress = finished(Checklist(work, in_time))
+  checklist = Checklist(work, in_time + late)
+  for step in steps_left(progress, checklist) { progress.tick(step, checklist) }
+
+  // Taking back a tick by mistake, and making it again, doesn't make it late.
+  for step in checklist.steps.filter(step => step is :get_approval(_)) {
+    progress.untick(step)
+    progress.tick(step, checklist)
+  }
+
+  for job in work.jobs() {
+    expected = checklist.steps.filter(
+      step => step is :get_approval(program) and program.covers(job) and not in_time.has(program)
+    )
+    expect progress.skipped(:buy(job), checklist) == expected
+  }
+}
