@@ -5,8 +5,12 @@ import ./checklist { Checklist, Step }
 import ./household { Household }
 import ./work { Job, Work }
 
-// Each tick keeps the jobs that were planned then, since an approval doesn't cover later additions.
-pub type Progress { ticks: Map<Step, List<Job>> = Map() }
+pub type Progress {
+  // Each tick keeps the jobs that were planned then, since an approval doesn't cover later ones.
+  ticks: Map<Step, List<Job>> = Map(),
+  // The programs that had approved each job when its purchase was last ticked.
+  approved_in_time: Map<Job, List<Program>> = Map(),
+}
 
 pub Progress is Json
 
@@ -19,6 +23,11 @@ pub fn Progress.new() -> Progress {
 // Whether the job was planned when this step was ticked.
 spec fn Progress.is_ticked_for(self, step: Step, job: Job) -> Bool {
   @ticks.get(step) is some(jobs) and jobs.has(job)
+}
+
+// Whether the job was bought without this program's approval. Older saves have no record of that.
+spec fn Progress.was_bought_without(self, program: Program, job: Job) -> Bool {
+  @approved_in_time.get(job) is some(programs) and not programs.has(program)
 }
 
 pub fn Progress.is_done(self, step: Step, work: Work) -> Bool {
@@ -85,7 +94,7 @@ pub fn Progress.skipped(self, step: Step, checklist: Checklist) -> List<Step> {
         == (@ticks.has(step)
           and checklist.steps.has(approval)
           and program.terms().jobs.has(job)
-          and not @is_ticked_for(approval, job))
+          and (@was_bought_without(program, job) or not @is_ticked_for(approval, job)))
     }
   }
 
@@ -93,8 +102,16 @@ pub fn Progress.skipped(self, step: Step, checklist: Checklist) -> List<Step> {
   if not @is_done(step, work) { return [] }
   jobs = work.jobs().filter(job => is_for(step, job))
   checklist.steps.filter(other => {
-    step.waits_for(other, work) and jobs.any(job => @is_missing_for(other, job))
+    step.waits_for(other, work)
+      and jobs.any(job => @is_missing_for(other, job) or @came_late_for(other, job))
   })
+}
+
+fn Progress.came_late_for(self, step: Step, job: Job) -> Bool {
+  step is :get_approval(program)
+    and program.covers(job)
+    and @approved_in_time.get(job) is some(programs)
+    and not programs.has(program)
 }
 
 fn Progress.is_missing_for(self, step: Step, job: Job) -> Bool {
@@ -149,12 +166,32 @@ pub fn Progress.tick(edit self, step: Step, checklist: Checklist) {
     other == step or @ticks.get(other) == before.ticks.get(other)
   }
 
+  // A purchase records the approvals that it lacked, and no other tick can hide that.
+  claim every job: Job {
+    every program: Program {
+      @was_bought_without(program, job)
+        == if is_unlocked and step == :buy(job) {
+          not before.is_ticked_for(:get_approval(program), job)
+        } else {
+          before.was_bought_without(program, job)
+        }
+    }
+  }
+
   // The harm to avoid is that she's led to take a step too soon, and loses aid by it.
   claim if is_too_soon(before, step, checklist) { identical(self, before) }
 
-  if checklist.steps.has(step) and @blockers(step, checklist).is_empty() {
-    @ticks[step] = checklist.work.jobs()
+  if not checklist.steps.has(step) or not @blockers(step, checklist).is_empty() { return }
+  if step is :buy(job) { @approved_in_time[job] = @approvers_of(job) }
+  @ticks[step] = checklist.work.jobs()
+}
+
+fn Progress.approvers_of(self, job: Job) -> List<Program> {
+  claim every program: Program {
+    result.has(program) == @is_ticked_for(:get_approval(program), job)
   }
+
+  Program.all.filter(program => @ticks.get(:get_approval(program)) is some(jobs) and jobs.has(job))
 }
 
 // This is stated without `waits_for`, so that a slip there can't hide in it.
@@ -179,6 +216,8 @@ pub fn Progress.untick(edit self, step: Step) {
   claim every other: Step {
     other == step or @ticks.get(other) == (old @ticks).get(other)
   }
+
+  claim identical(@approved_in_time, old @approved_in_time)
 
   _ = @ticks.swap_remove(step)
 }

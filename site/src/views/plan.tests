@@ -71,7 +71,7 @@ test "an approval unlocks the purchase, and taking it back afterward is flagged"
   tab.click("Get approval for State Insulation Rebate")
   expect tab.has_text(
     css(".out-of-order"),
-    "Done without “Get approval for State Insulation Rebate”.",
+    "Done before “Get approval for State Insulation Rebate”.",
   )
 }
 
@@ -91,6 +91,18 @@ test "an approval that comes after the purchase doesn't clear the warning" {
 
   // If she hadn't really bought yet, she can tick the purchase again.
   click_each(tab, ["Buy the attic insulation", "Buy the attic insulation"])
+  expect tab.is_checked("Buy the attic insulation") and tab.count(css(".out-of-order")) == 0
+}
+
+test "a purchase that was saved with no record of its approvals isn't called early" {
+  tab = open_approved()
+  tab.click("Buy the attic insulation")
+  saved = tab.stored(:local, "rebate-finder") else panic("nothing is saved")
+  record = `,"approved_in_time":[["attic",["state_insulation"]]]`
+  expect saved.contains(record)
+
+  tab.store(:local, "rebate-finder", saved.replace(record, ""))
+  tab.reload()
   expect tab.is_checked("Buy the attic insulation") and tab.count(css(".out-of-order")) == 0
 }
 

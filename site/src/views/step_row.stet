@@ -43,7 +43,7 @@ pub view StepRow(step: Step) {
     } else if not @skipped.is_empty() {
       titles = wording.listed(@skipped.map(other => "“{instructions.title(other)}”"))
       <small class="out-of-order" role="alert">
-        "Done without {titles}. That aid may be lost, so ask the office."
+        "Done before {titles}. That aid may be lost, so ask the office."
       </small>
     }
     if not @added.is_empty() {
