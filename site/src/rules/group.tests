@@ -26,3 +26,15 @@ test "a possible program stays out if a firm one excludes it" {
   expect household.status(:brightwater_instant) == :possible
   expect possible_extras(household, [:brightwater_hot_water]) == []
 }
+
+test "a possible program is dropped if those that joined after it leave it nothing to add" {
+  household = Household {
+    answers: Answers.of([:apartment, :high_income, :under_65, :filer, :standard]),
+    work: Work.of([(:attic, 1_320), (:sealing, 1_053), (:heat_pump, 14_840), (:panel, 3_668)]),
+  }
+
+  // The state's insulation rebate would use up the cap that it shares with the wiring's 800.
+  group = Group(household, [:heat_pump_credit])
+  expect not group.checklist().steps.has(:get_approval(:state_insulation))
+  expect group.hoped_total() == 9_142
+}
