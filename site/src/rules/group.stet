@@ -52,6 +52,11 @@ pub fn Group.new(household: Household, firm: [Program]) -> Group {
   claim identical(result.household, household) and result.firm == firm
   claim if household.aid_from(firm) returns total { aid_in(result.firm_aid.payments) == total }
 
+  // The harm to avoid is that she applies and waits for a possible program that gains her nothing.
+  claim every program in result.possible {
+    household.aid_from(result.programs().filter(other => other != program)) < result.hoped_total()
+  }
+
   possible = possible_extras(household, firm)
   Group { household, firm, possible, firm_aid: Ledger(household.work, firm) }
 }
