@@ -54,10 +54,20 @@ pub fn Group.new(household: Household, firm: [Program]) -> Group {
 
   // The harm to avoid is that she applies and waits for a possible program that gains her nothing.
   claim every program in result.possible {
-    household.aid_from(result.programs().filter(other => other != program)) < result.hoped_total()
+    others = result.programs().filter(other => other != program)
+    if household.aid_from(others) returns without
+        and household.aid_from(result.programs()) returns total {
+      without < total
+    }
   }
 
-  possible = possible_extras(household, firm)
+  var possible = possible_extras(household, firm)
+  while first_useless(household, firm, possible) is some(useless) {
+    decreases possible.size
+
+    possible = possible.filter(program => program != useless)
+  }
+
   Group { household, firm, possible, firm_aid: Ledger(household.work, firm) }
 }
 
@@ -94,6 +104,14 @@ fn next_extra(household: Household, firm: [Program], extras: [Program]) -> Progr
 
   best = try joiners.max_by(program => household.aid_from(plus(members, program)))
   if adds_aid(household, members, best) { best } else { none }
+}
+
+// One that joined early may add nothing once others have, or only use up a cap that they share.
+fn first_useless(household: Household, firm: [Program], extras: [Program]) -> Program? {
+  members = in_order(firm, extras)
+  extras.first_where(program => {
+    household.aid_from(members.filter(other => other != program)) >= household.aid_from(members)
+  })
 }
 
 pub fn adds_aid(household: Household, members: [Program], program: Program) -> Bool {
@@ -136,7 +154,11 @@ pub fn Group.programs(self) -> List<Program> {
     result.has(program) == (@firm.has(program) or @possible.has(program))
   }
 
-  Program.all.filter(program => @firm.has(program) or @possible.has(program))
+  in_order(@firm, @possible)
+}
+
+fn in_order(firm: [Program], possible: [Program]) -> List<Program> {
+  Program.all.filter(program => firm.has(program) or possible.has(program))
 }
 
 pub fn Group.checklist(self) -> Checklist {

@@ -56,6 +56,10 @@ test "the groups agree with a model that tries everything" (seed: u32) {
     expect group.hoped_total() == model.total(household.work, group.programs())
     expect group.possible.is_empty() or group.hoped_total() > group.firm_total()
     expect group.firm.all(program => group.firm_aid.paid_by(program) > 0)
+    for hope in household.programs(:possible).filter(program => can_join(program, group.firm)) {
+      expect group.hoped_total() >= model.total(household.work, plus(group.firm, hope))
+    }
+
     for better in groups[..rank] {
       expect better.firm_total() >= group.firm_total()
       expect better.firm.any(one => one.rivals().any(rival => group.firm.has(rival)))
