@@ -34,3 +34,21 @@ test "a price that can't be read is explained, and the last good one stands" {
   tab.press("enter")
   expect tab.value("Price of the heat pump") == "12,000" and tab.is_visible("Your price")
 }
+
+test "a price that she has just typed outlasts a reload" {
+  tab = open_tab("/")
+  tab.click("Heat pump")
+  tab.type("Price of the heat pump", "9000")
+  tab.reload()
+  expect tab.value("Price of the heat pump") == "9,000"
+}
+
+test "she's told if she moves on from a price that couldn't be read" {
+  tab = open_tab("/")
+  tab.click("Heat pump")
+  tab.type("Price of the heat pump", "9.200")
+  tab.click("Compare groups")
+  expect tab.is_visible(
+    "“9.200” isn't a price we can read, so we're using $14,000 for the heat pump."
+  )
+}
