@@ -1,4 +1,4 @@
-import test_tabs { css, open_tab }
+import test_tabs { BrowserTab, css, open_tab }
 
 with test_tabs
 
@@ -51,4 +51,49 @@ test "she's told if she moves on from a price that couldn't be read" {
   expect tab.is_visible(
     "“9.200” isn't a price we can read, so we're using $14,000 for the heat pump."
   )
+}
+
+type Exit = enter | tab_key | other_screen | back | reload | hide | close
+
+// Types the panel's price in a browser of its own, and leaves the field in one of the ways that she
+// can.
+fn type_and_leave(text: Str, exit: Exit) -> BrowserTab {
+  tab = open_tab("/?screen=programs", browser: "{text} {exit.name}")
+  tab.click("Your home")
+  tab.click("Electrical panel")
+  tab.type("Price of the electrical panel", text)
+  match exit {
+    :enter => tab.press("enter")
+    :tab_key => tab.press("tab")
+    :other_screen => tab.click("Checklist")
+    :back => tab.back()
+    :reload => tab.reload()
+    :hide => tab.hide()
+    :close => tab.close()
+  }
+
+  tab
+}
+
+test "however she leaves a price's field, a good price is saved and no part of a bad one is" {
+  set_time_limit(5m)
+  for exit in Exit.all {
+    for (text, saved) in [("1234", "1,234"), ("12k", "2,800")] {
+      _ = type_and_leave(text, exit)
+      later = open_tab("/", browser: "{text} {exit.name}")
+      expect (exit, later.value("Price of the electrical panel")) == (exit, saved)
+    }
+  }
+}
+
+test "while the page stays open, a bad price is explained just once, wherever she is" {
+  set_time_limit(2m)
+  for exit in [Exit.enter, :tab_key, :other_screen, :back] {
+    tab = type_and_leave("12k", exit)
+    is_in_field = tab.is_visible("Enter $1 to $999,999. Until then we'll use $2,800.")
+    is_in_toast = tab.is_visible(
+      "“12k” isn't a price we can read, so we're using $2,800 for the electrical panel."
+    )
+    expect is_in_field != is_in_toast
+  }
 }
