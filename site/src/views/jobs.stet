@@ -1,4 +1,6 @@
 import icons { Icon }
+import widgets/toasts
+import ../navigation
 import ../rules/money { dollars, max_price, read_price }
 import ../rules/work { Job }
 import ../state
@@ -34,6 +36,7 @@ view JobTile(job: Job) {
 
 // A price is only taken once it's finished, so that "12k" can't leave a price of $12 behind.
 view PriceField(job: Job) {
+  var unfinished: Text? = none
   var refused: Text? = none
   live price = state.home.work.price(job)
 
@@ -44,7 +47,26 @@ view PriceField(job: Job) {
     @refused = none
   }
 
-  fn enter(text: Str) {
+  // The browser reports no change if the page or the field goes while she's typing.
+  task finish_on_leaving {
+    on_exit(() => leave())
+    loop {
+      await Window.wait_for(["visibilitychange", "pagehide"])
+      finish()
+    }
+  }
+
+  fn leave() {
+    finish()
+    if navigation.screen != :home and @refused is some(text) {
+      warning =
+        "“{text}” isn't a price we can read, so we're using {dollars(@price)} for the {job.noun}."
+      toasts.show(warning, kind: :warning, duration: 15s)
+    }
+  }
+
+  fn finish() {
+    text = @unfinished.take() else return
     if read_price(text) is some(entered) {
       state.set_price(job, entered)
       @refused = none
@@ -61,8 +83,10 @@ view PriceField(job: Job) {
       aria-label="Price of the {job.noun}"
       aria-describedby="price-note-{job.name}"
       aria-invalid={@refused is not none}
-      value={@refused else @price.with_commas()}
-      on.change={enter(value)}
+      value={@unfinished else @refused else @price.with_commas()}
+      on.input={@unfinished = value}
+      on.change={finish()}
+      on.blur={finish()}
     />
   </div>
   <small

@@ -97,3 +97,14 @@ test "while the page stays open, a bad price is explained just once, wherever sh
     expect is_in_field != is_in_toast
   }
 }
+
+test "a price that she typed back as it was doesn't undo a later one from another tab" {
+  (one, other) = (open_tab("/"), open_tab("/"))
+  one.click("Heat pump")
+  one.type("Price of the heat pump", "14,000")
+  one.click("Own")
+  other.type("Price of the heat pump", "9000")
+  other.click("House")
+  one.reload()
+  expect one.value("Price of the heat pump") == "9,000"
+}
