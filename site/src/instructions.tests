@@ -1,5 +1,6 @@
 import ./rules/answers { Answers }
 import ./rules/household { Household }
+import ./rules/model
 import ./rules/work { Work }
 
 test "a discount whose cap is used up isn't promised on the next invoice" {
@@ -10,4 +11,26 @@ test "a discount whose cap is used up isn't promised on the next invoice" {
 
   expect invoice(:water_heater, Group(household, [:clean_heat, :brightwater_instant]))
     == "You pay $2,450. Check that the invoice takes off $750 for Brightwater Instant Discount."
+}
+
+test "each invoice names just the discounts that lower it, and all add up to what's due" (
+  seed: u32,
+) {
+  // She's eligible for every discount, and none of them excludes another.
+  answers = Answers.of([:low_income, :before_1980, :certified, :brightwater])
+  work = model.random_household(seed).work
+  household = Household { answers, work }
+  discounts = household.programs(:eligible).filter(program => program.terms().payout == :discount)
+  group = Group(household, discounts)
+
+  var due = 0
+  for job in work.jobs() {
+    text = invoice(job, group)
+    lowering = group.firm_aid.payments.filter(payment => payment.job == job and payment.amount > 0)
+    expect Program.all.filter(program => text.contains(program.title()))
+      == lowering.map(payment => payment.program)
+    due += text.cut('.').0.replace("You pay $", "").replace(",", "").to_int() else panic("no price")
+  }
+
+  expect due == group.firm_aid.due_at_purchase()
 }
