@@ -40,7 +40,9 @@ pub fn detail(step: Step, group: Group, checklist: Checklist) -> Text {
 fn invoice(job: Job, group: Group) -> Text {
   price = group.household.work.cost(job)
   discounts = group.firm_aid.payments.filter(
-    payment => payment.job == job and payment.program.terms().payout == :discount
+    payment => payment.job == job
+      and payment.amount > 0
+      and payment.program.terms().payout == :discount
   )
   off = discounts.sum(payment => Int(payment.amount))
   if off == 0 { return "You pay {dollars(price)}." }
