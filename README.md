@@ -14,6 +14,16 @@ With Node 22.15 or later:
     stet test --thorough --scripts    # some tests need Chromium
     stet release                      # writes the site to site/dist
 
+## Open questions for the owner
+
+- **Should the totals drop aid whose approval came after the purchase?** The checklist warns that it may be lost, but the firm total counts it until she leaves the program out.
+- **Should a rival that she has gone for lock the steps that clash with it?** The checklist only warns. It can't warn of the Brightwater Instant Discount, which has no step to tick, so she could take that and then claim the Hot Water Rebate from another group.
+- **Should a new price reopen an approval?** It doesn't, so the total can rise above what an office approved.
+- **Should a total that rests on a typical price be called firm?** Only the first screen says which prices aren't her quotes.
+- **Should "Total if you qualify" be the most that she could get?** It keeps the group's firm programs, so it leaves out a larger possible one that excludes them. The checklist names those that buying would lose.
+- **Should her chosen group stay on offer when it falls out of the best three?** She gets the closest of the three, and a notice.
+- **Should the page say when saved data can't be read?** It starts empty, with no notice.
+
 ## The rules that it keeps
 
 These are proved of the code in site/src/rules, for every household, whenever that code returns an answer.
@@ -27,10 +37,14 @@ These are proved of the code in site/src/rules, for every household, whenever th
 | The firm total is just what the group's eligible programs pay, with nothing from a possible one. | group.stet |
 | No compatible choice of eligible programs pays more than the first group. Each runner-up pays no more than those before it, and clashes with each of them. | search.stet |
 | "Total if you qualify" can be reached. The open questions have answers that make all of a group's programs eligible. They then pay that total, and the first group pays at least as much. | best_case.stet |
+| Each possible program in a group raises its "Total if you qualify". | group.stet |
+| While a group with the firm programs that she chose is on offer, she keeps it. She's moved to one whose firm programs exclude an eligible program of her choice only if every group's do. | choice.stet |
 | A group's checklist has an application and an approval for each of its programs that needs one, even a possible one, all before the first purchase. It also has the papers that they ask for, and a claim for all aid but discounts. | group.stet, checklist.stet |
 | An application can't be ticked before its quotes and papers, an approval before its application, a purchase before every approval in its checklist, or a claim before its purchases and the claims that reduce it. | checklist.stet, progress.stet |
 | A step that waits for nothing more can be ticked, and the first step that isn't done is never locked. A tick or an untick leaves the other steps alone. | progress.stet |
 | A ticked step stays done until it's unticked, except that the quotes, and a program's steps, reopen for a job of theirs that wasn't planned at the tick. | progress.stet |
+| A ticked purchase counts as having skipped just those approvals in its checklist that cover its job, and that are missing for that job or were missing when it was ticked. | progress.stet |
+| A program's rivals that she has gone for are found, in whichever group she ticked them: each whose claim is done, and each eligible or possible one whose application is. | progress.stet |
 | The search always ends, and neither it nor the making of a checklist panics, given enough memory and stack, and that Stet's library works as it says. | search.stet, checklist.stet |
 
 The proofs stop in two places. They take the catalog as given, and they say nothing of what the page passes to these rules or draws from them. So these are only tested:
@@ -38,8 +52,10 @@ The proofs stop in two places. They take the catalog as given, and they say noth
 - The catalog's facts: who qualifies, what's paid, the paperwork and the exclusions. catalog.tests states each a second time, so a change has to be made in both. Those tables were written from the catalog, since the brief gives no figures.
 - Which runners-up are offered, and that a tie goes to fewer programs, against a separate plain model.
 - Which possible programs join a group, and the reason given for a program that's set aside.
+- Which group is closest when all of them exclude something that she chose, and when she's told that her group has changed.
+- That a rival which she hasn't gone for brings no warning, and what a step other than a purchase has skipped.
 - Waiting times, the order of claims by deadline, and that no step is listed twice.
-- Reading prices, saving, and all that the page shows, including that it shows the chosen group's totals and checklist.
+- Reading prices, saving, and all that the page shows, including that it shows the chosen group's totals, checklist and warnings.
 
 Saved data is checked at run time, as it's read. If it has a price that's out of range, or an answer to the wrong question, the page starts empty.
 
@@ -47,9 +63,12 @@ Saved data is checked at run time, as it's read. If it has a price that's out of
 
 - Programs pay in the catalog's order: discounts, plain rebates, rebates after other aid, and tax credits. "Other aid" is what earlier programs paid for the same job. Money is in whole dollars, rounded down, and a tax credit doesn't depend on the tax that's owed.
 - Groups are ranked by firm total, and then by fewest programs. A runner-up has to clash with every better group, so that it's a real alternative.
-- Possible programs join a group one at a time, the most valuable first, as long as one household could qualify for them all. So "Total if you qualify" can be reached, but may not be the highest possible. Answering ranks the groups afresh, so a better one may then replace it.
+- Possible programs join a group one at a time, the most valuable first, as long as one household could qualify for them all. Any that the others leave nothing to add is then dropped. So "Total if you qualify" can be reached, but may not be the highest possible.
+- Her first tick also counts as choosing a group. An answer or a price ranks the groups afresh, and her choice follows the one that cancels the fewest of its eligible programs, even if another now pays more. She's told if it lost a firm program, or gained one that it hadn't hoped for.
 - A possible program's approval also comes before the purchase, since buying first would lose it. "Go without" drops a program.
-- A tick counts in every group. Adding a job reopens the quotes and the approvals that cover it, but changing a price doesn't. If a purchase is ticked and an approval is later found to be missing, the checklist warns of that, and the totals don't change.
+- A tick counts in every group. Adding a job reopens the quotes and the approvals that cover it, but changing a price doesn't. If a purchase was ticked before an approval that covers its job, the checklist warns of that, even once the approval is ticked. Ticking the purchase again clears the warning.
+- A checklist warns of each program that excludes one that she has applied for or claimed. An application stops counting once its program is left out or ruled out, and a claim only when it's unticked.
+- A price is taken when she leaves its field, its screen or the page. If it can't be read, the last good one stands, and she's told so unless the page is closing.
 
 ## Stet's parts
 
