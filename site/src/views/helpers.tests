@@ -1,5 +1,5 @@
 // Steps that several page tests share.
-import test_tabs { BrowserTab, open_tab }
+import test_tabs { BrowserTab, css, open_tab }
 
 // An owner of an older, gas-heated house, who hasn't given her income. At typical prices, her attic
 // costs 2,400 and her heat pump 14,000.
@@ -19,4 +19,24 @@ pub fn open_older_house() -> BrowserTab {
 
 pub fn click_each(tab: BrowserTab, labels: [Str]) {
   for label in labels { tab.click(label) }
+}
+
+// Ticks each step that isn't done yet, from the top of the checklist down to this one.
+pub fn tick_through(tab: BrowserTab, last: Str) {
+  for step in tab.texts(css(".step")) {
+    if not tab.is_checked(step) { tab.click(step) }
+    if step == last { return }
+  }
+
+  panic("the checklist has no such step")
+}
+
+// Her groups are the Hot Water Rebate's 900, and the Instant Discount's 750.
+pub fn open_water_heater() -> BrowserTab {
+  tab = open_tab("/")
+  click_each(tab, [
+    "Heat pump water heater", "Own", "House", "2010 or later", "Outside Millbrook", "Electricity",
+    "Brightwater Electric", "Over $110,000", "Don't file", "Certified", "Compare",
+  ])
+  tab
 }
