@@ -1,6 +1,8 @@
 // What a ticked purchase does to her totals and her warnings.
 import test_tabs { BrowserTab, css, open_tab }
+import ../rules/catalog { Program }
 import ./helpers { click_each, open_water_heater, tick_through }
+import ./shopper { Shopper }
 
 with test_tabs
 
@@ -19,4 +21,31 @@ test "she's warned before she claims the rival of a discount that she took" {
 
   tab.click("Buy the water heater")
   expect tab.count(css(".clash")) == 0
+}
+
+test "whatever she does, each checklist warns of the rivals of every discount that she took" (
+  seed: u32,
+) {
+  set_time_limit(5m)
+  var shopper = Shopper(seed)
+  tab = shopper.open()
+  for _ in 0..3 { shopper.wander(tab) }
+
+  taken = shopper.purchases.values().flat_map(purchase => copy purchase.named)
+  for rank in 1..=tab.count(css("article")) {
+    members = tab.texts(css("#group-{rank} .program"))
+    tab.click(css("#group-{rank} footer button"))
+    for program in Program.all.filter(program => members.has(program.title())) {
+      warning =
+        tab.texts(css(".clash")).first_where(text => text.starts_with(program.title())) else ""
+      for rival in program.rivals() {
+        // A discount that needs approval can bring a warning by its application too.
+        if taken.has(rival) or rival == :brightwater_instant {
+          expect warning.contains(rival.title()) == taken.has(rival)
+        }
+      }
+    }
+
+    tab.click("Compare")
+  }
 }

@@ -1,0 +1,80 @@
+// Uses the page at random, and remembers what she did and read there, apart from what it saves.
+import json
+import random
+import test_tabs { BrowserTab, css, open_tab }
+import ../rules/answers { Answer }
+import ../rules/catalog { Program }
+import ../rules/household { Household }
+import ../rules/model
+import ../rules/work { Job }
+import ./helpers { click_each }
+
+// The discounts that a purchase's step named when she ticked it.
+pub data Purchase { named: List<Program> }
+
+pub data Shopper { dice: random.Rng, household: Household, purchases: Map<Job, Purchase> = Map() }
+
+// Half of the households can have the instant discount, which few would by chance.
+pub fn Shopper.new(seed: u32) -> Shopper {
+  var household = model.random_household(seed)
+  if seed % 2 == 0 {
+    household.answers.give(:brightwater)
+    household.answers.give(:certified)
+  }
+
+  Shopper { dice: random.stream(seed, 1), household }
+}
+
+pub fn Shopper.open(self) -> BrowserTab {
+  tab = open_tab("/?screen=compare")
+  tab.store(:local, "rebate-finder", `{"household":` + json.encode(@household) + "}")
+  tab
+}
+
+// Buys something and then changes her mind about something, starting and ending on Compare.
+pub fn Shopper.wander(edit self, tab: BrowserTab) {
+  groups = tab.count(css("article"))
+  if groups > 0 {
+    tab.click(css("#group-{1 + @dice.below(groups)} footer button"))
+    @buy(tab, @dice.choice(@household.work.jobs()) else panic("no work"))
+  }
+
+  job = Job.all[@dice.below(Job.all.size)]
+  match @dice.below(4) {
+    0 => if groups > 0 and @household.work.has(job) and @purchases.swap_remove(job) is not none {
+      tab.click("Buy the {job.noun}")
+    }
+    1 => {
+      @household.work.set_planned(job, not @household.work.has(job))
+      click_each(tab, ["Your home", job.label])
+    }
+    2 => {
+      program = Program.all[@dice.below(Program.all.size)]
+      if not @household.left_out.has(program) {
+        _ = @household.left_out.add(program)
+        click_each(tab, ["Programs", program.title(), "Leave it out of my groups"])
+      }
+    }
+    else => for answer in @dice.sample(Answer.all, 4) {
+      @household.answers.give(answer)
+      click_each(tab, ["Your home", answer.label])
+    }
+  }
+
+  tab.click("Compare")
+}
+
+fn Shopper.buy(edit self, tab: BrowserTab, job: Job) {
+  steps = tab.texts(css(".step"))
+  for step in steps {
+    if step.starts_with("Buy ") { break }
+    if not tab.is_checked(step) { tab.click(step) }
+  }
+
+  if @purchases.has(job) { return }
+  purchase = "Buy the {job.noun}"
+  invoice = tab.texts(css(".detail"))[steps.find(purchase) else panic("no purchase")]
+  tab.click(purchase)
+  @purchases[job] =
+    Purchase { named: Program.all.filter(program => invoice.contains(program.title())) }
+}
