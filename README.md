@@ -17,7 +17,6 @@ With Node 22.15 or later:
 ## Open questions for the owner
 
 - **Should the totals drop aid whose approval came after the purchase?** The checklist warns that it may be lost, but the firm total counts it until she leaves the program out.
-- **Should a rival that she has gone for lock the steps that clash with it?** The checklist only warns. It can't warn of the Brightwater Instant Discount, which has no step to tick, so she could take that and then claim the Hot Water Rebate from another group.
 - **Should a new price reopen an approval?** It doesn't, so the total can rise above what an office approved.
 - **Should a total that rests on a typical price be called firm?** Only the first screen says which prices aren't her quotes.
 - **Should "Total if you qualify" be the most that she could get?** It keeps the group's firm programs, so it leaves out a larger possible one that excludes them. The checklist names those that buying would lose.
@@ -44,7 +43,7 @@ These are proved of the code in site/src/rules, for every household, whenever th
 | A step that waits for nothing more can be ticked, and the first step that isn't done is never locked. A tick or an untick leaves the other steps alone. | progress.stet |
 | A ticked step stays done until it's unticked, except that the quotes, and a program's steps, reopen for a job of theirs that wasn't planned at the tick. | progress.stet |
 | A ticked purchase counts as having skipped just those approvals in its checklist that cover its job, and that are missing for that job or were missing when it was ticked. | progress.stet |
-| A program's rivals that she has gone for are found, in whichever group she ticked them: each whose claim is done, and each eligible or possible one whose application is. | progress.stet |
+| A program's rivals that she has gone for are found, in whichever group she ticked them: each whose claim is done, each discount that a ticked purchase's step named when she ticked it, and each eligible or possible one whose application is. | progress.stet |
 | The search always ends, and neither it nor the making of a checklist panics, given enough memory and stack, and that Stet's library works as it says. | search.stet, checklist.stet |
 
 The proofs stop in two places. They take the catalog as given, and they say nothing of what the page passes to these rules or draws from them. So these are only tested:
@@ -67,7 +66,7 @@ Saved data is checked at run time, as it's read. If it has a price that's out of
 - Her first tick also counts as choosing a group. An answer or a price ranks the groups afresh, and her choice follows the one that cancels the fewest of its eligible programs, even if another now pays more. She's told if it lost a firm program, or gained one that it hadn't hoped for.
 - A possible program's approval also comes before the purchase, since buying first would lose it. "Go without" drops a program.
 - A tick counts in every group. Adding a job reopens the quotes and the approvals that cover it, but changing a price doesn't. If a purchase was ticked before an approval that covers its job, the checklist warns of that, even once the approval is ticked. Ticking the purchase again clears the warning.
-- A checklist warns of each program that excludes one that she has applied for or claimed. An application stops counting once its program is left out or ruled out, and a claim only when it's unticked.
+- A checklist warns of each program that excludes one that she has applied for or claimed. It locks nothing. An application stops counting once its program is left out or ruled out, and a claim only when it's unticked. A discount that a purchase's step named when she ticked it counts as claimed, until she unticks that purchase.
 - A price is taken when she leaves its field, its screen or the page. If it can't be read, the last good one stands, and she's told so unless the page is closing.
 
 ## Stet's parts

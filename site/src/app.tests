@@ -77,7 +77,11 @@ test "whatever she has done in one group, the others warn of just the programs t
   for rank, group in groups {
     tab.click(css("#group-{rank + 1} footer button"))
     clashing = group.programs().filter(program => {
-      program.rivals().any(rival => done.has(:apply(rival)) or done.has(:collect(rival)))
+      program.rivals().any(rival => {
+        done.has(:apply(rival))
+          or done.has(:collect(rival))
+          or first.discounts.any(off => off.program == rival and done.has(:buy(off.job)))
+      })
     })
 
     warned = tab.texts(css(".clash")).map(text => "{text.cut_text(" can't be").0}")

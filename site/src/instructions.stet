@@ -32,18 +32,14 @@ pub fn detail(step: Step, group: Group, checklist: Checklist) -> Text {
     }
     :get_approval(program) =>
       "Allow {wording.weeks(schedule.approval_weeks(program))}, and get it in writing."
-    :buy(job) => invoice(job, group)
+    :buy(job) => invoice(job, checklist)
     :collect(program) => deadline(program) + aid_to_declare(program, group, checklist)
   }
 }
 
-fn invoice(job: Job, group: Group) -> Text {
-  price = group.household.work.cost(job)
-  discounts = group.firm_aid.payments.filter(
-    payment => payment.job == job
-      and payment.amount > 0
-      and payment.program.terms().payout == :discount
-  )
+fn invoice(job: Job, checklist: Checklist) -> Text {
+  price = checklist.work.cost(job)
+  discounts = checklist.discounts_on(job)
   off = discounts.sum(payment => Int(payment.amount))
   if off == 0 { return "You pay {dollars(price)}." }
 

@@ -9,7 +9,7 @@ test "a discount whose cap is used up isn't promised on the next invoice" {
     work: Work.of([(:heat_pump, 14_000), (:water_heater, 3_200)]),
   }
 
-  expect invoice(:water_heater, Group(household, [:clean_heat, :brightwater_instant]))
+  expect invoice(:water_heater, Group(household, [:clean_heat, :brightwater_instant]).checklist())
     == "You pay $2,450. Check that the invoice takes off $750 for Brightwater Instant Discount."
 }
 
@@ -25,7 +25,7 @@ test "each invoice names just the discounts that lower it, and all add up to wha
 
   var due = 0
   for job in work.jobs() {
-    text = invoice(job, group)
+    text = invoice(job, group.checklist())
     lowering = group.firm_aid.payments.filter(payment => payment.job == job and payment.amount > 0)
     expect Program.all.filter(program => text.contains(program.title()))
       == lowering.map(payment => payment.program)

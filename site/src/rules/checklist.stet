@@ -1,6 +1,7 @@
 // The steps for claiming a group, in an order that keeps each of its programs valid.
 import json { Json }
 import ./catalog { Program }
+import ./ledger { Payment }
 import ./schedule
 import ./terms { Paper }
 import ./work { Job, Work }
@@ -74,7 +75,12 @@ fn is_reduced_by(program: Program, earlier: Program, work: Work) -> Bool {
     and program.terms().jobs.any(job => work.has(job) and earlier.covers(job))
 }
 
-pub type Checklist { pub readonly work: Work, pub readonly steps: List<Step> }
+pub type Checklist {
+  pub readonly work: Work,
+  pub readonly steps: List<Step>,
+  // What she's told to look for on her invoices, each in the step that buys its job.
+  pub readonly discounts: List<Payment>,
+}
   // No step comes before one that it waits for.
   claim every i, step in @steps {
     every j, other in @steps {
@@ -101,9 +107,9 @@ pub type Checklist { pub readonly work: Work, pub readonly steps: List<Step> }
   // The page draws the steps stage by stage, which mustn't change their order.
   claim every i in 1..@steps.size { Int(@steps[i - 1].stage()) <= Int(@steps[i].stage()) }
 
-pub fn Checklist.new(work: Work, programs: [Program]) -> Checklist {
+pub fn Checklist.new(work: Work, programs: [Program], discounts: [Payment] = []) -> Checklist {
   claim never panics
-  claim identical(result.work, work)
+  claim identical(result.work, work) and result.discounts == discounts
   claim every program: Program {
     result.steps.has(:get_approval(program))
       == (programs.has(program) and program.terms().approval_weeks is not none)
@@ -121,7 +127,12 @@ pub fn Checklist.new(work: Work, programs: [Program]) -> Checklist {
   }
 
   needed = every_step().filter(step => step.is_needed(work, programs))
-  Checklist { work, steps: needed.sorted_by(step => (Int(step.stage()), step.place_in_stage())) }
+  steps = needed.sorted_by(step => (Int(step.stage()), step.place_in_stage()))
+  Checklist { work, steps, discounts }
+}
+
+pub fn Checklist.discounts_on(self, job: Job) -> List<Payment> {
+  @discounts.filter(payment => payment.job == job)
 }
 
 fn every_step() -> List<Step> {

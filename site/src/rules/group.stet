@@ -3,7 +3,7 @@ import ./answers { Question }
 import ./catalog { Program }
 import ./checklist { Checklist }
 import ./household { Household, allows }
-import ./ledger { Ledger, aid_in, is_total_aid }
+import ./ledger { Ledger, Payment, aid_in, is_total_aid }
 
 pub type Group {
   pub readonly household: Household,
@@ -180,5 +180,16 @@ pub fn Group.checklist(self) -> Checklist {
     }
   }
 
-  Checklist(@household.work, @programs())
+  // Her invoices name just the firm discounts that lower them.
+  claim every payment: Payment {
+    result.discounts.has(payment)
+      == (@firm_aid.payments.has(payment)
+        and payment.amount > 0
+        and payment.program.terms().payout == :discount)
+  }
+
+  discounts = @firm_aid.payments.filter(
+    payment => payment.amount > 0 and payment.program.terms().payout == :discount
+  )
+  Checklist(@household.work, @programs(), discounts)
 }

@@ -10,6 +10,8 @@ pub type Progress {
   ticks: Map<Step, List<Job>> = Map(),
   // The programs that had approved each job when its purchase was last ticked.
   approved_in_time: Map<Job, List<Program>> = Map(),
+  // The discounts that each purchase's step named when it was last ticked.
+  discounts_named: Map<Job, List<Program>> = Map(),
 }
 
 pub Progress is Json
@@ -28,6 +30,11 @@ spec fn Progress.is_ticked_for(self, step: Step, job: Job) -> Bool {
 // Whether the job was bought without this program's approval. Older saves have no record of that.
 spec fn Progress.was_bought_without(self, program: Program, job: Job) -> Bool {
   @approved_in_time.get(job) is some(programs) and not programs.has(program)
+}
+
+// Whether the purchase is ticked, and its step named this discount when she ticked it.
+spec fn Progress.took_discount(self, program: Program, job: Job) -> Bool {
+  @ticks.has(:buy(job)) and @discounts_named.get(job) is some(programs) and programs.has(program)
 }
 
 pub fn Progress.is_done(self, step: Step, work: Work) -> Bool {
@@ -130,13 +137,15 @@ fn is_for(step: Step, job: Job) -> Bool {
 }
 
 // The programs that exclude this one, and that she has claimed or applied for, in any group. An
-// application lapses if she leaves its program out, or an answer rules it out. A claim doesn't.
+// application lapses if its program is left out or ruled out. A claim doesn't, and a discount that
+// she took counts as one.
 pub fn Progress.rivals_taken(self, program: Program, household: Household) -> List<Program> {
   claim every rival in result { program.excludes(rival) }
 
   // The harm to avoid is that she's sent, unwarned, to claim two programs that cancel each other.
   claim every rival: Program {
     is_taken = @is_done(:collect(rival), household.work)
+      or (any job: Job { @took_discount(rival, job) })
       or (@is_done(:apply(rival), household.work)
         and household.status(rival) is :eligible | :possible)
     if is_taken and rival.excludes(program) { result.has(rival) }
@@ -145,8 +154,14 @@ pub fn Progress.rivals_taken(self, program: Program, household: Household) -> Li
   program.rivals().filter(rival => {
     has_applied = @ticks.has(:apply(rival)) or @ticks.has(:get_approval(rival))
     has_lapsed = household.left_out.has(rival) or household.status(rival) == :not_eligible
-    @ticks.has(:collect(rival)) or (has_applied and not has_lapsed)
+    @ticks.has(:collect(rival)) or @has_discount_from(rival) or (has_applied and not has_lapsed)
   })
+}
+
+fn Progress.has_discount_from(self, program: Program) -> Bool {
+  claim result == any job: Job { @took_discount(program, job) }
+
+  @discounts_named.any((job, programs) => @ticks.has(:buy(job)) and programs.has(program))
 }
 
 // This does nothing while the step is still waiting for another, or if it isn't in the checklist.
@@ -178,11 +193,27 @@ pub fn Progress.tick(edit self, step: Step, checklist: Checklist) {
     }
   }
 
+  // It also records the discounts that its step named, and she has then taken just those.
+  claim every job: Job {
+    every program: Program {
+      @took_discount(program, job)
+        == if is_unlocked and step == :buy(job) {
+          any payment in checklist.discounts { payment.job == job and payment.program == program }
+        } else {
+          before.took_discount(program, job)
+        }
+    }
+  }
+
   // The harm to avoid is that she's led to take a step too soon, and loses aid by it.
   claim if is_too_soon(before, step, checklist) { identical(self, before) }
 
   if not checklist.steps.has(step) or not @blockers(step, checklist).is_empty() { return }
-  if step is :buy(job) { @approved_in_time[job] = @approvers_of(job) }
+  if step is :buy(job) {
+    @approved_in_time[job] = @approvers_of(job)
+    @discounts_named[job] = discounts_named_in(checklist, job)
+  }
+
   @ticks[step] = checklist.work.jobs()
 }
 
@@ -192,6 +223,15 @@ fn Progress.approvers_of(self, job: Job) -> List<Program> {
   }
 
   Program.all.filter(program => @ticks.get(:get_approval(program)) is some(jobs) and jobs.has(job))
+}
+
+fn discounts_named_in(checklist: Checklist, job: Job) -> List<Program> {
+  claim every program: Program {
+    result.has(program)
+      == any payment in checklist.discounts { payment.job == job and payment.program == program }
+  }
+
+  Program.all.filter(program => checklist.discounts_on(job).any(off => off.program == program))
 }
 
 // This is stated without `waits_for`, so that a slip there can't hide in it.
@@ -218,6 +258,7 @@ pub fn Progress.untick(edit self, step: Step) {
   }
 
   claim identical(@approved_in_time, old @approved_in_time)
+  claim identical(@discounts_named, old @discounts_named)
 
   _ = @ticks.swap_remove(step)
 }

@@ -6,6 +6,9 @@ import ./shopper { Shopper }
 
 with test_tabs
 
+// Each takes over a second.
+const shoppers = 32
+
 test "she's warned before she claims the rival of a discount that she took" {
   tab = open_water_heater()
   expect tab.texts(css("article .figure")) == ["$900", "$750"]
@@ -23,11 +26,9 @@ test "she's warned before she claims the rival of a discount that she took" {
   expect tab.count(css(".clash")) == 0
 }
 
-test "whatever she does, each checklist warns of the rivals of every discount that she took" (
-  seed: u32,
-) {
+test "whatever she does, each checklist warns of the rivals of every discount that she took" {
   set_time_limit(5m)
-  var shopper = Shopper(seed)
+  var shopper = Shopper(u32(each(0..shoppers)))
   tab = shopper.open()
   for _ in 0..3 { shopper.wander(tab) }
 

@@ -75,6 +75,7 @@ fn Shopper.buy(edit self, tab: BrowserTab, job: Job) {
   purchase = "Buy the {job.noun}"
   invoice = tab.texts(css(".detail"))[steps.find(purchase) else panic("no purchase")]
   tab.click(purchase)
-  @purchases[job] =
-    Purchase { named: Program.all.filter(program => invoice.contains(program.title())) }
+  @purchases[job] = Purchase {
+    named: Program.all.filter(program => invoice.contains(program.title())),
+  }
 }
