@@ -9,6 +9,96 @@ with test_tabs
 // Each takes over a second.
 const shoppers = 32
 
+// The family says that it earns too much for most aid, buys in Group 1, and corrects its income.
+fn open_corrected(last_purchase: Str, income: Str) -> BrowserTab {
+  tab = open_tab("/")
+  click_each(tab, ["Try an example", "A family in an older house", "Over $110,000", "Checklist"])
+  tick_through(tab, last_purchase)
+  click_each(tab, ["Your home", income, "Compare"])
+  tab
+}
+
+fn ruled_out_by_purchases(tab: BrowserTab) -> List<Text> {
+  tab.click("Programs")
+  reasons = tab.texts(css(".reason"))
+  var titles = List<Text>()
+  for row, title in tab.texts(css(".program")) {
+    if reasons[row] == "Ruled out because the work was bought first" { titles.push(title) }
+  }
+
+  titles.sorted()
+}
+
+test "a corrected answer brings no aid that had to be approved before her purchases" {
+  tab = open_corrected("Buy the heat pump", "Under $50,000")
+  if each(false, true) { tab.reload() }
+  expect tab.texts(css("article .figure")) == ["$10,160"]
+  expect tab.texts(css(".running-total strong")) == ["$10,160"]
+
+  tab.click("Checklist")
+  expect tab.is_visible("Claim Older Home Retrofit Grant") and tab.is_visible("You pay $2,600.")
+  expect tab.count(css(".caution, .out-of-order, .not-counted")) == 0
+
+  // Others that she bought without, such as the Warm Seniors Fund, are ruled out by an answer.
+  expect ruled_out_by_purchases(tab) == [
+    "Brightwater Instant Discount",
+    "Clean Heat Assist",
+    "Gas Saver Rebate",
+    "Millbrook Top-Up",
+    "State Heat Pump Rebate",
+    "State Insulation Rebate",
+    "Weatherization Grant",
+  ]
+}
+
+test "a program that has lost one job pays for the others, and later ones see that job as unpaid" {
+  tab = open_corrected("Buy the attic insulation", "$50,000 to $110,000")
+  expect tab.texts(css("article .figure")) == ["$10,712", "$10,384", "$10,363"]
+  expect tab.texts(css("#group-1 .firm li")).has("Millbrook Top-Up $715")
+
+  // Each job has the Retrofit Grant, the Top-Up and a credit. The heat pump has two rebates first.
+  expect tab.texts(css(".amount"))
+    == ["$910", "$0", "$507", "$280", "$52", "$140", "$1,600", "$1,200", "$3,570", "$663", "$1,790"]
+  expect tab.texts(css(".working"))[1..3]
+    == ["Not counted, because the work was bought first", "30% of the $1,690 still unpaid"]
+
+  tab.click("Checklist")
+  expect tab.texts(css(".not-counted")) == [
+    "Aid from Millbrook Top-Up isn't counted for the attic insulation, since it was bought first.",
+  ]
+  expect tab.count(css(".out-of-order")) == 0
+}
+
+test "a later approval doesn't bring the aid back, and unticking the purchase does" {
+  tab = open_corrected("Buy the attic insulation", "$50,000 to $110,000")
+  click_each(tab, [
+    "Checklist",
+    "Get a proof of income letter",
+    "Apply for Millbrook Top-Up",
+    "Get approval for Millbrook Top-Up",
+  ])
+  expect tab.texts(css(".figure")) == ["$10,712"] and tab.count(css(".not-counted")) == 1
+
+  for is_bought in [false, true] {
+    tab.click("Buy the attic insulation")
+    expect tab.is_checked("Buy the attic insulation") == is_bought
+    expect tab.texts(css(".figure")) == ["$10,830"] and tab.count(css(".not-counted")) == 0
+  }
+}
+
+test "a purchase loses the discount that its step didn't name, and can be unticked with no aid left" {
+  tab = open_water_heater()
+  click_each(tab, ["Checklist", "Get written quotes", "Buy the water heater", "Compare"])
+  expect tab.texts(css("article .figure")) == ["$900"]
+  expect ruled_out_by_purchases(tab) == ["Brightwater Instant Discount"]
+
+  click_each(tab, ["Brightwater Hot Water Rebate", "Leave it out of my groups", "Checklist"])
+  expect tab.is_visible("No program is left for this work")
+  expect tab.is_checked("Buy the water heater")
+  click_each(tab, ["Buy the water heater", "Compare"])
+  expect tab.texts(css("article .figure")) == ["$750"]
+}
+
 test "she's warned before she claims the rival of a discount that she took" {
   tab = open_water_heater()
   expect tab.texts(css("article .figure")) == ["$900", "$750"]
