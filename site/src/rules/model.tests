@@ -29,6 +29,23 @@ pub fn random_household(seed: u32) -> Household {
   household
 }
 
+// What a job had when she ticked its purchase.
+pub data Purchase { approved: List<Program>, named: List<Program> }
+
+// The jobs that each program pays nothing for.
+pub fn lost_by(purchases: Map<Job, Purchase>) -> List<(Program, Job)> {
+  var lost = List<(Program, Job)>()
+  for job, purchase in purchases {
+    for program in Program.all {
+      is_unapproved = program.terms().approval_weeks is not none and not purchase.approved.has(program)
+      is_unnamed = program == :brightwater_instant and not purchase.named.has(program)
+      if is_unapproved or is_unnamed { lost.push((program, job)) }
+    }
+  }
+
+  lost
+}
+
 // Every set of programs that she could claim together.
 fn choices(household: Household) -> List<List<Program>> {
   given = Question.all.filter_map(question => household.answers.to(question))
@@ -54,8 +71,8 @@ pub fn best_total(household: Household) -> Int {
 
 // The firm programs of the three groups to offer. After the best choice, each is the best that
 // clashes with those before it, and that gains by each member and would gain by no other.
-pub fn offers(household: Household) -> List<List<Program>> {
-  totals = Map.of(choices(household), chosen => (copy chosen, total(household.work, chosen)))
+pub fn offers(household: Household, lost: [(Program, Job)] = []) -> List<List<Program>> {
+  totals = Map.of(choices(household), chosen => (copy chosen, total(household.work, chosen, lost)))
   var offered = List<List<Program>>()
   for chosen in totals.keys().sorted_by(chosen => (-totals[chosen], chosen.size)) {
     if offered.size == 3 { break }
@@ -82,7 +99,7 @@ fn qualifies(given: [Answer], program: Program) -> Bool {
   given.count(answer => accepts.has(answer)) == Set.of(accepts.map(answer => answer.question)).size
 }
 
-pub fn total(work: Work, programs: [Program]) -> Int {
+pub fn total(work: Work, programs: [Program], lost: [(Program, Job)] = []) -> Int {
   var unpaid = Job.all.map(job => Int(work.cost(job)))
   var pools = Pool.all.map(pool => Int(pool.cap))
   var sum = 0
@@ -92,6 +109,7 @@ pub fn total(work: Work, programs: [Program]) -> Int {
     if terms.pool is some(pool) { budget = min(budget, pools[Int(pool)]) }
 
     for job in terms.jobs {
+      if lost.has((program, job)) { continue }
       wanted = match terms.formula {
         :flat(amount) => Int(amount)
         :of_price(percent) => Int(work.cost(job)) * percent / 100

@@ -1,6 +1,8 @@
 // What a ticked purchase does to her totals and her warnings.
 import test_tabs { BrowserTab, css, open_tab }
 import ../rules/catalog { Program }
+import ../rules/model
+import ../rules/money { dollars }
 import ./helpers { click_each, open_water_heater, tick_through }
 import ./shopper { Shopper }
 
@@ -97,6 +99,20 @@ test "a purchase loses the discount that its step didn't name, and can be untick
   expect tab.is_checked("Buy the water heater")
   click_each(tab, ["Buy the water heater", "Compare"])
   expect tab.texts(css("article .figure")) == ["$750"]
+}
+
+test "whatever she does, the totals are the model's, without the aid that her purchases have lost" {
+  set_time_limit(5m)
+  var shopper = Shopper(u32(each(0..shoppers)))
+  tab = shopper.open()
+  for _ in 0..3 {
+    shopper.wander(tab)
+    lost = model.lost_by(shopper.purchases)
+    totals = model.offers(shopper.household, lost)
+      .map(firm => dollars(model.total(shopper.household.work, firm, lost)))
+    has_no_aid = tab.count(css(".empty")) == 1
+    expect totals == if has_no_aid { ["$0"] } else { tab.texts(css("article .figure")) }
+  }
 }
 
 test "she's warned before she claims the rival of a discount that she took" {

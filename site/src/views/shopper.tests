@@ -5,14 +5,16 @@ import test_tabs { BrowserTab, css, open_tab }
 import ../rules/answers { Answer }
 import ../rules/catalog { Program }
 import ../rules/household { Household }
-import ../rules/model
+import ../rules/model { Purchase }
 import ../rules/work { Job }
 import ./helpers { click_each }
 
-// The discounts that a purchase's step named when she ticked it.
-pub data Purchase { named: List<Program> }
-
-pub data Shopper { dice: random.Rng, household: Household, purchases: Map<Job, Purchase> = Map() }
+pub data Shopper {
+  dice: random.Rng,
+  household: Household,
+  approved_jobs: Map<Program, List<Job>> = Map(),
+  purchases: Map<Job, Purchase> = Map(),
+}
 
 // Half of the households can have the instant discount, which few would by chance.
 pub fn Shopper.new(seed: u32) -> Shopper {
@@ -68,14 +70,18 @@ fn Shopper.buy(edit self, tab: BrowserTab, job: Job) {
   steps = tab.texts(css(".step"))
   for step in steps {
     if step.starts_with("Buy ") { break }
-    if not tab.is_checked(step) { tab.click(step) }
+    if tab.is_checked(step) { continue }
+    tab.click(step)
+    for program in Program.all.filter(program => step == "Get approval for {program.title()}") {
+      @approved_jobs[program] = @household.work.jobs()
+    }
   }
 
   if @purchases.has(job) { return }
   purchase = "Buy the {job.noun}"
   invoice = tab.texts(css(".detail"))[steps.find(purchase) else panic("no purchase")]
   tab.click(purchase)
-  @purchases[job] = Purchase {
-    named: Program.all.filter(program => invoice.contains(program.title())),
-  }
+  approved = @approved_jobs.keys().filter(program => @approved_jobs[program].has(job))
+  named = Program.all.filter(program => invoice.contains(program.title()))
+  @purchases[job] = Purchase { approved, named }
 }
