@@ -16,7 +16,6 @@ With Node 22.15 or later:
 
 ## Open questions for the owner
 
-- **Should the totals drop aid whose approval came after the purchase?** The checklist warns that it may be lost, but the firm total counts it until she leaves the program out.
 - **Should a new price reopen an approval?** It doesn't, so the total can rise above what an office approved.
 - **Should a total that rests on a typical price be called firm?** Only the first screen says which prices aren't her quotes.
 - **Should "Total if you qualify" be the most that she could get?** It keeps the group's firm programs, so it leaves out a larger possible one that excludes them. The checklist names those that buying would lose.
@@ -31,8 +30,9 @@ These are proved of the code in site/src/rules, for every household, whenever th
 |-|-|
 | Programs that the catalog says exclude each other are never in one group, even as possibilities. | group.stet |
 | Combined aid never exceeds the cost of a job or of all the work, a program's cap, or a shared cap. | ledger.stet |
-| Each program pays once for each planned job that it covers, in the catalog's order. It pays its whole offer, or as much as those limits leave room for. A rebate after other aid is its share of what earlier programs left unpaid for that job. | ledger.stet |
-| A program that covers a planned job, and isn't left out, is eligible exactly when all of its questions have answers that it accepts. If no answer rules it out but one is missing, it's possible. | household.stet |
+| Each program pays once for each planned job that it covers, in the catalog's order. It pays nothing for a job that it has lost, and otherwise its whole offer, or as much as those limits leave room for. A rebate after other aid is its share of what earlier programs left unpaid for that job. | ledger.stet |
+| Ticking a purchase records which programs had approved its job, and which discounts its step named. While it's ticked, the job is lost to just those programs that needed one of these and didn't have it, and no later tick changes that. No total counts their aid for it. A saved purchase loses nothing by a record that it lacks. | progress.stet, ledger.stet |
+| A program that covers a planned job which it hasn't lost, and isn't left out, is eligible exactly when all of its questions have answers that it accepts. If no answer rules it out but one is missing, it's possible. No other program is in a group. | household.stet |
 | The firm total is just what the group's eligible programs pay, with nothing from a possible one. | group.stet |
 | No compatible choice of eligible programs pays more than the first group. Each runner-up pays no more than those before it, and clashes with each of them. | search.stet |
 | "Total if you qualify" can be reached. The open questions have answers that make all of a group's programs eligible. They then pay that total, and the first group pays at least as much. | best_case.stet |
@@ -42,7 +42,7 @@ These are proved of the code in site/src/rules, for every household, whenever th
 | An application can't be ticked before its quotes and papers, an approval before its application, a purchase before every approval in its checklist, or a claim before its purchases and the claims that reduce it. | checklist.stet, progress.stet |
 | A step that waits for nothing more can be ticked, and the first step that isn't done is never locked. A tick or an untick leaves the other steps alone. | progress.stet |
 | A ticked step stays done until it's unticked, except that the quotes, and a program's steps, reopen for a job of theirs that wasn't planned at the tick. | progress.stet |
-| A ticked purchase counts as having skipped just those approvals in its checklist that cover its job, and that are missing for that job or were missing when it was ticked. | progress.stet |
+| A ticked purchase counts as having skipped just those approvals in its checklist that cover its job and are missing for it, unless the job is lost to that program already. | progress.stet |
 | A program's rivals that she has gone for are found, in whichever group she ticked them: each whose claim is done, each discount that a ticked purchase's step named when she ticked it, and each eligible or possible one whose application is. | progress.stet |
 | The search always ends, and neither it nor the making of a checklist panics, given enough memory and stack, and that Stet's library works as it says. | search.stet, checklist.stet |
 
@@ -65,7 +65,10 @@ Saved data is checked at run time, as it's read. If it has a price that's out of
 - Possible programs join a group one at a time, the most valuable first, as long as one household could qualify for them all. Any that the others leave nothing to add is then dropped. So "Total if you qualify" can be reached, but may not be the highest possible.
 - Her first tick also counts as choosing a group. An answer or a price ranks the groups afresh, and her choice follows the one that cancels the fewest of its eligible programs, even if another now pays more. She's told if it lost a firm program, or gained one that it hadn't hoped for.
 - A possible program's approval also comes before the purchase, since buying first would lose it. "Go without" drops a program.
-- A tick counts in every group. Adding a job reopens the quotes and the approvals that cover it, but changing a price doesn't. If a purchase was ticked before an approval that covers its job, the checklist warns of that, even once the approval is ticked. Ticking the purchase again clears the warning.
+- A tick counts in every group. Adding a job reopens the quotes and the approvals that cover it, but changing a price doesn't.
+- While a purchase is ticked, a program that needs approval pays nothing for that job unless it had approved it by then, and the Brightwater Instant Discount nothing unless the step named it. The program still pays for its other jobs, and the purchase's step says what her group doesn't count. One that has lost all of its planned jobs is ruled out. Unticking the purchase brings the aid back.
+- If she unticks an approval that came in time, or an old save has no record of when it came, its aid is still counted, and the purchase's step says that it may be lost.
+- A ticked purchase that no checklist has, because no aid is left or its job is out of the plan, is listed under "Already bought", where she can untick it.
 - A checklist warns of each program that excludes one that she has applied for or claimed. It locks nothing. An application stops counting once its program is left out or ruled out, and a claim only when it's unticked. A discount that a purchase's step named when she ticked it counts as claimed, until she unticks that purchase.
 - A price is taken when she leaves its field, its screen or the page. If it can't be read, the last good one stands, and she's told so unless the page is closing.
 

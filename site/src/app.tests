@@ -74,7 +74,7 @@ test "whatever she has done in one group, the others warn of just the programs t
   saved = `{"household":` + json.encode(household) + `,"progress":` + json.encode(progress) + "}"
   tab.store(:local, "rebate-finder", saved)
 
-  for rank, group in groups {
+  for rank, group in search.best_groups(progress.after_purchases(household)) {
     tab.click(css("#group-{rank + 1} footer button"))
     clashing = group.programs().filter(program => {
       program.rivals().any(rival => {

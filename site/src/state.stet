@@ -30,7 +30,7 @@ fn Saved.choose(edit self, group: Group) {
 
 live store = storage.slot("rebate-finder", Saved {})
 
-pub live home = @store.value.household
+pub live home = @ticks.after_purchases(@store.value.household)
 pub live has_work = not @home.work.jobs().is_empty()
 pub live groups = search.best_groups(@home)
 pub live has_aid = not @groups[0].programs().is_empty()
@@ -88,3 +88,6 @@ pub fn set_done(step: Step, is_done: Bool) {
     if is_done { saved.progress.tick(step, shown) } else { saved.progress.untick(step) }
   })
 }
+
+// This is for a purchase that's in no checklist, so it leaves her choice alone.
+pub fn untick_purchase(job: Job) { @store.change(saved => saved.progress.untick(:buy(job))) }

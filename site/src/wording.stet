@@ -37,6 +37,7 @@ pub fn working(payment: Payment, work: Work) -> Text {
 
   match payment.limit {
     none => formula
+    some(:bought_first) => "Not counted, because the work was bought first"
     some(:cost_of_job) => "{formula}, cut to what's left of the cost"
     some(:own_cap) => "{formula}, cut by its {dollars(terms.cap)} cap"
     some(:shared_cap(pool)) =>
@@ -51,8 +52,11 @@ pub fn reason(household: Household, program: Program) -> Text {
     :eligible => "No approval needed"
     :possible => "Depends on {topics(household.open_questions(program))}"
     :left_out => "Open it to bring it back"
-    :not_eligible =>
-      "Ruled out by {topics(Question.all.filter(question => household.misses(program, question)))}"
+    :not_eligible => {
+      missed = Question.all.filter(question => household.misses(program, question))
+      if missed.is_empty() { return "Ruled out because the work was bought first" }
+      "Ruled out by {topics(missed)}"
+    }
     :other_work => "Covers {job_names(program.terms().jobs)}"
   }
 }

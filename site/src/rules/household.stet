@@ -37,13 +37,21 @@ pub fn Household.status(self, program: Program) -> Status {
     if @answers.to(wanted.question) is some(given) { accepts.has(given) }
   }
 
-  spec is_wanted = not @left_out.has(program) and any job in program.terms().jobs { @work.has(job) }
+  spec has_job = any job in program.terms().jobs {
+    @work.has(job) and not @work.has_lost(program, job)
+  }
+
+  spec is_wanted = has_job and not @left_out.has(program)
   claim (result == :eligible) == (is_wanted and fits and is_answered)
   claim (result == :possible) == (is_wanted and fits and not is_answered)
 
   terms = program.terms()
   if not terms.jobs.any(job => @work.has(job)) { return :other_work }
   if terms.accepts.any(wanted => @misses(program, wanted.question)) { return :not_eligible }
+  if terms.jobs.all(job => not @work.has(job) or @work.has_lost(program, job)) {
+    return :not_eligible
+  }
+
   if @left_out.has(program) { return :left_out }
   if terms.accepts.any(wanted => @answers.to(wanted.question) is none) { return :possible }
   :eligible

@@ -37,3 +37,14 @@ test "a program that's left out is neither eligible nor waiting on a question" {
   expect household.status(:coop_heat) == :left_out
   expect household.waiting_on(:supplier) == [:brightwater_instant, :brightwater_heat_pump]
 }
+
+test "a program is ruled out once it has lost every planned job, even if it's left out" {
+  var household = Household { work: Work.of([(:attic, 2_000), (:sealing, 800)]) }
+  household.work.set_lost(:attic, [:state_insulation])
+  expect household.status(:state_insulation) == :possible
+
+  household.work.set_lost(:sealing, [:state_insulation])
+  expect household.status(:state_insulation) == :not_eligible
+  _ = household.left_out.add(:state_insulation)
+  expect household.status(:state_insulation) == :not_eligible
+}

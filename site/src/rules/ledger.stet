@@ -5,7 +5,7 @@ import ./terms { Formula, Payout, Pool }
 import ./work { Job, Work }
 
 // What held a payment below its program's offer.
-pub type Limit = cost_of_job | own_cap | shared_cap(Pool)
+pub type Limit = bought_first | cost_of_job | own_cap | shared_cap(Pool)
 
 pub data Payment {
   program: Program,
@@ -20,7 +20,12 @@ pub type Ledger { pub readonly work: Work, pub readonly payments: List<Payment> 
   claim every job: Job { aid_for(@payments, job) <= @work.cost(job) }
   claim every program: Program { aid_by(@payments, program) <= program.terms().cap }
   claim every pool: Pool { aid_from(@payments, pool) <= pool.cap }
-  // Each payment is its program's whole offer, or as much of that as those limits leave room for.
+  // A program only pays for a job that it covers, and pays nothing if the purchase has lost it.
+  claim every payment in @payments { payment.program.terms().jobs.has(payment.job) }
+  claim every payment in @payments {
+    if @work.has_lost(payment.program, payment.job) { payment.amount == 0 }
+  }
+  // Any other payment is its program's whole offer, or as much of it as the limits leave room for.
   claim every at, payment in @payments { is_due(payment, @payments[..at], @work) }
 
 // This works a payment out afresh from the terms, so don't share any of it with `Ledger.pay`.
@@ -36,16 +41,17 @@ spec fn is_due(payment: Payment, earlier: [Payment], work: Work) -> Bool {
 
   own_room = terms.cap - aid_by(earlier, payment.program)
   shared_room = if terms.pool is some(pool) { pool.cap - aid_from(earlier, pool) } else { own_room }
+  is_lost = work.has_lost(payment.program, payment.job)
   is_explained = match payment.limit {
     none => payment.amount == offer
+    some(:bought_first) => is_lost
     some(:cost_of_job) => payment.amount == unpaid < offer
     some(:own_cap) => payment.amount == own_room < offer
     some(:shared_cap(pool)) => terms.pool == pool and payment.amount == shared_room < offer
   }
 
-  payment.amount == min(min(offer, unpaid), min(own_room, shared_room))
-    and payment.unpaid == unpaid
-    and is_explained
+  due = if is_lost { 0 } else { min(min(offer, unpaid), min(own_room, shared_room)) }
+  payment.amount == due and payment.unpaid == unpaid and is_explained
 }
 
 // Whether these programs, and no others, have paid in the catalog's order, once for each planned
@@ -118,11 +124,14 @@ pub fn Ledger.new(work: Work, programs: [Program]) -> Ledger {
 }
 
 fn Ledger.pay(edit self, program: Program, job: Job) {
+  proved require program.terms().jobs.has(job)
+
   terms = program.terms()
   unpaid = Dollars(@work.cost(job) - @paid_for(job))
   offer = offer_of(terms.formula, @work.cost(job), unpaid)
 
   var payment = Payment { program, job, unpaid, amount: offer, limit: none }
+  if @work.has_lost(program, job) { payment.hold_to(0, :bought_first) }
   payment.hold_to(unpaid, :cost_of_job)
   payment.hold_to(terms.cap - @paid_by(program), :own_cap)
   if terms.pool is some(pool) {

@@ -61,3 +61,12 @@ test "any programs, listed in any order, pay what the model does" (
   expect Ledger(work, programs).total()
     == model.total(work, Program.all.filter(program => programs.has(program)))
 }
+
+test "a lost job uses none of its program's own cap, nor of a shared one" {
+  var work = Work.of([(:attic, 5_000), (:walls, 5_000), (:panel, 2_000), (:heat_pump, 12_000)])
+  work.set_lost(:attic, [:state_insulation])
+  work.set_lost(:heat_pump, [:state_heat_pump])
+  ledger = Ledger(work, [:state_heat_pump, :state_insulation, :state_wiring])
+  expect ledger.payments.map(payment => (Int(payment.amount), payment.limit))
+    == [(0, Limit.bought_first), (0, Limit.bought_first), (2_000, none), (800, none)]
+}

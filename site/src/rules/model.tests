@@ -37,13 +37,33 @@ pub fn lost_by(purchases: Map<Job, Purchase>) -> List<(Program, Job)> {
   var lost = List<(Program, Job)>()
   for job, purchase in purchases {
     for program in Program.all {
-      is_unapproved = program.terms().approval_weeks is not none and not purchase.approved.has(program)
+      is_unapproved =
+        program.terms().approval_weeks is not none and not purchase.approved.has(program)
       is_unnamed = program == :brightwater_instant and not purchase.named.has(program)
       if is_unapproved or is_unnamed { lost.push((program, job)) }
     }
   }
 
   lost
+}
+
+// About half of the jobs are bought, each with about half of the approvals and discounts.
+pub fn random_losses(seed: u32) -> List<(Program, Job)> {
+  var dice = random.stream(seed, 2), purchases = Map<Job, Purchase>()
+  for job in dice.sample(Job.all, 1 + dice.below(5)) {
+    had = dice.sample(Program.all, Program.all.size / 2)
+    purchases[job] = Purchase { approved: had, named: had }
+  }
+
+  lost_by(purchases)
+}
+
+pub fn having_lost(take household: Household, lost: [(Program, Job)]) -> Household {
+  for job in Job.all {
+    household.work.set_lost(job, Program.all.filter(program => lost.has((program, job))))
+  }
+
+  household
 }
 
 // Every set of programs that she could claim together.

@@ -3,6 +3,7 @@ import json { Json }
 import ./catalog { Program }
 import ./checklist { Checklist, Step }
 import ./household { Household }
+import ./ledger { Ledger }
 import ./work { Job, Work }
 
 pub type Progress {
@@ -35,6 +36,75 @@ spec fn Progress.was_bought_without(self, program: Program, job: Job) -> Bool {
 // Whether the purchase is ticked, and its step named this discount when she ticked it.
 spec fn Progress.took_discount(self, program: Program, job: Job) -> Bool {
   @ticks.has(:buy(job)) and @discounts_named.get(job) is some(programs) and programs.has(program)
+}
+
+pub fn Progress.is_bought(self, job: Job) -> Bool { @ticks.has(:buy(job)) }
+
+// Her household as it stands, with the aid that her ticked purchases have lost.
+pub fn Progress.after_purchases(self, household: Household) -> Household {
+  claim identical(result.answers, household.answers)
+    and identical(result.left_out, household.left_out)
+  claim every job: Job {
+    result.work.has(job) == household.work.has(job)
+      and result.work.price(job) == household.work.price(job)
+      and result.work.is_quoted(job) == household.work.is_quoted(job)
+  }
+
+  claim every job: Job {
+    every program: Program { result.work.has_lost(program, job) == @is_lost(program, job) }
+  }
+
+  var work = household.work
+  for at, job in Job.all {
+    invariant every earlier in Job.all[..at] {
+      every program: Program {
+        work.has_lost(program, earlier) == @is_lost(program, earlier)
+      }
+    }
+
+    work.set_lost(job, Program.all.filter(program => @is_lost(program, job)))
+  }
+
+  Household { ..household, work }
+}
+
+// Nothing is lost for want of a record, which older saves don't have.
+fn Progress.is_lost(self, program: Program, job: Job) -> Bool {
+  claim if not @ticks.has(:buy(job)) or not program.terms().jobs.has(job) {
+    not result
+  } else if program.terms().approval_weeks is not none {
+    result == @was_bought_without(program, job)
+  } else if program == :brightwater_instant {
+    result == (@discounts_named.has(job) and not @took_discount(program, job))
+  } else {
+    not result
+  }
+
+  if not @is_bought(job) or not program.covers(job) { return false }
+  if program.needs_approval() {
+    return @approved_in_time.get(job) is some(approved) and not approved.has(program)
+  }
+
+  program.terms().payout == :discount
+    and @discounts_named.get(job) is some(named)
+    and not named.has(program)
+}
+
+// The harm to avoid is that she counts on aid for a job that she bought without the approval or the
+// discount that it needed. This holds of every ledger for her work, and so of every total.
+pub proof fn no_total_counts_lost_aid(progress: Progress, entered: Household, aid: Ledger) {
+  require identical(aid.work, progress.after_purchases(entered).work)
+
+  claim every payment in aid.payments {
+    (program, job) = (payment.program, payment.job)
+    if payment.amount > 0 and progress.is_bought(job) {
+      if program.terms().approval_weeks is not none {
+        not progress.was_bought_without(program, job)
+      } else if program.terms().payout == :discount and progress.discounts_named.has(job) {
+        progress.took_discount(program, job)
+      }
+    }
+  }
 }
 
 pub fn Progress.is_done(self, step: Step, work: Work) -> Bool {
@@ -93,7 +163,7 @@ pub fn Progress.blockers(self, step: Step, checklist: Checklist) -> List<Step> {
 pub fn Progress.skipped(self, step: Step, checklist: Checklist) -> List<Step> {
   claim every other in result { step.waits_for(other, checklist.work) }
 
-  // A purchase puts at risk just those programs that pay for its job, and hadn't approved that job.
+  // A purchase puts at risk just those programs that are counted for its job, with no approval now.
   claim if step is :buy(job) and checklist.steps.has(step) {
     every program: Program {
       approval = Step.get_approval(program)
@@ -101,7 +171,8 @@ pub fn Progress.skipped(self, step: Step, checklist: Checklist) -> List<Step> {
         == (@ticks.has(step)
           and checklist.steps.has(approval)
           and program.terms().jobs.has(job)
-          and (@was_bought_without(program, job) or not @is_ticked_for(approval, job)))
+          and not @is_lost(program, job)
+          and not @is_ticked_for(approval, job))
     }
   }
 
@@ -110,15 +181,12 @@ pub fn Progress.skipped(self, step: Step, checklist: Checklist) -> List<Step> {
   jobs = work.jobs().filter(job => is_for(step, job))
   checklist.steps.filter(other => {
     step.waits_for(other, work)
-      and jobs.any(job => @is_missing_for(other, job) or @came_late_for(other, job))
+      and jobs.any(job => @is_missing_for(other, job) and not @is_too_late_for(other, job))
   })
 }
 
-fn Progress.came_late_for(self, step: Step, job: Job) -> Bool {
-  step is :get_approval(program)
-    and program.covers(job)
-    and @approved_in_time.get(job) is some(programs)
-    and not programs.has(program)
+fn Progress.is_too_late_for(self, step: Step, job: Job) -> Bool {
+  step is :get_approval(program) and @is_lost(program, job)
 }
 
 fn Progress.is_missing_for(self, step: Step, job: Job) -> Bool {
@@ -161,7 +229,7 @@ pub fn Progress.rivals_taken(self, program: Program, household: Household) -> Li
 fn Progress.has_discount_from(self, program: Program) -> Bool {
   claim result == any job: Job { @took_discount(program, job) }
 
-  @discounts_named.any((job, programs) => @ticks.has(:buy(job)) and programs.has(program))
+  @discounts_named.any((job, programs) => @is_bought(job) and programs.has(program))
 }
 
 // This does nothing while the step is still waiting for another, or if it isn't in the checklist.
@@ -181,11 +249,12 @@ pub fn Progress.tick(edit self, step: Step, checklist: Checklist) {
     other == step or @ticks.get(other) == before.ticks.get(other)
   }
 
-  // A purchase records the approvals that it lacked, and no other tick can hide that.
+  // A purchase records the approvals that it lacked, and no tick changes that while it's ticked.
+  spec is_new = is_unlocked and not before.ticks.has(step)
   claim every job: Job {
     every program: Program {
       @was_bought_without(program, job)
-        == if is_unlocked and step == :buy(job) {
+        == if is_new and step == :buy(job) {
           not before.is_ticked_for(:get_approval(program), job)
         } else {
           before.was_bought_without(program, job)
@@ -197,7 +266,7 @@ pub fn Progress.tick(edit self, step: Step, checklist: Checklist) {
   claim every job: Job {
     every program: Program {
       @took_discount(program, job)
-        == if is_unlocked and step == :buy(job) {
+        == if is_new and step == :buy(job) {
           any payment in checklist.discounts { payment.job == job and payment.program == program }
         } else {
           before.took_discount(program, job)
@@ -205,11 +274,18 @@ pub fn Progress.tick(edit self, step: Step, checklist: Checklist) {
     }
   }
 
+  claim if is_new and step is :buy(job) { @discounts_named.has(job) }
+  claim every job: Job {
+    every program: Program {
+      if before.is_bought(job) { @is_lost(program, job) == before.is_lost(program, job) }
+    }
+  }
+
   // The harm to avoid is that she's led to take a step too soon, and loses aid by it.
   claim if is_too_soon(before, step, checklist) { identical(self, before) }
 
   if not checklist.steps.has(step) or not @blockers(step, checklist).is_empty() { return }
-  if step is :buy(job) {
+  if step is :buy(job) and not @is_bought(job) {
     @approved_in_time[job] = @approvers_of(job)
     @discounts_named[job] = discounts_named_in(checklist, job)
   }

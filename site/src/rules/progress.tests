@@ -89,7 +89,7 @@ test "a step that's taken back was skipped by each later one that needed it" {
   }
 }
 
-test "a purchase has skipped just the approvals for its job that were ticked after it" (
+test "a purchase loses just the programs for its job whose approvals were ticked after it" (
   work: Work,
   in_time: List<Program>,
   late: List<Program>,
@@ -104,10 +104,11 @@ test "a purchase has skipped just the approvals for its job that were ticked aft
     progress.tick(step, checklist)
   }
 
+  bought = progress.after_purchases(Household { work }).work
   for job in work.jobs() {
-    expected = checklist.steps.filter(
-      step => step is :get_approval(program) and program.covers(job) and not in_time.has(program)
-    )
-    expect progress.skipped(:buy(job), checklist) == expected
+    asked = (in_time + late).filter(program => program.needs_approval() and program.covers(job))
+    expect asked.filter(program => bought.has_lost(program, job))
+      == asked.filter(program => not in_time.has(program))
+    expect progress.skipped(:buy(job), checklist) == []
   }
 }

@@ -66,3 +66,19 @@ test "the groups agree with a model that tries everything" (seed: u32) {
     }
   }
 }
+
+test "after purchases, the groups agree with the model, and have no program that lost every job" (
+  seed: u32,
+) {
+  (before, lost) = (model.random_household(seed), model.random_losses(seed))
+  groups = best_groups(model.having_lost(before, lost))
+  expect groups.map(group => copy group.firm) == model.offers(before, lost)
+
+  for group in groups {
+    expect group.firm_total() == model.total(before.work, group.firm, lost)
+    expect group.hoped_total() == model.total(before.work, group.programs(), lost)
+    for program in group.programs() {
+      expect before.work.jobs().any(job => program.covers(job) and not lost.has((program, job)))
+    }
+  }
+}

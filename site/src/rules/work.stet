@@ -1,5 +1,6 @@
-// The work that a household plans, and what each job costs.
+// The work that a household plans, what each job costs, and the aid that buying it has lost.
 import json { Json }
+import ./catalog { Program }
 import ./money { Dollars, Price }
 
 pub table Job  | label: Str               | noun: Str          | typical_price: Price {
@@ -12,9 +13,14 @@ pub table Job  | label: Str               | noun: Str          | typical_price: 
 }
 
 // A job keeps its price while it's out of the plan, in case it's put back.
-pub type Work { planned: Set<Job> = Set(), prices: Map<Job, Price> = Map() }
+pub type Work {
+  planned: Set<Job> = Set(),
+  prices: Map<Job, Price> = Map(),
+  // The programs that pay nothing for each job. This follows from her ticks, so it isn't saved.
+  lost: Map<Job, List<Program>> = Map(),
+}
 
-pub Work is Json
+pub Work is Json { skip lost }
 
 pub fn Work.of(quotes: [(Job, Price)]) -> Work {
   var work = Work {}
@@ -53,6 +59,18 @@ pub fn Work.total_cost(self) -> Int {
   claim result == Job.all.sum(job => if @has(job) { Int(@price(job)) } else { 0 })
 
   Job.all.sum(job => Int(@cost(job)))
+}
+
+pub fn Work.has_lost(self, program: Program, job: Job) -> Bool {
+  @lost.get(job) is some(programs) and programs.has(program)
+}
+
+pub fn Work.set_lost(edit self, job: Job, programs: [Program]) {
+  claim every program: Program { @has_lost(program, job) == programs.has(program) }
+  claim every other: Job { other == job or @lost.get(other) == (old @lost).get(other) }
+  claim identical(@planned, old @planned) and identical(@prices, old @prices)
+
+  @lost[job] = programs
 }
 
 pub fn Work.set_planned(edit self, job: Job, is_planned: Bool) {

@@ -7,11 +7,12 @@ import ../rules/money { dollars }
 import ../state
 import ../wording
 import ./no_aid { NoAid }
+import ./purchases { UnlistedPurchases }
 import ./step_row { StepRow }
 
 pub view Plan() {
   if not state.has_aid {
-    <NoAid/>
+    <div class="sections"><NoAid/><UnlistedPurchases/></div>
     return
   }
 
@@ -36,6 +37,7 @@ pub view Plan() {
           }
         </ol>
       </section>
+      <UnlistedPurchases/>
     </div>
     <Summary/>
   </div>

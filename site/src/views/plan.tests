@@ -73,24 +73,23 @@ test "an approval unlocks the purchase, and taking it back afterward is flagged"
     css(".out-of-order"),
     "Done before “Get approval for State Insulation Rebate”.",
   )
+  expect tab.texts(css(".figure")) == ["$960"]
 }
 
-test "an approval that comes after the purchase doesn't clear the warning" {
+test "she isn't sent for an approval that would come after her only purchase" {
   tab = open_approved()
+  click_each(tab, ["Buy the attic insulation", "Your home", "Gas", "Checklist"])
+  tab.reload()
+  expect not tab.is_visible("Apply for Gas Saver Rebate") and tab.texts(css(".figure")) == ["$960"]
+
+  // If she hadn't really bought yet, she can get it and tick the purchase again.
   click_each(tab, [
     "Buy the attic insulation",
-    "Your home",
-    "Gas",
-    "Checklist",
     "Apply for Gas Saver Rebate",
     "Get approval for Gas Saver Rebate",
+    "Buy the attic insulation",
   ])
-  tab.reload()
-  expect tab.count(css(".out-of-order")) == 1
-  expect tab.has_text(css(".out-of-order"), "“Get approval for Gas Saver Rebate”.")
-
-  // If she hadn't really bought yet, she can tick the purchase again.
-  click_each(tab, ["Buy the attic insulation", "Buy the attic insulation"])
+  expect tab.texts(css(".figure")) == ["$2,160"]
   expect tab.is_checked("Buy the attic insulation") and tab.count(css(".out-of-order")) == 0
 }
 
@@ -104,6 +103,11 @@ test "a purchase that was saved with no record of its approvals isn't called ear
   tab.store(:local, "rebate-finder", saved.replace(record, ""))
   tab.reload()
   expect tab.is_checked("Buy the attic insulation") and tab.count(css(".out-of-order")) == 0
+
+  // Nor does it lose any aid, though she's warned of an approval that she hasn't got.
+  click_each(tab, ["Your home", "Gas", "Checklist"])
+  expect tab.texts(css(".figure")) == ["$2,160"]
+  expect tab.has_text(css(".out-of-order"), "“Get approval for Gas Saver Rebate”.")
 }
 
 test "an approval doesn't cover a job that's added later" {

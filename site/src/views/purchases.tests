@@ -101,6 +101,53 @@ test "a purchase loses the discount that its step didn't name, and can be untick
   expect tab.texts(css("article .figure")) == ["$750"]
 }
 
+test "a purchase counts, and can be unticked, while its job is out of the plan" {
+  tab = open_water_heater()
+  click_each(tab, ["Choose Group 2", "Get written quotes", "Buy the water heater"])
+  expect not tab.is_visible("Already bought")
+
+  click_each(tab, [
+    "Your home",
+    "Heat pump water heater",
+    "Heat pump",
+    "Cold-climate",
+    "Compare",
+    "Choose Group 1",
+  ])
+  expect tab.has_text(
+    css(".clash"),
+    "Cold-Climate Rebate can't be combined with Brightwater Instant",
+  )
+  expect tab.is_visible("Already bought")
+  tab.click("Buy the water heater")
+  expect tab.count(css(".clash")) == 0 and not tab.is_visible("Already bought")
+}
+
+test "a purchase that was saved with no record of its discounts neither loses nor claims one" {
+  tab = open_water_heater()
+  click_each(tab, ["Choose Group 2", "Get written quotes", "Buy the water heater", "Compare"])
+  saved = tab.stored(:local, "rebate-finder") else panic("nothing is saved")
+  record = `,"discounts_named":[["water_heater",["brightwater_instant"]]]`
+  expect saved.contains(record) and not saved.contains("lost")
+
+  tab.store(:local, "rebate-finder", saved.replace(record, ""))
+  tab.reload()
+  expect tab.texts(css("article .figure")) == ["$900", "$750"]
+  tab.click("Choose Group 1")
+  expect tab.is_checked("Buy the water heater") and tab.count(css(".clash")) == 0
+}
+
+test "ticking a purchase that another tab has just ticked doesn't change what it had" {
+  tab = open_water_heater()
+  click_each(tab, ["Choose Group 2", "Get written quotes", "Buy the water heater"])
+  with_discount = tab.stored(:local, "rebate-finder")
+  click_each(tab, ["Buy the water heater", "Compare", "Choose Group 1"])
+  tab.store(:local, "rebate-finder", with_discount, is_heard: false)
+
+  tab.click("Buy the water heater")
+  expect tab.is_checked("Buy the water heater") and tab.count(css(".clash")) == 1
+}
+
 test "whatever she does, the totals are the model's, without the aid that her purchases have lost" {
   set_time_limit(5m)
   var shopper = Shopper(u32(each(0..shoppers)))

@@ -4,4 +4,4 @@ label { display: grid; grid-template-columns: 1.75rem auto; align-items: center;
 .step { font-size: 1rem; font-weight: 600; color: var(--foreground) }
 .done .step { color: var(--muted-foreground); text-decoration: line-through }
 small { margin-inline-start: 1.75rem; color: var(--muted-foreground) }
-.out-of-order, .redo { color: var(--destructive) }
+.out-of-order, .not-counted, .redo { color: var(--destructive) }

@@ -1,6 +1,7 @@
 import icons { Icon }
 import ../instructions
 import ../rules/checklist { Step }
+import ../rules/work { Job }
 import ../state
 import ../wording
 import ./program_sheet
@@ -46,12 +47,23 @@ pub view StepRow(step: Step) {
         "Done before {titles}. That aid may be lost, so ask the office."
       </small>
     }
+    if step is :buy(job) { <NotCounted job={job}/> }
     if not @added.is_empty() {
       <small class="redo">
         "You did this before adding the {wording.job_names(@added)}, so it needs doing again."
       </small>
     }
   </li>
+}
+
+view NotCounted(job: Job) {
+  lost = state.chosen.programs().filter(program => state.home.work.has_lost(program, job))
+
+  if not lost.is_empty() {
+    <small class="not-counted" role="alert">
+      "Aid from {wording.titles(lost)} isn't counted for the {job.noun}, since it was bought first."
+    </small>
+  }
 }
 
 fn is_only_possible(step: Step) -> Bool {
