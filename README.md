@@ -17,7 +17,6 @@ With Node 22.15 or later:
 ## Open questions for the owner
 
 - **Should a new price reopen an approval?** It doesn't, so the total can rise above what an office approved.
-- **Should a total that rests on a typical price be called firm?** Only the first screen says which prices aren't her quotes.
 - **Should "Total if you qualify" be the most that she could get?** It keeps the group's firm programs, so it leaves out a larger possible one that excludes them. The checklist names those that buying would lose.
 - **Should her chosen group stay on offer when it falls out of the best three?** She gets the closest of the three, and a notice.
 - **Should the page say when saved data can't be read?** It starts empty, with no notice.
@@ -70,6 +69,7 @@ Saved data is checked at run time, as it's read. If it has a price that's out of
 - If she unticks an approval that came in time, or an old save has no record of when it came, its aid is still counted, and the purchase's step says that it may be lost.
 - A ticked purchase that no checklist has, because no aid is left or its job is out of the plan, is listed under "Already bought", where she can untick it.
 - A checklist warns of each program that excludes one that she has applied for or claimed. It locks nothing. An application stops counting once its program is left out or ruled out, and a claim only when it's unticked. A discount that a purchase's step named when she ticked it counts as claimed, until she unticks that purchase.
+- A total that rests on a typical price is still called firm. Compare and the checklist, printed too, name those jobs beside the totals, and say that her quotes may change the figures.
 - A price is taken when she leaves its field, its screen or the page. If it can't be read, the last good one stands, and she's told so unless the page is closing.
 
 ## Stet's parts

@@ -48,6 +48,12 @@ pub fn Work.price(self, job: Job) -> Price {
 
 pub fn Work.is_quoted(self, job: Job) -> Bool { @prices.has(job) }
 
+pub fn Work.unquoted_jobs(self) -> List<Job> {
+  claim every job: Job { result.has(job) == (@has(job) and not @is_quoted(job)) }
+
+  @jobs().filter(job => not @is_quoted(job))
+}
+
 // A job that isn't planned costs nothing, so it can't draw any aid.
 pub fn Work.cost(self, job: Job) -> Dollars {
   claim if @jobs().has(job) { result == @price(job) } else { result == 0 }

@@ -5,6 +5,7 @@ import ./breakdown { Breakdown }
 import ./group_card { GroupCard }
 import ./no_aid { NoAid }
 import ./question { QuestionField }
+import ./typical_prices { TypicalPrices }
 
 pub view Compare() {
   if not state.has_aid {
@@ -27,6 +28,7 @@ pub view Compare() {
           </p>
         }
       </hgroup>
+      <TypicalPrices/>
       <div class="groups">
         for rank, group in state.groups key rank { <GroupCard group={group} rank={rank}/> }
         <WorthAnswering/>

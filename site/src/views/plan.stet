@@ -9,6 +9,7 @@ import ../wording
 import ./no_aid { NoAid }
 import ./purchases { UnlistedPurchases }
 import ./step_row { StepRow }
+import ./typical_prices { TypicalPrices }
 
 pub view Plan() {
   if not state.has_aid {
@@ -87,6 +88,7 @@ view Summary() {
       <strong class="figure">{dollars(state.chosen.firm_total())}</strong>
       " of {dollars(state.home.work.total_cost())}"
     </div>
+    <TypicalPrices/>
     <div>
       <progress aria-label="Steps done" value={done} max={steps.size}></progress>
       <small class="done-count muted">"{done} of {steps.size} steps done"</small>
