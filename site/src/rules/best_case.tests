@@ -26,3 +26,14 @@ test "she isn't given a hope that needs both suppliers" {
   expect best_case(group).answers.to(:supplier) == Answer.coop
   expect best_groups(best_case(group))[0].firm_total() == 1_200
 }
+
+test "the answers for the most aid give just that firm total, however much is open" (
+  seed: u32,
+  open: List<Question>,
+) {
+  var household = model.having_lost(model.random_household(seed), model.random_losses(seed))
+  for question in open { household.answers.withdraw(question) }
+
+  most = most_aid(household)
+  expect best_groups(answered_for(household, most.programs))[0].firm_total() == most.total
+}

@@ -125,7 +125,7 @@ pub fn can_join(program: Program, members: [Program]) -> Bool {
 }
 
 // Nobody is a customer of both suppliers, so their rebates mustn't be added up as one hope.
-fn could_all_qualify(programs: [Program]) -> Bool {
+pub fn could_all_qualify(programs: [Program]) -> Bool {
   claim result == have_answers_in_common(programs)
 
   Question.all.all(question => {

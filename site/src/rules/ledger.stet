@@ -69,6 +69,48 @@ pub spec fn is_total_aid(total: Int, work: Work, programs: [Program]) -> Bool {
   }
 }
 
+// The same programs always pay the same total, however they're listed.
+pub proof fn total_aid_is_settled(work: Work, programs: [Program], same: [Program]) {
+  require every program: Program { programs.has(program) == same.has(program) }
+
+  claim every total: Int {
+    every again: Int {
+      if is_total_aid(total, work, programs) and is_total_aid(again, work, same) { total == again }
+    }
+  }
+
+  prove every one: Ledger {
+    every other: Ledger {
+      if identical(one.work, other.work) and one.is_paid_by(programs) and other.is_paid_by(same) {
+        aid_in(one.payments) == aid_in(other.payments)
+      }
+    }
+  } by {
+    if identical(one.work, other.work) and one.is_paid_by(programs) and other.is_paid_by(same) {
+      pay_alike(one, other, one.payments.size)
+    }
+  }
+}
+
+proof fn pay_alike(one: Ledger, other: Ledger, count: Int) {
+  require identical(one.work, other.work)
+    and turns_taken(one.payments) == turns_taken(other.payments)
+  require 0 <= count <= one.payments.size
+
+  spec ours = one.payments[..count]
+  spec theirs = other.payments[..count]
+  claim aid_in(ours) == aid_in(theirs)
+  claim every job: Job { aid_for(ours, job) == aid_for(theirs, job) }
+  claim every program: Program { aid_by(ours, program) == aid_by(theirs, program) }
+  claim every pool: Pool { aid_from(ours, pool) == aid_from(theirs, pool) }
+
+  if count > 0 {
+    pay_alike(one, other, count - 1)
+    prove turns_taken(one.payments)[count - 1] == turns_taken(other.payments)[count - 1]
+    prove one.payments[count - 1].amount == other.payments[count - 1].amount
+  }
+}
+
 spec fn turns_taken(payments: [Payment]) -> [(Program, Job)] {
   payments.map(payment => (payment.program, payment.job))
 }

@@ -85,8 +85,22 @@ fn choices(household: Household) -> List<List<Program>> {
   all
 }
 
-pub fn best_total(household: Household) -> Int {
-  choices(household).map(chosen => total(household.work, chosen)).max() else 0
+pub fn best_total(household: Household, lost: [(Program, Job)] = []) -> Int {
+  choices(household).map(chosen => total(household.work, chosen, lost)).max() else 0
+}
+
+// The best total that any answers to her open questions would give.
+pub fn most(household: Household, lost: [(Program, Job)] = []) -> Int {
+  open = Question.all.first_where(question => household.answers.to(question) is none)
+    else return best_total(household, lost)
+  open.choices()
+      .map(answer => {
+        var later = copy household
+        later.answers.give(answer)
+        most(later, lost)
+      })
+      .max()
+    else panic("a question has no answers")
 }
 
 // The firm programs of the three groups to offer. After the best choice, each is the best that

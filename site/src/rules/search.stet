@@ -82,28 +82,39 @@ fn ranked_candidates(household: Household) -> List<Candidate> {
     }
   }
 
-  sets = compatible_sets(household.programs(:eligible))
+  sets = compatible_sets(household.programs(:eligible), (_, _) => true)
   candidates =
     sets.map(programs => Candidate { programs: copy programs, total: household.aid_from(programs) })
   candidates.sorted_by(candidate => (-candidate.total, candidate.programs.size))
 }
 
 // Every set is tried, and not just the largest ones, because one more program can use up a shared
-// cap and so lower the total.
-fn compatible_sets(programs: [Program]) -> List<List<Program>> {
+// cap and so lower the total. `is_worth_trying` lets the caller skip all those with some pair.
+pub fn compatible_sets(
+  programs: [Program],
+  is_worth_trying: fn(Program, Program) -> Bool,
+) -> List<List<Program>> {
   claim every set in result {
     are_compatible(set) and every member in set { programs.has(member) }
   }
 
   claim every choice: List<Program> {
-    if are_compatible(choice) {
+    has_worthy_pairs = every one in choice {
+      every other in choice { is_worth_trying(one, other) }
+    }
+
+    if are_compatible(choice) and has_worthy_pairs {
       any set in result { set == among(programs, choice) }
     }
   }
 
   last = programs.last() else return [[]]
-  without = compatible_sets(programs[..programs.size - 1])
-  with_last = without.filter(set => can_join(last, set)).map(set => plus(set, last))
+  earlier = programs[..programs.size - 1]
+  barred = earlier.filter(other => not is_worth_trying(other, last))
+  without = compatible_sets(earlier, is_worth_trying)
+  with_last = without
+    .filter(set => can_join(last, set) and barred.all(other => not set.has(other)))
+    .map(set => plus(set, last))
   without + with_last
 }
 
