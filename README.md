@@ -14,13 +14,6 @@ With Node 22.15 or later:
     stet test --thorough --scripts    # some tests need Chromium
     stet release                      # writes the site to site/dist
 
-## Open questions for the owner
-
-- **Should a new price reopen an approval?** It doesn't, so the total can rise above what an office approved.
-- **Should "Total if you qualify" be the most that she could get?** It keeps the group's firm programs, so it leaves out a larger possible one that excludes them. The checklist names those that buying would lose.
-- **Should her chosen group stay on offer when it falls out of the best three?** She gets the closest of the three, and a notice.
-- **Should the page say when saved data can't be read?** It starts empty, with no notice.
-
 ## The rules that it keeps
 
 These are proved of the code in site/src/rules, for every household, whenever that code returns an answer.
@@ -35,6 +28,7 @@ These are proved of the code in site/src/rules, for every household, whenever th
 | The firm total is just what the group's eligible programs pay, with nothing from a possible one. | group.stet |
 | No compatible choice of eligible programs pays more than the first group. Each runner-up pays no more than those before it, and clashes with each of them. | search.stet |
 | "Total if you qualify" can be reached. The open questions have answers that make all of a group's programs eligible. They then pay that total, and the first group pays at least as much. | best_case.stet |
+| Some answers to her open questions give the "up to" figure as the best firm total, and none give more. Her prices, purchases and left-out programs stay as they are. | most_aid.stet, best_case.stet |
 | Each possible program in a group raises its "Total if you qualify". | group.stet |
 | While a group with the firm programs that she chose is on offer, she keeps it. She's moved to one whose firm programs exclude an eligible program of her choice only if every group's do. | choice.stet |
 | A group's checklist has an application and an approval for each of its programs that needs one, even a possible one, all before the first purchase. It also has the papers that they ask for, and a claim for all aid but discounts. | group.stet, checklist.stet |
@@ -60,17 +54,18 @@ Saved data is checked at run time, as it's read. If it has a price that's out of
 ## Decisions where the brief is silent
 
 - Programs pay in the catalog's order: discounts, plain rebates, rebates after other aid, and tax credits. "Other aid" is what earlier programs paid for the same job. Money is in whole dollars, rounded down, and a tax credit doesn't depend on the tax that's owed.
-- Groups are ranked by firm total, and then by fewest programs. A runner-up has to clash with every better group, so that it's a real alternative.
-- Possible programs join a group one at a time, the most valuable first, as long as one household could qualify for them all. Any that the others leave nothing to add is then dropped. So "Total if you qualify" can be reached, but may not be the highest possible.
+- Groups are ranked by firm total, and then by fewest programs. A runner-up has to clash with every better group, so that it's a real alternative. Three groups at most are offered, so if hers falls out of them, she gets the closest one and a notice.
+- Possible programs join a group one at a time, the most valuable first, as long as one household could qualify for them all. Any that the others leave nothing to add is then dropped. So "Total if you qualify" can be reached, but may not be the highest possible. Compare gives the highest beside the questions worth answering, as "you could get up to", while it's above the best firm total.
 - Her first tick also counts as choosing a group. An answer or a price ranks the groups afresh, and her choice follows the one that cancels the fewest of its eligible programs, even if another now pays more. She's told if it lost a firm program, or gained one that it hadn't hoped for.
 - A possible program's approval also comes before the purchase, since buying first would lose it. "Go without" drops a program.
-- A tick counts in every group. Adding a job reopens the quotes and the approvals that cover it, but changing a price doesn't.
+- A tick counts in every group. An approval is for a job, so adding a job reopens the quotes and the approvals that cover it, and a new price doesn't.
 - While a purchase is ticked, a program that needs approval pays nothing for that job unless it had approved it by then, and the Brightwater Instant Discount nothing unless the step named it. The program still pays for its other jobs, and the purchase's step says what her group doesn't count. One that has lost all of its planned jobs is ruled out. Unticking the purchase brings the aid back.
 - If she unticks an approval that came in time, or an old save has no record of when it came, its aid is still counted, and the purchase's step says that it may be lost.
 - A ticked purchase that no checklist has, because no aid is left or its job is out of the plan, is listed under "Already bought", where she can untick it.
 - A checklist warns of each program that excludes one that she has applied for or claimed. It locks nothing. An application stops counting once its program is left out or ruled out, and a claim only when it's unticked. A discount that a purchase's step named when she ticked it counts as claimed, until she unticks that purchase.
 - A total that rests on a typical price is still called firm. Compare and the checklist, printed too, name those jobs beside the totals, and say that her quotes may change the figures.
 - A price is taken when she leaves its field, its screen or the page. If it can't be read, the last good one stands, and she's told so unless the page is closing.
+- Saved data that can't be read starts the page empty, with no notice.
 
 ## Stet's parts
 

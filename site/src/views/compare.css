@@ -7,3 +7,5 @@
   aside:nth-child(2) { grid-area: 1 / 2 / span 5 / -1 }
   aside:nth-child(3) { grid-area: 1 / 3 / span 5 / -1 }
 }
+
+.up-to { font-weight: 600 }

@@ -1,4 +1,6 @@
 // The best few groups, side by side.
+import ../rules/money { dollars }
+import ../rules/most_aid { most_aid }
 import ../state
 import ../wording
 import ./breakdown { Breakdown }
@@ -63,6 +65,15 @@ view Arithmetic() {
 // The questions are picked once, so that one doesn't vanish from under her as she answers it.
 view WorthAnswering() {
   var questions = state.home.questions_by_stake()
+  live most = most_aid(state.home).total
+
+  // There may be none at first, until a program is brought back or another tab drops an answer.
+  task pick_once_there_are_some {
+    run while @questions.is_empty()
+    restart on state.home
+
+    @questions = state.home.questions_by_stake()
+  }
 
   if not @questions.is_empty() {
     <aside class="box screen-only" aria-label="Worth answering">
@@ -70,6 +81,11 @@ view WorthAnswering() {
         <h3>"Worth answering"</h3>
         <p>"The most aid hangs on these, and an answer could change your groups."</p>
       </hgroup>
+      if @most > state.groups[0].firm_total() {
+        <p class="up-to is-possible">
+          "Depending on your answers, you could get up to {dollars(@most)}."
+        </p>
+      }
       for question in @questions[..min(3, @questions.size)] { <QuestionField question={question}/> }
     </aside>
   }

@@ -1,5 +1,6 @@
 import test_tabs { css, open_tab }
-import ./helpers { click_each, open_older_house }
+import ../rules/work { Job }
+import ./helpers { click_each, open_older_house, tick_through }
 
 with test_tabs
 
@@ -95,4 +96,57 @@ test "each total if she qualifies becomes firm once she does" {
 
   tab.click("$50,000 to $110,000")
   expect tab.texts(css("article .figure")) == hoped and tab.count(css(".hoped")) == 0
+}
+
+fn up_to(amount: Str) -> List<Text> { ["Depending on your answers, you could get up to {amount}."] }
+
+test "she's told the most that she could get, while that's above her best firm total" {
+  tab = open_tab("/?screen=compare")
+  click_each(tab, ["Try an example", "A family in an older house"])
+  expect tab.texts(css("aside .up-to")) == up_to("$15,644")
+  expect tab.texts(css(".hoped b")) == ["$10,830", "$10,952", "$10,481"]
+
+  tab.click("Over $110,000")
+  expect tab.count(css(".up-to")) == 0
+  tab.click("Under $50,000")
+  expect tab.texts(css("#group-1 .figure")) == ["$15,644"] and tab.count(css(".up-to")) == 0
+}
+
+test "the most is found with several questions open, or all of them" {
+  tab = open_tab("/")
+  for job in Job.all { tab.click(job.label) }
+  tab.click("Compare")
+  expect tab.texts(css(".up-to")) == up_to("$23,037")
+
+  click_each(tab, ["Try an example", "A renter with questions still open", "Clear it"])
+  expect tab.texts(css(".up-to")) == up_to("$2,300")
+}
+
+test "the most leaves out what her purchases have lost, and what she goes without" {
+  tab = open_tab("/?screen=checklist")
+  click_each(tab, ["Try an example", "A family in an older house"])
+  tick_through(tab, "Buy the heat pump")
+  tab.click("Compare")
+
+  // The Top-Up approved her work in time, and the larger programs for low incomes didn't.
+  expect tab.texts(css(".up-to")) == up_to("$10,830")
+  click_each(tab, ["Millbrook Top-Up", "Leave it out of my groups"])
+  expect tab.count(css(".up-to")) == 0
+}
+
+test "the most appears if a question reopens while she's comparing" {
+  tab = open_tab("/?screen=compare")
+  click_each(tab, [
+    "Try an example",
+    "A family in an older house",
+    "Over $110,000",
+    "Programs",
+    "Compare",
+  ])
+  expect not tab.is_visible("Worth answering")
+
+  open_tab("/").click(css("#question-income .unsure input"))
+  expect tab.texts(css(".up-to")) == up_to("$15,644")
+  tab.click("Over $110,000")
+  expect tab.is_checked("Over $110,000")
 }
