@@ -47,7 +47,8 @@ The proofs stop in two places. They take the catalog as given, and they say noth
 - Which group is closest when all of them exclude something that she chose, and when she's told that her group has changed.
 - That a rival which she hasn't gone for brings no warning, and what a step other than a purchase has skipped.
 - Waiting times, the order of claims by deadline, and that no step is listed twice.
-- Reading prices, saving, and all that the page shows, including that it shows the chosen group's totals, checklist and warnings.
+- That the page applies her purchases before it works out any total, and that a purchase's step shows the discounts that its tick records. A random shopper checks both against the model.
+- Reading prices, saving, and all that the page shows, including the chosen group's totals, checklist and warnings, the "up to" figure, and the note of typical prices.
 
 Saved data is checked at run time, as it's read. If it has a price that's out of range, or an answer to the wrong question, the page starts empty.
 

@@ -94,6 +94,7 @@ pub proof fn some_answers_give_the_most(household: Household) {
   total_aid_is_settled(household.work, chosen, most.programs)
 }
 
+// With the last, this makes the figure exact.
 pub proof fn no_answers_give_more(household: Household, later: Household) {
   require has_only_answered(household, later)
 

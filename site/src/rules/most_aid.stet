@@ -35,6 +35,7 @@ pub fn most_aid(household: Household) -> MostAid {
     if total > most.total and could_all_qualify(programs) { most = MostAid { programs, total } }
   }
 
+  // Skipping the pairs that no answers allow has skipped no set that some answers do.
   prove every choice: List<Program> {
     if are_compatible(choice) and have_answers_in_common(choice) {
       every one in choice {

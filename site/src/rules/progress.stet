@@ -179,18 +179,22 @@ pub fn Progress.skipped(self, step: Step, checklist: Checklist) -> List<Step> {
   work = checklist.work
   if not @is_done(step, work) { return [] }
   jobs = work.jobs().filter(job => is_for(step, job))
-  checklist.steps.filter(other => {
-    step.waits_for(other, work)
-      and jobs.any(job => @is_missing_for(other, job) and not @is_too_late_for(other, job))
-  })
+  checklist.steps.filter(
+    other => step.waits_for(other, work) and jobs.any(job => @is_missing_for(other, job))
+  )
 }
 
-fn Progress.is_too_late_for(self, step: Step, job: Job) -> Bool {
-  step is :get_approval(program) and @is_lost(program, job)
-}
-
+// A job that's lost to a program has no more need of its approval.
 fn Progress.is_missing_for(self, step: Step, job: Job) -> Bool {
+  claim if step is :get_approval(program) {
+    result
+      == (program.terms().jobs.has(job)
+        and not @is_lost(program, job)
+        and not @is_ticked_for(step, job))
+  }
+
   if not is_for(step, job) { return false }
+  if step is :get_approval(program) and @is_lost(program, job) { return false }
   covered = @ticks.get(step) else return true
   concerns(step, job) and not covered.has(job)
 }

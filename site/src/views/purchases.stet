@@ -9,7 +9,7 @@ pub view UnlistedPurchases() {
   live jobs = Job.all.filter(job => state.ticks.is_bought(job) and not @listed.has(job))
 
   if not @jobs.is_empty() {
-    <section class="unlisted box screen-only">
+    <section class="box screen-only">
       <hgroup>
         <h3>"Already bought"</h3>
         <p>"A purchase can rule out aid. Untick any that you haven't made."</p>
