@@ -2,10 +2,10 @@
 
 A web page that finds which energy rebates one household can claim together, and what to apply for before buying. Larch County and its 19 programs are made up. There's no server, and what you enter stays in your browser. It's written in Stet, whose pages are experimental.
 
-1. **Your home.** Tick the work, enter your quotes and answer what you can, or try an example.
+1. **Your home.** Tick the work, enter your quotes and any day that you have to buy by, and answer what you can, or try an example.
 2. **Programs.** See which are eligible, possible or ruled out, and why. Open one to read its terms or to leave it out.
 3. **Compare.** Weigh up to three groups, with the arithmetic behind each payment.
-4. **Checklist.** Tick off your group's steps, which unlock in order, or print them.
+4. **Checklist.** Tick off your group's steps, which unlock in order and show their last days, or print them.
 
 With Node 22.15 or later:
 
@@ -52,6 +52,15 @@ The proofs stop in two places. They take the catalog as given, and they say noth
 
 Saved data is checked at run time, as it's read. If it has a price that's out of range, or an answer to the wrong question, the page starts empty.
 
+## Dates
+
+- Today is her device's date. A "Buy by" date that has passed counts as today, and she's told so. No other date may be after today.
+- Ticking an application or a purchase records today. She can correct that, which never changes the approvals that a purchase had, and unticking forgets it. She can also say when she ordered a paper.
+- A paper that isn't ticked is expected its weeks after she ordered it, or else after today. An approval is expected its weeks after an application that covered the job, or else after today or its last expected paper. Anything overdue is expected today, as is the approval of an undated application.
+- A program is *too slow* for an unbought job that it hasn't approved, if its approval is expected after the "Buy by" date. It then pays nothing for that job, as if the job were lost.
+- A group's program, even a possible one, is *counted* for each planned job that it covers, unless that's lost or it's too slow. A purchase waits until the programs counted for its job have approved that job. A claim waits for its counted jobs' purchases, and for the earlier claims that reduce it for such a job.
+- A purchase's last day is its "Buy by" date, and a claim's is its days after the earliest dated purchase that it's counted for. A step also takes the last day of any unfinished step that waits for it, less the approval's weeks for an application, and less its own weeks for a paper. An overdue claim is still counted.
+
 ## Decisions where the brief is silent
 
 - Programs pay in the catalog's order: discounts, plain rebates, rebates after other aid, and tax credits. "Other aid" is what earlier programs paid for the same job. Money is in whole dollars, rounded down, and a tax credit doesn't depend on the tax that's owed.
@@ -63,7 +72,7 @@ Saved data is checked at run time, as it's read. If it has a price that's out of
 - While a purchase is ticked, a program that needs approval pays nothing for that job unless it had approved it by then, and the Brightwater Instant Discount nothing unless the step named it. The program still pays for its other jobs, and the purchase's step says what her group doesn't count. One that has lost all of its planned jobs is ruled out. Unticking the purchase brings the aid back.
 - If she unticks an approval that came in time, or an old save has no record of when it came, its aid is still counted, and the purchase's step says that it may be lost.
 - A ticked purchase that no checklist has, because no aid is left or its job is out of the plan, is listed under "Already bought", where she can untick it.
-- A checklist warns of each program that excludes one that she has applied for or claimed. It locks nothing. An application stops counting once its program is left out or ruled out, and a claim only when it's unticked. A discount that a purchase's step named when she ticked it counts as claimed, until she unticks that purchase.
+- A checklist warns of each program that excludes one that she has applied for or claimed. It locks nothing. An application stops counting once its program is left out or ruled out, and a claim only when it's unticked. A discount that a purchase's step named when she ticked it counts as claimed, until she unticks that purchase, and its warning doesn't tell her to withdraw anything.
 - A total that rests on a typical price is still called firm. Compare and the checklist, printed too, name those jobs beside the totals, and say that her quotes may change the figures.
 - A price is taken when she leaves its field, its screen or the page. If it can't be read, the last good one stands, and she's told so unless the page is closing.
 - Saved data that can't be read starts the page empty, with no notice.
