@@ -230,7 +230,7 @@ pub fn Progress.rivals_taken(self, program: Program, household: Household) -> Li
   })
 }
 
-fn Progress.has_discount_from(self, program: Program) -> Bool {
+pub fn Progress.has_discount_from(self, program: Program) -> Bool {
   claim result == any job: Job { @took_discount(program, job) }
 
   @discounts_named.any((job, programs) => @is_bought(job) and programs.has(program))

@@ -64,7 +64,11 @@ view Cautions() {
         <strong class="clash">
           "{program.title()} can't be combined with {wording.titles(rivals)}, which you've already gone for."
         </strong>
-        " Choose another group. Or withdraw what you sent, and leave that out under Programs."
+        " Choose another group."
+        // A discount that she took can't be withdrawn.
+        if not rivals.any(rival => state.ticks.has_discount_from(rival)) {
+          " Or withdraw what you sent, and leave that out under Programs."
+        }
       </span>
     </div>
   }

@@ -187,8 +187,8 @@ test "she's warned before she claims the rival of a program that she has claimed
   expect tab.count(css(".caution")) == 0
 
   click_each(tab, ["Compare", "Choose Group 2"])
-  expect tab.texts(css(".clash")) == [
-    "State Wiring Rebate can't be combined with Older Home Retrofit Grant, which you've already gone for.",
+  expect tab.texts(css(".caution")) == [
+    "State Wiring Rebate can't be combined with Older Home Retrofit Grant, which you've already gone for. Choose another group. Or withdraw what you sent, and leave that out under Programs.",
   ]
 }
 

@@ -170,8 +170,8 @@ test "she's warned before she claims the rival of a discount that she took" {
 
   click_each(tab, ["Compare", "Choose Group 1"])
   tab.reload()
-  expect tab.texts(css(".clash")) == [
-    "Brightwater Hot Water Rebate can't be combined with Brightwater Instant Discount, which you've already gone for.",
+  expect tab.texts(css(".caution")) == [
+    "Brightwater Hot Water Rebate can't be combined with Brightwater Instant Discount, which you've already gone for. Choose another group.",
   ]
   expect tab.is_enabled("Claim Brightwater Hot Water Rebate")
 
