@@ -51,7 +51,10 @@ test "any household sees the model's totals, and each group's own approvals befo
     )
     needed = group.programs().filter(program => program.terms().approval_weeks is not none)
     expect approvals.sorted() == needed.map(program => program.title()).sorted()
-    expect tab.is_disabled(steps[first_purchase]) == not needed.is_empty()
+    for job in household.work.jobs() {
+      expect tab.is_disabled("Buy the {job.noun}") == needed.any(program => program.covers(job))
+    }
+
     tab.click("Compare")
   }
 }

@@ -19,9 +19,9 @@ pub Step is Json
 pub table Stage | title: Str {
   prepare       | "Get ready"
   apply         | "Apply"
-  wait          | "Wait for every approval"
-  buy           | "Only now, buy"
-  collect       | "Claim, in this order"
+  wait          | "Wait for approvals"
+  buy           | "Buy each job once its approvals are in"
+  collect       | "Claim"
 }
 
 pub fn Step.stage(self) -> Stage {
@@ -43,11 +43,15 @@ pub fn Step.waits_for(self, other: Step, work: Work) -> Bool {
   }
 
   claim if self is :get_approval(program) { result == (other == :apply(program)) }
-  claim if self is :buy(_) { result == (other is :get_approval(_)) }
+  claim if self is :buy(job) {
+    result == (other is :get_approval(program) and work.counts(program, job))
+  }
+
   claim if self is :collect(program) {
     result == any job in program.terms().jobs {
-      other == :buy(job)
-        or (work.has(job) and other is :collect(earlier) and has_to_declare(program, earlier, job))
+      work.counts(program, job)
+        and (other == :buy(job)
+          or (other is :collect(earlier) and has_to_declare(program, earlier, job, work)))
     }
   }
 
@@ -55,24 +59,24 @@ pub fn Step.waits_for(self, other: Step, work: Work) -> Bool {
     (:apply(_), :get_quotes) => true
     (:apply(program), :obtain(paper)) => program.terms().papers.has(paper)
     (:get_approval(program), :apply(applied)) => program == applied
-    (:buy(_), :get_approval(_)) => true
-    (:collect(program), :buy(job)) => program.covers(job)
+    (:buy(job), :get_approval(program)) => work.counts(program, job)
+    (:collect(program), :buy(job)) => work.counts(program, job)
     (:collect(program), :collect(earlier)) => is_reduced_by(program, earlier, work)
     else => false
   }
 }
 
-spec fn has_to_declare(program: Program, earlier: Program, job: Job) -> Bool {
+spec fn has_to_declare(program: Program, earlier: Program, job: Job, work: Work) -> Bool {
   program.terms().formula is :after_other_aid(_)
     and Int(earlier) < Int(program)
-    and earlier.terms().jobs.has(job)
+    and work.counts(earlier, job)
 }
 
 // A claim for such a program has to state the earlier one's aid.
 fn is_reduced_by(program: Program, earlier: Program, work: Work) -> Bool {
   program.counts_other_aid()
     and Int(earlier) < Int(program)
-    and program.terms().jobs.any(job => work.has(job) and earlier.covers(job))
+    and program.terms().jobs.any(job => work.counts(program, job) and work.counts(earlier, job))
 }
 
 pub type Checklist {

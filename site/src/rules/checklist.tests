@@ -26,13 +26,8 @@ test "each step waits for just those that it depends on" {
     (:apply(:state_heat_pump), [:get_quotes]),
     (:apply(:gas_insulation), [:get_quotes, :obtain(:assessment)]),
     (:get_approval(:town_top_up), [:apply(:town_top_up)]),
-    (
-      :buy(:attic),
-      [
-        :get_approval(:gas_insulation), :get_approval(:town_top_up),
-        :get_approval(:state_heat_pump),
-      ],
-    ),
+    (:buy(:attic), [:get_approval(:gas_insulation), :get_approval(:town_top_up)]),
+    (:buy(:heat_pump), [:get_approval(:town_top_up), :get_approval(:state_heat_pump)]),
     (:collect(:state_heat_pump), [:buy(:heat_pump)]),
     (
       :collect(:town_top_up),
@@ -43,6 +38,16 @@ test "each step waits for just those that it depends on" {
   for (step, awaited) in cases {
     expect steps.filter(other => step.waits_for(other, work)) == awaited
   }
+}
+
+test "nothing waits on account of a job that its program has lost" {
+  var work = Work.of([(:heat_pump, 9_000), (:attic, 2_000)])
+  work.set_lost(:heat_pump, [:town_top_up])
+  work.set_lost(:attic, [:gas_insulation])
+  steps = Checklist(work, [:state_heat_pump, :gas_insulation, :town_top_up]).steps
+  expect steps.filter(other => Step.buy(:heat_pump).waits_for(other, work))
+    == [:get_approval(:state_heat_pump)]
+  expect steps.filter(other => Step.collect(:town_top_up).waits_for(other, work)) == [:buy(:attic)]
 }
 
 test "no step is listed twice" {

@@ -40,6 +40,12 @@ spec fn Progress.took_discount(self, program: Program, job: Job) -> Bool {
 
 pub fn Progress.is_bought(self, job: Job) -> Bool { @ticks.has(:buy(job)) }
 
+pub fn Progress.has_approved(self, program: Program, job: Job) -> Bool {
+  claim result == @is_ticked_for(:get_approval(program), job)
+
+  @ticks.get(:get_approval(program)) is some(jobs) and jobs.has(job)
+}
+
 // Her household as it stands, with the aid that her ticked purchases have lost.
 pub fn Progress.after_purchases(self, household: Household) -> Household {
   claim identical(result.answers, household.answers)
@@ -146,17 +152,23 @@ fn concerns(step: Step, job: Job) -> Bool {
   }
 }
 
+// A purchase needs each approval only for its own job, even if another job has reopened that step.
+pub fn Progress.is_waiting(self, step: Step, other: Step, work: Work) -> Bool {
+  spec is_met = if step is :buy(job) { @is_ticked_for(other, job) } else { @is_done(other, work) }
+  claim result == (step.waits_for(other, work) and not is_met)
+  claim if result { not @is_done(other, work) }
+
+  if not step.waits_for(other, work) { return false }
+  if (step, other) is (:buy(job), :get_approval(program)) { return not @has_approved(program, job) }
+  not @is_done(other, work)
+}
+
 pub fn Progress.blockers(self, step: Step, checklist: Checklist) -> List<Step> {
   claim every other: Step {
-    result.has(other)
-      == (checklist.steps.has(other)
-        and step.waits_for(other, checklist.work)
-        and not @is_done(other, checklist.work))
+    result.has(other) == (checklist.steps.has(other) and @is_waiting(step, other, checklist.work))
   }
 
-  checklist.steps.filter(
-    other => step.waits_for(other, checklist.work) and not @is_done(other, checklist.work)
-  )
+  checklist.steps.filter(other => @is_waiting(step, other, checklist.work))
 }
 
 // The steps that a finished step was done without, which may have cost her aid.
@@ -170,7 +182,7 @@ pub fn Progress.skipped(self, step: Step, checklist: Checklist) -> List<Step> {
       result.has(approval)
         == (@ticks.has(step)
           and checklist.steps.has(approval)
-          and program.terms().jobs.has(job)
+          and checklist.work.counts(program, job)
           and not @is_lost(program, job)
           and not @is_ticked_for(approval, job))
     }
@@ -240,9 +252,8 @@ pub fn Progress.has_discount_from(self, program: Program) -> Bool {
 pub fn Progress.tick(edit self, step: Step, checklist: Checklist) {
   spec before = old self
   spec work = checklist.work
-  spec is_unlocked = checklist.steps.has(step) and every other in checklist.steps {
-    if step.waits_for(other, work) { before.is_done(other, work) }
-  }
+  spec is_unlocked = checklist.steps.has(step)
+    and every other in checklist.steps { not before.is_waiting(step, other, work) }
 
   claim if is_unlocked { @is_done(step, work) } else { identical(self, before) }
   claim if is_unlocked {
@@ -302,7 +313,7 @@ fn Progress.approvers_of(self, job: Job) -> List<Program> {
     result.has(program) == @is_ticked_for(:get_approval(program), job)
   }
 
-  Program.all.filter(program => @ticks.get(:get_approval(program)) is some(jobs) and jobs.has(job))
+  Program.all.filter(program => @has_approved(program, job))
 }
 
 fn discounts_named_in(checklist: Checklist, job: Job) -> List<Program> {
@@ -322,11 +333,13 @@ spec fn is_too_soon(progress: Progress, step: Step, checklist: Checklist) -> Boo
     :apply(program) => not progress.is_done(:get_quotes, work)
       or any paper in program.terms().papers { not progress.is_done(:obtain(paper), work) }
     :get_approval(program) => not progress.is_done(:apply(program), work)
-    :buy(_) => any other in checklist.steps {
-      other is :get_approval(_) and not progress.is_done(other, work)
+    :buy(job) => any other in checklist.steps {
+      other is :get_approval(program)
+        and work.counts(program, job)
+        and not progress.is_ticked_for(other, job)
     }
     :collect(program) => any job in program.terms().jobs {
-      work.has(job) and not progress.is_done(:buy(job), work)
+      work.counts(program, job) and not progress.is_done(:buy(job), work)
     }
   }
 }

@@ -71,6 +71,14 @@ pub fn Work.has_lost(self, program: Program, job: Job) -> Bool {
   @lost.get(job) is some(programs) and programs.has(program)
 }
 
+// Whether the program is counted for this job, in any group that has the program.
+pub fn Work.counts(self, program: Program, job: Job) -> Bool {
+  claim result
+    == (@jobs().has(job) and program.terms().jobs.has(job) and not @has_lost(program, job))
+
+  @has(job) and program.covers(job) and not @has_lost(program, job)
+}
+
 pub fn Work.set_lost(edit self, job: Job, programs: [Program]) {
   claim every program: Program { @has_lost(program, job) == programs.has(program) }
   claim every other: Job { other == job or @lost.get(other) == (old @lost).get(other) }

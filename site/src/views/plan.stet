@@ -22,7 +22,9 @@ pub view Plan() {
       <section>
         <hgroup>
           <h2>"Your checklist for {wording.group_name(state.chosen_rank)}"</h2>
-          <p>"Work from the top down. A step unlocks once those that it depends on are ticked."</p>
+          <p>
+            "A step unlocks once those that it depends on are ticked, even if others above it aren't."
+          </p>
         </hgroup>
         <Cautions/>
         <ol class="stages">

@@ -115,6 +115,7 @@ test "an approval doesn't cover a job that's added later" {
   click_each(tab, ["Your home", "Wall insulation", "Checklist"])
   expect tab.is_disabled("Buy the wall insulation") and tab.count(css(".redo")) == 3
   expect tab.is_checked("Get a home energy assessment")
+  expect tab.is_enabled("Buy the attic insulation")
 
   click_each(tab, ["Your home", "Wall insulation", "Checklist"])
   expect tab.texts(css(".done-count")) == ["4 of 6 steps done"]

@@ -71,6 +71,18 @@ test "a program that has lost one job pays for the others, and later ones see th
   expect tab.count(css(".out-of-order")) == 0
 }
 
+test "a claim doesn't name a program that has lost their only shared job" {
+  tab = open_corrected("Buy the attic insulation", "$50,000 to $110,000")
+  tab.click("Checklist")
+  expect tab.texts(css(".detail")).last()
+    == "Claim it on your next tax return. Declare any aid from Older Home Retrofit Grant and Millbrook Top-Up."
+
+  click_each(tab, ["Your home", "Draft sealing", "Checklist"])
+  expect tab.is_visible("Claim Millbrook Top-Up")
+  expect tab.texts(css(".detail")).last()
+    == "Claim it on your next tax return. Declare any aid from Older Home Retrofit Grant."
+}
+
 test "a later approval doesn't bring the aid back, and unticking the purchase does" {
   tab = open_corrected("Buy the attic insulation", "$50,000 to $110,000")
   click_each(tab, [
