@@ -71,7 +71,7 @@ test "whatever she has done in one group, the others warn of just the programs t
   first = groups[seed % groups.size].checklist()
   done = first.steps[..first.steps.size - steps_done % first.steps.size]
   var progress = Progress()
-  for step in done { progress.tick(step, first) }
+  for step in done { progress.tick(step, first, 0) }
 
   tab = open_tab("/?screen=compare")
   saved = `{"household":` + json.encode(household) + `,"progress":` + json.encode(progress) + "}"

@@ -5,6 +5,7 @@ import ./rules/answers { Answer, Question }
 import ./rules/catalog { Program }
 import ./rules/checklist { Step }
 import ./rules/choice { Choice }
+import ./rules/days { Day }
 import ./rules/examples { Example }
 import ./rules/group { Group }
 import ./rules/household { Household }
@@ -12,6 +13,7 @@ import ./rules/money { Price }
 import ./rules/progress { Progress }
 import ./rules/search
 import ./rules/work { Job }
+import ./today
 
 data Saved {
   household: Household = Household {},
@@ -83,10 +85,18 @@ pub fn choose(rank: Int) {
 // A tick also settles her choice, so that a new price can't quietly switch the list under her.
 pub fn set_done(step: Step, is_done: Bool) {
   (shown, group) = (@plan, @chosen)
+  today.refresh()
+  day = today.day
   @store.change(saved => {
     saved.choose(group)
-    if is_done { saved.progress.tick(step, shown) } else { saved.progress.untick(step) }
+    if is_done { saved.progress.tick(step, shown, day) } else { saved.progress.untick(step) }
   })
+}
+
+// Returns false if the date is refused.
+pub fn set_date(step: Step, day: Day?) -> Bool {
+  latest = today.day
+  @store.change(saved => saved.progress.set_date(step, day, latest))
 }
 
 // This is for a purchase that's in no checklist, so it leaves her choice alone.

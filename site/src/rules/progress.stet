@@ -2,6 +2,7 @@
 import json { Json }
 import ./catalog { Program }
 import ./checklist { Checklist, Step }
+import ./days { Day }
 import ./household { Household }
 import ./ledger { Ledger }
 import ./work { Job, Work }
@@ -13,6 +14,8 @@ pub type Progress {
   approved_in_time: Map<Job, List<Program>> = Map(),
   // The discounts that each purchase's step named when it was last ticked.
   discounts_named: Map<Job, List<Program>> = Map(),
+  // When she applied, bought, or ordered a paper. A tick from an older save has no date.
+  dates: Map<Step, Day> = Map(),
 }
 
 pub Progress is Json
@@ -249,7 +252,7 @@ pub fn Progress.has_discount_from(self, program: Program) -> Bool {
 }
 
 // This does nothing while the step is still waiting for another, or if it isn't in the checklist.
-pub fn Progress.tick(edit self, step: Step, checklist: Checklist) {
+pub fn Progress.tick(edit self, step: Step, checklist: Checklist, today: Day) {
   spec before = old self
   spec work = checklist.work
   spec is_unlocked = checklist.steps.has(step)
@@ -296,6 +299,12 @@ pub fn Progress.tick(edit self, step: Step, checklist: Checklist) {
     }
   }
 
+  // An application or a purchase records today, unless it's done already.
+  spec is_dated = is_unlocked and step is :apply(_) | :buy(_) and not before.is_done(step, work)
+  claim every other: Step {
+    @date_of(other) == if is_dated and other == step { some(today) } else { before.date_of(other) }
+  }
+
   // The harm to avoid is that she's led to take a step too soon, and loses aid by it.
   claim if is_too_soon(before, step, checklist) { identical(self, before) }
 
@@ -305,6 +314,7 @@ pub fn Progress.tick(edit self, step: Step, checklist: Checklist) {
     @discounts_named[job] = discounts_named_in(checklist, job)
   }
 
+  if step is :apply(_) | :buy(_) and not @is_done(step, checklist.work) { @dates[step] = today }
   @ticks[step] = checklist.work.jobs()
 }
 
@@ -353,7 +363,44 @@ pub fn Progress.untick(edit self, step: Step) {
   claim identical(@approved_in_time, old @approved_in_time)
   claim identical(@discounts_named, old @discounts_named)
 
+  claim every other: Step {
+    @date_of(other)
+      == if other == step and step is not :obtain(_) { none } else { (old self).date_of(other) }
+  }
+
   _ = @ticks.swap_remove(step)
+  if step is not :obtain(_) { _ = @dates.swap_remove(step) }
+}
+
+pub fn Progress.date_of(self, step: Step) -> Day? { @dates.get(step) }
+
+pub fn Progress.takes_date(self, step: Step) -> Bool {
+  step is :obtain(_) or (step is :apply(_) | :buy(_) and @ticks.has(step))
+}
+
+// Returns false if the date is refused. Only a paper's can be cleared.
+pub fn Progress.set_date(edit self, step: Step, day: Day?, today: Day) -> Bool {
+  claim result == match step {
+    :obtain(_) => not (day is some(ordered) and ordered > today)
+    :apply(_) | :buy(_) => @ticks.has(step) and day is some(done) and done <= today
+    else => false
+  }
+
+  claim every other: Step {
+    @date_of(other) == if result and other == step { day } else { (old self).date_of(other) }
+  }
+
+  // No date changes what's ticked, or what a purchase had.
+  claim identical(self, Progress { ..old self, dates: @dates })
+
+  if not @takes_date(step) { return false }
+  match day {
+    some(given) if given <= today => @dates[step] = given
+    none if step is :obtain(_) => _ = @dates.swap_remove(step)
+    else => return false
+  }
+
+  true
 }
 
 // She's never stuck, since the first step that she hasn't done is always unlocked.

@@ -1,10 +1,11 @@
 import ./catalog { Program }
 
+const today = 20_829
 const attic_job = Work.of([(:attic, 2_000)])
 
 fn finished(checklist: Checklist) -> Progress {
   var progress = Progress()
-  for step in checklist.steps { progress.tick(step, checklist) }
+  for step in checklist.steps { progress.tick(step, checklist, today) }
 
   progress
 }
@@ -17,7 +18,7 @@ test "ticking from the bottom up only gets one stage further each time" {
   checklist = Checklist(attic_job, [:state_insulation])
   var progress = Progress()
   for left in [4, 3, 2, 1, 0] {
-    for step in reverse checklist.steps { progress.tick(step, checklist) }
+    for step in reverse checklist.steps { progress.tick(step, checklist, today) }
     expect steps_left(progress, checklist) == checklist.steps[6 - left..]
   }
 }
@@ -29,7 +30,7 @@ test "any checklist can be finished from the top down" (work: Work, programs: Li
 
 test "an approval can't be ticked from a checklist that doesn't have it" {
   var progress = Progress()
-  progress.tick(:get_approval(:state_insulation), Checklist(attic_job, [:coop_insulation]))
+  progress.tick(:get_approval(:state_insulation), Checklist(attic_job, [:coop_insulation]), today)
   expect not progress.is_done(:get_approval(:state_insulation), attic_job)
 }
 
@@ -96,12 +97,12 @@ test "a purchase loses just the programs for its job whose approvals were ticked
 ) {
   var progress = finished(Checklist(work, in_time))
   checklist = Checklist(work, in_time + late)
-  for step in steps_left(progress, checklist) { progress.tick(step, checklist) }
+  for step in steps_left(progress, checklist) { progress.tick(step, checklist, today) }
 
   // Taking back a tick by mistake, and making it again, doesn't make it late.
   for step in checklist.steps.filter(step => step is :get_approval(_)) {
     progress.untick(step)
-    progress.tick(step, checklist)
+    progress.tick(step, checklist, today)
   }
 
   bought = progress.after_purchases(Household { work }).work

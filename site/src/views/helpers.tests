@@ -1,5 +1,6 @@
 // Steps that several page tests share.
-import test_tabs { BrowserTab, css, open_tab }
+import test_tabs { BrowserTab, css, open_tab, wait }
+import ../rules/days { read_day }
 
 // An owner of an older, gas-heated house, who hasn't given her income. At typical prices, her attic
 // costs 2,400 and her heat pump 14,000.
@@ -39,4 +40,24 @@ pub fn open_water_heater() -> BrowserTab {
     "Brightwater Electric", "Over $110,000", "Don't file", "Certified", "Compare",
   ])
   tab
+}
+
+// The ticket's cases start at nine in the morning on January 11, 2027.
+pub const january_11_ms = 1_799_658_000_000
+
+pub fn open_family() -> BrowserTab {
+  tab = open_tab("/")
+  click_each(tab, ["Try an example", "A family in an older house", "Over $110,000"])
+  tab
+}
+
+pub fn enter_date(tab: BrowserTab, field: Str, date: Str) {
+  tab.type(field, date)
+  tab.press("enter")
+}
+
+// Leaves the page open until the same hour of that day.
+pub fn wait_until(date: Str) {
+  day = read_day(date) else panic("not a date")
+  wait(24h * (day - Clock.now().ms() / 86_400_000))
 }

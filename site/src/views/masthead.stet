@@ -32,7 +32,7 @@ action start_with(household: Household) {
   skip if running
 
   if state.has_own_entries {
-    detail = "Your answers, prices and ticked steps will be lost."
+    detail = "Your answers, prices, dates and ticked steps will be lost."
     is_sure = await dialog.confirm(
       "Clear what you've entered?",
       detail,

@@ -5,3 +5,4 @@ label { display: grid; grid-template-columns: 1.75rem auto; align-items: center;
 .done .step { color: var(--muted-foreground); text-decoration: line-through }
 small { margin-inline-start: 1.75rem; color: var(--muted-foreground) }
 .out-of-order, .not-counted, .redo { color: var(--destructive) }
+.date { margin: 0.25rem 0 0 1.75rem }

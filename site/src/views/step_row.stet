@@ -4,6 +4,7 @@ import ../rules/checklist { Step }
 import ../rules/work { Job }
 import ../state
 import ../wording
+import ./date_field { DateField }
 import ./program_sheet
 
 pub view StepRow(step: Step) {
@@ -53,6 +54,9 @@ pub view StepRow(step: Step) {
         "You did this before adding the {wording.job_names(@added)}, so it needs doing again."
       </small>
     }
+    if state.ticks.takes_date(step) and not (step is :obtain(_) and @is_done) {
+      <div class="date"><DateField step={step} label={date_label(step)}/></div>
+    }
   </li>
 }
 
@@ -63,6 +67,14 @@ view NotCounted(job: Job) {
     <small class="not-counted" role="alert">
       "Aid from {wording.titles(lost)} isn't counted for the {job.noun}, since it was bought first."
     </small>
+  }
+}
+
+fn date_label(step: Step) -> Str {
+  match step {
+    :obtain(_) => "Ordered on"
+    :apply(_) => "Applied on"
+    else => "Bought on"
   }
 }
 

@@ -1,0 +1,4 @@
+label { display: flex; flex-wrap: wrap; align-items: center; gap: 0.25rem 0.6rem }
+label span { font-size: 0.875rem; font-weight: 400; color: var(--muted-foreground) }
+input { width: auto }
+small { display: block }

@@ -1,0 +1,91 @@
+import browser
+import widgets/toasts
+import ../instructions
+import ../navigation
+import ../rules/checklist { Step }
+import ../rules/days { Day, day_name, field_text, read_day }
+import ../state
+import ../today
+
+// A typed date is only taken once it's finished, since "26" passes through the 2nd on its way. One
+// from the calendar is taken at once.
+pub view DateField(step: Step, label: Str) {
+  var field: HTMLInputElement? = none
+  var unfinished: Text? = none
+  var is_typing = false
+  var refusal: Text? = none
+  live day = state.ticks.date_of(step)
+  live note_id: HtmlName = "date-note-{instructions.title(step).replace(" ", "-")}"
+
+  task forget_mistake {
+    restart on @day
+
+    @refusal = none
+  }
+
+  // The browser reports no change if the page or the field goes while she's typing.
+  task finish_on_leaving {
+    on_exit(() => leave())
+    loop {
+      await Window.wait_for(["visibilitychange", "pagehide"])
+      finish()
+    }
+  }
+
+  fn leave() {
+    finish()
+    if navigation.screen != :checklist and @refusal is some(warning) {
+      toasts.show("{instructions.title(step)}: {warning}", kind: :warning, duration: 15s)
+    }
+  }
+
+  fn finish() {
+    @is_typing = false
+
+    // A date that's half typed has no text, just as a blank one has none.
+    is_partial = @field is some(input) and input.validity.bad_input
+    if @unfinished is none and not is_partial { return }
+    text = @unfinished.take() else ""
+    entered = read_day(text)
+    today.refresh()
+    if entered is none and (is_partial or text != "") {
+      refuse("That date is incomplete, or isn't in the calendar.")
+    } else if state.set_date(step, entered) {
+      @refusal = none
+    } else if entered is some(future) {
+      refuse("{day_name(future)} is after today.")
+    } else {
+      refuse("A ticked step keeps its date until you untick it.")
+    }
+  }
+
+  fn refuse(reason: Str) {
+    @refusal = if @day is some(kept) {
+      "{reason} We're still using {day_name(kept)}."
+    } else {
+      "{reason} We haven't saved it."
+    }
+  }
+
+  <div class="date-field">
+    <label>
+      <span>{label}</span>
+      <input
+        type="date"
+        max={field_text(today.day)}
+        aria-label="{label}: {instructions.title(step)}"
+        aria-describedby={@note_id}
+        value={@unfinished else @day.map(field_text) else ""}
+        on.mount={@field = element.as<HTMLInputElement>()}
+        on.keydown={if event.key == "Enter" { finish() } else { @is_typing = true }}
+        on.pointerdown={@is_typing = false}
+        on.input={@unfinished = value}
+        on.change={if not @is_typing { finish() }}
+        on.blur={finish()}
+      />
+    </label>
+    <small id={@note_id} class="refusal danger screen-only" aria-live="polite">
+      {@refusal else ""}
+    </small>
+  </div>
+}

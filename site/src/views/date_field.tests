@@ -1,0 +1,99 @@
+import clock { FakeClock }
+import test_tabs { BrowserTab, css, open_blank_tab, open_tab, wait }
+import ./helpers { click_each, enter_date, january_11_ms, open_family, tick_through, wait_until }
+
+with test_tabs, Clock = FakeClock { ms: january_11_ms }
+
+const bought = "Bought on: Buy the attic insulation"
+const applied = "Applied on: Apply for Furnace Retirement Bonus"
+const ordered = "Ordered on: Get a home energy assessment"
+
+fn open_bought() -> BrowserTab {
+  tab = open_family()
+  tab.click("Checklist")
+  tick_through(tab, "Buy the attic insulation")
+  tab
+}
+
+fn refusals(tab: BrowserTab) -> List<Text> { tab.texts(css(".refusal:not(:empty)")) }
+
+test "a tick records today, she can correct it, and unticking forgets it" {
+  tab = open_bought()
+  expect (tab.value(applied), tab.value(bought)) == ("2027-01-11", "2027-01-11")
+
+  // A purchase keeps its approvals, even if it's dated before they were asked for.
+  enter_date(tab, bought, "2026-12-30")
+  tab.reload()
+  expect tab.value(bought) == "2026-12-30" and tab.texts(css(".figure")) == ["$10,160"]
+  expect tab.count(css(".out-of-order, .not-counted")) == 0
+
+  tab.click("Buy the attic insulation")
+  expect not tab.is_visible(bought)
+  wait_until("2027-01-12")
+  tab.click("Buy the attic insulation")
+  expect (tab.value(applied), tab.value(bought)) == ("2027-01-11", "2027-01-12")
+}
+
+test "today is the date in her own time zone" {
+  tab = open_blank_tab()
+  tab.set_time_zone("Pacific/Honolulu")
+  tab.visit("/?screen=checklist")
+  click_each(tab, ["Try an example", "A family in an older house"])
+  tick_through(tab, "Apply for Furnace Retirement Bonus")
+  expect tab.value(applied) == "2027-01-10"
+}
+
+test "a date that's in the future, blank or half typed is refused, and the last good one stands" {
+  set_time_limit(2m)
+  tab = open_bought()
+  for (date, reason) in [
+    ("2027-01-12", "January 12, 2027 is after today."),
+    ("", "A ticked step keeps its date until you untick it."),
+  ] {
+    enter_date(tab, bought, date)
+    expect refusals(tab) == ["{reason} We're still using January 11, 2027."]
+    expect tab.value(bought) == "2027-01-11"
+  }
+
+  tab.press_in(bought, "backspace")
+  tab.click(css("h1"))
+  expect refusals(tab)
+    == ["That date is incomplete, or isn't in the calendar. We're still using January 11, 2027."]
+  tab.reload()
+  expect tab.value(bought) == "2027-01-11"
+}
+
+test "she can say when she ordered a paper, and take that back" {
+  tab = open_family()
+  tab.click("Checklist")
+  enter_date(tab, ordered, "2027-01-12")
+  expect refusals(tab) == ["January 12, 2027 is after today. We haven't saved it."]
+
+  for date in ["2027-01-11", ""] {
+    enter_date(tab, ordered, date)
+    expect refusals(tab) == []
+    tab.reload()
+    expect tab.value(ordered) == date
+  }
+}
+
+test "a date that she's still typing is taken when she leaves, or she's told why not" {
+  tab = open_bought()
+  tab.type(bought, "2027-01-04")
+  if each(true, false) { tab.reload() } else { click_each(tab, ["Compare", "Checklist"]) }
+  tab.type(bought, "2027-02-04")
+  tab.click("Compare")
+  expect tab.is_visible(
+    "Buy the attic insulation: February 4, 2027 is after today. We're still using January 4, 2027."
+  )
+}
+
+test "ticking a step that another tab has just ticked doesn't change its date" {
+  tab = open_bought()
+  enter_date(tab, bought, "2027-01-04")
+  dated = tab.stored(:local, "rebate-finder")
+  tab.click("Buy the attic insulation")
+  tab.store(:local, "rebate-finder", dated, is_heard: false)
+  tab.click("Buy the attic insulation")
+  expect tab.value(bought) == "2027-01-04"
+}
