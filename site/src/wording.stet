@@ -1,6 +1,7 @@
 // Puts the rules into sentences. They're built from the catalog, so they follow any change to it.
 import ./rules/answers { Question }
 import ./rules/catalog { Program }
+import ./rules/days { day_name }
 import ./rules/household { Household }
 import ./rules/ledger { Payment }
 import ./rules/money { dollars }
@@ -38,6 +39,7 @@ pub fn working(payment: Payment, work: Work) -> Text {
   match payment.limit {
     none => formula
     some(:bought_first) => "Not counted, because the work was bought first"
+    some(:too_slow(expected)) => "Not counted, because it's too slow: approval is expected on {day_name(expected)}"
     some(:cost_of_job) => "{formula}, cut to what's left of the cost"
     some(:own_cap) => "{formula}, cut by its {dollars(terms.cap)} cap"
     some(:shared_cap(pool)) =>

@@ -38,7 +38,7 @@ pub fn Household.status(self, program: Program) -> Status {
   }
 
   spec has_job = any job in program.terms().jobs {
-    @work.has(job) and not @work.has_lost(program, job)
+    @work.has(job) and not @work.has_lost(program, job) and not @work.is_too_slow(program, job)
   }
 
   spec is_wanted = has_job and not @left_out.has(program)
@@ -48,10 +48,7 @@ pub fn Household.status(self, program: Program) -> Status {
   terms = program.terms()
   if not terms.jobs.any(job => @work.has(job)) { return :other_work }
   if terms.accepts.any(wanted => @misses(program, wanted.question)) { return :not_eligible }
-  if terms.jobs.all(job => not @work.has(job) or @work.has_lost(program, job)) {
-    return :not_eligible
-  }
-
+  if not terms.jobs.any(job => @work.counts(program, job)) { return :not_eligible }
   if @left_out.has(program) { return :left_out }
   if terms.accepts.any(wanted => @answers.to(wanted.question) is none) { return :possible }
   :eligible

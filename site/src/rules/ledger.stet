@@ -5,7 +5,7 @@ import ./terms { Formula, Payout, Pool }
 import ./work { Job, Work }
 
 // What held a payment below its program's offer.
-pub type Limit = bought_first | cost_of_job | own_cap | shared_cap(Pool)
+pub type Limit = bought_first | too_slow(expected: Int) | cost_of_job | own_cap | shared_cap(Pool)
 
 pub data Payment {
   program: Program,
@@ -25,6 +25,10 @@ pub type Ledger { pub readonly work: Work, pub readonly payments: List<Payment> 
   claim every payment in @payments {
     if @work.has_lost(payment.program, payment.job) { payment.amount == 0 }
   }
+  // Nor does it pay for a job that it's too slow for.
+  claim every payment in @payments {
+    if @work.is_too_slow(payment.program, payment.job) { payment.amount == 0 }
+  }
   // Any other payment is its program's whole offer, or as much of it as the limits leave room for.
   claim every at, payment in @payments { is_due(payment, @payments[..at], @work) }
 
@@ -42,15 +46,22 @@ spec fn is_due(payment: Payment, earlier: [Payment], work: Work) -> Bool {
   own_room = terms.cap - aid_by(earlier, payment.program)
   shared_room = if terms.pool is some(pool) { pool.cap - aid_from(earlier, pool) } else { own_room }
   is_lost = work.has_lost(payment.program, payment.job)
+  late_approval = work.late_approval(payment.program, payment.job)
   is_explained = match payment.limit {
     none => payment.amount == offer
     some(:bought_first) => is_lost
+    some(:too_slow(expected)) => late_approval == expected
     some(:cost_of_job) => payment.amount == unpaid < offer
     some(:own_cap) => payment.amount == own_room < offer
     some(:shared_cap(pool)) => terms.pool == pool and payment.amount == shared_room < offer
   }
 
-  due = if is_lost { 0 } else { min(min(offer, unpaid), min(own_room, shared_room)) }
+  due = if is_lost or late_approval is not none {
+    0
+  } else {
+    min(min(offer, unpaid), min(own_room, shared_room))
+  }
+
   payment.amount == due and payment.unpaid == unpaid and is_explained
 }
 
@@ -174,6 +185,7 @@ fn Ledger.pay(edit self, program: Program, job: Job) {
 
   var payment = Payment { program, job, unpaid, amount: offer, limit: none }
   if @work.has_lost(program, job) { payment.hold_to(0, :bought_first) }
+  if @work.late_approval(program, job) is some(day) { payment.hold_to(0, :too_slow(day)) }
   payment.hold_to(unpaid, :cost_of_job)
   payment.hold_to(terms.cap - @paid_by(program), :own_cap)
   if terms.pool is some(pool) {

@@ -4,7 +4,7 @@ import random
 import ./answers { Answer, Question }
 import ./catalog { Program }
 import ./household { Household }
-import ./terms { Pool }
+import ./terms { Paper, Pool }
 import ./work { Job, Work }
 
 // Most questions are answered, a few programs are left out, and prices range from tiny to large
@@ -64,6 +64,48 @@ pub fn having_lost(take household: Household, lost: [(Program, Job)]) -> Househo
   }
 
   household
+}
+
+// What she has told the page of her paperwork and her dates.
+pub data Diary {
+  today: Int,
+  buy_by: Map<Job, Int> = Map(),
+  ordered: Map<Paper, Int> = Map(),
+  papers: Set<Paper> = Set(),
+  applied_on: Map<Program, Int> = Map(),
+  applied_for: Map<Program, List<Job>> = Map(),
+  approved_for: Map<Program, List<Job>> = Map(),
+  bought_on: Map<Job, Int> = Map(),
+}
+
+// Lives through the days from today, sending the application as soon as she has its papers.
+pub fn Diary.approval_day(self, program: Program, job: Job) -> Int? {
+  weeks = try program.terms().approval_weeks
+  if @approved_for.get(program) is some(jobs) and jobs.has(job) { return none }
+
+  var sent: Int? = none, day = @today
+  if @applied_for.get(program) is some(jobs) and jobs.has(job) { sent = @applied_on[program] }
+  loop {
+    has_papers = program.terms().papers.all(paper => {
+      @papers.has(paper) or (day - (@ordered.get(paper) else @today)) / 7 >= paper.weeks
+    })
+
+    if sent is none and has_papers { sent = day }
+    if sent is some(start) and (day - start) / 7 >= weeks { return day }
+    day += 1
+  }
+}
+
+pub fn Diary.too_slow(self) -> List<(Program, Job)> {
+  var slow = List<(Program, Job)>()
+  for job, date in @buy_by {
+    if @bought_on.has(job) { continue }
+    for program in Program.all {
+      if @approval_day(program, job) is some(day) and day > date and day > @today { slow.push((program, job)) }
+    }
+  }
+
+  slow
 }
 
 // Every set of programs that she could claim together.

@@ -5,6 +5,7 @@ import ./checklist { Checklist, Step }
 import ./days { Day }
 import ./household { Household }
 import ./ledger { Ledger }
+import ./terms { Paper }
 import ./work { Job, Work }
 
 pub type Progress {
@@ -43,6 +44,14 @@ spec fn Progress.took_discount(self, program: Program, job: Job) -> Bool {
 
 pub fn Progress.is_bought(self, job: Job) -> Bool { @ticks.has(:buy(job)) }
 
+pub fn Progress.has_paper(self, paper: Paper) -> Bool { @ticks.has(:obtain(paper)) }
+
+pub fn Progress.has_applied(self, program: Program, job: Job) -> Bool {
+  claim result == @is_ticked_for(:apply(program), job)
+
+  @ticks.get(:apply(program)) is some(jobs) and jobs.has(job)
+}
+
 pub fn Progress.has_approved(self, program: Program, job: Job) -> Bool {
   claim result == @is_ticked_for(:get_approval(program), job)
 
@@ -57,6 +66,7 @@ pub fn Progress.after_purchases(self, household: Household) -> Household {
     result.work.has(job) == household.work.has(job)
       and result.work.price(job) == household.work.price(job)
       and result.work.is_quoted(job) == household.work.is_quoted(job)
+      and result.work.buy_by(job) == household.work.buy_by(job)
   }
 
   claim every job: Job {
@@ -102,7 +112,11 @@ fn Progress.is_lost(self, program: Program, job: Job) -> Bool {
 // The harm to avoid is that she counts on aid for a job that she bought without the approval or the
 // discount that it needed. This holds of every ledger for her work, and so of every total.
 pub proof fn no_total_counts_lost_aid(progress: Progress, entered: Household, aid: Ledger) {
-  require identical(aid.work, progress.after_purchases(entered).work)
+  require every job: Job {
+    every program: Program {
+      aid.work.has_lost(program, job) == progress.after_purchases(entered).work.has_lost(program, job)
+    }
+  }
 
   claim every payment in aid.payments {
     (program, job) = (payment.program, payment.job)

@@ -1,5 +1,13 @@
-// How long the paperwork takes. Papers are obtained side by side, and so are approvals.
+// What arrives when, and what's too slow. Papers are obtained side by side, and so are approvals.
 import ./catalog { Program }
+import ./days { Day }
+import ./household { Household }
+import ./ledger { Ledger }
+import ./progress { Progress }
+import ./terms { Paper }
+import ./work { Job, Work }
+
+pub data Schedule { progress: Progress, today: Day }
 
 pub fn paper_weeks(program: Program) -> Int {
   program.terms().papers.map(paper => paper.weeks).max() else 0
@@ -14,3 +22,140 @@ pub fn weeks_before_buying(programs: [Program]) -> Int {
 expect weeks_before_buying([:coop_heat]) == 0
 expect weeks_before_buying([:clean_heat, :weatherization]) == 10
 expect weeks_before_buying([:clean_heat, :gas_insulation]) == 6
+
+// This is none once she has the paper.
+pub fn Schedule.paper_day(self, paper: Paper) -> Int? {
+  spec due = (@progress.date_of(:obtain(paper)) else @today) + 7 * paper.weeks
+  claim result == if @progress.has_paper(paper) { none } else { some(max(due, Int(@today))) }
+
+  if @progress.has_paper(paper) { return none }
+  @weeks_after(@progress.date_of(:obtain(paper)) else @today, paper.weeks)
+}
+
+// This is none if the job needs no approval from the program, or has it.
+pub fn Schedule.approval_day(self, program: Program, job: Job) -> Int? {
+  spec wait = 7 * (program.terms().approval_weeks else 0)
+  spec papers = program.terms().papers
+  claim (result is none)
+    == (program.terms().approval_weeks is none or @progress.has_approved(program, job))
+  claim if result is some(day) and @progress.has_applied(program, job) {
+    if @progress.date_of(:apply(program)) is some(applied) {
+      day == max(applied + wait, Int(@today))
+    } else {
+      day == @today
+    }
+  }
+
+  claim if result is some(day) and not @progress.has_applied(program, job) {
+    day >= @today + wait
+      and (every paper in papers {
+        if @paper_day(paper) is some(arrival) { day >= arrival + wait }
+      })
+      and (day == @today + wait or any paper in papers { @paper_day(paper) == day - wait })
+  }
+
+  weeks = try program.terms().approval_weeks
+  if @progress.has_approved(program, job) { return none }
+  if @progress.has_applied(program, job) {
+    applied = @progress.date_of(:apply(program)) else return @today
+    return @weeks_after(applied, weeks)
+  }
+
+  ready = program.terms().papers.map(paper => @paper_day(paper) else @today).max() else @today
+  @weeks_after(ready, weeks)
+}
+
+// Anything overdue is expected today.
+fn Schedule.weeks_after(self, start: Int, weeks: Int) -> Int { max(start + 7 * weeks, @today) }
+
+// A date that has passed counts as today, and one for a job that's bought or unplanned doesn't
+// count.
+pub fn Schedule.buy_by(self, job: Job, work: Work) -> Day? {
+  if not work.has(job) or @progress.is_bought(job) { return none }
+  max(try work.buy_by(job), @today)
+}
+
+// The day on which the program's approval is expected, if that's too late for the job.
+fn Schedule.late_approval(self, program: Program, job: Job, work: Work) -> Int? {
+  claim result
+    == if work.has(job)
+        and not @progress.is_bought(job)
+        and program.terms().jobs.has(job)
+        and work.buy_by(job) is some(date)
+        and @approval_day(program, job) is some(day)
+        and day > date
+        and day > @today {
+          some(day)
+        } else {
+          none
+        }
+
+  if not program.covers(job) { return none }
+  (last, expected) = (try @buy_by(job, work), try @approval_day(program, job))
+  if expected > last { expected } else { none }
+}
+
+// Her household as it stands today, without the aid that's lost or too slow.
+pub fn Schedule.household(self, entered: Household) -> Household {
+  spec bought = @progress.after_purchases(entered)
+  claim identical(result.answers, entered.answers) and identical(result.left_out, entered.left_out)
+  claim every job: Job {
+    result.work.has(job) == entered.work.has(job)
+      and result.work.price(job) == entered.work.price(job)
+      and result.work.is_quoted(job) == entered.work.is_quoted(job)
+      and result.work.buy_by(job) == entered.work.buy_by(job)
+  }
+
+  claim every job: Job {
+    every program: Program {
+      result.work.has_lost(program, job) == bought.work.has_lost(program, job)
+        and result.work.late_approval(program, job) == @late_approval(program, job, entered.work)
+    }
+  }
+
+  var household = @progress.after_purchases(entered)
+  for job in Job.all {
+    household.work.set_too_slow(job, @late_approvals(job, entered.work))
+  }
+
+  household
+}
+
+fn Schedule.late_approvals(self, job: Job, work: Work) -> Map<Program, Int> {
+  claim every program: Program { result.get(program) == @late_approval(program, job, work) }
+
+  var approvals = Map<Program, Int>()
+  for program in Program.all {
+    if @late_approval(program, job, work) is some(day) { approvals[program] = day }
+  }
+
+  approvals
+}
+
+// The harm to avoid is that she counts on aid whose approval can't come by the day that she has to
+// buy. This holds of every ledger for her work, and so of every total. It's stated from her ticks
+// and dates alone, so that a slip in `approval_day` can't hide in it.
+pub proof fn no_total_counts_late_aid(schedule: Schedule, entered: Household, aid: Ledger) {
+  require identical(aid.work, schedule.household(entered).work)
+
+  spec progress = schedule.progress
+  spec today = Int(schedule.today)
+  claim every payment in aid.payments {
+    (program, job) = (payment.program, payment.job)
+    if payment.amount > 0
+        and not progress.is_bought(job)
+        and not progress.has_approved(program, job)
+        and entered.work.buy_by(job) is some(date)
+        and program.terms().approval_weeks is some(weeks) {
+      send_by = max(Int(date), today) - 7 * weeks
+      if progress.has_applied(program, job) {
+        if progress.date_of(:apply(program)) is some(applied) { applied <= send_by }
+      } else {
+        today <= send_by and every paper in program.terms().papers {
+          progress.has_paper(paper)
+            or (progress.date_of(:obtain(paper)) else schedule.today) + 7 * paper.weeks <= send_by
+        }
+      }
+    }
+  }
+}

@@ -1,6 +1,8 @@
-// The work that a household plans, what each job costs, and the aid that buying it has lost.
+// The work that a household plans, what each job costs and when it has to be bought, and the aid
+// that it can't have.
 import json { Json }
 import ./catalog { Program }
+import ./days { Day }
 import ./money { Dollars, Price }
 
 pub table Job  | label: Str               | noun: Str          | typical_price: Price {
@@ -12,15 +14,18 @@ pub table Job  | label: Str               | noun: Str          | typical_price: 
   panel        | "Electrical panel"       | "electrical panel" | 2_800
 }
 
-// A job keeps its price while it's out of the plan, in case it's put back.
+// A job keeps its price and its date while it's out of the plan, in case it's put back.
 pub type Work {
   planned: Set<Job> = Set(),
   prices: Map<Job, Price> = Map(),
+  buy_by_dates: Map<Job, Day> = Map(),
   // The programs that pay nothing for each job. This follows from her ticks, so it isn't saved.
   lost: Map<Job, List<Program>> = Map(),
+  // Nor do these, whose approvals are expected on the days given. This follows from her dates.
+  too_slow: Map<Job, Map<Program, Int>> = Map(),
 }
 
-pub Work is Json { skip lost }
+pub Work is Json { skip lost, too_slow }
 
 pub fn Work.of(quotes: [(Job, Price)]) -> Work {
   var work = Work {}
@@ -71,12 +76,21 @@ pub fn Work.has_lost(self, program: Program, job: Job) -> Bool {
   @lost.get(job) is some(programs) and programs.has(program)
 }
 
+// The day on which its approval is expected, if that's too late for this job.
+pub fn Work.late_approval(self, program: Program, job: Job) -> Int? {
+  (try @too_slow.get(job)).get(program)
+}
+
+pub fn Work.is_too_slow(self, program: Program, job: Job) -> Bool {
+  @late_approval(program, job) is not none
+}
+
 // Whether the program is counted for this job, in any group that has the program.
 pub fn Work.counts(self, program: Program, job: Job) -> Bool {
   claim result
-    == (@jobs().has(job) and program.terms().jobs.has(job) and not @has_lost(program, job))
+    == (@jobs().has(job) and program.terms().jobs.has(job) and not @has_lost(program, job) and not @is_too_slow(program, job))
 
-  @has(job) and program.covers(job) and not @has_lost(program, job)
+  @has(job) and program.covers(job) and not @has_lost(program, job) and not @is_too_slow(program, job)
 }
 
 pub fn Work.set_lost(edit self, job: Job, programs: [Program]) {
@@ -85,6 +99,26 @@ pub fn Work.set_lost(edit self, job: Job, programs: [Program]) {
   claim identical(@planned, old @planned) and identical(@prices, old @prices)
 
   @lost[job] = programs
+}
+
+pub fn Work.set_too_slow(edit self, job: Job, approvals: Map<Program, Int>) {
+  claim every program: Program { @late_approval(program, job) == approvals.get(program) }
+  claim every other: Job {
+    every program: Program { other == job or @late_approval(program, other) == (old self).late_approval(program, other) }
+  }
+
+  claim identical(self, Work { ..old self, too_slow: @too_slow })
+
+  @too_slow[job] = approvals
+}
+
+pub fn Work.buy_by(self, job: Job) -> Day? { @buy_by_dates.get(job) }
+
+pub fn Work.set_buy_by(edit self, job: Job, day: Day?) {
+  claim every other: Job { @buy_by(other) == if other == job { day } else { (old self).buy_by(other) } }
+  claim identical(self, Work { ..old self, buy_by_dates: @buy_by_dates })
+
+  if day is some(given) { @buy_by_dates[job] = given } else { _ = @buy_by_dates.swap_remove(job) }
 }
 
 pub fn Work.set_planned(edit self, job: Job, is_planned: Bool) {

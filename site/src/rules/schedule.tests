@@ -1,0 +1,94 @@
+import json
+import random
+import ./checklist { Checklist }
+import ./examples { Example }
+import ./model { Diary }
+import ./most_aid { most_aid }
+import ./search { best_groups }
+
+const today = 20_829  // January 11, 2027.
+
+test "the same day is in time, and the day before isn't" {
+  var family = Example.older_house.household()
+  schedule = Schedule { progress: Progress(), today }
+  for (days, expected) in [(56, none), (55, some(today + 56))] {
+    family.work.set_buy_by(:heat_pump, today + days)
+    work = schedule.household(family).work
+    expect work.late_approval(:deep_retrofit, :heat_pump) == expected
+    expect work.counts(:deep_retrofit, :attic)
+  }
+}
+
+test "an application counts only for the jobs that it covered, and an undated one is due today" {
+  progress = json.decode<Progress>(`{"ticks":[[{"apply":"state_insulation"},["attic"]]]}`)
+  schedule = Schedule { progress, today }
+  expect schedule.approval_day(:state_insulation, :attic) == today
+  expect schedule.approval_day(:state_insulation, :walls) == today + 35
+}
+
+// She does some of the paperwork for some of her jobs over the last weeks, and has dates for most.
+pub fn random_schedule(seed: u32) -> (Household, Schedule, Diary) {
+  var dice = random.stream(seed, 3), household = model.random_household(seed)
+  var progress = Progress(), diary = Diary { today }
+  for job in Job.all {
+    if dice.below(3) == 0 { continue }
+    diary.buy_by[job] = today + 7 * (dice.below(12) - 2) + dice.below(2)
+    household.work.set_buy_by(job, Day(diary.buy_by[job]))
+  }
+
+  for paper in Paper.all {
+    if dice.below(2) == 0 { continue }
+    diary.ordered[paper] = today - dice.below(20)
+    _ = progress.set_date(:obtain(paper), Day(diary.ordered[paper]), today)
+  }
+
+  var earlier = copy household.work
+  earlier.set_planned(Job.all[dice.below(Job.all.size)], false)
+  checklist = Checklist(earlier, dice.sample(Program.all, 6))
+  for step in checklist.steps {
+    day = Day(today - dice.below(40))
+    if dice.below(if step is :get_approval(_) | :buy(_) | :collect(_) { 2 } else { 5 }) == 0 {
+      continue
+    }
+
+    progress.tick(step, checklist, day)
+    if not progress.is_done(step, earlier) { continue }
+    match step {
+      :obtain(paper) => _ = diary.papers.add(paper)
+      :apply(program) => {
+        diary.applied_on[program] = day
+        diary.applied_for[program] = earlier.jobs()
+      }
+      :get_approval(program) => diary.approved_for[program] = earlier.jobs()
+      :buy(job) => diary.bought_on[job] = day
+      else => {}
+    }
+  }
+
+  (household, Schedule { progress, today }, diary)
+}
+
+test "whatever her dates, the expected days, the groups and the most are the model's" (seed: u32) {
+  set_time_limit(5m)
+  (entered, schedule, diary) = random_schedule(seed)
+  for program in Program.all {
+    for job in Job.all {
+      expect schedule.approval_day(program, job) == diary.approval_day(program, job)
+    }
+  }
+
+  purchases = Map.of(diary.bought_on.keys(), job => {
+    approved = diary.approved_for.keys().filter(program => diary.approved_for[program].has(job))
+    (job, model.Purchase { approved, named: [] })
+  })
+
+  unpaid = model.lost_by(purchases) + diary.too_slow()
+  household = schedule.household(entered)
+  groups = best_groups(household)
+  expect groups.map(group => copy group.firm) == model.offers(entered, unpaid)
+  expect most_aid(household).total == model.most(entered, unpaid)
+  for group in groups {
+    expect group.firm_total() == model.total(entered.work, group.firm, unpaid)
+    expect group.hoped_total() == model.total(entered.work, group.programs(), unpaid)
+  }
+}
