@@ -8,6 +8,7 @@ import ./state
 import ./views/compare { Compare }
 import ./views/home { Home }
 import ./views/masthead { Masthead }
+import ./views/passed_dates { PassedDates }
 import ./views/plan { Plan }
 import ./views/program_sheet { ProgramSheet }
 import ./views/programs { Programs }
@@ -20,6 +21,7 @@ view Page() {
   <TopBar/>
   <main class="page-width">
     <tabs.Panel id="screens" key={state.fresh_starts}>
+      if navigation.screen != :home { <PassedDates/> }
       match navigation.screen {
         :home => <Home/>
         :programs => <Programs/>

@@ -11,6 +11,7 @@ import ./rules/group { Group }
 import ./rules/household { Household }
 import ./rules/money { Price }
 import ./rules/progress { Progress }
+import ./rules/schedule { Schedule }
 import ./rules/search
 import ./rules/work { Job }
 import ./today
@@ -32,7 +33,8 @@ fn Saved.choose(edit self, group: Group) {
 
 live store = storage.slot("rebate-finder", Saved {})
 
-pub live home = @ticks.after_purchases(@store.value.household)
+pub live schedule = Schedule { progress: @ticks, today: today.day }
+pub live home = @schedule.household(@store.value.household)
 pub live has_work = not @home.work.jobs().is_empty()
 pub live groups = search.best_groups(@home)
 pub live has_aid = not @groups[0].programs().is_empty()
@@ -61,6 +63,10 @@ pub fn set_planned(job: Job, is_planned: Bool) {
 
 pub fn set_price(job: Job, price: Price) {
   @store.change(saved => saved.household.work.set_price(job, price))
+}
+
+pub fn set_buy_by(job: Job, day: Day?) {
+  @store.change(saved => saved.household.work.set_buy_by(job, day))
 }
 
 pub fn give_answer(answer: Answer) { @store.change(saved => saved.household.answers.give(answer)) }

@@ -39,7 +39,7 @@ pub fn working(payment: Payment, work: Work) -> Text {
   match payment.limit {
     none => formula
     some(:bought_first) => "Not counted, because the work was bought first"
-    some(:too_slow(expected)) => "Not counted, because it's too slow: approval is expected on {day_name(expected)}"
+    some(:too_slow(day)) => "Not counted, because it's too slow: {expected(day)}"
     some(:cost_of_job) => "{formula}, cut to what's left of the cost"
     some(:own_cap) => "{formula}, cut by its {dollars(terms.cap)} cap"
     some(:shared_cap(pool)) =>
@@ -47,17 +47,38 @@ pub fn working(payment: Payment, work: Work) -> Text {
   }
 }
 
+pub fn expected(day: Int) -> Text { "approval is expected on {day_name(day)}" }
+
+pub fn date_passed(job: Job, day: Int) -> Text {
+  "Your “Buy by” date for the {job.noun}, {day_name(day)}, has passed, so it counts as today."
+}
+
+// A job that was added after she applied has a later day than the others.
+fn too_slow_for(work: Work, program: Program) -> Text? {
+  var jobs_by_day = Map<Int, List<Job>>()
+  for job in work.jobs() {
+    if work.late_approval(program, job) is some(day) { jobs_by_day.get_or_insert(day, []).push(job) }
+  }
+
+  if jobs_by_day.is_empty() { return none }
+  listed(jobs_by_day.map((day, jobs) => "for the {job_names(jobs)} ({expected(day)})"))
+}
+
 // What she most needs to know about a program's status.
 pub fn reason(household: Household, program: Program) -> Text {
+  slow = too_slow_for(household.work, program)
+  but_slow = if slow is some(jobs) { ". Too slow {jobs}" } else { "" }
   match household.status(program) {
-    :eligible if program.needs_approval() => "Get approval before you buy"
+    :eligible if program.needs_approval() => "Get approval before you buy{but_slow}"
     :eligible => "No approval needed"
-    :possible => "Depends on {topics(household.open_questions(program))}"
+    :possible => "Depends on {topics(household.open_questions(program))}{but_slow}"
     :left_out => "Open it to bring it back"
     :not_eligible => {
       missed = Question.all.filter(question => household.misses(program, question))
-      if missed.is_empty() { return "Ruled out because the work was bought first" }
-      "Ruled out by {topics(missed)}"
+      if not missed.is_empty() { return "Ruled out by {topics(missed)}" }
+      jobs = slow else return "Ruled out because the work was bought first"
+      has_lost = household.work.jobs().any(job => household.work.has_lost(program, job))
+      "Ruled out as too slow {jobs}" + if has_lost { ". The rest was bought first" } else { "" }
     }
     :other_work => "Covers {job_names(program.terms().jobs)}"
   }

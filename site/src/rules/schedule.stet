@@ -75,6 +75,12 @@ pub fn Schedule.buy_by(self, job: Job, work: Work) -> Day? {
   max(try work.buy_by(job), @today)
 }
 
+// The "Buy by" date that she gave, if it's being counted as today.
+pub fn Schedule.passed_date(self, job: Job, work: Work) -> Day? {
+  given = try work.buy_by(job)
+  if given < try @buy_by(job, work) { given } else { none }
+}
+
 // The day on which the program's approval is expected, if that's too late for the job.
 fn Schedule.late_approval(self, program: Program, job: Job, work: Work) -> Int? {
   claim result

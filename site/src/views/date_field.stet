@@ -4,18 +4,42 @@ import ../instructions
 import ../navigation
 import ../rules/checklist { Step }
 import ../rules/days { Day, day_name, field_text, read_day }
+import ../rules/work { Job }
 import ../state
 import ../today
 
+// What a date is for.
+pub type Dated = buy_by(Job) | step(Step)
+
+fn Dated.label(self) -> Str {
+  match self {
+    :buy_by(_) => "Buy by"
+    :step(:obtain(_)) => "Ordered on"
+    :step(:apply(_)) => "Applied on"
+    :step(_) => "Bought on"
+  }
+}
+
+fn Dated.subject(self) -> Text {
+  match self {
+    :buy_by(job) => job.label
+    :step(step) => instructions.title(step)
+  }
+}
+
 // A typed date is only taken once it's finished, since "26" passes through the 2nd on its way. One
 // from the calendar is taken at once.
-pub view DateField(step: Step, label: Str) {
+pub view DateField(dated: Dated) {
   var field: HTMLInputElement? = none
   var unfinished: Text? = none
   var is_typing = false
   var refusal: Text? = none
-  live day = state.ticks.date_of(step)
-  live note_id: HtmlName = "date-note-{instructions.title(step).replace(" ", "-")}"
+  live day = match dated {
+    :buy_by(job) => state.home.work.buy_by(job)
+    :step(step) => state.ticks.date_of(step)
+  }
+
+  live note_id: HtmlName = "date-note-{dated.subject().replace(" ", "-")}"
 
   task forget_mistake {
     restart on @day
@@ -34,8 +58,9 @@ pub view DateField(step: Step, label: Str) {
 
   fn leave() {
     finish()
-    if navigation.screen != :checklist and @refusal is some(warning) {
-      toasts.show("{instructions.title(step)}: {warning}", kind: :warning, duration: 15s)
+    own_screen: navigation.Screen = if dated is :buy_by(_) { :home } else { :checklist }
+    if navigation.screen != own_screen and @refusal is some(warning) {
+      toasts.show("{dated.subject()}: {warning}", kind: :warning, duration: 15s)
     }
   }
 
@@ -50,13 +75,22 @@ pub view DateField(step: Step, label: Str) {
     today.refresh()
     if entered is none and (is_partial or text != "") {
       refuse("That date is incomplete, or isn't in the calendar.")
-    } else if state.set_date(step, entered) {
+    } else if save(entered) {
       @refusal = none
     } else if entered is some(future) {
       refuse("{day_name(future)} is after today.")
     } else {
       refuse("A ticked step keeps its date until you untick it.")
     }
+  }
+
+  fn save(entered: Day?) -> Bool {
+    match dated {
+      :buy_by(job) => state.set_buy_by(job, entered)
+      :step(step) => return state.set_date(step, entered)
+    }
+
+    true
   }
 
   fn refuse(reason: Str) {
@@ -69,11 +103,11 @@ pub view DateField(step: Step, label: Str) {
 
   <div class="date-field">
     <label>
-      <span>{label}</span>
+      <span>{dated.label()}</span>
       <input
         type="date"
-        max={field_text(today.day)}
-        aria-label="{label}: {instructions.title(step)}"
+        max={if dated is :buy_by(_) { "9999-12-31" } else { field_text(today.day) }}
+        aria-label="{dated.label()}: {dated.subject()}"
         aria-describedby={@note_id}
         value={@unfinished else @day.map(field_text) else ""}
         on.mount={@field = element.as<HTMLInputElement>()}

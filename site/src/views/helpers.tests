@@ -51,6 +51,13 @@ pub fn open_family() -> BrowserTab {
   tab
 }
 
+// The family, which has to buy its heat pump by this date.
+pub fn open_hurried(date: Str) -> BrowserTab {
+  tab = open_family()
+  enter_date(tab, "Buy by: Heat pump", date)
+  tab
+}
+
 pub fn enter_date(tab: BrowserTab, field: Str, date: Str) {
   tab.type(field, date)
   tab.press("enter")

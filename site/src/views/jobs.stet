@@ -4,12 +4,14 @@ import ../navigation
 import ../rules/money { dollars, max_price, read_price }
 import ../rules/work { Job }
 import ../state
+import ../wording
+import ./date_field { DateField }
 
 pub view Jobs() {
   <section>
     <hgroup>
       <h2>"What work are you planning?"</h2>
-      <p>"Tick each job. It starts at a typical price, which you can replace with your quote."</p>
+      <p>"Tick each job. It starts at a typical price, which you can replace with your quote. If it can't wait, say when you have to buy it by."</p>
     </hgroup>
     <div class="jobs">
       for job in Job.all { <JobTile job={job}/> }
@@ -28,6 +30,10 @@ view JobTile(job: Job) {
     </label>
     if @is_planned {
       <PriceField job={job}/>
+      <DateField dated={:buy_by(job)}/>
+      if state.schedule.passed_date(job, state.home.work) is some(day) {
+        <small class="passed is-possible" role="status">{wording.date_passed(job, day)}</small>
+      }
     } else {
       <small class="muted">"Typically {dollars(job.typical_price)}"</small>
     }

@@ -55,7 +55,7 @@ pub view StepRow(step: Step) {
       </small>
     }
     if state.ticks.takes_date(step) and not (step is :obtain(_) and @is_done) {
-      <div class="date"><DateField step={step} label={date_label(step)}/></div>
+      <div class="date"><DateField dated={:step(step)}/></div>
     }
   </li>
 }
@@ -68,13 +68,11 @@ view NotCounted(job: Job) {
       "Aid from {wording.titles(lost)} isn't counted for the {job.noun}, since it was bought first."
     </small>
   }
-}
-
-fn date_label(step: Step) -> Str {
-  match step {
-    :obtain(_) => "Ordered on"
-    :apply(_) => "Applied on"
-    else => "Bought on"
+  for program in state.chosen.programs() {
+    day = state.home.work.late_approval(program, job) else continue
+    <small class="not-counted" role="alert">
+      "Aid from {program.title()} isn't counted for the {job.noun}, since it's too slow: {wording.expected(day)}."
+    </small>
   }
 }
 

@@ -1,0 +1,124 @@
+// What a "Buy by" date does to her groups.
+import clock { FakeClock }
+import test_tabs { BrowserTab, css, open_tab, wait }
+import ../navigation { Screen }
+import ./helpers { click_each, enter_date, january_11_ms, open_hurried, tick_through, wait_until }
+
+with test_tabs, Clock = FakeClock { ms: january_11_ms }
+
+fn totals(tab: BrowserTab) -> List<Text> {
+  tab.click("Compare")
+  tab.texts(css("article .figure"))
+}
+
+fn reason_for(tab: BrowserTab, title: Str) -> Text {
+  tab.click("Programs")
+  tab.texts(css(".reason"))[tab.texts(css(".program")).find(title) else panic("no such program")]
+}
+
+test "a program that's too slow pays nothing for the job, and she's told why" {
+  tab = open_hurried("2027-01-25")
+  expect totals(tab) == ["$6,760", "$6,622", "$6,590"]
+  expect reason_for(tab, "State Heat Pump Rebate")
+    == "Ruled out as too slow for the heat pump (approval is expected on February 1, 2027)"
+  expect reason_for(tab, "Older Home Retrofit Grant")
+    == "Get approval before you buy. Too slow for the heat pump (approval is expected on March 8, 2027)"
+
+  click_each(tab, ["Compare", "Choose Group 3"])
+  expect tab.texts(css(".not-counted")) == [
+    "Aid from Older Home Retrofit Grant isn't counted for the heat pump, since it's too slow: approval is expected on March 8, 2027.",
+  ]
+
+  tab.click("Compare")
+  row = tab.texts(css(".working"))
+    .find("Not counted, because it's too slow: approval is expected on March 8, 2027")
+  expect tab.texts(css(".amount"))[row else panic("no such row")] == "$0"
+}
+
+test "the most that she could get leaves out what's too slow" {
+  tab = open_hurried("2027-01-25")
+  tab.click(css("#question-income .unsure input"))
+  tab.click("Compare")
+  expect tab.texts(css(".up-to")) == ["Depending on your answers, you could get up to $8,200."]
+}
+
+test "a day less loses the two-week programs, and clearing the date brings everything back" {
+  tab = open_hurried("2027-01-24")
+  expect totals(tab) == ["$5,772", "$5,285"]
+  tab.click("Your home")
+  enter_date(tab, "Buy by: Heat pump", "")
+  expect totals(tab) == ["$10,160", "$10,125", "$9,607"]
+}
+
+test "so does a day's delay, from midnight, with or without a reload" {
+  tab = open_hurried("2027-01-25")
+  wait(14h + 59m + 59s)
+  expect totals(tab) == ["$6,760", "$6,622", "$6,590"]
+  wait(2s)
+  if each(false, true) { tab.reload() }
+  expect tab.texts(css("article .figure")) == ["$5,772", "$5,285"]
+}
+
+test "applications that went in on time stay counted, and she's told when her date has passed" {
+  set_time_limit(2m)
+  tab = open_hurried("2027-01-25")
+  click_each(tab, [
+    "Checklist",
+    "Get written quotes",
+    "Apply for Brightwater Cold-Climate Rebate",
+    "Apply for Furnace Retirement Bonus",
+  ])
+  for date in ["2027-01-12", "2027-01-25", "2027-01-27"] {
+    expect tab.count(css(".passed")) == 0
+    wait_until(date)
+    expect tab.texts(css(".figure")) == ["$6,760"]
+  }
+
+  for screen in Screen.all {
+    tab.click(screen.label)
+    expect tab.texts(css(".passed")) == [
+      "Your “Buy by” date for the heat pump, January 25, 2027, has passed, so it counts as today.",
+    ]
+  }
+
+  tick_through(tab, "Buy the heat pump")
+  expect tab.count(css(".passed")) == 0
+}
+
+test "a paper that she ordered in time keeps its program, until it's overdue" {
+  set_time_limit(2m)
+  tab = open_hurried("2027-03-08")
+  tab.click("Checklist")
+  best = css(".running-total strong")
+  expect tab.texts(best) == ["$10,160"]
+  wait_until("2027-01-20")
+  expect tab.texts(best) == ["$9,400"]
+
+  enter_date(tab, "Ordered on: Get a home energy assessment", "2027-01-11")
+  expect tab.texts(best) == ["$10,160"]
+  wait_until("2027-01-25")
+  expect tab.texts(best) == ["$10,160"]
+  wait_until("2027-01-26")
+  expect tab.texts(best) == ["$9,400"]
+}
+
+test "a program that has lost one job and is too slow for the other gives both reasons" {
+  tab = open_hurried("2027-01-25")
+  click_each(tab, ["Draft sealing", "Checklist"])
+  tick_through(tab, "Buy the attic insulation")
+  expect reason_for(tab, "Older Home Retrofit Grant")
+    == "Ruled out as too slow for the heat pump (approval is expected on February 22, 2027). The rest was bought first"
+}
+
+test "a date is kept while its job is out of the plan, and the first and last dates work" {
+  tab = open_tab("/")
+  tab.click("Heat pump")
+  for date in ["0001-01-01", "9999-12-31"] {
+    enter_date(tab, "Buy by: Heat pump", date)
+    click_each(tab, ["Programs", "Compare", "Checklist", "Your home", "Heat pump"])
+    expect tab.count(css(".passed")) == 0
+    tab.reload()
+    tab.click("Heat pump")
+    expect tab.value("Buy by: Heat pump") == date
+  }
+}

@@ -1,0 +1,11 @@
+import ../rules/work { Job }
+import ../state
+import ../wording
+
+// Your home says this beside the date itself.
+pub view PassedDates() {
+  for job in Job.all {
+    day = state.schedule.passed_date(job, state.home.work) else continue
+    <p class="passed" role="status">{wording.date_passed(job, day)}</p>
+  }
+}
