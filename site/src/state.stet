@@ -39,6 +39,13 @@ pub live has_work = not @home.work.jobs().is_empty()
 pub live groups = search.best_groups(@home)
 pub live has_aid = not @groups[0].programs().is_empty()
 
+// The best firm total that she'd have with no "Buy by" dates.
+pub live unhurried_total = if @home.work.has_slow_aid() {
+  search.best_groups(@ticks.after_purchases(@store.value.household))[0].firm_total()
+} else {
+  @groups[0].firm_total()
+}
+
 live choice = @store.value.choice.map(firm => Choice { firm, possible: @store.value.hoped_for })
 pub live chosen_rank = @choice?.rank_in(@groups) else 0
 pub live chosen = @groups[@chosen_rank]

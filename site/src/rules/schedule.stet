@@ -1,6 +1,7 @@
 // What arrives when, and what's too slow. Papers are obtained side by side, and so are approvals.
 import ./catalog { Program }
 import ./days { Day }
+import ./group { Group }
 import ./household { Household }
 import ./ledger { Ledger }
 import ./progress { Progress }
@@ -9,19 +10,7 @@ import ./work { Job, Work }
 
 pub data Schedule { progress: Progress, today: Day }
 
-pub fn paper_weeks(program: Program) -> Int {
-  program.terms().papers.map(paper => paper.weeks).max() else 0
-}
-
 pub fn approval_weeks(program: Program) -> Int { program.terms().approval_weeks else 0 }
-
-pub fn weeks_before_buying(programs: [Program]) -> Int {
-  programs.map(program => paper_weeks(program) + approval_weeks(program)).max() else 0
-}
-
-expect weeks_before_buying([:coop_heat]) == 0
-expect weeks_before_buying([:clean_heat, :weatherization]) == 10
-expect weeks_before_buying([:clean_heat, :gas_insulation]) == 6
 
 // This is none once she has the paper.
 pub fn Schedule.paper_day(self, paper: Paper) -> Int? {
@@ -63,6 +52,24 @@ pub fn Schedule.approval_day(self, program: Program, job: Job) -> Int? {
 
   ready = program.terms().papers.map(paper => @paper_day(paper) else @today).max() else @today
   @weeks_after(ready, weeks)
+}
+
+// The day of the last approval that a purchase waits for, or none if it waits for none. Possible
+// programs count too, since buying before their approvals would lose them.
+pub fn Schedule.earliest_purchase(self, job: Job, group: Group) -> Int? {
+  spec work = group.household.work
+  claim every program in group.programs() {
+    if work.counts(program, job) and @approval_day(program, job) is some(day) {
+      result is some(earliest) and day <= earliest
+    }
+  }
+
+  claim result is none or any program in group.programs() {
+    work.counts(program, job) and @approval_day(program, job) == result
+  }
+
+  counted = group.programs().filter(program => group.household.work.counts(program, job))
+  counted.filter_map(program => @approval_day(program, job)).max()
 }
 
 // Anything overdue is expected today.

@@ -19,6 +19,13 @@ test "the same day is in time, and the day before isn't" {
   }
 }
 
+test "papers and approvals are obtained side by side" {
+  schedule = Schedule { progress: Progress(), today }
+  expect schedule.approval_day(:coop_heat, :heat_pump) is none
+  expect schedule.approval_day(:weatherization, :attic) == today + 7 * 10
+  expect schedule.approval_day(:clean_heat, :heat_pump) == today + 7 * 6
+}
+
 test "an application counts only for the jobs that it covered, and an undated one is due today" {
   progress = json.decode<Progress>(`{"ticks":[[{"apply":"state_insulation"},["attic"]]]}`)
   schedule = Schedule { progress, today }
@@ -90,5 +97,11 @@ test "whatever her dates, the expected days, the groups and the most are the mod
   for group in groups {
     expect group.firm_total() == model.total(entered.work, group.firm, unpaid)
     expect group.hoped_total() == model.total(entered.work, group.programs(), unpaid)
+    for job in entered.work.jobs() {
+      counted =
+        group.programs().filter(program => program.covers(job) and not unpaid.has((program, job)))
+      expect schedule.earliest_purchase(job, group)
+        == counted.filter_map(program => diary.approval_day(program, job)).max()
+    }
   }
 }

@@ -85,6 +85,8 @@ pub fn Work.is_too_slow(self, program: Program, job: Job) -> Bool {
   @late_approval(program, job) is not none
 }
 
+pub fn Work.has_slow_aid(self) -> Bool { @too_slow.any((_, approvals) => not approvals.is_empty()) }
+
 // Whether the program is counted for this job, in any group that has the program.
 pub fn Work.counts(self, program: Program, job: Job) -> Bool {
   claim result

@@ -2,7 +2,9 @@
 import clock { FakeClock }
 import test_tabs { BrowserTab, css, open_tab, wait }
 import ../navigation { Screen }
-import ./helpers { click_each, enter_date, january_11_ms, open_hurried, tick_through, wait_until }
+import ./helpers {
+  click_each, enter_date, january_11_ms, open_coop_member, open_hurried, tick_through, wait_until,
+}
 
 with test_tabs, Clock = FakeClock { ms: january_11_ms }
 
@@ -35,6 +37,56 @@ test "a program that's too slow pays nothing for the job, and she's told why" {
   expect tab.texts(css(".amount"))[row else panic("no such row")] == "$0"
 }
 
+test "Compare says when each job can be bought, and what waiting would bring" {
+  tab = open_hurried("2027-01-25")
+  tab.click("Compare")
+  expect tab.texts(css("#group-1 .earliest")) == [
+    "Buy the attic insulation From February 15, 2027",
+    "Buy the draft sealing From February 15, 2027",
+    "Buy the heat pump From January 25, 2027",
+  ]
+  expect tab.texts(css(".if-you-wait"))
+    == ["If you could wait, you'd get $10,160, which is $3,400 more."]
+}
+
+test "a job that needs no approval can be bought now, with no dates at all" {
+  tab = open_coop_member()
+  expect totals(tab) == ["$4,050"]
+  expect tab.texts(css(".earliest"))
+    == ["Buy the heat pump From February 1, 2027", "Buy the water heater Now"]
+}
+
+test "she can buy once that job's approvals are in, and then waiting would bring no more" {
+  tab = open_hurried("2027-01-25")
+  click_each(tab, [
+    "Checklist",
+    "Get written quotes",
+    "Apply for Brightwater Cold-Climate Rebate",
+    "Apply for Furnace Retirement Bonus",
+  ])
+  wait_until("2027-01-25")
+  tab.click("Compare")
+  expect tab.texts(css("#group-1 .earliest"))[2] == "Buy the heat pump Now, once approved"
+
+  click_each(tab, ["Checklist", "Get approval for Brightwater Cold-Climate Rebate"])
+  expect tab.is_disabled("Buy the heat pump")
+  tab.click("Get approval for Furnace Retirement Bonus")
+  expect not tab.is_checked("Get approval for State Insulation Rebate")
+  expect tab.is_disabled("Buy the attic insulation")
+
+  tab.click("Buy the heat pump")
+  expect totals(tab)[0] == "$6,760" and tab.count(css(".if-you-wait")) == 0
+  expect tab.count(css("#group-1 .earliest")) == 2
+}
+
+test "she's told what waiting would bring even if her date leaves no aid at all" {
+  tab = open_coop_member()
+  enter_date(tab, "Buy by: Heat pump", "2027-01-31")
+  click_each(tab, ["Programs", "Co-op Heat Pump Rebate", "Leave it out of my groups", "Compare"])
+  expect tab.is_visible("No program is left for this work")
+  expect tab.is_visible("If you could wait, you'd get $2,250, which is $2,250 more.")
+}
+
 test "the most that she could get leaves out what's too slow" {
   tab = open_hurried("2027-01-25")
   tab.click(css("#question-income .unsure input"))
@@ -45,9 +97,10 @@ test "the most that she could get leaves out what's too slow" {
 test "a day less loses the two-week programs, and clearing the date brings everything back" {
   tab = open_hurried("2027-01-24")
   expect totals(tab) == ["$5,772", "$5,285"]
+  expect tab.count(css(".earliest", text: "Buy the heat pump Now")) == 2
   tab.click("Your home")
   enter_date(tab, "Buy by: Heat pump", "")
-  expect totals(tab) == ["$10,160", "$10,125", "$9,607"]
+  expect totals(tab) == ["$10,160", "$10,125", "$9,607"] and tab.count(css(".if-you-wait")) == 0
 }
 
 test "so does a day's delay, from midnight, with or without a reload" {

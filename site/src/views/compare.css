@@ -8,4 +8,4 @@
   aside:nth-child(3) { grid-area: 1 / 3 / span 5 / -1 }
 }
 
-.up-to { font-weight: 600 }
+.up-to, .if-you-wait { font-weight: 600 }

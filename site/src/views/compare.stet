@@ -11,7 +11,7 @@ import ./typical_prices { TypicalPrices }
 
 pub view Compare() {
   if not state.has_aid {
-    <NoAid/>
+    <div class="sections"><CostOfHurrying/><NoAid/></div>
     return
   }
 
@@ -30,6 +30,7 @@ pub view Compare() {
           </p>
         }
       </hgroup>
+      <CostOfHurrying/>
       <TypicalPrices/>
       <div class="groups">
         for rank, group in state.groups key rank { <GroupCard group={group} rank={rank}/> }
@@ -38,6 +39,16 @@ pub view Compare() {
     </section>
     if not state.chosen.firm.is_empty() { <Arithmetic/> }
   </div>
+}
+
+view CostOfHurrying() {
+  more = state.unhurried_total - state.groups[0].firm_total()
+
+  if more > 0 {
+    <p class="if-you-wait">
+      "If you could wait, you'd get {dollars(state.unhurried_total)}, which is {dollars(more)} more."
+    </p>
+  }
 }
 
 // Looking at another group's figures doesn't change which one she has chosen.

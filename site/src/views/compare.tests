@@ -22,8 +22,11 @@ test "each card shows its programs, its totals and what it asks of her" {
   // The town would add 156 and 728, and the credits would fall by 47 and 35.
   expect tab.texts(css("#group-1 .hoped li"))
     == ["Millbrook Top-Up Possible", "Total if you qualify $10,830"]
-  expect tab.texts(css("#group-3 .demands li"))
-    == ["Wait before buying 8 weeks", "To pay when you buy $15,650"]
+  expect tab.texts(css("#group-3 .demands li")) == [
+    "Buy the attic insulation From April 26, 2027",
+    "Buy the heat pump From April 26, 2027",
+    "To pay when you buy $15,650",
+  ]
   expect tab.texts(css("#group-2 .difference"))
     == ["Takes Gas Saver Rebate in place of Furnace Retirement Bonus."]
 }
@@ -80,12 +83,13 @@ test "the questions with the most at stake can be answered beside the groups" {
   expect tab.texts(css(".prompt strong")) == prompts
 }
 
-test "the wait before buying allows for a possible program's approval" {
+// Today is March 1, so these are five weeks and three weeks away.
+test "the earliest day for buying allows for a possible program's approval" {
   tab = open_tab("/?screen=compare")
   click_each(tab, ["Try an example", "A renter with questions still open"])
-  expect tab.texts(css(".demands li"))[0] == "Wait before buying 5 weeks"
+  expect tab.texts(css(".demands li"))[0] == "Buy the attic insulation From April 5, 2027"
   click_each(tab, ["2010 or later", "Over $110,000"])
-  expect tab.texts(css(".demands li"))[0] == "Wait before buying 3 weeks"
+  expect tab.texts(css(".demands li"))[0] == "Buy the attic insulation From March 22, 2027"
 }
 
 test "each total if she qualifies becomes firm once she does" {

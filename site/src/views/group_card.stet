@@ -1,8 +1,8 @@
 import ../navigation
+import ../rules/days { day_name }
 import ../rules/group { Group }
 import ../rules/ledger { Ledger }
 import ../rules/money { dollars }
-import ../rules/schedule
 import ../rules/terms { Payout }
 import ../state
 import ../wording
@@ -99,17 +99,20 @@ view Members(group: Group) {
   </div>
 }
 
-// The wait includes possible programs, since buying before their approvals would lose them.
 view Demands(group: Group) {
-  weeks = schedule.weeks_before_buying(group.programs())
-
   <ul class="demands">
-    <li>
-      <span>"Wait before buying"</span> " "
-      <b>
-        if weeks == 0 { "None" } else { "{wording.weeks(weeks)}" }
-      </b>
-    </li>
+    for job in group.household.work.jobs() if not state.ticks.is_bought(job) {
+      <li class="earliest">
+        <span>"Buy the {job.noun}"</span> " "
+        <b>
+          match state.schedule.earliest_purchase(job, group) {
+            none => "Now"
+            some(day) if day == state.schedule.today => "Now, once approved"
+            some(day) => "From {day_name(day)}"
+          }
+        </b>
+      </li>
+    }
     <li>
       <span>"To pay when you buy"</span> " " <b>{dollars(group.firm_aid.due_at_purchase())}</b>
     </li>

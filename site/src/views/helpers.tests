@@ -58,6 +58,19 @@ pub fn open_hurried(date: Str) -> BrowserTab {
   tab
 }
 
+// Her one group has the state's rebate for the heat pump, and the co-op's for both jobs.
+pub fn open_coop_member() -> BrowserTab {
+  tab = open_tab("/")
+  click_each(tab, ["Heat pump", "Heat pump water heater"])
+  tab.type("Price of the heat pump", "9,000")
+  tab.type("Price of the water heater", "3,200")
+  click_each(tab, [
+    "Own", "House", "2010 or later", "Outside Millbrook", "Electricity", "Valley Co-op",
+    "Over $110,000", "Under 65", "Don't file", "Certified", "Standard",
+  ])
+  tab
+}
+
 pub fn enter_date(tab: BrowserTab, field: Str, date: Str) {
   tab.type(field, date)
   tab.press("enter")
