@@ -3,6 +3,7 @@
 import random
 import ./answers { Answer, Question }
 import ./catalog { Program }
+import ./checklist { Step }
 import ./household { Household }
 import ./terms { Paper, Pool }
 import ./work { Job, Work }
@@ -96,16 +97,64 @@ pub fn Diary.approval_day(self, program: Program, job: Job) -> Int? {
   }
 }
 
-pub fn Diary.too_slow(self) -> List<(Program, Job)> {
-  var slow = List<(Program, Job)>()
+// The jobs that each program has lost or is too slow for. No purchase's step named a discount.
+pub fn Diary.unpaid(self) -> List<(Program, Job)> {
+  var unpaid = lost_by(Map.of(@bought_on.keys(), job => {
+    approved = @approved_for.keys().filter(program => @approved_for[program].has(job))
+    (job, Purchase { approved, named: [] })
+  }))
+
   for job, date in @buy_by {
     if @bought_on.has(job) { continue }
     for program in Program.all {
-      if @approval_day(program, job) is some(day) and day > date and day > @today { slow.push((program, job)) }
+      if @approval_day(program, job) is some(day) and day > date and day > @today { unpaid.push((program, job)) }
     }
   }
 
-  slow
+  unpaid
+}
+
+pub fn counted(work: Work, programs: [Program], unpaid: [(Program, Job)]) -> List<(Program, Job)> {
+  covered = programs.flat_map(program => program.terms().jobs.map(job => (program, job)))
+  covered.filter(pair => work.has(pair.1) and not unpaid.has(pair))
+}
+
+// Follows each chain of the steps that are left, out to the deadlines at its end.
+pub fn Diary.last_day(self, step: Step, left: [Step], counted: [(Program, Job)]) -> Int? {
+  if not left.has(step) { return none }
+
+  var limits = List<Int>(), waiting = List<Step>(), weeks = 0
+  for (program, job) in counted {
+    terms = program.terms()
+    is_approved = @approved_for.get(program) is some(jobs) and jobs.has(job)
+    match step {
+      :get_quotes => waiting.push(:apply(program))
+      :obtain(paper) if terms.papers.has(paper) and not @ordered.has(paper) => {
+        waiting.push(:apply(program))
+        weeks = paper.weeks
+      }
+      :apply(own) if own == program => {
+        waiting.push(:get_approval(program))
+        weeks = terms.approval_weeks else 0
+      }
+      :get_approval(own) if own == program and not is_approved => waiting.push(:buy(job))
+      :buy(own) if own == job => waiting.push(:collect(program))
+      :collect(own) if own == program => {
+        if @bought_on.get(job) is some(day) and terms.claim_days is some(days) { limits.push(day + days) }
+      }
+      :collect(own) if counted.has((own, job)) and Int(own) < Int(program) => {
+        if terms.formula is :after_other_aid(_) { waiting.push(:collect(program)) }
+      }
+      else => {}
+    }
+  }
+
+  if step is :buy(job) and @buy_by.get(job) is some(date) { limits.push(max(date, @today)) }
+  for other in Set.of(waiting) {
+    if @last_day(other, left, counted) is some(day) { limits.push(day) }
+  }
+
+  (try limits.min()) - 7 * weeks
 }
 
 // Every set of programs that she could claim together.

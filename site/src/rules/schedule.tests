@@ -84,12 +84,7 @@ test "whatever her dates, the expected days, the groups and the most are the mod
     }
   }
 
-  purchases = Map.of(diary.bought_on.keys(), job => {
-    approved = diary.approved_for.keys().filter(program => diary.approved_for[program].has(job))
-    (job, model.Purchase { approved, named: [] })
-  })
-
-  unpaid = model.lost_by(purchases) + diary.too_slow()
+  unpaid = diary.unpaid()
   household = schedule.household(entered)
   groups = best_groups(household)
   expect groups.map(group => copy group.firm) == model.offers(entered, unpaid)
