@@ -6,6 +6,7 @@ import ./rules/catalog { Program }
 import ./rules/checklist { Step }
 import ./rules/choice { Choice }
 import ./rules/days { Day }
+import ./rules/deadlines
 import ./rules/examples { Example }
 import ./rules/group { Group }
 import ./rules/household { Household }
@@ -51,6 +52,7 @@ pub live chosen_rank = @choice?.rank_in(@groups) else 0
 pub live chosen = @groups[@chosen_rank]
 pub live has_choice_changed = @choice is some(choice) and not choice.is_still(@chosen)
 pub live plan = @chosen.checklist()
+pub live last_days = deadlines.last_days(@schedule, @plan)
 pub live ticks = @store.value.progress
 
 pub live has_own_entries = @store.value != Saved {}

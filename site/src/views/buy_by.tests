@@ -3,7 +3,8 @@ import clock { FakeClock }
 import test_tabs { BrowserTab, css, open_tab, wait }
 import ../navigation { Screen }
 import ./helpers {
-  click_each, enter_date, january_11_ms, open_coop_member, open_hurried, tick_through, wait_until,
+  apply_in_a_hurry, click_each, enter_date, january_11_ms, open_coop_member, open_hurried,
+  tick_through, wait_until,
 }
 
 with test_tabs, Clock = FakeClock { ms: january_11_ms }
@@ -58,12 +59,7 @@ test "a job that needs no approval can be bought now, with no dates at all" {
 
 test "she can buy once that job's approvals are in, and then waiting would bring no more" {
   tab = open_hurried("2027-01-25")
-  click_each(tab, [
-    "Checklist",
-    "Get written quotes",
-    "Apply for Brightwater Cold-Climate Rebate",
-    "Apply for Furnace Retirement Bonus",
-  ])
+  apply_in_a_hurry(tab)
   wait_until("2027-01-25")
   tab.click("Compare")
   expect tab.texts(css("#group-1 .earliest"))[2] == "Buy the heat pump Now, once approved"
@@ -115,12 +111,7 @@ test "so does a day's delay, from midnight, with or without a reload" {
 test "applications that went in on time stay counted, and she's told when her date has passed" {
   set_time_limit(2m)
   tab = open_hurried("2027-01-25")
-  click_each(tab, [
-    "Checklist",
-    "Get written quotes",
-    "Apply for Brightwater Cold-Climate Rebate",
-    "Apply for Furnace Retirement Bonus",
-  ])
+  apply_in_a_hurry(tab)
   for date in ["2027-01-12", "2027-01-25", "2027-01-27"] {
     expect tab.count(css(".passed")) == 0
     wait_until(date)

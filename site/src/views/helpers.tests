@@ -58,6 +58,14 @@ pub fn open_hurried(date: Str) -> BrowserTab {
   tab
 }
 
+// She has then sent the two applications that can be approved by January 25.
+pub fn apply_in_a_hurry(tab: BrowserTab) {
+  click_each(tab, [
+    "Checklist", "Get written quotes", "Apply for Brightwater Cold-Climate Rebate",
+    "Apply for Furnace Retirement Bonus",
+  ])
+}
+
 // Her one group has the state's rebate for the heat pump, and the co-op's for both jobs.
 pub fn open_coop_member() -> BrowserTab {
   tab = open_tab("/")

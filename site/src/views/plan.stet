@@ -6,6 +6,7 @@ import ../rules/checklist { Stage }
 import ../rules/money { dollars }
 import ../state
 import ../wording
+import ./last_day { MostUrgent }
 import ./no_aid { NoAid }
 import ./purchases { UnlistedPurchases }
 import ./step_row { StepRow }
@@ -95,6 +96,7 @@ view Summary() {
       " of {dollars(state.home.work.total_cost())}"
     </div>
     <TypicalPrices/>
+    <MostUrgent/>
     <div>
       <progress aria-label="Steps done" value={done} max={steps.size}></progress>
       <small class="done-count muted">"{done} of {steps.size} steps done"</small>

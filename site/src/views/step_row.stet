@@ -5,6 +5,7 @@ import ../rules/work { Job }
 import ../state
 import ../wording
 import ./date_field { DateField }
+import ./last_day { LastDay }
 import ./program_sheet
 
 pub view StepRow(step: Step) {
@@ -38,6 +39,7 @@ pub view StepRow(step: Step) {
       }
     </div>
     <small class="detail">{instructions.detail(step, state.chosen, state.plan)}</small>
+    <LastDay step={step}/>
     if @is_locked {
       <small class="locked screen-only">
         <Icon name={icons.lock}/>" Waits for {@blockers.size.with_noun("step", "steps")} above"
