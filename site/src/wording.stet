@@ -57,7 +57,9 @@ pub fn date_passed(job: Job, day: Int) -> Text {
 fn too_slow_for(work: Work, program: Program) -> Text? {
   var jobs_by_day = Map<Int, List<Job>>()
   for job in work.jobs() {
-    if work.late_approval(program, job) is some(day) { jobs_by_day.get_or_insert(day, []).push(job) }
+    if work.late_approval(program, job) is some(day) {
+      jobs_by_day.get_or_insert(day, []).push(job)
+    }
   }
 
   if jobs_by_day.is_empty() { return none }

@@ -107,7 +107,9 @@ pub fn Diary.unpaid(self) -> List<(Program, Job)> {
   for job, date in @buy_by {
     if @bought_on.has(job) { continue }
     for program in Program.all {
-      if @approval_day(program, job) is some(day) and day > date and day > @today { unpaid.push((program, job)) }
+      if @approval_day(program, job) is some(day) and day > date and day > @today {
+        unpaid.push((program, job))
+      }
     }
   }
 
@@ -140,7 +142,9 @@ pub fn Diary.last_day(self, step: Step, left: [Step], counted: [(Program, Job)])
       :get_approval(own) if own == program and not is_approved => waiting.push(:buy(job))
       :buy(own) if own == job => waiting.push(:collect(program))
       :collect(own) if own == program => {
-        if @bought_on.get(job) is some(day) and terms.claim_days is some(days) { limits.push(day + days) }
+        if @bought_on.get(job) is some(day) and terms.claim_days is some(days) {
+          limits.push(day + days)
+        }
       }
       :collect(own) if counted.has((own, job)) and Int(own) < Int(program) => {
         if terms.formula is :after_other_aid(_) { waiting.push(:collect(program)) }

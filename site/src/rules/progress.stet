@@ -3,8 +3,10 @@ import json { Json }
 import ./catalog { Program }
 import ./checklist { Checklist, Step }
 import ./days { Day }
+import ./group { Group }
 import ./household { Household }
 import ./ledger { Ledger }
+import ./schedule { Schedule }
 import ./terms { Paper }
 import ./work { Job, Work }
 
@@ -88,7 +90,7 @@ pub fn Progress.after_purchases(self, household: Household) -> Household {
 }
 
 // Nothing is lost for want of a record, which older saves don't have.
-fn Progress.is_lost(self, program: Program, job: Job) -> Bool {
+pub fn Progress.is_lost(self, program: Program, job: Job) -> Bool {
   claim if not @ticks.has(:buy(job)) or not program.terms().jobs.has(job) {
     not result
   } else if program.terms().approval_weeks is not none {
@@ -111,13 +113,10 @@ fn Progress.is_lost(self, program: Program, job: Job) -> Bool {
 
 // The harm to avoid is that she counts on aid for a job that she bought without the approval or the
 // discount that it needed. This holds of every ledger for her work, and so of every total.
-pub proof fn no_total_counts_lost_aid(progress: Progress, entered: Household, aid: Ledger) {
-  require every job: Job {
-    every program: Program {
-      aid.work.has_lost(program, job) == progress.after_purchases(entered).work.has_lost(program, job)
-    }
-  }
+pub proof fn no_total_counts_lost_aid(schedule: Schedule, entered: Household, aid: Ledger) {
+  require identical(aid.work, schedule.household(entered).work)
 
+  spec progress = schedule.progress
   claim every payment in aid.payments {
     (program, job) = (payment.program, payment.job)
     if payment.amount > 0 and progress.is_bought(job) {
@@ -127,6 +126,16 @@ pub proof fn no_total_counts_lost_aid(progress: Progress, entered: Household, ai
         progress.took_discount(program, job)
       }
     }
+  }
+
+  prove every job: Job {
+    every program: Program {
+      aid.work.has_lost(program, job) == progress.is_lost(program, job)
+    }
+  }
+
+  prove every payment in aid.payments {
+    if payment.amount > 0 { not progress.is_lost(payment.program, payment.job) }
   }
 }
 
@@ -322,6 +331,7 @@ pub fn Progress.tick(edit self, step: Step, checklist: Checklist, today: Day) {
   // The harm to avoid is that she's led to take a step too soon, and loses aid by it.
   claim if is_too_soon(before, step, checklist) { identical(self, before) }
 
+  proof too_soon_is_locked(self, step, checklist)
   if not checklist.steps.has(step) or not @blockers(step, checklist).is_empty() { return }
   if step is :buy(job) and not @is_bought(job) {
     @approved_in_time[job] = @approvers_of(job)
@@ -364,6 +374,33 @@ spec fn is_too_soon(progress: Progress, step: Step, checklist: Checklist) -> Boo
     }
     :collect(program) => any job in program.terms().jobs {
       work.counts(program, job) and not progress.is_done(:buy(job), work)
+    }
+  }
+}
+
+proof fn too_soon_is_locked(progress: Progress, step: Step, checklist: Checklist) {
+  claim if checklist.steps.has(step) and is_too_soon(progress, step, checklist) {
+    any other in checklist.steps { progress.is_waiting(step, other, checklist.work) }
+  }
+
+  prove if step is :apply(_) { step.waits_for(:get_quotes, checklist.work) }
+  prove if step is :apply(program) {
+    every paper in program.terms().papers {
+      progress.is_done(:obtain(paper), checklist.work)
+        or progress.is_waiting(step, :obtain(paper), checklist.work)
+    }
+  }
+
+  prove if step is :get_approval(program) {
+    progress.is_done(:apply(program), checklist.work)
+      or progress.is_waiting(step, :apply(program), checklist.work)
+  }
+
+  prove every job: Job {
+    if step is :collect(program)
+        and checklist.work.counts(program, job)
+        and not progress.is_done(:buy(job), checklist.work) {
+      checklist.steps.has(:buy(job)) and progress.is_waiting(step, :buy(job), checklist.work)
     }
   }
 }
@@ -415,6 +452,27 @@ pub fn Progress.set_date(edit self, step: Step, day: Day?, today: Day) -> Bool {
   }
 
   true
+}
+
+// The harm to avoid is that she buys a job before an approval that her group counts on for it,
+// whether in its firm total or in its hopes.
+pub proof fn no_purchase_beats_its_approvals(
+  progress: Progress,
+  group: Group,
+  job: Job,
+  aid: Ledger,
+) {
+  require identical(aid.work, group.household.work)
+    and every payment in aid.payments { group.programs().has(payment.program) }
+  require progress.blockers(:buy(job), group.checklist()).is_empty()
+
+  claim every payment in aid.payments {
+    if payment.job == job
+        and payment.amount > 0
+        and payment.program.terms().approval_weeks is not none {
+      progress.is_ticked_for(:get_approval(payment.program), job)
+    }
+  }
 }
 
 // She's never stuck, since the first step that she hasn't done is always unlocked.

@@ -110,7 +110,6 @@ fn Schedule.late_approval(self, program: Program, job: Job, work: Work) -> Int? 
 
 // Her household as it stands today, without the aid that's lost or too slow.
 pub fn Schedule.household(self, entered: Household) -> Household {
-  spec bought = @progress.after_purchases(entered)
   claim identical(result.answers, entered.answers) and identical(result.left_out, entered.left_out)
   claim every job: Job {
     result.work.has(job) == entered.work.has(job)
@@ -121,7 +120,7 @@ pub fn Schedule.household(self, entered: Household) -> Household {
 
   claim every job: Job {
     every program: Program {
-      result.work.has_lost(program, job) == bought.work.has_lost(program, job)
+      result.work.has_lost(program, job) == @progress.is_lost(program, job)
         and result.work.late_approval(program, job) == @late_approval(program, job, entered.work)
     }
   }
@@ -138,7 +137,11 @@ fn Schedule.late_approvals(self, job: Job, work: Work) -> Map<Program, Int> {
   claim every program: Program { result.get(program) == @late_approval(program, job, work) }
 
   var approvals = Map<Program, Int>()
-  for program in Program.all {
+  for at, program in Program.all {
+    invariant every other: Program {
+      approvals.get(other) == if Int(other) < at { @late_approval(other, job, work) } else { none }
+    }
+
     if @late_approval(program, job, work) is some(day) { approvals[program] = day }
   }
 

@@ -90,9 +90,15 @@ pub fn Work.has_slow_aid(self) -> Bool { @too_slow.any((_, approvals) => not app
 // Whether the program is counted for this job, in any group that has the program.
 pub fn Work.counts(self, program: Program, job: Job) -> Bool {
   claim result
-    == (@jobs().has(job) and program.terms().jobs.has(job) and not @has_lost(program, job) and not @is_too_slow(program, job))
+    == (@jobs().has(job)
+      and program.terms().jobs.has(job)
+      and not @has_lost(program, job)
+      and not @is_too_slow(program, job))
 
-  @has(job) and program.covers(job) and not @has_lost(program, job) and not @is_too_slow(program, job)
+  @has(job)
+    and program.covers(job)
+    and not @has_lost(program, job)
+    and not @is_too_slow(program, job)
 }
 
 pub fn Work.set_lost(edit self, job: Job, programs: [Program]) {
@@ -106,7 +112,9 @@ pub fn Work.set_lost(edit self, job: Job, programs: [Program]) {
 pub fn Work.set_too_slow(edit self, job: Job, approvals: Map<Program, Int>) {
   claim every program: Program { @late_approval(program, job) == approvals.get(program) }
   claim every other: Job {
-    every program: Program { other == job or @late_approval(program, other) == (old self).late_approval(program, other) }
+    every program: Program {
+      other == job or @late_approval(program, other) == (old self).late_approval(program, other)
+    }
   }
 
   claim identical(self, Work { ..old self, too_slow: @too_slow })
@@ -117,7 +125,10 @@ pub fn Work.set_too_slow(edit self, job: Job, approvals: Map<Program, Int>) {
 pub fn Work.buy_by(self, job: Job) -> Day? { @buy_by_dates.get(job) }
 
 pub fn Work.set_buy_by(edit self, job: Job, day: Day?) {
-  claim every other: Job { @buy_by(other) == if other == job { day } else { (old self).buy_by(other) } }
+  claim every other: Job {
+    @buy_by(other) == if other == job { day } else { (old self).buy_by(other) }
+  }
+
   claim identical(self, Work { ..old self, buy_by_dates: @buy_by_dates })
 
   if day is some(given) { @buy_by_dates[job] = given } else { _ = @buy_by_dates.swap_remove(job) }

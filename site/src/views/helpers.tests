@@ -61,7 +61,9 @@ pub fn open_hurried(date: Str) -> BrowserTab {
 // She has then sent the two applications that can be approved by January 25.
 pub fn apply_in_a_hurry(tab: BrowserTab) {
   click_each(tab, [
-    "Checklist", "Get written quotes", "Apply for Brightwater Cold-Climate Rebate",
+    "Checklist",
+    "Get written quotes",
+    "Apply for Brightwater Cold-Climate Rebate",
     "Apply for Furnace Retirement Bonus",
   ])
 }

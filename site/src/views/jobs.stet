@@ -11,7 +11,9 @@ pub view Jobs() {
   <section>
     <hgroup>
       <h2>"What work are you planning?"</h2>
-      <p>"Tick each job. It starts at a typical price, which you can replace with your quote. If it can't wait, say when you have to buy it by."</p>
+      <p>
+        "Tick each job. It starts at a typical price, which you can replace with your quote. If it can't wait, say when you have to buy it by."
+      </p>
     </hgroup>
     <div class="jobs">
       for job in Job.all { <JobTile job={job}/> }
