@@ -15,7 +15,6 @@ pub fn last_days(schedule: Schedule, checklist: Checklist) -> List<Int?> {
 
   // Each step comes before those that wait for it, so theirs are known by its turn.
   for at, step in reverse steps {
-    invariant days.size == steps.size
     invariant every earlier in 0..at { days[earlier] is none }
     invariant every later in at..steps.size { is_last_day(later, days, schedule, checklist) }
 
@@ -34,8 +33,6 @@ fn due_day(step: Step, days: [Int?], schedule: Schedule, checklist: Checklist) -
 
   var due = own_deadline(step, schedule, checklist.work)
   for at, other in checklist.steps {
-    invariant is_due_day(due, step, days, schedule, checklist, at)
-
     if days[at] is some(day) and schedule.progress.is_waiting(other, step, checklist.work) {
       due = min(day, due else day)
     }

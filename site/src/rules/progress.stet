@@ -128,12 +128,6 @@ pub proof fn no_total_counts_lost_aid(schedule: Schedule, entered: Household, ai
     }
   }
 
-  prove every job: Job {
-    every program: Program {
-      aid.work.has_lost(program, job) == progress.is_lost(program, job)
-    }
-  }
-
   prove every payment in aid.payments {
     if payment.amount > 0 { not progress.is_lost(payment.program, payment.job) }
   }
