@@ -95,7 +95,12 @@ test "a day less loses the two-week programs, and clearing the date brings every
   expect totals(tab) == ["$5,772", "$5,285"]
   expect tab.count(css(".earliest", text: "Buy the heat pump Now")) == 2
   tab.click("Your home")
-  enter_date(tab, "Buy by: Heat pump", "")
+  if each(true, false) {
+    tab.click("Clear Buy by: Heat pump")
+  } else {
+    enter_date(tab, "Buy by: Heat pump", "")
+  }
+
   expect totals(tab) == ["$10,160", "$10,125", "$9,607"] and tab.count(css(".if-you-wait")) == 0
 }
 

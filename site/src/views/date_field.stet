@@ -1,4 +1,5 @@
 import browser
+import icons { Icon }
 import widgets/toasts
 import ../instructions
 import ../navigation
@@ -70,6 +71,9 @@ pub view DateField(dated: Dated) {
     // A date that's half typed has no text, just as a blank one has none.
     is_partial = @field is some(input) and input.validity.bad_input
     if @unfinished is none and not is_partial { return }
+
+    // A refused date gives way to the last good one, so that the field never shows what isn't used.
+    if is_partial and @field is some(input) { input.value = @day.map(field_text) else "" }
     text = @unfinished.take() else ""
     entered = read_day(text)
     today.refresh()
@@ -91,6 +95,12 @@ pub view DateField(dated: Dated) {
     }
 
     true
+  }
+
+  // Clearing a date by its keys takes a press in each of its parts.
+  fn clear() {
+    @unfinished = ""
+    finish()
   }
 
   fn refuse(reason: Str) {
@@ -118,6 +128,15 @@ pub view DateField(dated: Dated) {
         on.blur={finish()}
       />
     </label>
+    if @day is not none and dated is :buy_by(_) | :step(:obtain(_)) {
+      <button
+        class="ghost icon small screen-only"
+        aria-label="Clear {dated.label()}: {dated.subject()}"
+        on.click={clear()}
+      >
+        <Icon name={icons.x}/>
+      </button>
+    }
     <small id={@note_id} class="refusal danger screen-only" aria-live="polite">
       {@refusal else ""}
     </small>

@@ -97,3 +97,42 @@ test "ticking a step that another tab has just ticked doesn't change its date" {
   tab.click("Buy the attic insulation")
   expect tab.value(bought) == "2027-01-04"
 }
+
+test "dates from two tabs are all kept, and one can't date a step that the other has unticked" {
+  one = open_bought()
+  other = open_tab("/")
+  enter_date(other, "Buy by: Heat pump", "2027-02-01")
+  enter_date(one, bought, "2027-01-04")
+  other.reload()
+  expect other.value("Buy by: Heat pump") == "2027-02-01" and one.value(bought) == "2027-01-04"
+
+  ticked = one.stored(:local, "rebate-finder")
+  one.click("Buy the attic insulation")
+  unticked = one.stored(:local, "rebate-finder")
+  one.store(:local, "rebate-finder", ticked)
+  one.store(:local, "rebate-finder", unticked, is_heard: false)
+  enter_date(one, bought, "2027-01-05")
+  expect one.stored(:local, "rebate-finder") == unticked
+}
+
+test "a half-typed date in a blank field is explained just once" {
+  set_time_limit(2m)
+  tab = open_family()
+  tab.press_in("Buy by: Heat pump", "3")
+  tab.click(css("h1"))
+  expect refusals(tab)
+    == ["That date is incomplete, or isn't in the calendar. We haven't saved it."]
+  expect not tab.screen().contains("[Dismiss]")
+}
+
+// The simulated browser sets a date at once, where a real one passes through others on the way.
+test "a date that's typed a key at a time leaves no part of itself behind if it's refused" {
+  set_time_limit(2m)
+  tab = open_bought()
+  tab.focus(bought)
+  for key in each(["0", "1", "2", "6"], ["0", "2", "3", "0"]) { tab.press(key) }
+  tab.click(css("h1"))
+  expect refusals(tab).size == 1
+  tab.reload()
+  expect tab.value(bought) == "2027-01-11"
+}
