@@ -1,5 +1,11 @@
 import clock { FakeClock }
+import json
 import test_tabs { BrowserTab, css, open_tab }
+import ../instructions
+import ../rules/model
+import ../rules/money { dollars }
+import ../rules/schedule { random_schedule }
+import ../rules/search { best_groups }
 import ./helpers {
   apply_in_a_hurry, click_each, enter_date, january_11_ms, open_coop_member, open_hurried,
   wait_until,
@@ -165,4 +171,42 @@ test "an old save has no last days until she dates a purchase" {
     "Claim Brightwater Cold-Climate Rebate. Last day: March 5, 2027",
     "Claim Older Home Retrofit Grant. Last day: May 4, 2027",
   ]
+}
+
+test "whatever her dates, the page shows the model's totals, locks and last days" {
+  set_time_limit(5m)
+  (entered, schedule, diary) = random_schedule(u32(each(0..40)))
+  tab = open_tab("/?screen=compare")
+  saved =
+    `{"household":` + json.encode(entered) + `,"progress":` + json.encode(schedule.progress) + "}"
+  tab.store(:local, "rebate-finder", saved)
+
+  unpaid = diary.unpaid()
+  best = model.best_total(entered, unpaid)
+  unhurried = model.best_total(entered, model.Diary { ..diary, buy_by: Map() }.unpaid())
+  sentence =
+    "If you could wait, you'd get {dollars(unhurried)}, which is {dollars(unhurried - best)} more."
+  expect tab.texts(css(".if-you-wait")) == if unhurried > best { [sentence] } else { [] }
+
+  for rank, group in best_groups(schedule.household(entered)) {
+    if group.programs().is_empty() { continue }
+    tab.click(css("#group-{rank + 1} footer button"))
+    expect tab.texts(css(".figure")) == [dollars(model.total(entered.work, group.firm, unpaid))]
+
+    counted = model.counted(entered.work, group.programs(), unpaid)
+    for job in entered.work.jobs().filter(job => not diary.bought_on.has(job)) {
+      expect tab.is_disabled("Buy the {job.noun}")
+        == counted.any(pair => pair.1 == job and diary.approval_day(pair.0, job) is not none)
+    }
+
+    left = group.checklist().steps.filter(step => not tab.is_checked(instructions.title(step)))
+    expect last_days(tab) == left.filter_map(step => {
+      day = try diary.last_day(step, left, counted)
+      to_order = if step is :obtain(_) { " to order" } else { "" }
+      overdue = if day < diary.today { " Overdue" } else { "" }
+      "{instructions.title(step)}. Last day{to_order}: {day_name(day)}{overdue}"
+    })
+
+    tab.click("Compare")
+  }
 }
