@@ -22,20 +22,24 @@ These are proved of the code in site/src/rules, for every household, whenever th
 |-|-|
 | Programs that the catalog says exclude each other are never in one group, even as possibilities. | group.stet |
 | Combined aid never exceeds the cost of a job or of all the work, a program's cap, or a shared cap. | ledger.stet |
-| Each program pays once for each planned job that it covers, in the catalog's order. It pays nothing for a job that it has lost, and otherwise its whole offer, or as much as those limits leave room for. A rebate after other aid is its share of what earlier programs left unpaid for that job. | ledger.stet |
-| Ticking a purchase records which programs had approved its job, and which discounts its step named. While it's ticked, the job is lost to just those programs that needed one of these and didn't have it, and no later tick changes that. No total counts their aid for it. A saved purchase loses nothing by a record that it lacks. | progress.stet, ledger.stet |
-| A program that covers a planned job which it hasn't lost, and isn't left out, is eligible exactly when all of its questions have answers that it accepts. If no answer rules it out but one is missing, it's possible. No other program is in a group. | household.stet |
+| Each program pays once for each planned job that it covers, in the catalog's order. It pays nothing for a job that it has lost or is too slow for, and otherwise its whole offer, or as much as those limits leave room for. A rebate after other aid is its share of what earlier programs left unpaid for that job. | ledger.stet |
+| Ticking a purchase records which programs had approved its job, and which discounts its step named. While it's ticked, the job is lost to just those programs that needed one of these and didn't have it, and no later tick or date changes that. No total counts their aid for it. A saved purchase loses nothing by a record that it lacks. | progress.stet, ledger.stet |
+| An application or a purchase records the day of its tick, and unticking forgets it. A step's date is refused if it's after today, and a refused date changes nothing that she had entered. | progress.stet |
+| Papers and approvals are expected, and programs are too slow, just as Dates says below. No total counts aid for an unbought job whose approval is expected after its "Buy by" date, or after today if that has passed. | schedule.stet, ledger.stet |
+| A group's earliest day for a job is that of the last approval which it still needs for that job. | schedule.stet |
+| A program that covers a planned job which it hasn't lost and isn't too slow for, and that isn't left out, is eligible exactly when all of its questions have answers that it accepts. If no answer rules it out but one is missing, it's possible. No other program is in a group. | household.stet |
 | The firm total is just what the group's eligible programs pay, with nothing from a possible one. | group.stet |
 | No compatible choice of eligible programs pays more than the first group. Each runner-up pays no more than those before it, and clashes with each of them. | search.stet |
 | "Total if you qualify" can be reached. The open questions have answers that make all of a group's programs eligible. They then pay that total, and the first group pays at least as much. | best_case.stet |
-| Some answers to her open questions give the "up to" figure as the best firm total, and none give more. Her prices, purchases and left-out programs stay as they are. | most_aid.stet, best_case.stet |
+| Some answers to her open questions give the "up to" figure as the best firm total, and none give more. Her prices, dates, purchases and left-out programs stay as they are. | most_aid.stet, best_case.stet |
 | Each possible program in a group raises its "Total if you qualify". | group.stet |
 | While a group with the firm programs that she chose is on offer, she keeps it. She's moved to one whose firm programs exclude an eligible program of her choice only if every group's do. | choice.stet |
 | A group's checklist has an application and an approval for each of its programs that needs one, even a possible one, all before the first purchase. It also has the papers that they ask for, and a claim for all aid but discounts. | group.stet, checklist.stet |
-| An application can't be ticked before its quotes and papers, an approval before its application, a purchase before every approval in its checklist, or a claim before its purchases and the claims that reduce it. | checklist.stet, progress.stet |
+| An application can't be ticked before its quotes and papers, an approval before its application, a purchase before each program that's counted for its job has approved that job, or a claim before its counted jobs' purchases and the claims that reduce it for those jobs. | checklist.stet, progress.stet |
+| No unfinished purchase's last day is after its "Buy by" date, or today if that has passed, and no unfinished claim's is after its days from a dated purchase that it's counted for. A step that another still waits for has a last day no later than that one's, less its weeks if it's an application or a paper to order. The most urgent step has the earliest, and is the topmost of any that tie. | deadlines.stet |
 | A step that waits for nothing more can be ticked, and the first step that isn't done is never locked. A tick or an untick leaves the other steps alone. | progress.stet |
 | A ticked step stays done until it's unticked, except that the quotes, and a program's steps, reopen for a job of theirs that wasn't planned at the tick. | progress.stet |
-| A ticked purchase counts as having skipped just those approvals in its checklist that cover its job and are missing for it, unless the job is lost to that program already. | progress.stet |
+| A ticked purchase counts as having skipped just those approvals in its checklist that are missing for its job, from programs that are counted for it. | progress.stet |
 | A program's rivals that she has gone for are found, in whichever group she ticked them: each whose claim is done, each discount that a ticked purchase's step named when she ticked it, and each eligible or possible one whose application is. | progress.stet |
 | The search always ends, and neither it nor the making of a checklist panics, given enough memory and stack, and that Stet's library works as it says. | search.stet, checklist.stet |
 
@@ -46,11 +50,11 @@ The proofs stop in two places. They take the catalog as given, and they say noth
 - Which possible programs join a group, and the reason given for a program that's set aside.
 - Which group is closest when all of them exclude something that she chose, and when she's told that her group has changed.
 - That a rival which she hasn't gone for brings no warning, and what a step other than a purchase has skipped.
-- Waiting times, the order of claims by deadline, and that no step is listed twice.
-- That the page applies her purchases before it works out any total, and that a purchase's step shows the discounts that its tick records. A random shopper checks both against the model.
-- Reading prices, saving, and all that the page shows, including the chosen group's totals, checklist and warnings, the "up to" figure, and the note of typical prices.
+- That no last day is earlier than it has to be, against the model. Also the order of claims by their days, and that no step is listed twice.
+- That the page applies her purchases and dates before it works out any total, and that a purchase's step shows the discounts that its tick records. A random shopper and random dates check these against the model.
+- Reading prices and dates, following the device's date, saving, and all that the page shows, including the chosen group's totals, checklist and warnings, the "up to" figure, what waiting would bring, what's overdue, and the note of typical prices.
 
-Saved data is checked at run time, as it's read. If it has a price that's out of range, or an answer to the wrong question, the page starts empty.
+Saved data is checked at run time, as it's read. If it has a price or a date that's out of range, or an answer to the wrong question, the page starts empty.
 
 ## Dates
 
@@ -66,17 +70,22 @@ Saved data is checked at run time, as it's read. If it has a price that's out of
 - Programs pay in the catalog's order: discounts, plain rebates, rebates after other aid, and tax credits. "Other aid" is what earlier programs paid for the same job. Money is in whole dollars, rounded down, and a tax credit doesn't depend on the tax that's owed.
 - Groups are ranked by firm total, and then by fewest programs. A runner-up has to clash with every better group, so that it's a real alternative. Three groups at most are offered, so if hers falls out of them, she gets the closest one and a notice.
 - Possible programs join a group one at a time, the most valuable first, as long as one household could qualify for them all. Any that the others leave nothing to add is then dropped. So "Total if you qualify" can be reached, but may not be the highest possible. Compare gives the highest beside the questions worth answering, as "you could get up to", while it's above the best firm total.
-- Her first tick also counts as choosing a group. An answer or a price ranks the groups afresh, and her choice follows the one that cancels the fewest of its eligible programs, even if another now pays more. She's told if it lost a firm program, or gained one that it hadn't hoped for.
+- Her first tick also counts as choosing a group. An answer, a price or a date ranks the groups afresh, and her choice follows the one that cancels the fewest of its eligible programs, even if another now pays more. She's told if it lost a firm program, or gained one that it hadn't hoped for.
 - A possible program's approval also comes before the purchase, since buying first would lose it. "Go without" drops a program.
 - A tick counts in every group. An approval is for a job, so adding a job reopens the quotes and the approvals that cover it, and a new price doesn't.
 - While a purchase is ticked, a program that needs approval pays nothing for that job unless it had approved it by then, and the Brightwater Instant Discount nothing unless the step named it. The program still pays for its other jobs, and the purchase's step says what her group doesn't count. One that has lost all of its planned jobs is ruled out. Unticking the purchase brings the aid back.
 - If she unticks an approval that came in time, or an old save has no record of when it came, its aid is still counted, and the purchase's step says that it may be lost.
 - A ticked purchase that no checklist has, because no aid is left or its job is out of the plan, is listed under "Already bought", where she can untick it.
-- A checklist warns of each program that excludes one that she has applied for or claimed. It locks nothing. An application stops counting once its program is left out or ruled out, and a claim only when it's unticked. A discount that a purchase's step named when she ticked it counts as claimed, until she unticks that purchase, and its warning doesn't tell her to withdraw anything.
+- A checklist warns of each program that excludes one that she has applied for or claimed. It locks nothing. An application stops counting once its program is left out or ruled out, even as too slow, and a claim only when it's unticked. A discount that a purchase's step named when she ticked it counts as claimed, until she unticks that purchase, and its warning doesn't tell her to withdraw anything.
 - A total that rests on a typical price is still called firm. Compare and the checklist, printed too, name those jobs beside the totals, and say that her quotes may change the figures.
 - A price is taken when she leaves its field, its screen or the page. If it can't be read, the last good one stands, and she's told so unless the page is closing.
+- A typed date is taken as a price is, or at Enter, and one from the calendar at once. A refused date gives way to the last good one. A ticked step's date can't be cleared. Entering a date doesn't count as choosing a group.
+- A "Buy by" date is kept while its job is out of the plan, and a paper's order date while the paper is ticked or unticked. A purchase whose own date has passed has today as its last day, so it isn't overdue. An ordered paper has no last day, so the summary passes over it.
+- Compare says "Now, once approved" if the last approval for a job is expected today but isn't ticked.
+- An application has one date. If a new job reopens it, the old date holds for the old jobs until she ticks it again, and then today's holds for all.
+- A program that's ruled out as too slow has no steps. To record or correct an application for it, she has to clear her "Buy by" date for a moment.
 - Saved data that can't be read starts the page empty, with no notice.
 
 ## Stet's parts
 
-The page uses the starter's look, icons, data_table, tabs, dialog, menus, toasts and tooltips. It leaves out extra/undo: an answer or a tick is taken back by the same control, and starting over asks first. The house and the bars are drawn by hand, as there's no part for charts.
+The page uses the starter's look, icons, data_table, tabs, dialog, menus, toasts and tooltips. It leaves out extra/undo: an answer or a tick is taken back by the same control, and starting over asks first. Dates use the browser's own field. The house and the bars are drawn by hand, as there's no part for charts.
