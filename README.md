@@ -36,7 +36,7 @@ These are proved of the code in site/src/rules, for every household, whenever th
 | While a group with the firm programs that she chose is on offer, she keeps it. She's moved to one whose firm programs exclude an eligible program of her choice only if every group's do. | choice.stet |
 | A group's checklist has an application and an approval for each of its programs that needs one, even a possible one, all before the first purchase. It also has the papers that they ask for, and a claim for all aid but discounts. | group.stet, checklist.stet |
 | An application can't be ticked before its quotes and papers, an approval before its application, a purchase before each program that's counted for its job has approved that job, or a claim before its counted jobs' purchases and the claims that reduce it for those jobs. | checklist.stet, progress.stet |
-| No unfinished purchase's last day is after its "Buy by" date, or today if that has passed, and no unfinished claim's is after its days from a dated purchase that it's counted for. A step that another still waits for has a last day no later than that one's, less its weeks if it's an application or a paper to order. The most urgent step has the earliest, and is the topmost of any that tie. | deadlines.stet |
+| No unfinished purchase's last day is after its "Buy by" date, or today if that has passed, and no unfinished claim's is after its days from a dated purchase that it's counted for. Apart from an ordered paper, a step that another still waits for has a last day no later than that one's, less its weeks if it's an application or a paper. The most urgent step has the earliest, and is the topmost of any that tie. | deadlines.stet |
 | A step that waits for nothing more can be ticked, and the first step that isn't done is never locked. A tick or an untick leaves the other steps alone. | progress.stet |
 | A ticked step stays done until it's unticked, except that the quotes, and a program's steps, reopen for a job of theirs that wasn't planned at the tick. | progress.stet |
 | A ticked purchase counts as having skipped just those approvals in its checklist that are missing for its job, from programs that are counted for it. | progress.stet |
