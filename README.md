@@ -65,6 +65,13 @@ Saved data is checked at run time, as it's read. If it has a price or a date tha
 - A group's program, even a possible one, is *counted* for each planned job that it covers, unless that's lost or it's too slow. A purchase waits until the programs counted for its job have approved that job. A claim waits for its counted jobs' purchases, and for the earlier claims that reduce it for such a job.
 - A purchase's last day is its "Buy by" date, and a claim's is its days after the earliest dated purchase that it's counted for. A step also takes the last day of any unfinished step that waits for it, less the approval's weeks for an application, and less its own weeks for a paper. An overdue claim is still counted.
 
+## Approved amounts
+
+- Once a program's approval is ticked, its terms take an amount for each planned job that the approval covered. An amount is used only for that program and job, and only while that approval is ticked. With none entered, every total is our estimate.
+- Her amount takes the place of the program's offer for that job, lower or higher, in every group, and later programs work from what it then pays. Like any offer, it's cut to the job's cost, the program's cap and a shared cap, and a lost job gets nothing. The arithmetic says so.
+- An amount is read, taken and refused as a price is, and closing the terms counts as leaving its screen. An empty field brings the estimate back. A new price leaves it alone, and entering it doesn't count as choosing a group.
+- Unticking an approval forgets its amounts. If a new job only reopens it, it's still ticked for its old jobs, which keep theirs. An amount is kept while its job is out of the plan, unless she ticks the approval again without that job.
+
 ## Decisions where the brief is silent
 
 - Programs pay in the catalog's order: discounts, plain rebates, rebates after other aid, and tax credits. "Other aid" is what earlier programs paid for the same job. Money is in whole dollars, rounded down, and a tax credit doesn't depend on the tax that's owed.
@@ -83,7 +90,7 @@ Saved data is checked at run time, as it's read. If it has a price or a date tha
 - A "Buy by" date is kept while its job is out of the plan, and a paper's order date while the paper is ticked or unticked. A purchase whose own date has passed has today as its last day, so it isn't overdue. An ordered paper has no last day, so the summary passes over it.
 - Compare says "Now, once approved" if the last approval for a job is expected today but isn't ticked.
 - An application has one date. If a new job reopens it, the old date holds for the old jobs until she ticks it again, and then today's holds for all.
-- A program that's ruled out as too slow has no steps. To record or correct an application for it, she has to clear her "Buy by" date for a moment.
+- A program that's ruled out as too slow has no steps. To record or correct an application for it, she has to clear her "Buy by" date for a moment, and its terms say so.
 - Saved data that can't be read starts the page empty, with no notice.
 
 ## Stet's parts
