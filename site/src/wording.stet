@@ -30,11 +30,14 @@ pub fn offer(program: Program) -> Text {
 
 pub fn working(payment: Payment, work: Work) -> Text {
   terms = payment.program.terms()
-  formula = match terms.formula {
+  estimate = match terms.formula {
     :flat(amount) => "A flat {dollars(amount)}"
     :of_price(percent) => "{percent}% of {dollars(work.cost(payment.job))}"
     :after_other_aid(percent) => "{percent}% of the {dollars(payment.unpaid)} still unpaid"
   }
+
+  approved = work.approved_amount(payment.program, payment.job)
+  formula = if approved is some(amount) { "Approved at {dollars(amount)}" } else { estimate }
 
   match payment.limit {
     none => formula

@@ -37,10 +37,16 @@ spec fn is_due(payment: Payment, earlier: [Payment], work: Work) -> Bool {
   terms = payment.program.terms()
   cost = work.cost(payment.job)
   unpaid = cost - aid_for(earlier, payment.job)
-  offer = match terms.formula {
+  estimate = match terms.formula {
     :flat(amount) => Int(amount)
     :of_price(percent) => cost * percent / 100
     :after_other_aid(percent) => unpaid * percent / 100
+  }
+
+  offer = if work.approved_amount(payment.program, payment.job) is some(approved) {
+    Int(approved)
+  } else {
+    estimate
   }
 
   own_room = terms.cap - aid_by(earlier, payment.program)
@@ -181,7 +187,8 @@ fn Ledger.pay(edit self, program: Program, job: Job) {
 
   terms = program.terms()
   unpaid = Dollars(@work.cost(job) - @paid_for(job))
-  offer = offer_of(terms.formula, @work.cost(job), unpaid)
+  estimate = estimate_of(terms.formula, @work.cost(job), unpaid)
+  offer: Dollars = @work.approved_amount(program, job) else estimate
 
   var payment = Payment { program, job, unpaid, amount: offer, limit: none }
   if @work.has_lost(program, job) { payment.hold_to(0, :bought_first) }
@@ -196,7 +203,7 @@ fn Ledger.pay(edit self, program: Program, job: Job) {
 }
 
 // Shares are rounded down to the dollar.
-fn offer_of(formula: Formula, cost: Dollars, unpaid: Dollars) -> Dollars {
+fn estimate_of(formula: Formula, cost: Dollars, unpaid: Dollars) -> Dollars {
   match formula {
     :flat(amount) => amount
     :of_price(percent) => cost * percent / 100

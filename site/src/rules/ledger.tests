@@ -70,3 +70,33 @@ test "a lost job uses none of its program's own cap, nor of a shared one" {
   expect ledger.payments.map(payment => (Int(payment.amount), payment.limit))
     == [(0, Limit.bought_first), (0, Limit.bought_first), (2_000, none), (800, none)]
 }
+
+// The state approves this amount for a heat pump that costs 6,000, in place of 1,500.
+fn paid_if_approved_at(amount: Price, programs: [Program]) -> List<(Int, Limit?)> {
+  var work = Work.of([(:heat_pump, 6_000), (:panel, 2_000)])
+  work.set_approved(Map.of([amount], it => ((Program.state_heat_pump, Job.heat_pump), it)))
+  Ledger(work, programs).payments.map(payment => (Int(payment.amount), payment.limit))
+}
+
+test "an approved amount replaces the estimate, lower or higher, and later programs follow" {
+  programs: List<Program> = [:state_heat_pump, :town_top_up]
+  expect paid_if_approved_at(1_000, programs) == [(1_000, none), (500, none), (200, none)]
+  expect paid_if_approved_at(2_500, programs) == [(2_500, none), (350, none), (200, none)]
+}
+
+test "an approved amount stops at its program's cap, and at the job's cost" {
+  expect paid_if_approved_at(999_999, [:state_heat_pump]) == [(3_000, Limit.own_cap)]
+
+  // Clean Heat Assist pays first, and leaves 1,800 of the heat pump.
+  expect paid_if_approved_at(2_500, [:clean_heat, :state_heat_pump])[2]
+    == (1_800, Limit.cost_of_job)
+}
+
+test "an approved amount stops at a shared cap, and isn't paid for a lost job" {
+  var work = Work.of([(:attic, 5_000), (:walls, 2_000), (:heat_pump, 12_000)])
+  work.set_approved(Map.of(Job.all, job => ((Program.state_insulation, job), Price(1_500))))
+  work.set_lost(:attic, [:state_insulation])
+  ledger = Ledger(work, [:state_heat_pump, :state_insulation])
+  expect ledger.payments.map(payment => (Int(payment.amount), payment.limit))
+    == [(3_000, none), (0, Limit.bought_first), (1_000, Limit.shared_cap(:state))]
+}

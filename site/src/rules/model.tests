@@ -5,6 +5,7 @@ import ./answers { Answer, Question }
 import ./catalog { Program }
 import ./checklist { Step }
 import ./household { Household }
+import ./money { Price }
 import ./terms { Paper, Pool }
 import ./work { Job, Work }
 
@@ -65,6 +66,27 @@ pub fn having_lost(take household: Household, lost: [(Program, Job)]) -> Househo
   }
 
   household
+}
+
+// The amount that each program's letter gives for a job.
+pub type Letters = Map<(Program, Job), Price>
+
+// Some are far below an estimate, and some above every cap.
+pub fn random_amount(edit dice: random.Rng) -> Price {
+  highest = [100, 2_000, 12_000][dice.below(3)]
+  1 + dice.below(highest)
+}
+
+// About half of the jobs that could have an amount have one, whether or not they're planned.
+pub fn random_letters(seed: u32) -> Letters {
+  var dice = random.stream(seed, 7), letters = Letters()
+  for program in Program.all.filter(program => program.terms().approval_weeks is not none) {
+    for job in program.terms().jobs {
+      if dice.below(2) == 0 { letters[(program, job)] = random_amount(edit dice) }
+    }
+  }
+
+  letters
 }
 
 // What she has told the page of her paperwork and her dates.
@@ -180,19 +202,19 @@ fn choices(household: Household) -> List<List<Program>> {
   all
 }
 
-pub fn best_total(household: Household, lost: [(Program, Job)] = []) -> Int {
-  choices(household).map(chosen => total(household.work, chosen, lost)).max() else 0
+pub fn best_total(household: Household, lost: [(Program, Job)] = [], letters: Letters = Map()) -> Int {
+  choices(household).map(chosen => total(household.work, chosen, lost, letters)).max() else 0
 }
 
 // The best total that any answers to her open questions would give.
-pub fn most(household: Household, lost: [(Program, Job)] = []) -> Int {
+pub fn most(household: Household, lost: [(Program, Job)] = [], letters: Letters = Map()) -> Int {
   open = Question.all.first_where(question => household.answers.to(question) is none)
-    else return best_total(household, lost)
+    else return best_total(household, lost, letters)
   open.choices()
       .map(answer => {
         var later = copy household
         later.answers.give(answer)
-        most(later, lost)
+        most(later, lost, letters)
       })
       .max()
     else panic("a question has no answers")
@@ -200,8 +222,8 @@ pub fn most(household: Household, lost: [(Program, Job)] = []) -> Int {
 
 // The firm programs of the three groups to offer. After the best choice, each is the best that
 // clashes with those before it, and that gains by each member and would gain by no other.
-pub fn offers(household: Household, lost: [(Program, Job)] = []) -> List<List<Program>> {
-  totals = Map.of(choices(household), chosen => (copy chosen, total(household.work, chosen, lost)))
+pub fn offers(household: Household, lost: [(Program, Job)] = [], letters: Letters = Map()) -> List<List<Program>> {
+  totals = Map.of(choices(household), chosen => (copy chosen, total(household.work, chosen, lost, letters)))
   var offered = List<List<Program>>()
   for chosen in totals.keys().sorted_by(chosen => (-totals[chosen], chosen.size)) {
     if offered.size == 3 { break }
@@ -228,7 +250,7 @@ fn qualifies(given: [Answer], program: Program) -> Bool {
   given.count(answer => accepts.has(answer)) == Set.of(accepts.map(answer => answer.question)).size
 }
 
-pub fn total(work: Work, programs: [Program], lost: [(Program, Job)] = []) -> Int {
+pub fn total(work: Work, programs: [Program], lost: [(Program, Job)] = [], letters: Letters = Map()) -> Int {
   var unpaid = Job.all.map(job => Int(work.cost(job)))
   var pools = Pool.all.map(pool => Int(pool.cap))
   var sum = 0
@@ -239,11 +261,13 @@ pub fn total(work: Work, programs: [Program], lost: [(Program, Job)] = []) -> In
 
     for job in terms.jobs {
       if lost.has((program, job)) { continue }
-      wanted = match terms.formula {
+      var wanted = match terms.formula {
         :flat(amount) => Int(amount)
         :of_price(percent) => Int(work.cost(job)) * percent / 100
         :after_other_aid(percent) => unpaid[Int(job)] * percent / 100
       }
+
+      if letters.get((program, job)) is some(amount) { wanted = amount }
 
       paid = min(wanted, min(budget, unpaid[Int(job)]))
       budget -= paid

@@ -23,3 +23,11 @@ test "it's the most that the model finds by trying every answer" (seed: u32, has
   lost: List<(Program, Job)> = if has_bought { model.random_losses(seed) } else { [] }
   expect most_aid(model.having_lost(household, lost)).total == model.most(household, lost)
 }
+
+test "so it is with approved amounts" (seed: u32) {
+  set_time_limit(5m)
+  (before, letters) = (model.random_household(seed), model.random_letters(seed))
+  var household = copy before
+  household.work.set_approved(letters)
+  expect most_aid(household).total == model.most(before, [], letters)
+}

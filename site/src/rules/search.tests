@@ -1,7 +1,7 @@
 import ./answers { Answers }
 import ./examples { Example }
 import ./model
-import ./work { Work }
+import ./work { Job, Work }
 
 test "the family in the older house gets three groups that really differ" {
   groups = best_groups(Example.older_house.household())
@@ -80,5 +80,19 @@ test "after purchases, the groups agree with the model, and have no program that
     for program in group.programs() {
       expect before.work.jobs().any(job => program.covers(job) and not lost.has((program, job)))
     }
+  }
+}
+
+test "with approved amounts, the groups agree with the model" (seed: u32, has_bought: Bool) {
+  (before, letters) = (model.random_household(seed), model.random_letters(seed))
+  lost: List<(Program, Job)> = if has_bought { model.random_losses(seed) } else { [] }
+  var household = model.having_lost(before, lost)
+  household.work.set_approved(letters)
+  groups = best_groups(household)
+  expect groups.map(group => copy group.firm) == model.offers(before, lost, letters)
+
+  for group in groups {
+    expect group.firm_total() == model.total(before.work, group.firm, lost, letters)
+    expect group.hoped_total() == model.total(before.work, group.programs(), lost, letters)
   }
 }

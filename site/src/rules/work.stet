@@ -1,5 +1,5 @@
-// The work that a household plans, what each job costs and when it has to be bought, and the aid
-// that it can't have.
+// The work that a household plans, what each job costs and when it has to be bought, the aid
+// that it can't have, and the amounts that have been approved for it.
 import json { Json }
 import ./catalog { Program }
 import ./days { Day }
@@ -23,9 +23,11 @@ pub type Work {
   lost: Map<Job, List<Program>> = Map(),
   // Nor do these, whose approvals are expected on the days given. This follows from her dates.
   too_slow: Map<Job, Map<Program, Int>> = Map(),
+  // The amounts in her approval letters. They're saved with her ticks, and not here.
+  approved: Map<(Program, Job), Price> = Map(),
 }
 
-pub Work is Json { skip lost, too_slow }
+pub Work is Json { skip lost, too_slow, approved }
 
 pub fn Work.of(quotes: [(Job, Price)]) -> Work {
   var work = Work {}
@@ -120,6 +122,16 @@ pub fn Work.set_too_slow(edit self, job: Job, approvals: Map<Program, Int>) {
   claim identical(self, Work { ..old self, too_slow: @too_slow })
 
   @too_slow[job] = approvals
+}
+
+pub fn Work.approved_amount(self, program: Program, job: Job) -> Price? {
+  @approved.get((program, job))
+}
+
+pub fn Work.set_approved(edit self, take amounts: Map<(Program, Job), Price>) {
+  claim identical(self, Work { ..old self, approved: amounts })
+
+  @approved = amounts
 }
 
 pub fn Work.buy_by(self, job: Job) -> Day? { @buy_by_dates.get(job) }
