@@ -77,7 +77,7 @@ test "whatever she has done in one group, the others warn of just the programs t
   saved = `{"household":` + json.encode(household) + `,"progress":` + json.encode(progress) + "}"
   tab.store(:local, "rebate-finder", saved)
 
-  for rank, group in search.best_groups(progress.after_purchases(household)) {
+  for rank, group in search.best_groups(progress.after_ticks(household)) {
     tab.click(css("#group-{rank + 1} footer button"))
     clashing = group.programs().filter(program => {
       program.rivals().any(rival => {

@@ -42,7 +42,7 @@ pub live has_aid = not @groups[0].programs().is_empty()
 
 // The best firm total that she'd have with no "Buy by" dates.
 pub live unhurried_total = if @home.work.has_slow_aid() {
-  search.best_groups(@ticks.after_purchases(@store.value.household))[0].firm_total()
+  search.best_groups(@ticks.after_ticks(@store.value.household))[0].firm_total()
 } else {
   @groups[0].firm_total()
 }

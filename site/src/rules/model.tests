@@ -202,7 +202,11 @@ fn choices(household: Household) -> List<List<Program>> {
   all
 }
 
-pub fn best_total(household: Household, lost: [(Program, Job)] = [], letters: Letters = Map()) -> Int {
+pub fn best_total(
+  household: Household,
+  lost: [(Program, Job)] = [],
+  letters: Letters = Map(),
+) -> Int {
   choices(household).map(chosen => total(household.work, chosen, lost, letters)).max() else 0
 }
 
@@ -222,8 +226,15 @@ pub fn most(household: Household, lost: [(Program, Job)] = [], letters: Letters 
 
 // The firm programs of the three groups to offer. After the best choice, each is the best that
 // clashes with those before it, and that gains by each member and would gain by no other.
-pub fn offers(household: Household, lost: [(Program, Job)] = [], letters: Letters = Map()) -> List<List<Program>> {
-  totals = Map.of(choices(household), chosen => (copy chosen, total(household.work, chosen, lost, letters)))
+pub fn offers(
+  household: Household,
+  lost: [(Program, Job)] = [],
+  letters: Letters = Map(),
+) -> List<List<Program>> {
+  totals = Map.of(
+    choices(household),
+    chosen => (copy chosen, total(household.work, chosen, lost, letters)),
+  )
   var offered = List<List<Program>>()
   for chosen in totals.keys().sorted_by(chosen => (-totals[chosen], chosen.size)) {
     if offered.size == 3 { break }
@@ -250,7 +261,12 @@ fn qualifies(given: [Answer], program: Program) -> Bool {
   given.count(answer => accepts.has(answer)) == Set.of(accepts.map(answer => answer.question)).size
 }
 
-pub fn total(work: Work, programs: [Program], lost: [(Program, Job)] = [], letters: Letters = Map()) -> Int {
+pub fn total(
+  work: Work,
+  programs: [Program],
+  lost: [(Program, Job)] = [],
+  letters: Letters = Map(),
+) -> Int {
   var unpaid = Job.all.map(job => Int(work.cost(job)))
   var pools = Pool.all.map(pool => Int(pool.cap))
   var sum = 0

@@ -6,6 +6,7 @@ import ./days { Day }
 import ./group { Group }
 import ./household { Household }
 import ./ledger { Ledger }
+import ./money { Price }
 import ./schedule { Schedule }
 import ./terms { Paper }
 import ./work { Job, Work }
@@ -19,7 +20,13 @@ pub type Progress {
   discounts_named: Map<Job, List<Program>> = Map(),
   // When she applied, bought, or ordered a paper. A tick from an older save has no date.
   dates: Map<Step, Day> = Map(),
+  // What each program's approval letter gives for a job.
+  amounts: Map<(Program, Job), Price> = Map(),
 }
+  // No amount outlasts the approval that it came with.
+  claim every key, _ in @amounts {
+    @ticks.get(:get_approval(key.0)) is some(jobs) and jobs.has(key.1)
+  }
 
 pub Progress is Json
 
@@ -60,8 +67,8 @@ pub fn Progress.has_approved(self, program: Program, job: Job) -> Bool {
   @ticks.get(:get_approval(program)) is some(jobs) and jobs.has(job)
 }
 
-// Her household as it stands, with the aid that her ticked purchases have lost.
-pub fn Progress.after_purchases(self, household: Household) -> Household {
+// Her household as it stands, with her approved amounts and the aid that her purchases have lost.
+pub fn Progress.after_ticks(self, household: Household) -> Household {
   claim identical(result.answers, household.answers)
     and identical(result.left_out, household.left_out)
   claim every job: Job {
@@ -75,7 +82,14 @@ pub fn Progress.after_purchases(self, household: Household) -> Household {
     every program: Program { result.work.has_lost(program, job) == @is_lost(program, job) }
   }
 
+  claim every job: Job {
+    every program: Program {
+      result.work.approved_amount(program, job) == @amount_of(program, job)
+    }
+  }
+
   var work = household.work
+  work.set_approved(@amounts)
   for at, job in Job.all {
     invariant every earlier in Job.all[..at] {
       every program: Program {
@@ -322,6 +336,14 @@ pub fn Progress.tick(edit self, step: Step, checklist: Checklist, today: Day) {
     @date_of(other) == if is_dated and other == step { some(today) } else { before.date_of(other) }
   }
 
+  // An approval that's ticked again keeps its amounts for the jobs that it still covers.
+  claim every job: Job {
+    every program: Program {
+      is_dropped = is_unlocked and step == :get_approval(program) and not work.has(job)
+      @amount_of(program, job) == if is_dropped { none } else { before.amount_of(program, job) }
+    }
+  }
+
   // The harm to avoid is that she's led to take a step too soon, and loses aid by it.
   claim if is_too_soon(before, step, checklist) { identical(self, before) }
 
@@ -333,6 +355,7 @@ pub fn Progress.tick(edit self, step: Step, checklist: Checklist, today: Day) {
   }
 
   if step is :apply(_) | :buy(_) and not @is_done(step, checklist.work) { @dates[step] = today }
+  @amounts.retain((key, _) => step != :get_approval(key.0) or checklist.work.has(key.1))
   @ticks[step] = checklist.work.jobs()
 }
 
@@ -413,6 +436,14 @@ pub fn Progress.untick(edit self, step: Step) {
       == if other == step and step is not :obtain(_) { none } else { (old self).date_of(other) }
   }
 
+  claim every job: Job {
+    every program: Program {
+      @amount_of(program, job)
+        == if step == :get_approval(program) { none } else { (old self).amount_of(program, job) }
+    }
+  }
+
+  @amounts.retain((key, _) => step != :get_approval(key.0))
   _ = @ticks.swap_remove(step)
   if step is not :obtain(_) { _ = @dates.swap_remove(step) }
 }
@@ -446,6 +477,45 @@ pub fn Progress.set_date(edit self, step: Step, day: Day?, today: Day) -> Bool {
   }
 
   true
+}
+
+pub fn Progress.amount_of(self, program: Program, job: Job) -> Price? {
+  @amounts.get((program, job))
+}
+
+// The planned jobs that this program's approval covered, each of which can have an amount.
+pub fn Progress.approved_jobs(self, program: Program, work: Work) -> List<Job> {
+  claim every job: Job {
+    result.has(job)
+      == (work.has(job)
+        and program.terms().jobs.has(job)
+        and @is_ticked_for(:get_approval(program), job))
+  }
+
+  work.jobs().filter(job => program.covers(job) and @has_approved(program, job))
+}
+
+// This does nothing if the approval isn't ticked for the job, as when another tab has unticked it.
+pub fn Progress.set_amount(edit self, program: Program, job: Job, amount: Price?) {
+  spec is_approved = (old self).is_ticked_for(:get_approval(program), job)
+  claim every other_job: Job {
+    every other: Program {
+      @amount_of(other, other_job)
+        == if is_approved and other == program and other_job == job {
+          amount
+        } else {
+          (old self).amount_of(other, other_job)
+        }
+    }
+  }
+
+  claim identical(self, Progress { ..old self, amounts: @amounts })
+
+  if not @has_approved(program, job) { return }
+  match amount {
+    some(given) => @amounts[(program, job)] = given
+    none => _ = @amounts.swap_remove((program, job))
+  }
 }
 
 // The harm to avoid is that she buys a job before an approval that her group counts on for it,

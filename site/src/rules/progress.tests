@@ -105,11 +105,67 @@ test "a purchase loses just the programs for its job whose approvals were ticked
     progress.tick(step, checklist, today)
   }
 
-  bought = progress.after_purchases(Household { work }).work
+  bought = progress.after_ticks(Household { work }).work
   for job in work.jobs() {
     asked = (in_time + late).filter(program => program.needs_approval() and program.covers(job))
     expect asked.filter(program => bought.has_lost(program, job))
       == asked.filter(program => not in_time.has(program))
     expect progress.skipped(:buy(job), checklist) == []
   }
+}
+
+const two_jobs = Work.of([(:attic, 2_000), (:walls, 5_000)])
+const two_programs: List<Program> = [:state_insulation, :gas_insulation]
+
+fn amounts_used(progress: Progress) -> List<(Program, Job, Int)> {
+  work = progress.after_ticks(Household { work: two_jobs }).work
+  Program.all.flat_map(program => {
+    Job.all.filter_map(job => (program, job, Int(try work.approved_amount(program, job))))
+  })
+}
+
+test "an amount is taken only for a job that its program has approved, and can be cleared" {
+  var progress = finished(Checklist(attic_job, [:state_insulation]))
+  expect progress.approved_jobs(:state_insulation, two_jobs) == [:attic]
+  progress.set_amount(:state_insulation, :attic, 700)
+  progress.set_amount(:state_insulation, :walls, 800)
+  progress.set_amount(:gas_insulation, :attic, 900)
+  expect amounts_used(progress) == [(:state_insulation, :attic, 700)]
+
+  progress.set_amount(:state_insulation, :attic, none)
+  expect amounts_used(progress) == []
+}
+
+test "unticking an approval forgets its amounts, and no other step does" {
+  checklist = Checklist(two_jobs, two_programs)
+  var progress = finished(checklist)
+  for job in two_jobs.jobs() { progress.set_amount(:state_insulation, job, 700) }
+
+  progress.set_amount(:gas_insulation, :attic, 900)
+  before = amounts_used(progress)
+  step = each(checklist.steps)
+  progress.untick(step)
+  progress.tick(step, checklist, today)
+  expect amounts_used(progress) == before.filter(used => step != :get_approval(used.0))
+}
+
+test "an approval that's ticked again keeps its amounts for the jobs that it still covers" {
+  var progress = finished(Checklist(two_jobs, two_programs))
+  for job in two_jobs.jobs() { progress.set_amount(:state_insulation, job, 700) }
+
+  for work in [Work.of([(:attic, 2_000), (:sealing, 900)]), copy two_jobs] {
+    checklist = Checklist(work, two_programs)
+    for step in steps_left(progress, checklist) { progress.tick(step, checklist, today) }
+  }
+
+  expect amounts_used(progress) == [(:state_insulation, :attic, 700)]
+}
+
+test "a saved amount is read only along with its approval" {
+  amounts = `"amounts":[[["state_insulation","attic"],700]]}`
+  approved = `{"ticks":[[{"get_approval":"state_insulation"},["attic"]]],`
+  expect amounts_used(json.decode<Progress>(approved + amounts))
+    == [(:state_insulation, :attic, 700)]
+  expect json.try_decode<Progress>(approved.replace("attic", "walls") + amounts) is none
+  expect json.try_decode<Progress>(approved + amounts.replace("700", "0")) is none
 }

@@ -108,7 +108,7 @@ fn Schedule.late_approval(self, program: Program, job: Job, work: Work) -> Int? 
   if expected > last { expected } else { none }
 }
 
-// Her household as it stands today, without the aid that's lost or too slow.
+// Her household as it stands today, with her amounts and without the aid that's lost or too slow.
 pub fn Schedule.household(self, entered: Household) -> Household {
   claim identical(result.answers, entered.answers) and identical(result.left_out, entered.left_out)
   claim every job: Job {
@@ -122,10 +122,11 @@ pub fn Schedule.household(self, entered: Household) -> Household {
     every program: Program {
       result.work.has_lost(program, job) == @progress.is_lost(program, job)
         and result.work.late_approval(program, job) == @late_approval(program, job, entered.work)
+        and result.work.approved_amount(program, job) == @progress.amount_of(program, job)
     }
   }
 
-  var household = @progress.after_purchases(entered)
+  var household = @progress.after_ticks(entered)
   for job in Job.all {
     household.work.set_too_slow(job, @late_approvals(job, entered.work))
   }
