@@ -114,5 +114,9 @@ pub fn set_date(step: Step, day: Day?) -> Bool {
   @store.change(saved => saved.progress.set_date(step, day, latest))
 }
 
+pub fn set_amount(program: Program, job: Job, amount: Price?) {
+  @store.change(saved => saved.progress.set_amount(program, job, amount))
+}
+
 // This is for a purchase that's in no checklist, so it leaves her choice alone.
 pub fn untick_purchase(job: Job) { @store.change(saved => saved.progress.untick(:buy(job))) }

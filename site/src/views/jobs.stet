@@ -30,7 +30,7 @@ view JobTile(job: Job) {
       <input type="checkbox" checked={@is_planned} on.change={state.set_planned(job, checked)}/>
     </label>
     if @is_planned {
-      <MoneyField job={job}/>
+      <MoneyField sum={:price(job)}/>
       <DateField dated={:buy_by(job)}/>
       if state.schedule.passed_date(job, state.home.work) is some(day) {
         <small class="passed is-possible" role="status">{wording.date_passed(job, day)}</small>

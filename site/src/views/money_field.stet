@@ -1,18 +1,35 @@
 import widgets/toasts
 import ../navigation
-import ../rules/money { dollars, max_price, read_price }
+import ../rules/catalog { Program }
+import ../rules/money { Price, dollars, max_price, read_price }
 import ../rules/work { Job }
 import ../state
 
-// A price is only taken once it's finished, so that "12k" can't leave a price of $12 behind.
-pub view MoneyField(job: Job) {
+// What a sum of money is for.
+pub type Sum = price(Job) | approved(Program, Job)
+
+fn Sum.label(self) -> Text {
+  match self {
+    :price(job) => "Price of the {job.noun}"
+    :approved(_, job) => "Approved amount for the {job.noun}"
+  }
+}
+
+// A sum is only taken once it's finished, so that "12k" can't leave $12 behind.
+pub view MoneyField(sum: Sum) {
   var unfinished: Text? = none
   var refused: Text? = none
-  live price = state.home.work.price(job)
+  live amount: Price? = match sum {
+    :price(job) => state.home.work.price(job)
+    :approved(program, job) => state.ticks.amount_of(program, job)
+  }
 
-  // A mistyped entry mustn't hide a price that another tab has set since.
+  live in_use = @amount.map(kept => dollars(kept)) else "our estimate"
+  live note_id: HtmlName = "money-note-{sum.label().replace(" ", "-")}"
+
+  // A mistyped entry mustn't hide a sum that another tab has set since.
   task forget_mistake {
-    restart on @price
+    restart on @amount
 
     @refused = none
   }
@@ -28,20 +45,26 @@ pub view MoneyField(job: Job) {
 
   fn leave() {
     finish()
-    if navigation.screen != :home and @refused is some(text) {
-      warning =
-        "“{text}” isn't a price we can read, so we're using {dollars(@price)} for the {job.noun}."
-      toasts.show(warning, kind: :warning, duration: 15s)
+    text = @refused else return
+    warning = match sum {
+      :price(job) if navigation.screen != :home =>
+        "“{text}” isn't a price we can read, so we're using {@in_use} for the {job.noun}."
+      :approved(program, job) if state.ticks.has_approved(program, job) =>
+        "{program.title()}: “{text}” isn't an amount we can read, so we're using {@in_use} for the {job.noun}."
+      else => return
     }
+
+    toasts.show(warning, kind: :warning, duration: 15s)
   }
 
   fn finish() {
     text = @unfinished.take() else return
-    if read_price(text) is some(entered) {
-      state.set_price(job, entered)
-      @refused = none
-    } else {
-      @refused = text
+    @refused = none
+    match (sum, read_price(text)) {
+      (:price(job), some(price)) => state.set_price(job, price)
+      (:approved(program, job), some(entered)) => state.set_amount(program, job, entered)
+      (:approved(program, job), none) if text.is_blank() => state.set_amount(program, job, none)
+      else => @refused = text
     }
   }
 
@@ -50,26 +73,31 @@ pub view MoneyField(job: Job) {
     <input
       inputmode="decimal"
       autocomplete="off"
-      aria-label="Price of the {job.noun}"
-      aria-describedby="price-note-{job.name}"
+      aria-label={sum.label()}
+      aria-describedby={@note_id}
       aria-invalid={@refused is not none}
-      value={@unfinished else @refused else @price.with_commas()}
+      value={@unfinished else @refused else @amount.map(kept => kept.with_commas()) else ""}
       on.input={@unfinished = value}
       on.change={finish()}
       on.blur={finish()}
     />
   </div>
   <small
-    id="price-note-{job.name}"
+    id={@note_id}
     class={if @refused is none { "muted" } else { "danger" }}
     aria-live="polite"
   >
     if @refused is not none {
-      "Enter $1 to {dollars(max_price)}. Until then we'll use {dollars(@price)}."
-    } else if state.home.work.is_quoted(job) {
-      "Your price"
+      "Enter $1 to {dollars(max_price)}. Until then we'll use {@in_use}."
     } else {
-      "A typical price"
+      match sum {
+        :price(job) if state.home.work.is_quoted(job) => "Your price"
+        :price(_) => "A typical price"
+        :approved(program, job) if state.home.work.has_lost(program, job) =>
+          "Not counted, because the work was bought first"
+        :approved(_, _) if @amount is none => "We're using our estimate"
+        :approved(_, _) => "Your amount. Empty it to use our estimate."
+      }
     }
   </small>
 }

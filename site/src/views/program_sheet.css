@@ -6,3 +6,4 @@
 .condition { padding-block: 0.2rem }
 .condition .badge { flex: none }
 h3 { margin-bottom: 0.2rem; font-size: 0.95rem }
+label { margin-top: 0.75rem }

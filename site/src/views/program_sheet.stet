@@ -8,6 +8,7 @@ import ../rules/household { allows, asks }
 import ../rules/money { dollars }
 import ../state
 import ../wording
+import ./money_field { MoneyField }
 
 var opened: Program? = none
 
@@ -59,6 +60,7 @@ view Terms(program: Program) {
   terms = program.terms()
 
   <Term name="What it pays">"{wording.offer(program)}, for {wording.job_names(terms.jobs)}."</Term>
+  <ApprovedAmounts program={program}/>
   <Term name="Who qualifies">
     for question in Question.all if asks(program, question) {
       <Condition program={program} question={question}/>
@@ -82,6 +84,19 @@ view Terms(program: Program) {
   <Term name="When it pays">
     "{terms.payout.label}."
     if terms.claim_days is some(days) { " Claim within {days} days of buying." }
+  </Term>
+}
+
+view ApprovedAmounts(program: Program) {
+  jobs = state.ticks.approved_jobs(program, state.home.work)
+
+  if jobs.is_empty() { return }
+
+  <Term name="Approved amount">
+    "Optional. If your letter gives a sum, we'll use it in place of our estimate. Caps and the job's cost still limit it."
+    for job in jobs {
+      <label><span>{job.label}</span><MoneyField sum={:approved(program, job)}/></label>
+    }
   </Term>
 }
 
