@@ -151,6 +151,65 @@ test "an amount isn't counted for a job that she bought before that approval" {
   expect totals(tab) == before
 }
 
+test "the approval's step opens the terms and lists her amounts, which are printed" {
+  set_time_limit(2m)
+  tab = open_approved()
+  expect tab.count(css(".enter-amounts")) == 3 and tab.count(css(".approved")) == 0
+  tab.click("Enter approved amounts for {rebate}")
+  tab.type(heat_pump, "1,200")
+  click_each(tab, ["Close", "Enter approved amounts for {grant}"])
+  tab.type(heat_pump, "4,000")
+  tab.type(attic, "700")
+  tab.click("Close")
+  tab.reload()
+
+  tab.set_printing(true)
+  expect tab.texts(css(".box > li:has(.approved) :is(.step, .approved)")) == [
+    "Get approval for {rebate}",
+    "Approved at $1,200 for the heat pump.",
+    "Get approval for {grant}",
+    "Approved at $700 for the attic insulation and $4,000 for the heat pump.",
+  ]
+  expect tab.is_visible("Approved at $1,200 for the heat pump.")
+  expect not tab.is_visible("Enter approved amounts for {rebate}")
+
+  tab.set_printing(false)
+  tab.click("Get approval for {grant}")
+  expect tab.count(css(".enter-amounts")) == 2 and tab.count(css(".approved")) == 1
+}
+
+test "a new job has no field until it's approved, and the old jobs keep their amounts" {
+  tab = open_approved()
+  enter(tab, grant, heat_pump, "4,000")
+  click_each(tab, ["Your home", "Electrical panel", "Checklist"])
+  for count in [3, 4] {
+    expect tab.texts(css(".approved")) == ["Approved at $4,000 for the heat pump."]
+    tab.click("Enter approved amounts for {grant}")
+    expect tab.count(fields) == count
+    tab.click("Close")
+    tick_through(tab, "Get approval for {grant}")
+  }
+}
+
+test "an amount is kept, and isn't shown, while its job is out of the plan" {
+  tab = open_approved()
+  enter(tab, grant, attic, "700")
+  click_each(tab, ["Your home", "Attic insulation", "Checklist"])
+  expect tab.count(css(".approved")) == 0
+  click_each(tab, ["Enter approved amounts for {grant}"])
+  expect tab.count(fields) == 2
+  click_each(tab, ["Close", "Your home", "Attic insulation"])
+  expect totals(tab) == ["$10,297", "$9,950", "$9,744"]
+}
+
+test "entering an amount doesn't settle a choice that has changed" {
+  tab = open_approved()
+  click_each(tab, ["Your home", "Don't file"])
+  enter(tab, grant, heat_pump, "4,000")
+  tab.click("Checklist")
+  expect tab.is_visible("Use this group")
+}
+
 type Exit = button | escape | leave_out | reload | hide | close
 
 // Types an amount, and leaves the field in one of the ways that she can.

@@ -12,8 +12,10 @@ import ./money_field { MoneyField }
 
 var opened: Program? = none
 
+pub fn open(program: Program) { @opened = program }
+
 pub view ProgramLink(program: Program) {
-  <button class="plain program" on.click={@opened = program}>{program.title()}</button>
+  <button class="plain program" on.click={open(program)}>{program.title()}</button>
 }
 
 pub view ProgramSheet() {

@@ -6,3 +6,5 @@ label { display: grid; grid-template-columns: 1.75rem auto; align-items: center;
 small { margin-inline-start: 1.75rem; color: var(--muted-foreground) }
 .out-of-order, .not-counted, .redo { color: var(--destructive) }
 .date { margin: 0.25rem 0 0 1.75rem }
+.approved { font-weight: 600; color: var(--foreground) }
+.enter-amounts { justify-self: start; margin-inline-start: 1.75rem; font-size: 0.875rem }

@@ -1,6 +1,8 @@
 import icons { Icon }
 import ../instructions
+import ../rules/catalog { Program }
 import ../rules/checklist { Step }
+import ../rules/money { dollars }
 import ../rules/work { Job }
 import ../state
 import ../wording
@@ -39,6 +41,7 @@ pub view StepRow(step: Step) {
       }
     </div>
     <small class="detail">{instructions.detail(step, state.chosen, state.plan)}</small>
+    if step is :get_approval(program) { <Amounts program={program}/> }
     <LastDay step={step}/>
     if @is_locked {
       <small class="locked screen-only">
@@ -60,6 +63,24 @@ pub view StepRow(step: Step) {
       <div class="date"><DateField dated={:step(step)}/></div>
     }
   </li>
+}
+
+view Amounts(program: Program) {
+  jobs = state.ticks.approved_jobs(program, state.home.work)
+  amounts = jobs.filter_map(job => {
+    "{dollars(try state.ticks.amount_of(program, job))} for the {job.noun}"
+  })
+
+  if not amounts.is_empty() { <small class="approved">"Approved at {wording.listed(amounts)}."</small> }
+  if not jobs.is_empty() {
+    <button
+      class="link enter-amounts screen-only"
+      aria-label="Enter approved amounts for {program.title()}"
+      on.click={program_sheet.open(program)}
+    >
+      "Enter approved amounts"
+    </button>
+  }
 }
 
 view NotCounted(job: Job) {
