@@ -59,6 +59,13 @@ pub fn Household.misses(self, program: Program, question: Question) -> Bool {
   @answers.to(question) is some(answer) and not allows(program, answer)
 }
 
+// Whether it's ruled out as too slow, and not by any of her answers.
+pub fn Household.is_ruled_out_as_slow(self, program: Program) -> Bool {
+  @status(program) == :not_eligible
+    and not Question.all.any(question => @misses(program, question))
+    and @work.jobs().any(job => @work.is_too_slow(program, job))
+}
+
 pub fn Household.open_questions(self, program: Program) -> List<Question> {
   Question.all.filter(question => asks(program, question) and @answers.to(question) is none)
 }

@@ -19,6 +19,15 @@ fn reason_for(tab: BrowserTab, title: Str) -> Text {
   tab.texts(css(".reason"))[tab.texts(css(".program")).find(title) else panic("no such program")]
 }
 
+fn has_way_back(tab: BrowserTab, title: Str) -> Bool {
+  click_each(tab, ["Programs", title])
+  is_shown = tab.is_visible(
+    "Applied in time? Clear your “Buy by” date, record the application, and then put the date back."
+  )
+  tab.click("Close")
+  is_shown
+}
+
 test "a program that's too slow pays nothing for the job, and she's told why" {
   tab = open_hurried("2027-01-25")
   expect totals(tab) == ["$6,760", "$6,622", "$6,590"]
@@ -113,6 +122,30 @@ test "so does a day's delay, from midnight, with or without a reload" {
   expect tab.texts(css("article .figure")) == ["$5,772", "$5,285"]
 }
 
+test "the terms of a program that's ruled out as too slow give the way back, and it works" {
+  set_time_limit(2m)
+  (bonus, rebate) = ("Furnace Retirement Bonus", "Brightwater Cold-Climate Rebate")
+  tab = open_hurried("2027-01-25")
+  click_each(tab, ["Checklist", "Get written quotes"])
+  wait_until("2027-01-12")
+  expect tab.texts(css(".figure")) == ["$5,772"]
+  expect has_way_back(tab, bonus) and not has_way_back(tab, "Weatherization Grant")
+
+  // These are too slow as well, but her income rules out one, and the other still has two jobs.
+  expect not has_way_back(tab, "Clean Heat Assist")
+  expect not has_way_back(tab, "Older Home Retrofit Grant")
+
+  click_each(tab, ["Your home", "Clear Buy by: Heat pump", "Checklist"])
+  for title in [bonus, rebate] {
+    tab.click("Apply for {title}")
+    enter_date(tab, "Applied on: Apply for {title}", "2027-01-11")
+  }
+
+  tab.click("Your home")
+  enter_date(tab, "Buy by: Heat pump", "2027-01-25")
+  expect totals(tab)[0] == "$6,760" and not has_way_back(tab, bonus)
+}
+
 test "applications that went in on time stay counted, and she's told when her date has passed" {
   set_time_limit(2m)
   tab = open_hurried("2027-01-25")
@@ -157,6 +190,7 @@ test "a program that has lost one job and is too slow for the other gives both r
   tick_through(tab, "Buy the attic insulation")
   expect reason_for(tab, "Older Home Retrofit Grant")
     == "Ruled out as too slow for the heat pump (approval is expected on February 22, 2027). The rest was bought first"
+  expect has_way_back(tab, "Older Home Retrofit Grant")
 }
 
 test "a date is kept while its job is out of the plan, and the first and last dates work" {

@@ -7,3 +7,4 @@
 .condition .badge { flex: none }
 h3 { margin-bottom: 0.2rem; font-size: 0.95rem }
 label { margin-top: 0.75rem }
+.way-back { margin: 0.5rem 0 0; padding: 0.6rem 0.8rem; border-radius: 0.8rem; background: var(--possible-wash) }

@@ -82,6 +82,11 @@ view Terms(program: Program) {
     } else {
       "No approval is needed."
     }
+    if state.home.is_ruled_out_as_slow(program) {
+      <p class="way-back">
+        "Applied in time? Clear your “Buy by” date, record the application, and then put the date back."
+      </p>
+    }
   </Term>
   <Term name="When it pays">
     "{terms.payout.label}."
