@@ -1,6 +1,13 @@
 // What the amounts in her approval letters do to her totals.
 import clock { FakeClock }
+import json
 import test_tabs { BrowserTab, css, open_tab }
+import ../rules/household { Household }
+import ../rules/model { Diary }
+import ../rules/money { dollars }
+import ../rules/progress { Progress }
+import ../rules/search { best_groups }
+import ../rules/work { Job }
 import ./helpers { click_each, january_11_ms, open_family, tick_through }
 
 with test_tabs, Clock = FakeClock { ms: january_11_ms }
@@ -263,4 +270,68 @@ test "amounts from two tabs are both kept, and none is taken once the other has 
   expect one.count(fields) == 0
   other.click("Get approval for {grant}")
   expect one.value(attic) == "" and one.value(heat_pump) == "" and best_total(one) == "$9,900"
+}
+
+test "a save from before there were amounts opens with its totals, and takes one" {
+  tab = open_approved()
+  saved = tab.stored(:local, "rebate-finder") else panic("nothing is saved")
+  expect saved.contains(`,"amounts":[]`) and not saved.contains(`"approved"`)
+
+  tab.store(:local, "rebate-finder", saved.replace(`,"amounts":[]`, ""))
+  tab.reload()
+  expect totals(tab) == ["$10,160", "$10,125", "$9,607"]
+  enter(tab, rebate, heat_pump, "1,200")
+  expect best_total(tab) == "$9,900"
+}
+
+// Her best group has approved all of her work but one job, which she has added since and has to buy
+// today.
+fn random_approvals(seed: u32) -> (Household, Progress, Diary) {
+  (today, added) = (20_829, Job.all[seed % Job.all.size])
+  var household = model.random_household(seed), progress = Progress(), diary = Diary { today }
+  household.work.set_planned(added, false)
+  checklist = best_groups(household)[0].checklist()
+  for step in checklist.steps.filter(step => step is not :buy(_) | :collect(_)) {
+    progress.tick(step, checklist, today)
+    if step is :get_approval(program) { diary.approved_for[program] = household.work.jobs() }
+  }
+
+  household.work.set_planned(added, true)
+  household.work.set_buy_by(added, today)
+  diary.buy_by[added] = today
+  (household, progress, diary)
+}
+
+test "whatever her household and amounts, the page shows the model's totals" {
+  set_time_limit(5m)
+  seed = u32(each(0..24))
+  (entered, progress, diary) = random_approvals(seed)
+  tab = open_tab("/?screen=programs")
+  saved = `{"household":` + json.encode(entered) + `,"progress":` + json.encode(progress) + "}"
+  tab.store(:local, "rebate-finder", saved)
+
+  var letters = model.random_letters(seed)
+  letters.retain((key, _) => diary.approved_for.get(key.0) is some(jobs) and jobs.has(key.1))
+  for program, jobs in diary.approved_for {
+    tab.click(program.title())
+    expect tab.count(fields) == jobs.count(job => program.covers(job))
+    for job in jobs {
+      amount = letters.get((program, job)) else continue
+      tab.type("Approved amount for the {job.noun}", "{amount}")
+    }
+
+    tab.click("Close")
+  }
+
+  unpaid = diary.unpaid()
+  expected = model.offers(entered, unpaid, letters)
+    .map(firm => dollars(model.total(entered.work, firm, unpaid, letters)))
+  shown = totals(tab)
+  expect expected == if tab.count(css(".empty")) == 1 { ["$0"] } else { shown }
+
+  best = model.best_total(entered, unpaid, letters)
+  unhurried = model.best_total(entered, Diary { ..diary, buy_by: Map() }.unpaid(), letters)
+  sentence =
+    "If you could wait, you'd get {dollars(unhurried)}, which is {dollars(unhurried - best)} more."
+  expect tab.texts(css(".if-you-wait")) == if unhurried > best { [sentence] } else { [] }
 }
