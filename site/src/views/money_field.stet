@@ -49,8 +49,7 @@ pub view MoneyField(sum: Sum) {
     warning = match sum {
       :price(job) if navigation.screen != :home =>
         "“{text}” isn't a price we can read, so we're using {@in_use} for the {job.noun}."
-      :approved(program, job) if state.ticks.has_approved(program, job) =>
-        "{program.title()}: “{text}” isn't an amount we can read, so we're using {@in_use} for the {job.noun}."
+      :approved(program, job) if state.ticks.has_approved(program, job) => "{program.title()}: “{text}” isn't an amount we can read, so we're using {@in_use} for the {job.noun}."
       else => return
     }
 
@@ -82,19 +81,17 @@ pub view MoneyField(sum: Sum) {
       on.blur={finish()}
     />
   </div>
-  <small
-    id={@note_id}
-    class={if @refused is none { "muted" } else { "danger" }}
-    aria-live="polite"
-  >
+  <small id={@note_id} class={if @refused is none { "muted" } else { "danger" }} aria-live="polite">
     if @refused is not none {
       "Enter $1 to {dollars(max_price)}. Until then we'll use {@in_use}."
     } else {
       match sum {
         :price(job) if state.home.work.is_quoted(job) => "Your price"
         :price(_) => "A typical price"
-        :approved(program, job) if state.home.work.has_lost(program, job) =>
-          "Not counted, because the work was bought first"
+        :approved(program, job)
+          if state.home.work.has_lost(
+            program, job,
+          ) => "Not counted, because the work was bought first"
         :approved(_, _) if @amount is none => "We're using our estimate"
         :approved(_, _) => "Your amount. Empty it to use our estimate."
       }

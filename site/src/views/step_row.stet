@@ -71,7 +71,9 @@ view Amounts(program: Program) {
     "{dollars(try state.ticks.amount_of(program, job))} for the {job.noun}"
   })
 
-  if not amounts.is_empty() { <small class="approved">"Approved at {wording.listed(amounts)}."</small> }
+  if not amounts.is_empty() {
+    <small class="approved">"Approved at {wording.listed(amounts)}."</small>
+  }
   if not jobs.is_empty() {
     <button
       class="link enter-amounts screen-only"
