@@ -518,6 +518,26 @@ pub fn Progress.set_amount(edit self, program: Program, job: Job, amount: Price?
   }
 }
 
+// The harm to avoid is that she counts on more than her letter gives, or on a sum that was meant
+// for another program or job, or whose approval she has taken back. This holds of every ledger for
+// her work, and so of every total.
+pub proof fn no_amount_strays(schedule: Schedule, entered: Household, aid: Ledger) {
+  require identical(aid.work, schedule.household(entered).work)
+
+  spec progress = schedule.progress
+  claim every payment in aid.payments {
+    (program, job) = (payment.program, payment.job)
+    most = match (progress.amounts.get((program, job)), program.terms().formula) {
+      (some(amount), _) if progress.is_ticked_for(:get_approval(program), job) => Int(amount)
+      (_, :flat(amount)) => Int(amount)
+      (_, :of_price(percent)) => entered.work.cost(job) * percent / 100
+      (_, :after_other_aid(percent)) => payment.unpaid * percent / 100
+    }
+
+    payment.amount <= most and (payment.amount == most or payment.limit is not none)
+  }
+}
+
 // The harm to avoid is that she buys a job before an approval that her group counts on for it,
 // whether in its firm total or in its hopes.
 pub proof fn no_purchase_beats_its_approvals(
