@@ -3,9 +3,9 @@
 A web page that finds which energy rebates one household can claim together, and what to apply for before buying. Larch County and its 19 programs are made up. There's no server, and what you enter stays in your browser. It's written in Stet, whose pages are experimental.
 
 1. **Your home.** Tick the work, enter your quotes and any day that you have to buy by, and answer what you can, or try an example.
-2. **Programs.** See which are eligible, possible or ruled out, and why. Open one to read its terms or to leave it out.
+2. **Programs.** See which are eligible, possible or ruled out, and why. Open one to read its terms, to enter the amounts that it has approved, or to leave it out.
 3. **Compare.** Weigh up to three groups, with the arithmetic behind each payment.
-4. **Checklist.** Tick off your group's steps, which unlock in order and show their last days, or print them.
+4. **Checklist.** Tick off your group's steps, which unlock in order and show their last days and approved amounts, or print them.
 
 With Node 22.15 or later:
 
@@ -22,7 +22,9 @@ These are proved of the code in site/src/rules, for every household, whenever th
 |-|-|
 | Programs that the catalog says exclude each other are never in one group, even as possibilities. | group.stet |
 | Combined aid never exceeds the cost of a job or of all the work, a program's cap, or a shared cap. | ledger.stet |
-| Each program pays once for each planned job that it covers, in the catalog's order. It pays nothing for a job that it has lost or is too slow for, and otherwise its whole offer, or as much as those limits leave room for. A rebate after other aid is its share of what earlier programs left unpaid for that job. | ledger.stet |
+| Each program pays once for each planned job that it covers, in the catalog's order. It pays nothing for a job that it has lost or is too slow for, and otherwise its whole offer, or as much as those limits leave room for. Its offer is her approved amount for that job, or else our estimate. For a rebate after other aid, that's its share of what earlier programs left unpaid for that job. | ledger.stet |
+| An amount is used only for the program and job that she entered it for, and only while that approval is ticked for the job. Every other offer is the catalog's formula, so with no amounts, every total is our estimate. No payment is above her amount for it. | progress.stet, ledger.stet |
+| Entering or emptying an amount changes no other amount, tick or date. Unticking an approval forgets just its own amounts, and ticking it again keeps those of the planned jobs. No other tick changes one. | progress.stet |
 | Ticking a purchase records which programs had approved its job, and which discounts its step named. While it's ticked, the job is lost to just those programs that needed one of these and didn't have it, and no later tick or date changes that. No total counts their aid for it. A saved purchase loses nothing by a record that it lacks. | progress.stet, ledger.stet |
 | An application or a purchase records the day of its tick, and unticking forgets it. A step's date is refused if it's after today, and a refused date changes nothing that she had entered. | progress.stet |
 | Papers and approvals are expected, and programs are too slow, just as Dates says below. No total counts aid for an unbought job whose approval is expected after its "Buy by" date, or after today if that has passed. | schedule.stet, ledger.stet |
@@ -31,7 +33,7 @@ These are proved of the code in site/src/rules, for every household, whenever th
 | The firm total is just what the group's eligible programs pay, with nothing from a possible one. | group.stet |
 | No compatible choice of eligible programs pays more than the first group. Each runner-up pays no more than those before it, and clashes with each of them. | search.stet |
 | "Total if you qualify" can be reached. The open questions have answers that make all of a group's programs eligible. They then pay that total, and the first group pays at least as much. | best_case.stet |
-| Some answers to her open questions give the "up to" figure as the best firm total, and none give more. Her prices, dates, purchases and left-out programs stay as they are. | most_aid.stet, best_case.stet |
+| Some answers to her open questions give the "up to" figure as the best firm total, and none give more. Her prices, dates, amounts, purchases and left-out programs stay as they are. | most_aid.stet, best_case.stet |
 | Each possible program in a group raises its "Total if you qualify". | group.stet |
 | While a group with the firm programs that she chose is on offer, she keeps it. She's moved to one whose firm programs exclude an eligible program of her choice only if every group's do. | choice.stet |
 | A group's checklist has an application and an approval for each of its programs that needs one, even a possible one, all before the first purchase. It also has the papers that they ask for, and a claim for all aid but discounts. | group.stet, checklist.stet |
@@ -51,10 +53,10 @@ The proofs stop in two places. They take the catalog as given, and they say noth
 - Which group is closest when all of them exclude something that she chose, and when she's told that her group has changed.
 - That a rival which she hasn't gone for brings no warning, and what a step other than a purchase has skipped.
 - That no last day is earlier than it has to be, against the model. Also the order of claims by their days, and that no step is listed twice.
-- That the page applies her purchases and dates before it works out any total, and that a purchase's step shows the discounts that its tick records. A random shopper and random dates check these against the model.
-- Reading prices and dates, following the device's date, saving, and all that the page shows, including the chosen group's totals, checklist and warnings, the "up to" figure, what waiting would bring, what's overdue, and the note of typical prices.
+- That the page applies her purchases, dates and amounts before it works out any total, that each amount's field saves to its own program and job, and that a purchase's step shows the discounts that its tick records. A random shopper, and random dates and amounts, check these against the model.
+- Reading prices, amounts and dates, following the device's date, saving, and all that the page shows, including the chosen group's totals, checklist and warnings, the "up to" figure, what waiting would bring, what's overdue, the way back for a program that's too slow, and the note of typical prices.
 
-Saved data is checked at run time, as it's read. If it has a price or a date that's out of range, or an answer to the wrong question, the page starts empty.
+Saved data is checked at run time, as it's read. If it has a price, an amount or a date that's out of range, an amount with no approval, or an answer to the wrong question, the page starts empty.
 
 ## Dates
 
@@ -67,8 +69,8 @@ Saved data is checked at run time, as it's read. If it has a price or a date tha
 
 ## Approved amounts
 
-- Once a program's approval is ticked, its terms take an amount for each planned job that the approval covered. An amount is used only for that program and job, and only while that approval is ticked. With none entered, every total is our estimate.
-- Her amount takes the place of the program's offer for that job, lower or higher, in every group, and later programs work from what it then pays. Like any offer, it's cut to the job's cost, the program's cap and a shared cap, and a lost job gets nothing. The arithmetic says so.
+- Once a program's approval is ticked, its terms take an amount for each planned job that the approval covered. An amount is used only for that program and job, and only while that approval is ticked. With none entered, every total is our estimate. The approval's step opens the terms too, and lists her amounts as she entered them.
+- Her amount takes the place of the program's offer for that job, lower or higher, in every group, and later programs work from what it then pays. Like any offer, it's cut to the job's cost, the program's cap and a shared cap, and a lost job gets nothing. The arithmetic says so. A letter for $2,000 from a program that's capped at $1,600 therefore counts as $1,600.
 - An amount is read, taken and refused as a price is, and closing the terms counts as leaving its screen. An empty field brings the estimate back. A new price leaves it alone, and entering it doesn't count as choosing a group.
 - Unticking an approval forgets its amounts. If a new job only reopens it, it's still ticked for its old jobs, which keep theirs. An amount is kept while its job is out of the plan, unless she ticks the approval again without that job.
 
@@ -77,7 +79,7 @@ Saved data is checked at run time, as it's read. If it has a price or a date tha
 - Programs pay in the catalog's order: discounts, plain rebates, rebates after other aid, and tax credits. "Other aid" is what earlier programs paid for the same job. Money is in whole dollars, rounded down, and a tax credit doesn't depend on the tax that's owed.
 - Groups are ranked by firm total, and then by fewest programs. A runner-up has to clash with every better group, so that it's a real alternative. Three groups at most are offered, so if hers falls out of them, she gets the closest one and a notice.
 - Possible programs join a group one at a time, the most valuable first, as long as one household could qualify for them all. Any that the others leave nothing to add is then dropped. So "Total if you qualify" can be reached, but may not be the highest possible. Compare gives the highest beside the questions worth answering, as "you could get up to", while it's above the best firm total.
-- Her first tick also counts as choosing a group. An answer, a price or a date ranks the groups afresh, and her choice follows the one that cancels the fewest of its eligible programs, even if another now pays more. She's told if it lost a firm program, or gained one that it hadn't hoped for.
+- Her first tick also counts as choosing a group. An answer, a price, an amount or a date ranks the groups afresh, and her choice follows the one that cancels the fewest of its eligible programs, even if another now pays more. She's told if it lost a firm program, or gained one that it hadn't hoped for.
 - A possible program's approval also comes before the purchase, since buying first would lose it. "Go without" drops a program.
 - A tick counts in every group. An approval is for a job, so adding a job reopens the quotes and the approvals that cover it, and a new price doesn't.
 - While a purchase is ticked, a program that needs approval pays nothing for that job unless it had approved it by then, and the Brightwater Instant Discount nothing unless the step named it. The program still pays for its other jobs, and the purchase's step says what her group doesn't count. One that has lost all of its planned jobs is ruled out. Unticking the purchase brings the aid back.
