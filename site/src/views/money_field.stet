@@ -24,6 +24,7 @@ pub view MoneyField(sum: Sum) {
     :approved(program, job) => state.ticks.amount_of(program, job)
   }
 
+  live is_lost = sum is :approved(program, job) and state.home.work.has_lost(program, job)
   live in_use = @amount.map(kept => dollars(kept)) else "our estimate"
   live note_id: HtmlName = "money-note-{sum.label().replace(" ", "-")}"
 
@@ -49,7 +50,9 @@ pub view MoneyField(sum: Sum) {
     warning = match sum {
       :price(job) if navigation.screen != :home =>
         "“{text}” isn't a price we can read, so we're using {@in_use} for the {job.noun}."
-      :approved(program, job) if state.ticks.has_approved(program, job) => "{program.title()}: “{text}” isn't an amount we can read, so we're using {@in_use} for the {job.noun}."
+      :approved(program, job) if state.ticks.has_approved(program, job) => {
+        "{program.title()}: “{text}” isn't an amount we can read, so we're using {@in_use} for the {job.noun}."
+      }
       else => return
     }
 
@@ -88,10 +91,7 @@ pub view MoneyField(sum: Sum) {
       match sum {
         :price(job) if state.home.work.is_quoted(job) => "Your price"
         :price(_) => "A typical price"
-        :approved(program, job)
-          if state.home.work.has_lost(
-            program, job,
-          ) => "Not counted, because the work was bought first"
+        :approved(_, _) if @is_lost => "Not counted, because the work was bought first"
         :approved(_, _) if @amount is none => "We're using our estimate"
         :approved(_, _) => "Your amount. Empty it to use our estimate."
       }
