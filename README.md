@@ -16,36 +16,53 @@ With Node 22.15 or later:
 
 ## The rules that it keeps
 
-These are proved of the code in site/src/rules, for every household, whenever that code returns an answer.
+These are proved of the code in site/src/rules, for every household, whenever that code returns an answer. A job is *lost* to a program if she bought it without the approval or discount that it needed. *Too slow* and *counted* are explained under [Dates](#dates).
 
-| Proved | Where |
+| Proved of the money | Where |
+|-|-|
+| A group's aid never exceeds the cost of a job or of all the work, a program's cap, or a shared cap. | ledger.stet |
+| Each program pays once for each planned job that it covers, in the catalog's order. It pays nothing for a job that's lost or that it's too slow for. Otherwise it pays its whole offer, or as much as the cost and the caps leave room for. | ledger.stet |
+| A program's offer for a job is her approved amount, or else the catalog's formula. For a rebate after other aid, the formula is a share of what earlier programs left unpaid for that job. | ledger.stet |
+| An amount is used only for the program and job that she entered it for, and only while that job's approval stands. It stands until she unticks it, or ticks it again without that job, even if a new job has emptied its box. No payment is above her amount. | progress.stet, ledger.stet |
+| Entering or emptying an amount changes no other amount, tick or date. Unticking an approval forgets just its own amounts. Ticking a reopened approval forgets just those for jobs that are out of the plan. No other tick changes an amount. | progress.stet |
+| The firm total is just what the group's eligible programs pay, with nothing from a possible one. | group.stet |
+| "Total if you qualify" can be reached: some answers to her open questions make all of the group's programs eligible. They then pay that total, and the first group pays at least as much. | best_case.stet |
+| Each possible program in a group raises its "Total if you qualify". | group.stet |
+| Some answers to her open questions give the "up to" figure as the best firm total, and none give more, if nothing else changes. | most_aid.stet, best_case.stet |
+
+| Proved of the groups | Where |
 |-|-|
 | Programs that the catalog says exclude each other are never in one group, even as possibilities. | group.stet |
-| Combined aid never exceeds the cost of a job or of all the work, a program's cap, or a shared cap. | ledger.stet |
-| Each program pays once for each planned job that it covers, in the catalog's order. It pays nothing for a job that it has lost or is too slow for, and otherwise its whole offer, or as much as those limits leave room for. Its offer is her approved amount for that job, or else our estimate. For a rebate after other aid, that's its share of what earlier programs left unpaid for that job. | ledger.stet |
-| An amount is used only for the program and job that she entered it for, and only while that approval is ticked for the job. Every other offer is the catalog's formula, so with no amounts, every total is our estimate. No payment is above her amount for it. | progress.stet, ledger.stet |
-| Entering or emptying an amount changes no other amount, tick or date. Unticking an approval forgets just its own amounts, and ticking it again keeps those of the planned jobs. No other tick changes one. | progress.stet |
-| Ticking a purchase records which programs had approved its job, and which discounts its step named. While it's ticked, the job is lost to just those programs that needed one of these and didn't have it, and no later tick or date changes that. No total counts their aid for it. A saved purchase loses nothing by a record that it lacks. | progress.stet, ledger.stet |
-| An application or a purchase records the day of its tick, and unticking forgets it. A step's date is refused if it's after today, and a refused date changes nothing that she had entered. | progress.stet |
-| Papers and approvals are expected, and programs are too slow, just as Dates says below. No total counts aid for an unbought job whose approval is expected after its "Buy by" date, or after today if that has passed. | schedule.stet, ledger.stet |
-| A group's earliest day for a job is that of the last approval which it still needs for that job. | schedule.stet |
-| A program that covers a planned job which it hasn't lost and isn't too slow for, and that isn't left out, is eligible exactly when all of its questions have answers that it accepts. If no answer rules it out but one is missing, it's possible. No other program is in a group. | household.stet |
-| The firm total is just what the group's eligible programs pay, with nothing from a possible one. | group.stet |
+| A program is eligible if it accepts her answers to all of its questions, and possible if some are unanswered and it accepts the rest. It's neither if she has left it out, or if it's counted for none of her jobs. Only eligible and possible programs are in a group. | household.stet |
 | No compatible choice of eligible programs pays more than the first group. Each runner-up pays no more than those before it, and clashes with each of them. | search.stet |
-| "Total if you qualify" can be reached. The open questions have answers that make all of a group's programs eligible. They then pay that total, and the first group pays at least as much. | best_case.stet |
-| Some answers to her open questions give the "up to" figure as the best firm total, and none give more. Her prices, dates, amounts, purchases and left-out programs stay as they are. | most_aid.stet, best_case.stet |
-| Each possible program in a group raises its "Total if you qualify". | group.stet |
-| While a group with the firm programs that she chose is on offer, she keeps it. She's moved to one whose firm programs exclude an eligible program of her choice only if every group's do. | choice.stet |
-| A group's checklist has an application and an approval for each of its programs that needs one, even a possible one, all before the first purchase. It also has the papers that they ask for, and a claim for all aid but discounts. | group.stet, checklist.stet |
-| An application can't be ticked before its quotes and papers, an approval before its application, a purchase before each program that's counted for its job has approved that job, or a claim before its counted jobs' purchases and the claims that reduce it for those jobs. | checklist.stet, progress.stet |
-| No unfinished purchase's last day is after its "Buy by" date, or today if that has passed, and no unfinished claim's is after its days from a dated purchase that it's counted for. Apart from an ordered paper, a step that another still waits for has a last day no later than that one's, less its weeks if it's an application or a paper. The most urgent step has the earliest, and is the topmost of any that tie. | deadlines.stet |
-| A step that waits for nothing more can be ticked, and the first step that isn't done is never locked. A tick or an untick leaves the other steps alone. | progress.stet |
-| A ticked step stays done until it's unticked, except that the quotes, and a program's steps, reopen for a job of theirs that wasn't planned at the tick. | progress.stet |
-| A ticked purchase counts as having skipped just those approvals in its checklist that are missing for its job, from programs that are counted for it. | progress.stet |
-| A program's rivals that she has gone for are found, in whichever group she ticked them: each whose claim is done, each discount that a ticked purchase's step named when she ticked it, and each eligible or possible one whose application is. | progress.stet |
-| The search always ends, and neither it nor the making of a checklist panics, given enough memory and stack, and that Stet's library works as it says. | search.stet, checklist.stet |
+| She keeps the group that she chose while one with the same firm programs is on offer. She's moved to a group whose firm programs exclude an eligible program of her choice only if every group's do. | choice.stet |
+| The search always ends. Neither it nor the making of a checklist panics, given enough memory and stack, and that Stet's library works as it says. | search.stet, checklist.stet |
 
-The proofs stop in two places. They take the catalog as given, and they say nothing of what the page passes to these rules or draws from them. So these are only tested:
+| Proved of the checklist | Where |
+|-|-|
+| It has an application and an approval for each of the group's programs that needs one, even a possible one, all before the first purchase. It also has the papers that they ask for, and a claim for all aid but discounts. | group.stet, checklist.stet |
+| An application can't be ticked before its quotes and papers, or an approval before its application. A purchase waits for the approvals of the programs counted for its job. A claim waits for its counted jobs' purchases, and for the claims that reduce it for those jobs. | checklist.stet, progress.stet |
+| A step that waits for nothing more can be ticked, and the first step that isn't done is never locked. A tick or an untick leaves the other steps alone. | progress.stet |
+| A ticked step stays done until it's unticked, except that adding a job reopens the quotes, and the steps of the programs that cover it. | progress.stet |
+| Ticking a purchase records which programs had approved its job, and which discounts its step named. That settles which programs the job is lost to, until she unticks it, and no total counts their aid for it. An old save that has no such record loses nothing. | progress.stet, ledger.stet |
+| A ticked purchase has skipped an approval in its checklist exactly when that program is counted for its job, and hasn't approved it. | progress.stet |
+| A rival (a program that excludes another) is found if she has gone for it in any group: she has claimed it, taken it as a discount, or applied for it and it's still eligible or possible. This isn't proved of a claim or an application that a new job has reopened. | progress.stet |
+
+| Proved of the dates | Where |
+|-|-|
+| An application or a purchase records the day of its tick, and unticking forgets it. A step's date is refused if it's after today, and a refused date changes nothing. | progress.stet |
+| Papers and approvals are expected, and programs are too slow, just as Dates says. No total counts aid for an unbought job whose approval is expected after its "Buy by" date, or after today if that has passed. | schedule.stet, ledger.stet |
+| A group's earliest day for a job is that of the last approval which it still needs for that job. | schedule.stet |
+| An unfinished purchase's last day is no later than its "Buy by" date, or today if that has passed. An unfinished claim's is within the program's days of each dated purchase that it's counted for. | deadlines.stet |
+| A step's last day leaves time for each step that waits for it, allowing the weeks that an approval or a paper takes. An ordered paper has no last day. The most urgent step has the earliest, and is the topmost of any that tie. | deadlines.stet |
+
+A total or an invoice can keep all of these rules and still promise more than she'll get. [REVIEWS.md](REVIEWS.md) has an example of each gap:
+
+- Caps are shared out afresh among the jobs that are planned now, with no memory of what a purchase has used. So a later invoice can name a discount that's already spent, and our estimate for one job can cut her approved amount for another.
+- The totals and the ranking take no account of rivals that she has gone for. Only the checklist warns of them, and there may be no group on offer that avoids them.
+- "Before" means the order of her ticks, and not their dates. Any past date is believed, however unlikely, and an overdue claim is still counted.
+
+The proofs also take the catalog as given, and say nothing of what the page passes to these rules or draws from them. These are only tested:
 
 - The catalog's facts: who qualifies, what's paid, the paperwork and the exclusions. catalog.tests states each a second time, so a change has to be made in both. Those tables were written from the catalog, since the brief gives no figures.
 - Which runners-up are offered, and that a tie goes to fewer programs, against a separate plain model.
