@@ -43,3 +43,50 @@ README.md allows each of these, and each could hurt her. I saw them all on the p
 - **Should an amount count while its approval's box is empty?** The family enters $4,000 for the Retrofit Grant's heat pump, and adds the panel. The approval shows as unticked and locked, and the $4,000 still counts.
 - **Should a low amount take her group away?** With $500 for the Retrofit Grant's heat pump, no group has the Grant. She's told, but its steps are gone, and she's sent to apply for its rivals.
 - **Should overdue claims be firm?** With all three of the family's checks unclaimed 200 days after buying, the steps are marked overdue, and the firm total is still $10,160.
+
+## January 9, 2027, a second look, at 97081ac
+
+The code is the same, so the bugs above are still open. I looked where that review didn't: at claims, at possible discounts, at checklists followed to their end as the weeks pass, and at the largest households. I ran the rules through every group's checklist for 53,000 random households, nearly half of them given random "Buy by" dates, and used the released page in Chromium. I found nothing wrong with old saves, blocked storage, odd time zones, the year 1, double clicks, searching Programs, printing in dark mode, or the speed of Compare with nothing answered. Nothing panicked, and I saw no claim fail.
+
+I saw everything below on the page. Today and "the family" are as above, and each case starts afresh.
+
+### Bugs, worst first
+
+**5. A claim stays done for a job that she bought after making it, so she's never told to claim $3,990.**
+
+- *Input:* The family takes the heat pump out of the plan, chooses Group 2, and ticks through both purchases. She then plans the heat pump again, to buy by January 25, so the Older Home Retrofit Grant is too slow for it. She ticks the claims for the Gas Saver Rebate and the Grant, which is paying $665 for the attic and the sealing. The heat pump turns out not to be urgent, so she clears its date, ticks through the approvals, and buys it on February 22.
+- *Right answer:* The Grant's claim is open again, with a last day, as it would be if she had claimed before planning the heat pump. Her claim of January 11 can't have had that invoice, and README.md says that a claim waits for its counted jobs' purchases.
+- *What it did:* The claim stays ticked, with no last day, while the firm $10,125 counts $3,990 from the Grant for the heat pump. For a while the step says "Done before “Buy the heat pump”…", but that goes as she ticks the other steps. She ends at "16 of 16 steps done", with no warning.
+
+**6. A discount that her invoice never had becomes firm after the purchase.**
+
+- *Input:* Take "A retiree in a mobile home", plan only the water heater, and answer "Not sure" about the installer. Tick through the purchase, which says "You pay $3,200" and names no discount. The checklist says that unless she settles her questions before buying, "it will be too late for Clean Heat Assist". Then answer "Certified".
+- *Right answer:* The firm total stays $480, or she's at least told to check whether she got the discount. It comes off the invoice, and has no claim to make later. README.md says that a job is lost to a program if she bought it without the discount that it needed.
+- *What it did:* The firm total becomes $2,720, with no warning. The finished step is rewritten to "You pay $960. Check that the invoice takes off $2,240 for Clean Heat Assist", and Compare puts her cost in the end at $480, where it's $2,720.
+
+**7. A firm group's checklist can't be finished in time, however quick she is.**
+
+- *Input:* The family answers "Valley Co-op", plans only the heat pump and the water heater, and has to buy the heat pump today. Her one group pays a firm $4,920, and Compare says to buy the heat pump "Now" and the water heater "From March 8, 2027". She buys the heat pump, and takes each other step on the first day that she can.
+- *Right answer:* The checklist has an order that keeps each program valid, as SPEC.md promises, or she's warned before she buys. The Co-op Heat Pump Rebate's $1,800 is all for the heat pump, and has to be claimed by February 25.
+- *What it did:* That claim is locked until she buys the water heater, which is locked until the Retrofit Grant's approval on March 8. So she misses the claim by 11 days, or goes without the Grant's $1,120. Nothing says so beforehand. Once the heat pump is ticked, the assessment says "Last day to order: December 31, 2026", and the total is still a firm $4,920.
+
+**8. She isn't told that her group has changed, if she opens its checklist from Compare.**
+
+- *Input:* The family has to buy the heat pump by March 8, and ticks Group 1's quotes. On January 12 the Retrofit Grant is too slow for it. She presses "Compare groups", and then the highlighted "See the checklist for Group 1".
+- *Right answer:* "The group that you chose has changed…", as README.md promises, and as she gets by the Checklist tab.
+- *What it did:* Neither screen has that notice. The list is still called Group 1, but has two state rebates in place of the Grant, and pays $9,400 in place of $10,160. The only hint is Compare's "If you could wait".
+
+**9. Compare's arithmetic stops at 25 rows, so it doesn't add up.**
+
+- *Input:* Take "A family in an older house", answer "Under $50,000" and "65 or older", and plan all six jobs. On Compare, show how Group 3 adds up.
+- *Right answer:* All 27 payments, which come to $19,600.
+- *What it did:* It shows 25, which come to $19,013, above "less $19,600 of firm aid". The panel's last two are missing, one of them $587 from the Heat Pump Tax Credit. Nothing says that there are more, and there's no way to reach them.
+
+### For the owner to decide
+
+README.md allows each of these too.
+
+- **Should being turned down for a new job cost her the old jobs' aid?** The family buys its three jobs, adds the panel, and applies for the Retrofit Grant again. If that's refused, the step offers "Go without", and an amount can't be $0. That drops the Grant's claim for the work that it did approve, and the total falls from $11,140 to $6,200. She's then sent, with no word of the clash, to claim the State Wiring Rebate, which the Grant excludes.
+- **Should a purchase that she has already claimed for set a new job's last days?** The family finishes every step on January 11, and adds the panel on July 1. Its quotes, application, approval, purchase and claim are all overdue at once, with last days of March 30 and May 11.
+- **Should a purchase that's made in order change her group?** An owner of a gas-heated house from 1980 to 2009, outside Millbrook, is with the Co-op, earns over $110,000, is under 65, doesn't file, and has a certified installer and a standard model. She plans the attic, the sealing, the heat pump and the panel at typical prices. Ticking Group 1 through the attic's purchase adds the State Insulation Rebate, for $200 more. She's told, but the sealing is locked again for a new three-week approval, and the attic's step now warns that it "was bought first".
+- **Should "To pay when you buy" leave out what she has bought?** With only the $800 sealing left, each of the family's cards lists just that job, and then "To pay when you buy $16,400".
