@@ -91,3 +91,13 @@ pub fn wait_until(date: Str) {
   day = read_day(date) else panic("not a date")
   wait(24h * (day - Clock.now().ms() / 86_400_000))
 }
+
+pub fn open_retiree() -> BrowserTab {
+  tab = open_tab("/")
+  click_each(tab, ["Try an example", "A retiree in a mobile home"])
+  tab
+}
+
+pub fn detail_of(tab: BrowserTab, step: Str) -> Text {
+  tab.texts(css(".detail"))[tab.texts(css(".step")).find(step) else panic("no such step")]
+}
