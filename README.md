@@ -91,6 +91,10 @@ Saved data is checked at run time, as it's read. If it has a price, an amount or
 - An amount is read, taken and refused as a price is, and closing the terms counts as leaving its screen. An empty field brings the estimate back. A new price leaves it alone, and entering it doesn't count as choosing a group.
 - Unticking an approval forgets its amounts. If a new job only reopens it, it's still ticked for its old jobs, which keep theirs. An amount is kept while its job is out of the plan, unless she ticks the approval again without that job.
 
+## Purchases and claims
+
+- What a purchase's step showed as a discount when she ticked it stays spent from that program's cap until she unticks it, even if its job leaves the plan or its price falls. Other jobs share what's left.
+
 ## Decisions where the brief is silent
 
 - Programs pay in the catalog's order: discounts, plain rebates, rebates after other aid, and tax credits. "Other aid" is what earlier programs paid for the same job. Money is in whole dollars, rounded down, and a tax credit doesn't depend on the tax that's owed.

@@ -47,6 +47,10 @@ pub fn working(payment: Payment, work: Work) -> Text {
     some(:own_cap) => "{formula}, cut by its {dollars(terms.cap)} cap"
     some(:shared_cap(pool)) =>
       "{formula}, cut by the {dollars(pool.cap)} cap that {pool.label} share"
+    some(:spent_cap) => {
+      spent = dollars(work.spent(payment.program))
+      "{formula}, cut by its {dollars(terms.cap)} cap, of which your purchases have used {spent}"
+    }
   }
 }
 

@@ -5,7 +5,13 @@ import ./terms { Formula, Payout, Pool }
 import ./work { Job, Work }
 
 // What held a payment below its program's offer.
-pub type Limit = bought_first | too_slow(expected: Int) | cost_of_job | own_cap | shared_cap(Pool)
+pub type Limit =
+  | bought_first
+  | too_slow(expected: Int)
+  | cost_of_job
+  | own_cap
+  | shared_cap(Pool)
+  | spent_cap  // Other jobs' invoices have used the rest of the cap.
 
 pub data Payment {
   program: Program,
@@ -20,6 +26,10 @@ pub type Ledger { pub readonly work: Work, pub readonly payments: List<Payment> 
   claim every job: Job { aid_for(@payments, job) <= @work.cost(job) }
   claim every program: Program { aid_by(@payments, program) <= program.terms().cap }
   claim every pool: Pool { aid_from(@payments, pool) <= pool.cap }
+  // The jobs that have had no discount from a program share what the others' invoices have left.
+  claim every program: Program {
+    uninvoiced_aid(@payments, program, @work) <= max(0, program.terms().cap - @work.spent(program))
+  }
   // A program only pays for a job that it covers, and pays nothing if the purchase has lost it.
   claim every payment in @payments { payment.program.terms().jobs.has(payment.job) }
   claim every payment in @payments {
@@ -51,6 +61,12 @@ spec fn is_due(payment: Payment, earlier: [Payment], work: Work) -> Bool {
 
   own_room = terms.cap - aid_by(earlier, payment.program)
   shared_room = if terms.pool is some(pool) { pool.cap - aid_from(earlier, pool) } else { own_room }
+  unspent_room = if work.invoiced(payment.program, payment.job) is none {
+    max(0, terms.cap - work.spent(payment.program)) - uninvoiced_aid(earlier, payment.program, work)
+  } else {
+    own_room
+  }
+
   is_lost = work.has_lost(payment.program, payment.job)
   late_approval = work.late_approval(payment.program, payment.job)
   is_explained = match payment.limit {
@@ -60,12 +76,13 @@ spec fn is_due(payment: Payment, earlier: [Payment], work: Work) -> Bool {
     some(:cost_of_job) => payment.amount == unpaid < offer
     some(:own_cap) => payment.amount == own_room < offer
     some(:shared_cap(pool)) => terms.pool == pool and payment.amount == shared_room < offer
+    some(:spent_cap) => payment.amount == unspent_room < min(offer, own_room)
   }
 
   due = if is_lost or late_approval is not none {
     0
   } else {
-    min(min(offer, unpaid), min(own_room, shared_room))
+    min(min(offer, unpaid), min(min(own_room, shared_room), unspent_room))
   }
 
   payment.amount == due and payment.unpaid == unpaid and is_explained
@@ -120,6 +137,9 @@ proof fn pay_alike(one: Ledger, other: Ledger, count: Int) {
   claim every job: Job { aid_for(ours, job) == aid_for(theirs, job) }
   claim every program: Program { aid_by(ours, program) == aid_by(theirs, program) }
   claim every pool: Pool { aid_from(ours, pool) == aid_from(theirs, pool) }
+  claim every program: Program {
+    uninvoiced_aid(ours, program, one.work) == uninvoiced_aid(theirs, program, one.work)
+  }
 
   if count > 0 {
     pay_alike(one, other, count - 1)
@@ -156,6 +176,17 @@ spec fn aid_from(payments: [Payment], pool: Pool) -> Int {
   } else {
     0
   })
+}
+
+// What the program pays for the jobs that have no invoice with its discount.
+pub spec fn uninvoiced_aid(payments: [Payment], program: Program, work: Work) -> Int {
+  payments.sum(
+    payment => if payment.program == program and work.invoiced(program, payment.job) is none {
+      Int(payment.amount)
+    } else {
+      0
+    }
+  )
 }
 
 // The programs pay in the catalog's order, however they're listed here.
@@ -199,7 +230,24 @@ fn Ledger.pay(edit self, program: Program, job: Job) {
     payment.hold_to(pool.cap - @paid_from(pool), :shared_cap(pool))
   }
 
+  if @work.invoiced(program, job) is none { payment.hold_to(@unspent(program), :spent_cap) }
+
   @payments.push(payment)
+}
+
+// What her invoices, and the other jobs so far, have left of the program's cap. A tick from a tab
+// that's out of date can make her invoices come to more than the cap, which leaves nothing.
+fn Ledger.unspent(self, program: Program) -> Dollars {
+  claim result
+    == max(0, program.terms().cap - @work.spent(program))
+      - uninvoiced_aid(@payments, program, @work)
+
+  shared_out = @payments.sum(
+    payment => payment.amount_if(
+      payment.program == program and @work.invoiced(program, payment.job) is none
+    )
+  )
+  max(0, program.terms().cap - @work.spent(program)) - shared_out
 }
 
 // Shares are rounded down to the dollar.

@@ -6,10 +6,10 @@ import ./days { Day }
 import ./group { Group }
 import ./household { Household }
 import ./ledger { Ledger }
-import ./money { Price }
+import ./money { Dollars, Price }
 import ./schedule { Schedule }
 import ./terms { Paper }
-import ./work { Job, Work }
+import ./work { Invoices, Job, Work }
 
 pub type Progress {
   // Each tick keeps the jobs that were planned then, since an approval doesn't cover later ones.
@@ -22,7 +22,11 @@ pub type Progress {
   dates: Map<Step, Day> = Map(),
   // What each program's approval letter gives for a job.
   amounts: Map<(Program, Job), Price> = Map(),
+  // How much each named discount was. A purchase from an older save has no entry.
+  invoices: Invoices = Map(),
 }
+  // No invoice outlasts its purchase's tick.
+  claim every job, _ in @invoices { @ticks.has(:buy(job)) }
   // No amount outlasts the approval that it came with.
   claim every key, _ in @amounts {
     @ticks.get(:get_approval(key.0)) is some(jobs) and jobs.has(key.1)
@@ -51,6 +55,11 @@ spec fn Progress.took_discount(self, program: Program, job: Job) -> Bool {
   @ticks.has(:buy(job)) and @discounts_named.get(job) is some(programs) and programs.has(program)
 }
 
+// What the purchase's step took off for this program when she ticked it, if anything.
+pub spec fn Progress.invoiced(self, program: Program, job: Job) -> Dollars? {
+  if @invoices.get(job) is some(invoice) { invoice.get(program) } else { none }
+}
+
 pub fn Progress.is_bought(self, job: Job) -> Bool { @ticks.has(:buy(job)) }
 
 pub fn Progress.has_paper(self, paper: Paper) -> Bool { @ticks.has(:obtain(paper)) }
@@ -67,7 +76,7 @@ pub fn Progress.has_approved(self, program: Program, job: Job) -> Bool {
   @ticks.get(:get_approval(program)) is some(jobs) and jobs.has(job)
 }
 
-// Her household as it stands, with her approved amounts and the aid that her purchases have lost.
+// Her household as it stands, with her amounts, her invoices and the aid that her purchases lost.
 pub fn Progress.after_ticks(self, household: Household) -> Household {
   claim identical(result.answers, household.answers)
     and identical(result.left_out, household.left_out)
@@ -85,11 +94,13 @@ pub fn Progress.after_ticks(self, household: Household) -> Household {
   claim every job: Job {
     every program: Program {
       result.work.approved_amount(program, job) == @amount_of(program, job)
+        and result.work.invoiced(program, job) == @invoiced(program, job)
     }
   }
 
   var work = household.work
   work.set_approved(@amounts)
+  work.set_invoices(@invoices)
   for at, job in Job.all {
     invariant every earlier in Job.all[..at] {
       every program: Program {
@@ -324,6 +335,16 @@ pub fn Progress.tick(edit self, step: Step, checklist: Checklist, today: Day) {
   }
 
   claim if is_new and step is :buy(job) { @discounts_named.has(job) }
+
+  // It records their amounts too, and no tick changes another purchase's.
+  claim every job: Job {
+    if is_new and step == :buy(job) {
+      @invoices.get(job) is some(invoice) and is_invoice_shown(invoice, checklist, job)
+    } else {
+      @invoices.get(job) == before.invoices.get(job)
+    }
+  }
+
   claim every job: Job {
     every program: Program {
       if before.is_bought(job) { @is_lost(program, job) == before.is_lost(program, job) }
@@ -352,6 +373,7 @@ pub fn Progress.tick(edit self, step: Step, checklist: Checklist, today: Day) {
   if step is :buy(job) and not @is_bought(job) {
     @approved_in_time[job] = @approvers_of(job)
     @discounts_named[job] = discounts_named_in(checklist, job)
+    @invoices[job] = invoice_in(checklist, job)
   }
 
   if step is :apply(_) | :buy(_) and not @is_done(step, checklist.work) { @dates[step] = today }
@@ -374,6 +396,22 @@ fn discounts_named_in(checklist: Checklist, job: Job) -> List<Program> {
   }
 
   Program.all.filter(program => checklist.discounts_on(job).any(off => off.program == program))
+}
+
+fn invoice_in(checklist: Checklist, job: Job) -> Map<Program, Dollars> {
+  claim is_invoice_shown(result, checklist, job)
+
+  Map.of(checklist.discounts_on(job), off => (off.program, off.amount))
+}
+
+// Whether this has each discount that the job's step shows, at its amount there, and no other.
+spec fn is_invoice_shown(invoice: Map<Program, Dollars>, checklist: Checklist, job: Job) -> Bool {
+  (every off in checklist.discounts { off.job != job or invoice.has(off.program) })
+    and every program, amount in invoice {
+      any off in checklist.discounts {
+        off.job == job and off.program == program and off.amount == amount
+      }
+    }
 }
 
 // This is stated without `waits_for`, so that a slip there can't hide in it.
@@ -430,6 +468,9 @@ pub fn Progress.untick(edit self, step: Step) {
 
   claim identical(@approved_in_time, old @approved_in_time)
   claim identical(@discounts_named, old @discounts_named)
+  claim every job: Job {
+    @invoices.get(job) == if step == :buy(job) { none } else { (old @invoices).get(job) }
+  }
 
   claim every other: Step {
     @date_of(other)
@@ -444,6 +485,7 @@ pub fn Progress.untick(edit self, step: Step) {
   }
 
   @amounts.retain((key, _) => step != :get_approval(key.0))
+  if step is :buy(job) { _ = @invoices.swap_remove(job) }
   _ = @ticks.swap_remove(step)
   if step is not :obtain(_) { _ = @dates.swap_remove(step) }
 }

@@ -1,5 +1,5 @@
 // The work that a household plans, what each job costs and when it has to be bought, the aid
-// that it can't have, and the amounts that have been approved for it.
+// that it can't have, and the amounts that have been approved for it or taken off its invoices.
 import json { Json }
 import ./catalog { Program }
 import ./days { Day }
@@ -14,6 +14,9 @@ pub table Job  | label: Str               | noun: Str          | typical_price: 
   panel        | "Electrical panel"       | "electrical panel" | 2_800
 }
 
+// What each program took off a job's invoice, as its purchase's step showed when she ticked it.
+pub type Invoices = Map<Job, Map<Program, Dollars>>
+
 // A job keeps its price and its date while it's out of the plan, in case it's put back.
 pub type Work {
   planned: Set<Job> = Set(),
@@ -25,9 +28,11 @@ pub type Work {
   too_slow: Map<Job, Map<Program, Int>> = Map(),
   // The amounts in her approval letters. They're saved with her ticks, and not here.
   approved: Map<(Program, Job), Price> = Map(),
+  // So are the invoices of her ticked purchases, even those whose jobs are out of the plan.
+  invoices: Invoices = Map(),
 }
 
-pub Work is Json { skip lost, too_slow, approved }
+pub Work is Json { skip lost, too_slow, approved, invoices }
 
 pub fn Work.of(quotes: [(Job, Price)]) -> Work {
   var work = Work {}
@@ -132,6 +137,23 @@ pub fn Work.set_approved(edit self, take amounts: Map<(Program, Job), Price>) {
   claim identical(self, Work { ..old self, approved: amounts })
 
   @approved = amounts
+}
+
+pub fn Work.invoiced(self, program: Program, job: Job) -> Dollars? {
+  (try @invoices.get(job)).get(program)
+}
+
+// How much of the program's cap her invoices have used.
+pub fn Work.spent(self, program: Program) -> Int {
+  claim result >= 0
+
+  Job.all.sum(job => Int(@invoiced(program, job) else 0))
+}
+
+pub fn Work.set_invoices(edit self, take invoices: Invoices) {
+  claim identical(self, Work { ..old self, invoices })
+
+  @invoices = invoices
 }
 
 pub fn Work.buy_by(self, job: Job) -> Day? { @buy_by_dates.get(job) }

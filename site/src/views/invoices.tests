@@ -32,6 +32,8 @@ test "a discount stays spent, even out of the plan, until its purchase is untick
 
   tab.click("Compare")
   expect tab.texts(css("#group-1 .firm li")).has("Warm Seniors Fund $600")
+  expect tab.texts(css(".working"))[0]
+    == "100% of $2,000, cut by its $6,000 cap, of which your purchases have used $5,200"
 
   click_each(tab, ["Your home", "Wall insulation", "Checklist"])
   expect tab.texts(css(".figure")) == ["$1,400"]
@@ -39,4 +41,17 @@ test "a discount stays spent, even out of the plan, until its purchase is untick
 
   click_each(tab, ["Your home", "Wall insulation", "Checklist", walls])
   expect detail_of(tab, attic) == takes_off("$0", "$2,000", grant)
+}
+
+test "a tab that's out of date can overspend a cap, which then leaves nothing for other jobs" {
+  tab = open_attic_after_walls()
+  tick_through(tab, "Get approval for Weatherization Grant")
+  walls_bought = tab.stored(:local, "rebate-finder")
+  tab.click(walls)
+  expect detail_of(tab, attic) == takes_off("$0", "$2,000", "Weatherization Grant")
+  tab.store(:local, "rebate-finder", walls_bought, is_heard: false)
+
+  click_each(tab, [attic, "Your home", "Draft sealing", "Checklist"])
+  expect tab.is_checked(attic) and tab.is_checked(walls)
+  expect detail_of(tab, "Buy the draft sealing") == "You pay $900."
 }
