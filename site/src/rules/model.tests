@@ -32,16 +32,18 @@ pub fn random_household(seed: u32) -> Household {
 }
 
 // What a job had when she ticked its purchase.
-pub data Purchase { approved: List<Program>, named: List<Program> }
+pub data Purchase { approved: List<Program>, discounts: Map<Program, Int> }
+
+pub type Purchases = Map<Job, Purchase>
 
 // The jobs that each program pays nothing for.
-pub fn lost_by(purchases: Map<Job, Purchase>) -> List<(Program, Job)> {
+pub fn lost_by(purchases: Purchases) -> List<(Program, Job)> {
   var lost = List<(Program, Job)>()
   for job, purchase in purchases {
     for program in Program.all {
       is_unapproved =
         program.terms().approval_weeks is not none and not purchase.approved.has(program)
-      is_unnamed = program == :brightwater_instant and not purchase.named.has(program)
+      is_unnamed = program.terms().payout == :discount and not purchase.discounts.has(program)
       if is_unapproved or is_unnamed { lost.push((program, job)) }
     }
   }
@@ -51,10 +53,10 @@ pub fn lost_by(purchases: Map<Job, Purchase>) -> List<(Program, Job)> {
 
 // About half of the jobs are bought, each with about half of the approvals and discounts.
 pub fn random_losses(seed: u32) -> List<(Program, Job)> {
-  var dice = random.stream(seed, 2), purchases = Map<Job, Purchase>()
+  var dice = random.stream(seed, 2), purchases = Purchases()
   for job in dice.sample(Job.all, 1 + dice.below(5)) {
     had = dice.sample(Program.all, Program.all.size / 2)
-    purchases[job] = Purchase { approved: had, named: had }
+    purchases[job] = Purchase { approved: had, discounts: Map.of(had, program => (program, 1)) }
   }
 
   lost_by(purchases)
@@ -123,7 +125,7 @@ pub fn Diary.approval_day(self, program: Program, job: Job) -> Int? {
 pub fn Diary.unpaid(self) -> List<(Program, Job)> {
   var unpaid = lost_by(Map.of(@bought_on.keys(), job => {
     approved = @approved_for.keys().filter(program => @approved_for[program].has(job))
-    (job, Purchase { approved, named: [] })
+    (job, Purchase { approved, discounts: Map() })
   }))
 
   for job, date in @buy_by {
@@ -230,10 +232,11 @@ pub fn offers(
   household: Household,
   lost: [(Program, Job)] = [],
   letters: Letters = Map(),
+  purchases: Purchases = Map(),
 ) -> List<List<Program>> {
   totals = Map.of(
     choices(household),
-    chosen => (copy chosen, total(household.work, chosen, lost, letters)),
+    chosen => (copy chosen, total(household.work, chosen, lost, letters, purchases)),
   )
   var offered = List<List<Program>>()
   for chosen in totals.keys().sorted_by(chosen => (-totals[chosen], chosen.size)) {
@@ -266,14 +269,26 @@ pub fn total(
   programs: [Program],
   lost: [(Program, Job)] = [],
   letters: Letters = Map(),
+  purchases: Purchases = Map(),
 ) -> Int {
+  aid_by_job(work, programs, lost, letters, purchases).sum()
+}
+
+// The purchases' discounts come out of a program's budget first, whether or not they're planned.
+pub fn aid_by_job(
+  work: Work,
+  programs: [Program],
+  lost: [(Program, Job)],
+  letters: Letters,
+  purchases: Purchases,
+) -> List<Int> {
   var unpaid = Job.all.map(job => Int(work.cost(job)))
   var pools = Pool.all.map(pool => Int(pool.cap))
-  var sum = 0
   for program in programs.sorted_by(program => Int(program)) {
     terms = program.terms()
     var budget = Int(terms.cap)
     if terms.pool is some(pool) { budget = min(budget, pools[Int(pool)]) }
+    for _, purchase in purchases { budget -= purchase.discounts.get(program) else 0 }
 
     for job in terms.jobs {
       if lost.has((program, job)) { continue }
@@ -285,13 +300,18 @@ pub fn total(
 
       if letters.get((program, job)) is some(amount) { wanted = amount }
 
-      paid = min(wanted, min(budget, unpaid[Int(job)]))
-      budget -= paid
+      shown: Int? = if purchases.get(job) is some(purchase) {
+        purchase.discounts.get(program)
+      } else {
+        none
+      }
+
+      paid = min(wanted, min(shown else budget, unpaid[Int(job)]))
+      if shown is none { budget -= paid }
       unpaid[Int(job)] -= paid
       if terms.pool is some(pool) { pools[Int(pool)] -= paid }
-      sum += paid
     }
   }
 
-  sum
+  Job.all.map(job => work.cost(job) - unpaid[Int(job)])
 }

@@ -7,7 +7,8 @@ import ./checklist { Checklist, Step }
 import ./days { Day }
 import ./group { Group }
 import ./household { Household }
-import ./model
+import ./ledger { Ledger }
+import ./model { Letters, Purchase, Purchases }
 import ./progress { Progress }
 import ./schedule { Schedule }
 import ./search { best_groups }
@@ -21,8 +22,7 @@ data Wanderer {
   schedule: Schedule = Schedule { progress: Progress(), today: 20_829 },
   groups: List<Group> = [],
   rank: Int = 0,
-  // The discounts that each ticked purchase's step showed.
-  invoices: Map<Job, Map<Program, Int>> = Map(),
+  purchases: Purchases = Map(),
 }
 
 // Half of the households can have every discount, which few would by chance.
@@ -90,13 +90,15 @@ fn Wanderer.tick(edit self, step: Step, checklist: Checklist) {
   @schedule.progress.tick(step, checklist, today)
   if not @schedule.progress.is_done(step, checklist.work) { return }
   if step is :buy(job) {
-    @invoices[job] = Map.of(checklist.discounts_on(job), off => (off.program, Int(off.amount)))
+    approved = Program.all.filter(program => @schedule.progress.has_approved(program, job))
+    discounts = Map.of(checklist.discounts_on(job), off => (off.program, Int(off.amount)))
+    @purchases[job] = Purchase { approved, discounts }
   }
 }
 
 fn Wanderer.untick(edit self, step: Step) {
   @schedule.progress.untick(step)
-  if step is :buy(job) { _ = @invoices.swap_remove(job) }
+  if step is :buy(job) { _ = @purchases.swap_remove(job) }
 }
 
 test "whatever she does, no group promises a discount that her purchases have used up" (seed: u32) {
@@ -105,12 +107,51 @@ test "whatever she does, no group promises a discount that her purchases have us
   for _ in 0..turns {
     she.wander()
     for group in she.groups {
-      to_come = group.checklist().discounts.filter(off => not she.invoices.has(off.job))
+      to_come = group.checklist().discounts.filter(off => not she.purchases.has(off.job))
       for program in Program.all {
-        spent = she.invoices.values().sum(invoice => invoice.get(program) else 0)
+        spent = she.purchases.values().sum(purchase => purchase.discounts.get(program) else 0)
         promised = to_come.filter(off => off.program == program).sum(off => Int(off.amount))
         expect spent + promised <= program.terms().cap
       }
     }
   }
+}
+
+test "whatever she does, no group counts or hopes for a discount that her invoice lacked" (
+  seed: u32,
+) {
+  set_time_limit(5m)
+  var she = Wanderer(seed)
+  for _ in 0..turns {
+    she.wander()
+    for group in she.groups {
+      hoped = Ledger(group.household.work, group.programs())
+      for payment in group.firm_aid.payments + hoped.payments {
+        purchase = she.purchases.get(payment.job) else continue
+        if payment.program.terms().payout != :discount { continue }
+        expect payment.amount <= (purchase.discounts.get(payment.program) else 0)
+      }
+    }
+  }
+}
+
+test "whatever she does, the groups and their totals are the model's" (seed: u32) {
+  set_time_limit(5m)
+  var she = Wanderer(seed)
+  for _ in 0..turns { she.wander() }
+
+  // What's too slow, and which amounts stand, are checked against the model elsewhere.
+  var unpaid = model.lost_by(she.purchases), letters = Letters()
+  for program in Program.all {
+    for job in Job.all {
+      if she.groups[0].household.work.is_too_slow(program, job) { unpaid.push((program, job)) }
+      if she.schedule.progress.amount_of(program, job) is some(amount) {
+        letters[(program, job)] = amount
+      }
+    }
+  }
+
+  expect she.groups.map(group => (copy group.firm, group.firm_total()))
+    == model.offers(she.entered, unpaid, letters, she.purchases)
+      .map(firm => (copy firm, model.total(she.entered.work, firm, unpaid, letters, she.purchases)))
 }

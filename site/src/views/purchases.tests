@@ -167,8 +167,9 @@ test "whatever she does, the totals are the model's, without the aid that her pu
   for _ in 0..3 {
     shopper.wander(tab)
     lost = model.lost_by(shopper.purchases)
-    totals = model.offers(shopper.household, lost)
-      .map(firm => dollars(model.total(shopper.household.work, firm, lost)))
+    totals = model.offers(shopper.household, lost, purchases: shopper.purchases).map(
+      firm => dollars(model.total(shopper.household.work, firm, lost, purchases: shopper.purchases))
+    )
     has_no_aid = tab.count(css(".empty")) == 1
     expect totals == if has_no_aid { ["$0"] } else { tab.texts(css("article .figure")) }
   }
@@ -197,7 +198,7 @@ test "whatever she does, each checklist warns of the rivals of every discount th
   tab = shopper.open()
   for _ in 0..3 { shopper.wander(tab) }
 
-  taken = shopper.purchases.values().flat_map(purchase => copy purchase.named)
+  taken = shopper.purchases.values().flat_map(purchase => purchase.discounts.keys())
   for rank in 1..=tab.count(css("article")) {
     members = tab.texts(css("#group-{rank} .program"))
     tab.click(css("#group-{rank} footer button"))

@@ -5,7 +5,8 @@ import test_tabs { BrowserTab, css, open_tab }
 import ../rules/answers { Answer }
 import ../rules/catalog { Program }
 import ../rules/household { Household }
-import ../rules/model { Purchase }
+import ../rules/model { Purchase, Purchases }
+import ../rules/money { dollars }
 import ../rules/work { Job }
 import ./helpers { click_each }
 
@@ -13,7 +14,7 @@ pub data Shopper {
   dice: random.Rng,
   household: Household,
   approved_jobs: Map<Program, List<Job>> = Map(),
-  purchases: Map<Job, Purchase> = Map(),
+  purchases: Purchases = Map(),
 }
 
 // Half of the households can have the instant discount, which few would by chance.
@@ -83,5 +84,16 @@ fn Shopper.buy(edit self, tab: BrowserTab, job: Job) {
   tab.click(purchase)
   approved = @approved_jobs.keys().filter(program => @approved_jobs[program].has(job))
   named = Program.all.filter(program => invoice.contains(program.title()))
-  @purchases[job] = Purchase { approved, named }
+
+  // The step gives one sum for all of its discounts, so the model says how that's divided.
+  var discounts = Map<Program, Int>(), off = 0
+  for at, program in named {
+    lost = model.lost_by(@purchases)
+    so_far = model.aid_by_job(@household.work, named[..at + 1], lost, Map(), @purchases)[Int(job)]
+    discounts[program] = so_far - off
+    off = so_far
+  }
+
+  expect invoice.starts_with("You pay {dollars(@household.work.cost(job) - off)}.")
+  @purchases[job] = Purchase { approved, discounts }
 }
