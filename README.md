@@ -94,6 +94,7 @@ Saved data is checked at run time, as it's read. If it has a price, an amount or
 ## Purchases and claims
 
 - What a purchase's step showed as a discount when she ticked it stays spent from that program's cap until she unticks it, even if its job leaves the plan or its price falls. Other jobs share what's left.
+- While a purchase is ticked, no group counts more of a discount for that job than its step showed at the tick. If it showed none from a program that pays by discount, the job is lost to that program, even if it was approved. A lower price or approved amount still lowers the discount, and the arithmetic says when either rule cuts an offer. To correct an invoice, she unticks the purchase and ticks it again.
 
 ## Decisions where the brief is silent
 
@@ -103,7 +104,7 @@ Saved data is checked at run time, as it's read. If it has a price, an amount or
 - Her first tick also counts as choosing a group. An answer, a price, an amount or a date ranks the groups afresh, and her choice follows the one that cancels the fewest of its eligible programs, even if another now pays more. She's told if it lost a firm program, or gained one that it hadn't hoped for.
 - A possible program's approval also comes before the purchase, since buying first would lose it. "Go without" drops a program.
 - A tick counts in every group. An approval is for a job, so adding a job reopens the quotes and the approvals that cover it, and a new price doesn't.
-- While a purchase is ticked, a program that needs approval pays nothing for that job unless it had approved it by then, and the Brightwater Instant Discount nothing unless the step named it. The program still pays for its other jobs, and the purchase's step says what her group doesn't count. One that has lost all of its planned jobs is ruled out. Unticking the purchase brings the aid back.
+- While a purchase is ticked, a program that needs approval pays nothing for that job unless it had approved it by then. The program still pays for its other jobs, and the purchase's step says what her group doesn't count. One that has lost all of its planned jobs is ruled out. Unticking the purchase brings the aid back.
 - If she unticks an approval that came in time, or an old save has no record of when it came, its aid is still counted, and the purchase's step says that it may be lost.
 - A ticked purchase that no checklist has, because no aid is left or its job is out of the plan, is listed under "Already bought", where she can untick it.
 - A checklist warns of each program that excludes one that she has applied for or claimed. It locks nothing. An application stops counting once its program is left out or ruled out, even as too slow, and a claim only when it's unticked. A discount that a purchase's step named when she ticked it counts as claimed, until she unticks that purchase, and its warning doesn't tell her to withdraw anything.

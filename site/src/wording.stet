@@ -51,6 +51,8 @@ pub fn working(payment: Payment, work: Work) -> Text {
       spent = dollars(work.spent(payment.program))
       "{formula}, cut by its {dollars(terms.cap)} cap, of which your purchases have used {spent}"
     }
+    some(:invoice(discount)) =>
+      "{formula}, cut to the {dollars(discount)} that came off your invoice"
   }
 }
 

@@ -11,7 +11,8 @@ pub type Limit =
   | cost_of_job
   | own_cap
   | shared_cap(Pool)
-  | spent_cap  // Other jobs' invoices have used the rest of the cap.
+  | spent_cap                   // Other jobs' invoices have used the rest of the cap.
+  | invoice(discount: Dollars)  // Her invoice had no more.
 
 pub data Payment {
   program: Program,
@@ -26,6 +27,10 @@ pub type Ledger { pub readonly work: Work, pub readonly payments: List<Payment> 
   claim every job: Job { aid_for(@payments, job) <= @work.cost(job) }
   claim every program: Program { aid_by(@payments, program) <= program.terms().cap }
   claim every pool: Pool { aid_from(@payments, pool) <= pool.cap }
+  // No payment is above the discount that its job's invoice had from that program.
+  claim every payment in @payments {
+    if @work.invoiced(payment.program, payment.job) is some(discount) { payment.amount <= discount }
+  }
   // The jobs that have had no discount from a program share what the others' invoices have left.
   claim every program: Program {
     uninvoiced_aid(@payments, program, @work) <= max(0, program.terms().cap - @work.spent(program))
@@ -61,10 +66,11 @@ spec fn is_due(payment: Payment, earlier: [Payment], work: Work) -> Bool {
 
   own_room = terms.cap - aid_by(earlier, payment.program)
   shared_room = if terms.pool is some(pool) { pool.cap - aid_from(earlier, pool) } else { own_room }
-  unspent_room = if work.invoiced(payment.program, payment.job) is none {
-    max(0, terms.cap - work.spent(payment.program)) - uninvoiced_aid(earlier, payment.program, work)
+  invoiced = work.invoiced(payment.program, payment.job)
+  invoice_room = if invoiced is some(discount) {
+    Int(discount)
   } else {
-    own_room
+    max(0, terms.cap - work.spent(payment.program)) - uninvoiced_aid(earlier, payment.program, work)
   }
 
   is_lost = work.has_lost(payment.program, payment.job)
@@ -76,13 +82,14 @@ spec fn is_due(payment: Payment, earlier: [Payment], work: Work) -> Bool {
     some(:cost_of_job) => payment.amount == unpaid < offer
     some(:own_cap) => payment.amount == own_room < offer
     some(:shared_cap(pool)) => terms.pool == pool and payment.amount == shared_room < offer
-    some(:spent_cap) => payment.amount == unspent_room < min(offer, own_room)
+    some(:spent_cap) => invoiced is none and payment.amount == invoice_room < min(offer, own_room)
+    some(:invoice(discount)) => invoiced == discount and payment.amount == discount < offer
   }
 
   due = if is_lost or late_approval is not none {
     0
   } else {
-    min(min(offer, unpaid), min(min(own_room, shared_room), unspent_room))
+    min(min(offer, unpaid), min(min(own_room, shared_room), invoice_room))
   }
 
   payment.amount == due and payment.unpaid == unpaid and is_explained
@@ -230,7 +237,10 @@ fn Ledger.pay(edit self, program: Program, job: Job) {
     payment.hold_to(pool.cap - @paid_from(pool), :shared_cap(pool))
   }
 
-  if @work.invoiced(program, job) is none { payment.hold_to(@unspent(program), :spent_cap) }
+  match @work.invoiced(program, job) {
+    some(discount) => payment.hold_to(discount, :invoice(discount))
+    none => payment.hold_to(@unspent(program), :spent_cap)
+  }
 
   @payments.push(payment)
 }

@@ -5,7 +5,7 @@ import ./checklist { Checklist, Step }
 import ./days { Day }
 import ./group { Group }
 import ./household { Household }
-import ./ledger { Ledger }
+import ./ledger { Ledger, uninvoiced_aid }
 import ./money { Dollars, Price }
 import ./schedule { Schedule }
 import ./terms { Paper }
@@ -118,6 +118,10 @@ pub fn Progress.after_ticks(self, household: Household) -> Household {
 pub fn Progress.is_lost(self, program: Program, job: Job) -> Bool {
   claim if not @ticks.has(:buy(job)) or not program.terms().jobs.has(job) {
     not result
+  } else if program.terms().payout == :discount
+      and @invoices.has(job)
+      and @invoiced(program, job) is none {
+    result
   } else if program.terms().approval_weeks is not none {
     result == @was_bought_without(program, job)
   } else if program == :brightwater_instant {
@@ -127,13 +131,16 @@ pub fn Progress.is_lost(self, program: Program, job: Job) -> Bool {
   }
 
   if not @is_bought(job) or not program.covers(job) { return false }
+  is_discount = program.terms().payout == :discount
+  if is_discount and @invoices.get(job) is some(invoice) and not invoice.has(program) {
+    return true
+  }
+
   if program.needs_approval() {
     return @approved_in_time.get(job) is some(approved) and not approved.has(program)
   }
 
-  program.terms().payout == :discount
-    and @discounts_named.get(job) is some(named)
-    and not named.has(program)
+  is_discount and @discounts_named.get(job) is some(named) and not named.has(program)
 }
 
 // The harm to avoid is that she counts on aid for a job that she bought without the approval or the
@@ -155,6 +162,25 @@ pub proof fn no_total_counts_lost_aid(schedule: Schedule, entered: Household, ai
 
   prove every payment in aid.payments {
     if payment.amount > 0 { not progress.is_lost(payment.program, payment.job) }
+  }
+}
+
+// The harm to avoid is that she's promised a discount that her invoice didn't have, or that her
+// purchases have used up. This holds of every ledger for her work, and so of every total.
+pub proof fn no_discount_outruns_her_invoices(schedule: Schedule, entered: Household, aid: Ledger) {
+  require identical(aid.work, schedule.household(entered).work)
+
+  spec progress = schedule.progress
+  claim every payment in aid.payments {
+    if payment.program.terms().payout == :discount and progress.invoices.has(payment.job) {
+      payment.amount <= (progress.invoiced(payment.program, payment.job) else 0)
+    }
+  }
+
+  claim every program: Program {
+    spent = Job.all.sum(job => Int(progress.invoiced(program, job) else 0))
+    promised = uninvoiced_aid(aid.payments, program, aid.work)
+    promised <= 0 or spent + promised <= program.terms().cap
   }
 }
 

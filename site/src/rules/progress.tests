@@ -1,4 +1,5 @@
 import ./catalog { Program }
+import ./ledger { Payment }
 
 const today = 20_829
 const attic_job = Work.of([(:attic, 2_000)])
@@ -95,7 +96,12 @@ test "a purchase loses just the programs for its job whose approvals were ticked
   in_time: List<Program>,
   late: List<Program>,
 ) {
-  var progress = finished(Checklist(work, in_time))
+  // Each invoice has the discounts that came in time, since it would otherwise lose those too.
+  discounts = in_time.filter(program => program.terms().payout == :discount).flat_map(program => {
+    Job.all.map(job => Payment { program, job, unpaid: 1, amount: 1, limit: none })
+  })
+
+  var progress = finished(Checklist(work, in_time, discounts))
   checklist = Checklist(work, in_time + late)
   for step in steps_left(progress, checklist) { progress.tick(step, checklist, today) }
 

@@ -125,3 +125,23 @@ test "an approved amount can lower a purchase's discount, but can't raise it" {
     expect detail_of(tab, heat_pump) == takes_off(pays, off, assist)
   }
 }
+
+fn forget_invoices(tab: BrowserTab, record: Str) {
+  saved = tab.stored(:local, "rebate-finder") else panic("nothing is saved")
+  expect saved.contains(`,"invoices":` + record)
+  tab.store(:local, "rebate-finder", saved.replace(`,"invoices":` + record, ""))
+  tab.reload()
+}
+
+test "a purchase that was saved with no invoice spends no cap" {
+  tab = open_attic_after_walls()
+  forget_invoices(tab, `[["walls",[["weatherization",5200]]]]`)
+  expect detail_of(tab, attic) == takes_off("$0", "$2,000", "Weatherization Grant")
+  expect tab.is_checked(walls) and tab.texts(css(".figure")) == ["$6,000"]
+}
+
+test "a purchase that was saved with no invoice keeps a discount that had approved it" {
+  tab = open_answered_too_late()
+  forget_invoices(tab, `[["water_heater",[]]]`)
+  expect tab.is_checked(water_heater) and tab.texts(css(".figure")) == ["$2,720"]
+}
