@@ -101,3 +101,14 @@ pub fn open_retiree() -> BrowserTab {
 pub fn detail_of(tab: BrowserTab, step: Str) -> Text {
   tab.texts(css(".detail"))[tab.texts(css(".step")).find(step) else panic("no such step")]
 }
+
+// Each step that has a last day, with what it says of that.
+pub fn last_days(tab: BrowserTab) -> List<Text> {
+  days = tab.texts(css(".last-day"))
+  var rows = List<Text>()
+  for at, step in tab.texts(css(".box > li:has(.last-day) .step")) {
+    rows.push("{step}. {days[at]}")
+  }
+
+  rows
+}

@@ -7,24 +7,13 @@ import ../rules/money { dollars }
 import ../rules/schedule { random_schedule }
 import ../rules/search { best_groups }
 import ./helpers {
-  apply_in_a_hurry, click_each, enter_date, january_11_ms, open_coop_member, open_hurried,
-  wait_until,
+  apply_in_a_hurry, click_each, enter_date, january_11_ms, last_days, open_coop_member,
+  open_hurried, wait_until,
 }
 
 with test_tabs, Clock = FakeClock { ms: january_11_ms }
 
 const bought = "Bought on: Buy the heat pump"
-
-// Each step that has a last day, with what it says of that.
-fn last_days(tab: BrowserTab) -> List<Text> {
-  days = tab.texts(css(".last-day"))
-  var rows = List<Text>()
-  for at, step in tab.texts(css(".box > li:has(.last-day) .step")) {
-    rows.push("{step}. {days[at]}")
-  }
-
-  rows
-}
 
 fn most_urgent_lines(tab: BrowserTab) -> List<Text> {
   tab.texts(css(".most-urgent div:not(.eyebrow)"))

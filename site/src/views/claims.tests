@@ -1,0 +1,64 @@
+// Which purchases a claim covers, and which it waits for.
+import clock { FakeClock }
+import test_tabs { BrowserTab, css, open_tab }
+import ./helpers {
+  click_each, enter_date, january_11_ms, last_days, open_family, tick_through, wait_until,
+}
+
+with test_tabs, Clock = FakeClock { ms: january_11_ms }
+
+const grant = "Claim Older Home Retrofit Grant"
+const gas_saver = "Claim Gas Saver Rebate"
+const heat_pump = "Buy the heat pump"
+
+// A tab that's left open looks at the clock each minute, which makes a long wait slow.
+fn come_back_on(date: Str, tab: BrowserTab) -> BrowserTab {
+  tab.close()
+  wait_until(date)
+  open_tab("/?screen=checklist")
+}
+
+fn why_reopened(tab: BrowserTab) -> List<Text> {
+  tab.texts(css(".box > li:has(.redo) :is(.step, .redo)"))
+}
+
+// The family claims for its insulation while the Grant is too slow for its heat pump, which then
+// turns out not to be urgent.
+fn open_claimed_early() -> BrowserTab {
+  tab = open_family()
+  click_each(tab, ["Heat pump", "Compare", "Choose Group 2"])
+  tick_through(tab, "Buy the draft sealing")
+  click_each(tab, ["Your home", "Heat pump"])
+  enter_date(tab, "Buy by: Heat pump", "2027-01-25")
+  click_each(tab, ["Checklist", gas_saver, grant])
+  click_each(tab, ["Your home", "Clear Buy by: Heat pump", "Checklist"])
+  tab
+}
+
+test "a later purchase reopens the claims that are counted for it, and starts their days" {
+  tab = come_back_on("2027-02-22", open_claimed_early())
+  tick_through(tab, heat_pump)
+  for _ in 0..2 {
+    expect not tab.is_checked(grant) and tab.is_checked(gas_saver)
+    expect why_reopened(tab)
+      == [grant, "You did this before buying the heat pump, so it needs doing again."]
+    expect last_days(tab).has("{grant}. Last day: June 22, 2027")
+    expect tab.texts(css(".figure, .done-count")) == ["$10,125", "12 of 16 steps done"]
+    tab.reload()
+  }
+
+  tick_through(tab, grant)
+  expect tab.is_checked(grant) and why_reopened(tab) == []
+}
+
+test "a claim that a new job reopens takes no last day from the purchases that it covered" {
+  tab = open_family()
+  tab.click("Checklist")
+  tick_through(tab, "Claim Insulation Tax Credit")
+  later = come_back_on("2027-07-01", tab)
+  click_each(later, ["Your home", "Electrical panel", "Checklist"])
+  expect last_days(later) == [] and later.texts(css(".figure")) == ["$11,140"]
+
+  tick_through(later, "Buy the electrical panel")
+  expect last_days(later) == ["{grant}. Last day: October 29, 2027"]
+}
