@@ -91,6 +91,9 @@ pub fn random_letters(seed: u32) -> Letters {
   letters
 }
 
+// The jobs that were planned when she ticked a claim, and the purchases that it has covered.
+pub data Claim { planned: List<Job>, covered: List<Job> }
+
 // What she has told the page of her paperwork and her dates.
 pub data Diary {
   today: Int,
@@ -101,6 +104,47 @@ pub data Diary {
   applied_for: Map<Program, List<Job>> = Map(),
   approved_for: Map<Program, List<Job>> = Map(),
   bought_on: Map<Job, Int> = Map(),
+  claims: Map<Program, Claim> = Map(),
+}
+
+pub fn Diary.note_tick(edit self, step: Step, work: Work, day: Int) {
+  match step {
+    :get_quotes => {}
+    :obtain(paper) => _ = @papers.add(paper)
+    :apply(program) => {
+      @applied_on[program] = day
+      @applied_for[program] = work.jobs()
+    }
+    :get_approval(program) => @approved_for[program] = work.jobs()
+    :buy(job) => @bought_on[job] = day
+    :collect(program) => {
+      covered =
+        @bought_on.keys().filter(job => work.counts(program, job) or @has_claimed(program, job))
+      @claims[program] = Claim { planned: work.jobs(), covered }
+    }
+  }
+}
+
+pub fn Diary.note_untick(edit self, step: Step) {
+  match step {
+    :get_quotes => {}
+    :obtain(paper) => _ = @papers.swap_remove(paper)
+    :apply(program) => _ = @applied_for.swap_remove(program)
+    :get_approval(program) => _ = @approved_for.swap_remove(program)
+    :buy(job) => _ = @bought_on.swap_remove(job)
+    :collect(program) => _ = @claims.swap_remove(program)
+  }
+}
+
+fn Diary.has_claimed(self, program: Program, job: Job) -> Bool {
+  @claims.get(program) is some(made) and made.covered.has(job)
+}
+
+// Whether the program's claim has yet to be made, or made again, on this job's account.
+pub fn Diary.has_to_claim(self, program: Program, job: Job, counted: [(Program, Job)]) -> Bool {
+  made = @claims.get(program) else return true
+  if not made.planned.has(job) { return program.terms().jobs.has(job) }
+  counted.has((program, job)) and @bought_on.has(job) and not made.covered.has(job)
 }
 
 // Lives through the days from today, sending the application as soon as she has its papers.
@@ -165,7 +209,7 @@ pub fn Diary.last_day(self, step: Step, left: [Step], counted: [(Program, Job)])
       }
       :get_approval(own) if own == program and not is_approved => waiting.push(:buy(job))
       :buy(own) if own == job => waiting.push(:collect(program))
-      :collect(own) if own == program => {
+      :collect(own) if own == program and not @has_claimed(program, job) => {
         if @bought_on.get(job) is some(day) and terms.claim_days is some(days) {
           limits.push(day + days)
         }

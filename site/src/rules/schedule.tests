@@ -59,17 +59,7 @@ pub fn random_schedule(seed: u32) -> (Household, Schedule, Diary) {
     }
 
     progress.tick(step, checklist, day)
-    if not progress.is_done(step, earlier) { continue }
-    match step {
-      :obtain(paper) => _ = diary.papers.add(paper)
-      :apply(program) => {
-        diary.applied_on[program] = day
-        diary.applied_for[program] = earlier.jobs()
-      }
-      :get_approval(program) => diary.approved_for[program] = earlier.jobs()
-      :buy(job) => diary.bought_on[job] = day
-      else => {}
-    }
+    if progress.is_done(step, earlier) { diary.note_tick(step, earlier, day) }
   }
 
   (household, Schedule { progress, today }, diary)

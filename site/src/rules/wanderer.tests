@@ -5,24 +5,29 @@ import ./answers { Answer, Question }
 import ./catalog { Program }
 import ./checklist { Checklist, Step }
 import ./days { Day }
+import ./deadlines { last_days }
 import ./group { Group }
 import ./household { Household }
 import ./ledger { Ledger }
-import ./model { Letters, Purchase, Purchases }
+import ./model { Diary, Letters, Purchase, Purchases }
 import ./progress { Progress }
 import ./schedule { Schedule }
 import ./search { best_groups }
 import ./work { Job }
 
-const turns = 24
+const turns = 40
+const first_day = 20_829  // January 11, 2027.
 
 data Wanderer {
   dice: random.Rng,
   entered: Household,
-  schedule: Schedule = Schedule { progress: Progress(), today: 20_829 },
+  schedule: Schedule = Schedule { progress: Progress(), today: first_day },
   groups: List<Group> = [],
   rank: Int = 0,
   purchases: Purchases = Map(),
+  diary: Diary = Diary { today: first_day },
+  // The jobs that were bought when she ticked each claim.
+  bought_by_then: Map<Program, List<Job>> = Map(),
 }
 
 // Half of the households can have every discount, which few would by chance.
@@ -43,8 +48,15 @@ fn Wanderer.checklist(self) -> Checklist { @groups[@rank % @groups.size].checkli
 fn Wanderer.wander(edit self) {
   job = Job.all[@dice.below(Job.all.size)]
   match @dice.below(16) {
-    0..=3 => @buy(job)
-    4 | 5 => @claim_some()
+    0..=2 => @buy(job)
+    3 => for other in Job.all { @buy(other) }
+    4 => @claim_some()
+    5 => {
+      @entered.work.set_planned(job, true)
+      @hurry_or_relax(job)
+      @look()
+      @claim_some()
+    }
     6 => @untick(@dice.choice(@checklist().steps) else panic("no steps"))
     7 | 8 => @entered.work.set_planned(job, not @entered.work.has(job))
     9 => @entered.work.set_price(job, model.random_amount(edit @dice))
@@ -55,12 +67,20 @@ fn Wanderer.wander(edit self) {
     12 => for program in @dice.sample(Program.all, 6) {
       @schedule.progress.set_amount(program, job, model.random_amount(edit @dice))
     }
-    13 => @entered.work.set_buy_by(job, if @dice.chance(0.7) { @schedule.today } else { none })
-    14 => @schedule.today += @dice.below(60)
+    13 => for other in @dice.sample(Job.all, 3) { @hurry_or_relax(other) }
+    14 => {
+      @schedule.today += @dice.below(60)
+      @diary.today = @schedule.today
+    }
     else => @rank = @dice.below(3)
   }
 
   @look()
+}
+
+fn Wanderer.hurry_or_relax(edit self, job: Job) {
+  if @diary.buy_by.swap_remove(job) is none { @diary.buy_by[job] = @diary.today }
+  @entered.work.set_buy_by(job, if @diary.buy_by.has(job) { Day(@diary.today) } else { none })
 }
 
 // She does just the paperwork that this purchase waits for.
@@ -75,6 +95,8 @@ fn Wanderer.buy(edit self, job: Job) {
 
     if is_needed { @tick(step, checklist) }
   }
+
+  @look()
 }
 
 fn Wanderer.claim_some(edit self) {
@@ -89,6 +111,8 @@ fn Wanderer.tick(edit self, step: Step, checklist: Checklist) {
   today = @schedule.today
   @schedule.progress.tick(step, checklist, today)
   if not @schedule.progress.is_done(step, checklist.work) { return }
+  @diary.note_tick(step, checklist.work, today)
+  if step is :collect(program) { @bought_by_then[program] = @purchases.keys() }
   if step is :buy(job) {
     approved = Program.all.filter(program => @schedule.progress.has_approved(program, job))
     discounts = Map.of(checklist.discounts_on(job), off => (off.program, Int(off.amount)))
@@ -98,6 +122,7 @@ fn Wanderer.tick(edit self, step: Step, checklist: Checklist) {
 
 fn Wanderer.untick(edit self, step: Step) {
   @schedule.progress.untick(step)
+  @diary.note_untick(step)
   if step is :buy(job) { _ = @purchases.swap_remove(job) }
 }
 
@@ -154,4 +179,44 @@ test "whatever she does, the groups and their totals are the model's" (seed: u32
   expect she.groups.map(group => (copy group.firm, group.firm_total()))
     == model.offers(she.entered, unpaid, letters, she.purchases)
       .map(firm => (copy firm, model.total(she.entered.work, firm, unpaid, letters, she.purchases)))
+}
+
+test "whatever she does, no claim is done while it's counted for a later purchase" (seed: u32) {
+  set_time_limit(5m)
+  var she = Wanderer(seed)
+  for _ in 0..turns {
+    she.wander()
+    work = she.checklist().work
+    for program, bought in she.bought_by_then {
+      if not she.schedule.progress.is_done(:collect(program), work) { continue }
+      expect she.purchases.keys().filter(job => work.counts(program, job) and not bought.has(job))
+        == []
+    }
+  }
+}
+
+// What's lost or too slow is checked against the model elsewhere.
+fn counted_in(group: Group) -> List<(Program, Job)> {
+  work = group.household.work
+  model.counted(work, group.programs(), []).filter(((program, job)) => work.counts(program, job))
+}
+
+test "whatever she does, the open claims and the last days are the model's" (seed: u32) {
+  set_time_limit(5m)
+  var she = Wanderer(seed)
+  for _ in 0..turns {
+    she.wander()
+    for group in she.groups {
+      (checklist, counted) = (group.checklist(), counted_in(group))
+      left = checklist.steps.filter(step => not she.schedule.progress.is_done(step, checklist.work))
+      for step in checklist.steps {
+        :collect(program) = step else continue
+        expect left.has(step)
+          == checklist.work.jobs().any(job => she.diary.has_to_claim(program, job, counted))
+      }
+
+      expect last_days(she.schedule, checklist)
+        == checklist.steps.map(step => she.diary.last_day(step, left, counted))
+    }
+  }
 }
