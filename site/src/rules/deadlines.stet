@@ -89,10 +89,12 @@ fn own_deadline(step: Step, schedule: Schedule, work: Work) -> Int? {
   }
 }
 
-// The earliest dated purchase that the program is counted for.
+// The earliest dated purchase that the program is counted for, and that its claim hasn't covered.
 fn first_purchase(program: Program, schedule: Schedule, work: Work) -> Int? {
   claim every job: Job {
-    if work.counts(program, job) and schedule.progress.date_of(:buy(job)) is some(day) {
+    if work.counts(program, job)
+        and not schedule.progress.has_claimed(program, job)
+        and schedule.progress.date_of(:buy(job)) is some(day) {
       result is some(first) and first <= day
     }
   }
@@ -100,13 +102,16 @@ fn first_purchase(program: Program, schedule: Schedule, work: Work) -> Int? {
   claim if result is some(first) {
     any job: Job {
       work.counts(program, job)
+        and not schedule.progress.has_claimed(program, job)
         and schedule.progress.date_of(:buy(job)) is some(day)
         and day == first
     }
   }
 
-  counted = Job.all.filter(job => work.counts(program, job))
-  Int(try counted.filter_map(job => schedule.progress.date_of(:buy(job))).min())
+  unclaimed = Job.all.filter(
+    job => work.counts(program, job) and not schedule.progress.has_claimed(program, job)
+  )
+  Int(try unclaimed.filter_map(job => schedule.progress.date_of(:buy(job))).min())
 }
 
 fn weeks_taken(step: Step) -> Int {
@@ -137,7 +142,9 @@ pub proof fn last_days_leave_time(
           is_by(days[at], max(Int(date), Int(schedule.today)))
         :collect(own)
           if own == program and program.terms().claim_days is some(allowed) => every other: Job {
-            if work.counts(program, other) and progress.date_of(:buy(other)) is some(bought) {
+            if work.counts(program, other)
+                and not progress.has_claimed(program, other)
+                and progress.date_of(:buy(other)) is some(bought) {
               is_by(days[at], bought + allowed)
             }
           }

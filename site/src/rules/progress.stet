@@ -24,9 +24,12 @@ pub type Progress {
   amounts: Map<(Program, Job), Price> = Map(),
   // How much each named discount was. A purchase from an older save has no entry.
   invoices: Invoices = Map(),
+  // The purchases that each ticked claim has covered. A claim from an older save has no entry.
+  claimed: Map<Program, List<Job>> = Map(),
 }
-  // No invoice outlasts its purchase's tick.
+  // Neither of those records outlasts its tick.
   claim every job, _ in @invoices { @ticks.has(:buy(job)) }
+  claim every program, _ in @claimed { @ticks.has(:collect(program)) }
   // No amount outlasts the approval that it came with.
   claim every key, _ in @amounts {
     @ticks.get(:get_approval(key.0)) is some(jobs) and jobs.has(key.1)
@@ -74,6 +77,10 @@ pub fn Progress.has_approved(self, program: Program, job: Job) -> Bool {
   claim result == @is_ticked_for(:get_approval(program), job)
 
   @ticks.get(:get_approval(program)) is some(jobs) and jobs.has(job)
+}
+
+pub fn Progress.has_claimed(self, program: Program, job: Job) -> Bool {
+  @claimed.get(program) is some(jobs) and jobs.has(job)
 }
 
 // Her household as it stands, with her amounts, her invoices and the aid that her purchases lost.
@@ -196,9 +203,34 @@ pub fn Progress.is_done(self, step: Step, work: Work) -> Bool {
     if work.has(job) { @is_ticked_for(step, job) }
   }
 
-  claim result == (@ticks.has(step) and is_covered)
+  // A claim also has to cover each purchase that it's counted for, unless it has no record.
+  spec is_claimed = if step is :collect(program) and @claimed.has(program) {
+    every job: Job {
+      if work.counts(program, job) and @is_bought(job) { @has_claimed(program, job) }
+    }
+  } else {
+    true
+  }
 
-  @ticks.has(step) and @added_since(step, work).is_empty()
+  claim result == (@ticks.has(step) and is_covered and is_claimed)
+
+  @ticks.has(step) and @added_since(step, work).is_empty() and @bought_since(step, work).is_empty()
+}
+
+// The purchases that a ticked claim is counted for and hasn't covered, so that it's open again.
+pub fn Progress.bought_since(self, step: Step, work: Work) -> List<Job> {
+  claim every job: Job {
+    result.has(job)
+      == (step is :collect(program)
+        and @claimed.has(program)
+        and work.counts(program, job)
+        and @is_bought(job)
+        and not @has_claimed(program, job))
+  }
+
+  :collect(program) = step else return []
+  covered = @claimed.get(program) else return []
+  Job.all.filter(job => @is_bought(job) and work.counts(program, job) and not covered.has(job))
 }
 
 // The jobs that were planned after this step was ticked, and that it has to be done again for.
@@ -299,7 +331,7 @@ pub fn Progress.rivals_taken(self, program: Program, household: Household) -> Li
 
   // The harm to avoid is that she's sent, unwarned, to claim two programs that cancel each other.
   claim every rival: Program {
-    is_taken = @is_done(:collect(rival), household.work)
+    is_taken = @ticks.has(:collect(rival))
       or (any job: Job { @took_discount(rival, job) })
       or (@is_done(:apply(rival), household.work)
         and household.status(rival) is :eligible | :possible)
@@ -377,6 +409,20 @@ pub fn Progress.tick(edit self, step: Step, checklist: Checklist, today: Day) {
     }
   }
 
+  // A claim covers the purchases that it's counted for now, and those that it had covered before.
+  claim if is_unlocked and step is :collect(program) { @claimed.has(program) }
+  claim every program: Program {
+    if is_unlocked and step == :collect(program) {
+      every job: Job {
+        @has_claimed(program, job)
+          == (before.is_bought(job)
+            and (work.counts(program, job) or before.has_claimed(program, job)))
+      }
+    } else {
+      @claimed.get(program) == before.claimed.get(program)
+    }
+  }
+
   // An application or a purchase records today, unless it's done already.
   spec is_dated = is_unlocked and step is :apply(_) | :buy(_) and not before.is_done(step, work)
   claim every other: Step {
@@ -396,15 +442,44 @@ pub fn Progress.tick(edit self, step: Step, checklist: Checklist, today: Day) {
 
   proof too_soon_is_locked(self, step, checklist)
   if not checklist.steps.has(step) or not @blockers(step, checklist).is_empty() { return }
-  if step is :buy(job) and not @is_bought(job) {
+  was_done = @is_done(step, checklist.work)
+  @amounts.retain((key, _) => step != :get_approval(key.0) or checklist.work.has(key.1))
+  @ticks[step] = checklist.work.jobs()
+
+  if step is :buy(job) and not was_done {
     @approved_in_time[job] = @approvers_of(job)
     @discounts_named[job] = discounts_named_in(checklist, job)
     @invoices[job] = invoice_in(checklist, job)
   }
 
-  if step is :apply(_) | :buy(_) and not @is_done(step, checklist.work) { @dates[step] = today }
-  @amounts.retain((key, _) => step != :get_approval(key.0) or checklist.work.has(key.1))
-  @ticks[step] = checklist.work.jobs()
+  if step is :collect(program) { @claimed[program] = @to_claim_for(program, checklist.work) }
+  if step is :apply(_) | :buy(_) and not was_done { @dates[step] = today }
+}
+
+fn Progress.to_claim_for(self, program: Program, work: Work) -> List<Job> {
+  claim every job: Job {
+    result.has(job)
+      == (@is_bought(job) and (work.counts(program, job) or @has_claimed(program, job)))
+  }
+
+  Job.all.filter(
+    job => @is_bought(job) and (work.counts(program, job) or @has_claimed(program, job))
+  )
+}
+
+// The harm to avoid is that a claim shows as done while it's counted for a job that she bought
+// after making it. A claim covers only what's bought, and no purchase adds to that, as `tick` says.
+pub proof fn no_purchase_hides_behind_a_claim(
+  progress: Progress,
+  program: Program,
+  job: Job,
+  work: Work,
+) {
+  require progress.claimed.has(program) and not progress.has_claimed(program, job)
+
+  claim if progress.is_bought(job) and work.counts(program, job) {
+    not progress.is_done(:collect(program), work)
+  }
 }
 
 fn Progress.approvers_of(self, job: Job) -> List<Program> {
@@ -498,6 +573,11 @@ pub fn Progress.untick(edit self, step: Step) {
     @invoices.get(job) == if step == :buy(job) { none } else { (old @invoices).get(job) }
   }
 
+  claim every program: Program {
+    @claimed.get(program)
+      == if step == :collect(program) { none } else { (old @claimed).get(program) }
+  }
+
   claim every other: Step {
     @date_of(other)
       == if other == step and step is not :obtain(_) { none } else { (old self).date_of(other) }
@@ -512,6 +592,7 @@ pub fn Progress.untick(edit self, step: Step) {
 
   @amounts.retain((key, _) => step != :get_approval(key.0))
   if step is :buy(job) { _ = @invoices.swap_remove(job) }
+  if step is :collect(program) { _ = @claimed.swap_remove(program) }
   _ = @ticks.swap_remove(step)
   if step is not :obtain(_) { _ = @dates.swap_remove(step) }
 }

@@ -62,3 +62,36 @@ test "a claim that a new job reopens takes no last day from the purchases that i
   tick_through(later, "Buy the electrical panel")
   expect last_days(later) == ["{grant}. Last day: October 29, 2027"]
 }
+
+test "a claim is done again once the later purchase is unticked" {
+  tab = open_claimed_early()
+  tick_through(tab, heat_pump)
+  tab.click(heat_pump)
+  expect tab.is_checked(grant) and why_reopened(tab) == []
+}
+
+test "correcting an invoice doesn't reopen a claim that covered it" {
+  tab = open_family()
+  tab.click("Checklist")
+  tick_through(tab, grant)
+  tab.click(heat_pump)
+  expect tab.texts(css(".box > li:has(.out-of-order) .step")).has(grant)
+  tab.click(heat_pump)
+  expect tab.is_checked(grant) and tab.count(css(".out-of-order, .redo")) == 0
+}
+
+test "a claim that was saved with no record of its purchases is only reopened by a new job" {
+  tab = open_claimed_early()
+  saved = tab.stored(:local, "rebate-finder") else panic("nothing is saved")
+  record =
+    `,"claimed":[["gas_insulation",["attic","sealing"]],["deep_retrofit",["attic","sealing"]]]`
+  expect saved.contains(record)
+  tab.store(:local, "rebate-finder", saved.replace(record, ""))
+  tab.reload()
+  tick_through(tab, heat_pump)
+  expect tab.is_checked(grant)
+
+  enter_date(tab, "Bought on: Buy the attic insulation", "2027-01-04")
+  click_each(tab, ["Your home", "Wall insulation", "Checklist"])
+  expect last_days(tab).has("{grant}. Last day: May 4, 2027")
+}

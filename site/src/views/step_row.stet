@@ -16,6 +16,7 @@ pub view StepRow(step: Step) {
   live is_locked = not @is_done and not @blockers.is_empty()
   live skipped = state.ticks.skipped(step, state.plan)
   live added = state.ticks.added_since(step, state.home.work)
+  live bought = state.ticks.bought_since(step, state.home.work).filter(job => not @added.has(job))
 
   <li class.done={@is_done}>
     <div class="row">
@@ -57,6 +58,11 @@ pub view StepRow(step: Step) {
     if not @added.is_empty() {
       <small class="redo">
         "You did this before adding the {wording.job_names(@added)}, so it needs doing again."
+      </small>
+    }
+    if not @bought.is_empty() {
+      <small class="redo">
+        "You did this before buying the {wording.job_names(@bought)}, so it needs doing again."
       </small>
     }
     if state.ticks.takes_date(step) and not (step is :obtain(_) and @is_done) {
