@@ -9,7 +9,9 @@ with test_tabs, Clock = FakeClock { ms: january_11_ms }
 
 const grant = "Claim Older Home Retrofit Grant"
 const gas_saver = "Claim Gas Saver Rebate"
+const coop = "Claim Co-op Heat Pump Rebate"
 const heat_pump = "Buy the heat pump"
+const water_heater = "Buy the water heater"
 
 // A tab that's left open looks at the clock each minute, which makes a long wait slow.
 fn come_back_on(date: Str, tab: BrowserTab) -> BrowserTab {
@@ -94,4 +96,43 @@ test "a claim that was saved with no record of its purchases is only reopened by
   enter_date(tab, "Bought on: Buy the attic insulation", "2027-01-04")
   click_each(tab, ["Your home", "Wall insulation", "Checklist"])
   expect last_days(tab).has("{grant}. Last day: May 4, 2027")
+}
+
+// The family is with the Co-op, and plans just a heat pump, which can't wait, and a water heater.
+fn open_hurried_with_coop(date: Str) -> BrowserTab {
+  tab = open_family()
+  click_each(tab, ["Valley Co-op", "Attic insulation", "Draft sealing", "Heat pump water heater"])
+  enter_date(tab, "Buy by: Heat pump", date)
+  tab.click("Checklist")
+  tab
+}
+
+test "a claim doesn't wait for a job that can't be bought by its last day, which later reopens it" {
+  tab = open_hurried_with_coop("2027-01-11")
+  tab.click(heat_pump)
+  expect tab.is_enabled(coop) and last_days(tab) == ["{coop}. Last day: February 25, 2027"]
+  expect tab.texts(css(".figure")) == ["$4,920"]
+  tab.click(coop)
+  expect tab.is_checked(coop) and tab.count(css(".out-of-order, .redo")) == 0
+
+  later = come_back_on("2027-03-08", tab)
+  tick_through(later, "Get approval for Older Home Retrofit Grant")
+  expect later.is_checked(coop) and later.count(css(".out-of-order, .redo")) == 0
+  later.click(water_heater)
+  expect why_reopened(later)
+    == [coop, "You did this before buying the water heater, so it needs doing again."]
+  expect last_days(later) == ["{coop}. Last day: April 22, 2027", "{grant}. Last day: July 6, 2027"]
+  expect later.texts(css(".figure")) == ["$4,920"]
+}
+
+test "a claim still waits for a job that can be bought on its last day" {
+  first = open_hurried_with_coop("2027-01-22")
+  enter_date(first, "Ordered on: Get a home energy assessment", "2027-01-11")
+  tab = come_back_on("2027-01-22", first)
+  tab.click(heat_pump)
+  expect tab.is_disabled(coop) and last_days(tab).has("{coop}. Last day: March 8, 2027")
+  expect last_days(tab).has("{water_heater}. Last day: March 8, 2027")
+
+  enter_date(tab, "Bought on: {heat_pump}", "2027-01-21")
+  expect tab.is_enabled(coop) and last_days(tab) == ["{coop}. Last day: March 7, 2027"]
 }
