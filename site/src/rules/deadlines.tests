@@ -12,6 +12,6 @@ test "whatever her dates, each last day is the model's" (seed: u32) {
     left = checklist.steps.filter(step => not schedule.progress.is_done(step, checklist.work))
     counted = model.counted(entered.work, group.programs(), diary.unpaid())
     expect last_days(schedule, checklist)
-      == checklist.steps.map(step => diary.last_day(step, left, counted))
+      == checklist.steps.map(step => diary.last_day(step, left, entered.work.jobs(), counted))
   }
 }

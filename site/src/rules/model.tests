@@ -189,8 +189,51 @@ pub fn counted(work: Work, programs: [Program], unpaid: [(Program, Job)]) -> Lis
   covered.filter(pair => work.has(pair.1) and not unpaid.has(pair))
 }
 
+// Whether any purchase that the program has yet to be claimed for runs out before she can buy this.
+pub fn Diary.is_out_of_reach(self, program: Program, job: Job, counted: [(Program, Job)]) -> Bool {
+  days = program.terms().claim_days else return false
+  if @bought_on.has(job) { return false }
+
+  var earliest = @today
+  for (approver, own) in counted {
+    if own == job and @approval_day(approver, job) is some(day) { earliest = max(earliest, day) }
+  }
+
+  @bought_on.any((other, day) => {
+    counted.has((program, other)) and not @has_claimed(program, other) and earliest - day > days
+  })
+}
+
+// The purchases and the other claims that are left, and that the program's claim waits for.
+pub fn Diary.awaited(
+  self,
+  program: Program,
+  planned: [Job],
+  counted: [(Program, Job)],
+) -> Set<Step> {
+  var awaited = Set<Step>()
+  within_reach = planned.filter(job => not @is_out_of_reach(program, job, counted))
+  for (other, job) in counted {
+    if not within_reach.has(job) or not counted.has((program, job)) { continue }
+    if not @bought_on.has(job) { _ = awaited.add(:buy(job)) }
+
+    is_reduced = program.terms().formula is :after_other_aid(_) and Int(other) < Int(program)
+    is_left = other.terms().payout != :discount
+      and within_reach.any(own => @has_to_claim(other, own, counted))
+    if is_reduced and is_left { _ = awaited.add(:collect(other)) }
+  }
+
+  awaited
+}
+
 // Follows each chain of the steps that are left, out to the deadlines at its end.
-pub fn Diary.last_day(self, step: Step, left: [Step], counted: [(Program, Job)]) -> Int? {
+pub fn Diary.last_day(
+  self,
+  step: Step,
+  left: [Step],
+  planned: [Job],
+  counted: [(Program, Job)],
+) -> Int? {
   if not left.has(step) { return none }
 
   var limits = List<Int>(), waiting = List<Step>(), weeks = 0
@@ -208,22 +251,26 @@ pub fn Diary.last_day(self, step: Step, left: [Step], counted: [(Program, Job)])
         weeks = terms.approval_weeks else 0
       }
       :get_approval(own) if own == program and not is_approved => waiting.push(:buy(job))
-      :buy(own) if own == job => waiting.push(:collect(program))
       :collect(own) if own == program and not @has_claimed(program, job) => {
         if @bought_on.get(job) is some(day) and terms.claim_days is some(days) {
           limits.push(day + days)
         }
       }
-      :collect(own) if counted.has((own, job)) and Int(own) < Int(program) => {
-        if terms.formula is :after_other_aid(_) { waiting.push(:collect(program)) }
-      }
       else => {}
+    }
+  }
+
+  for other in left {
+    if step is :buy(_) | :collect(_)
+        and other is :collect(program)
+        and @awaited(program, planned, counted).has(step) {
+      waiting.push(other)
     }
   }
 
   if step is :buy(job) and @buy_by.get(job) is some(date) { limits.push(max(date, @today)) }
   for other in Set.of(waiting) {
-    if @last_day(other, left, counted) is some(day) { limits.push(day) }
+    if @last_day(other, left, planned, counted) is some(day) { limits.push(day) }
   }
 
   (try limits.min()) - 7 * weeks

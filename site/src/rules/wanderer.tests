@@ -215,8 +215,32 @@ test "whatever she does, the open claims and the last days are the model's" (see
           == checklist.work.jobs().any(job => she.diary.has_to_claim(program, job, counted))
       }
 
-      expect last_days(she.schedule, checklist)
-        == checklist.steps.map(step => she.diary.last_day(step, left, counted))
+      expect last_days(she.schedule, checklist) == checklist.steps.map(
+        step => she.diary.last_day(step, left, checklist.work.jobs(), counted)
+      )
+    }
+  }
+}
+
+test "whatever she does, a claim waits for just the jobs that she can buy in time" (seed: u32) {
+  set_time_limit(5m)
+  var she = Wanderer(seed)
+  for _ in 0..turns {
+    she.wander()
+    (group, today) = (she.groups[0], she.schedule.today)
+    (checklist, progress) = (group.checklist(), she.schedule.progress)
+    for step in checklist.steps {
+      :collect(program) = step else continue
+      if progress.is_done(step, checklist.work) { continue }
+
+      awaited = she.diary.awaited(program, checklist.work.jobs(), counted_in(group))
+      expect progress.blockers(step, checklist)
+        == checklist.steps.filter(other => awaited.has(other))
+
+      var ticked = copy progress
+      ticked.tick(step, checklist, today)
+      expect ticked.is_done(step, checklist.work) == (awaited.size == 0)
+      expect ticked.skipped(step, checklist) == []
     }
   }
 }

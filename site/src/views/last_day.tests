@@ -190,7 +190,7 @@ test "whatever her dates, the page shows the model's totals, locks and last days
 
     left = group.checklist().steps.filter(step => not tab.is_checked(instructions.title(step)))
     expect last_days(tab) == left.filter_map(step => {
-      day = try diary.last_day(step, left, counted)
+      day = try diary.last_day(step, left, entered.work.jobs(), counted)
       to_order = if step is :obtain(_) { " to order" } else { "" }
       overdue = if day < diary.today { " Overdue" } else { "" }
       "{instructions.title(step)}. Last day{to_order}: {day_name(day)}{overdue}"
