@@ -82,6 +82,7 @@ Saved data is checked at run time, as it's read. If it has a price, an amount or
 - A paper that isn't ticked is expected its weeks after she ordered it, or else after today. An approval is expected its weeks after an application that covered the job, or else after today or its last expected paper. Anything overdue is expected today, as is the approval of an undated application.
 - A program is *too slow* for an unbought job that it hasn't approved, if its approval is expected after the "Buy by" date. It then pays nothing for that job, as if the job were lost.
 - A group's program, even a possible one, is *counted* for each planned job that it covers, unless that's lost or it's too slow. A purchase waits until the programs counted for its job have approved that job. A claim waits for its counted jobs' purchases, and for the earlier claims that reduce it for such a job.
+- A job is *out of reach* of a claim if it's unbought, and its earliest day is after the claim's own last day. One that needs no more approvals can be bought today. The claim then waits neither for that purchase nor for other claims on that job's account, and the later purchase reopens it.
 - A purchase's last day is its "Buy by" date, and a claim's is its days after the earliest dated purchase that it's counted for and hasn't covered. A step also takes the last day of any unfinished step that waits for it, less the approval's weeks for an application, and less its own weeks for a paper. An overdue claim is still counted.
 
 ## Approved amounts
@@ -96,6 +97,7 @@ Saved data is checked at run time, as it's read. If it has a price, an amount or
 - What a purchase's step showed as a discount when she ticked it stays spent from that program's cap until she unticks it, even if its job leaves the plan or its price falls. Other jobs share what's left.
 - While a purchase is ticked, no group counts more of a discount for that job than its step showed at the tick. If it showed none from a program that pays by discount, the job is lost to that program, even if it was approved. A lower price or approved amount still lowers the discount, and the arithmetic says when either rule cuts an offer. To correct an invoice, she unticks the purchase and ticks it again.
 - A claim covers only the jobs that were bought, and that it was counted for, when she ticked it. Buying another job that it's counted for reopens it, and its step says why. However it's reopened, its days run only from the purchases that it hasn't covered, and ticking it again adds those.
+- A finished claim warns only of steps that are missing for the jobs that it covered.
 - Unticking a claim forgets what it covered. Unticking a purchase doesn't, so correcting an invoice reopens no claim.
 - A purchase or a claim that was saved without these records is treated as it was before them: see [Limits](#limits).
 

@@ -34,7 +34,8 @@ pub fn Step.stage(self) -> Stage {
   }
 }
 
-// Whether `other` has to be done first, if it's in the same checklist.
+// Whether `other` has to be done first, if it's in the same checklist. Her dates can let a claim
+// off, as `Progress.is_waiting` says.
 pub fn Step.waits_for(self, other: Step, work: Work) -> Bool {
   claim if self is :get_quotes | :obtain(_) { not result }
   claim if self is :apply(program) {

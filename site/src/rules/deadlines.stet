@@ -33,7 +33,8 @@ fn due_day(step: Step, days: [Int?], schedule: Schedule, checklist: Checklist) -
 
   var due = own_deadline(step, schedule, checklist.work)
   for at, other in checklist.steps {
-    if days[at] is some(day) and schedule.progress.is_waiting(other, step, checklist.work) {
+    if days[at] is some(day)
+        and schedule.progress.is_waiting(other, step, checklist, schedule.today) {
       due = min(day, due else day)
     }
   }
@@ -62,13 +63,14 @@ spec fn is_due_day(
   (steps, work) = (checklist.steps, checklist.work)
   own = own_deadline(step, schedule, work)
   is_early_enough = (if own is some(limit) { is_by(due, limit) }) and every at in 0..count {
-    if schedule.progress.is_waiting(steps[at], step, work) and days[at] is some(limit) {
+    if schedule.progress.is_waiting(steps[at], step, checklist, schedule.today)
+        and days[at] is some(limit) {
       is_by(due, limit)
     }
   }
 
   is_needed = due == own or any at in 0..count {
-    schedule.progress.is_waiting(steps[at], step, work) and due == days[at]
+    schedule.progress.is_waiting(steps[at], step, checklist, schedule.today) and due == days[at]
   }
 
   is_early_enough and is_needed
@@ -87,6 +89,31 @@ fn own_deadline(step: Step, schedule: Schedule, work: Work) -> Int? {
       (try first_purchase(program, schedule, work)) + try program.terms().claim_days
     else => none
   }
+}
+
+// Whether the job is unbought, and its earliest day is after the own last day of the program's
+// claim. One that waits for no approval can be bought today.
+pub fn is_out_of_reach(
+  job: Job,
+  program: Program,
+  schedule: Schedule,
+  checklist: Checklist,
+) -> Bool {
+  spec progress = schedule.progress
+  spec work = checklist.work
+  spec earliest = schedule.earliest_purchase(job, checklist) else schedule.today
+  claim result
+    == (not progress.is_bought(job) and any other: Job {
+      work.counts(program, other)
+        and not progress.has_claimed(program, other)
+        and progress.date_of(:buy(other)) is some(bought)
+        and program.terms().claim_days is some(allowed)
+        and earliest > bought + allowed
+    })
+
+  if schedule.progress.is_bought(job) { return false }
+  last_day = own_deadline(:collect(program), schedule, checklist.work) else return false
+  (schedule.earliest_purchase(job, checklist) else schedule.today) > last_day
 }
 
 // The earliest dated purchase that the program is counted for, and that its claim hasn't covered.
@@ -165,7 +192,7 @@ pub proof fn last_days_leave_time(
           } else if step == :get_approval(program) and next == :buy(job) {
             progress.has_approved(program, job) or is_by(days[at], limit)
           } else if step == :buy(job) and next == :collect(program) {
-            is_by(days[at], limit)
+            is_out_of_reach(job, program, schedule, checklist) or is_by(days[at], limit)
           } else {
             true
           }

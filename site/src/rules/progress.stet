@@ -3,6 +3,7 @@ import json { Json }
 import ./catalog { Program }
 import ./checklist { Checklist, Step }
 import ./days { Day }
+import ./deadlines { is_out_of_reach }
 import ./group { Group }
 import ./household { Household }
 import ./ledger { Ledger, uninvoiced_aid }
@@ -256,22 +257,64 @@ fn concerns(step: Step, job: Job) -> Bool {
 }
 
 // A purchase needs each approval only for its own job, even if another job has reopened that step.
-pub fn Progress.is_waiting(self, step: Step, other: Step, work: Work) -> Bool {
-  spec is_met = if step is :buy(job) { @is_ticked_for(other, job) } else { @is_done(other, work) }
-  claim result == (step.waits_for(other, work) and not is_met)
-  claim if result { not @is_done(other, work) }
-
-  if not step.waits_for(other, work) { return false }
-  if (step, other) is (:buy(job), :get_approval(program)) { return not @has_approved(program, job) }
-  not @is_done(other, work)
-}
-
-pub fn Progress.blockers(self, step: Step, checklist: Checklist) -> List<Step> {
-  claim every other: Step {
-    result.has(other) == (checklist.steps.has(other) and @is_waiting(step, other, checklist.work))
+// A claim waits as if the jobs that are out of its reach weren't planned.
+pub fn Progress.is_waiting(
+  self,
+  step: Step,
+  other: Step,
+  checklist: Checklist,
+  today: Day,
+) -> Bool {
+  spec work = if step is :collect(program) {
+    @within_reach(program, checklist, today)
+  } else {
+    checklist.work
   }
 
-  checklist.steps.filter(other => @is_waiting(step, other, checklist.work))
+  spec is_met = if step is :buy(job) { @is_ticked_for(other, job) } else { @is_done(other, work) }
+  claim result == (step.waits_for(other, work) and not is_met)
+  claim if result {
+    step.waits_for(other, checklist.work) and not @is_done(other, checklist.work)
+  }
+
+  // The harm to avoid is that a claim is locked by a purchase that can't be made by its last day.
+  claim if (step, other) is (:collect(program), :buy(job)) {
+    result
+      == (checklist.work.counts(program, job)
+        and not @is_bought(job)
+        and not is_out_of_reach(job, program, Schedule { progress: self, today }, checklist))
+  }
+
+  if not step.waits_for(other, checklist.work) { return false }
+  match (step, other) {
+    (:buy(job), :get_approval(program)) => not @has_approved(program, job)
+    (:collect(program), _) => {
+      awaited = @within_reach(program, checklist, today)
+      step.waits_for(other, awaited) and not @is_done(other, awaited)
+    }
+    else => not @is_done(other, checklist.work)
+  }
+}
+
+// Her work, without the jobs that can't be bought by the own last day of the program's claim.
+fn Progress.within_reach(self, program: Program, checklist: Checklist, today: Day) -> Work {
+  claim every job: Job {
+    is_kept = not is_out_of_reach(job, program, Schedule { progress: self, today }, checklist)
+    result.has(job) == (checklist.work.has(job) and is_kept) and every other: Program {
+      result.counts(other, job) == (checklist.work.counts(other, job) and is_kept)
+    }
+  }
+
+  schedule = Schedule { progress: self, today }
+  checklist.work.only(Job.all.filter(job => not is_out_of_reach(job, program, schedule, checklist)))
+}
+
+pub fn Progress.blockers(self, step: Step, checklist: Checklist, today: Day) -> List<Step> {
+  claim every other: Step {
+    result.has(other) == (checklist.steps.has(other) and @is_waiting(step, other, checklist, today))
+  }
+
+  checklist.steps.filter(other => @is_waiting(step, other, checklist, today))
 }
 
 // The steps that a finished step was done without, which may have cost her aid.
@@ -291,8 +334,15 @@ pub fn Progress.skipped(self, step: Step, checklist: Checklist) -> List<Step> {
     }
   }
 
-  work = checklist.work
-  if not @is_done(step, work) { return [] }
+  if not @is_done(step, checklist.work) { return [] }
+
+  // A claim has skipped nothing for a job that it didn't cover, since buying that reopens it.
+  work = if step is :collect(program) and @claimed.get(program) is some(covered) {
+    checklist.work.only(covered)
+  } else {
+    checklist.work
+  }
+
   jobs = work.jobs().filter(job => is_for(step, job))
   checklist.steps.filter(
     other => step.waits_for(other, work) and jobs.any(job => @is_missing_for(other, job))
@@ -356,7 +406,7 @@ pub fn Progress.tick(edit self, step: Step, checklist: Checklist, today: Day) {
   spec before = old self
   spec work = checklist.work
   spec is_unlocked = checklist.steps.has(step)
-    and every other in checklist.steps { not before.is_waiting(step, other, work) }
+    and every other in checklist.steps { not before.is_waiting(step, other, checklist, today) }
 
   claim if is_unlocked { @is_done(step, work) } else { identical(self, before) }
   claim if is_unlocked {
@@ -438,10 +488,10 @@ pub fn Progress.tick(edit self, step: Step, checklist: Checklist, today: Day) {
   }
 
   // The harm to avoid is that she's led to take a step too soon, and loses aid by it.
-  claim if is_too_soon(before, step, checklist) { identical(self, before) }
+  claim if is_too_soon(before, step, checklist, today) { identical(self, before) }
 
-  proof too_soon_is_locked(self, step, checklist)
-  if not checklist.steps.has(step) or not @blockers(step, checklist).is_empty() { return }
+  proof too_soon_is_locked(self, step, checklist, today)
+  if not checklist.steps.has(step) or not @blockers(step, checklist, today).is_empty() { return }
   was_done = @is_done(step, checklist.work)
   @amounts.retain((key, _) => step != :get_approval(key.0) or checklist.work.has(key.1))
   @ticks[step] = checklist.work.jobs()
@@ -516,7 +566,7 @@ spec fn is_invoice_shown(invoice: Map<Program, Dollars>, checklist: Checklist, j
 }
 
 // This is stated without `waits_for`, so that a slip there can't hide in it.
-spec fn is_too_soon(progress: Progress, step: Step, checklist: Checklist) -> Bool {
+spec fn is_too_soon(progress: Progress, step: Step, checklist: Checklist, today: Day) -> Bool {
   work = checklist.work
   match step {
     :get_quotes | :obtain(_) => false
@@ -529,34 +579,37 @@ spec fn is_too_soon(progress: Progress, step: Step, checklist: Checklist) -> Boo
         and not progress.is_ticked_for(other, job)
     }
     :collect(program) => any job in program.terms().jobs {
-      work.counts(program, job) and not progress.is_done(:buy(job), work)
+      work.counts(program, job)
+        and not progress.is_done(:buy(job), work)
+        and not is_out_of_reach(job, program, Schedule { progress, today }, checklist)
     }
   }
 }
 
-proof fn too_soon_is_locked(progress: Progress, step: Step, checklist: Checklist) {
-  claim if checklist.steps.has(step) and is_too_soon(progress, step, checklist) {
-    any other in checklist.steps { progress.is_waiting(step, other, checklist.work) }
+proof fn too_soon_is_locked(progress: Progress, step: Step, checklist: Checklist, today: Day) {
+  claim if checklist.steps.has(step) and is_too_soon(progress, step, checklist, today) {
+    any other in checklist.steps { progress.is_waiting(step, other, checklist, today) }
   }
 
   prove if step is :apply(_) { step.waits_for(:get_quotes, checklist.work) }
   prove if step is :apply(program) {
     every paper in program.terms().papers {
       progress.is_done(:obtain(paper), checklist.work)
-        or progress.is_waiting(step, :obtain(paper), checklist.work)
+        or progress.is_waiting(step, :obtain(paper), checklist, today)
     }
   }
 
   prove if step is :get_approval(program) {
     progress.is_done(:apply(program), checklist.work)
-      or progress.is_waiting(step, :apply(program), checklist.work)
+      or progress.is_waiting(step, :apply(program), checklist, today)
   }
 
   prove every job: Job {
     if step is :collect(program)
         and checklist.work.counts(program, job)
-        and not progress.is_done(:buy(job), checklist.work) {
-      checklist.steps.has(:buy(job)) and progress.is_waiting(step, :buy(job), checklist.work)
+        and not progress.is_done(:buy(job), checklist.work)
+        and not is_out_of_reach(job, program, Schedule { progress, today }, checklist) {
+      checklist.steps.has(:buy(job)) and progress.is_waiting(step, :buy(job), checklist, today)
     }
   }
 }
@@ -694,10 +747,11 @@ pub proof fn no_purchase_beats_its_approvals(
   group: Group,
   job: Job,
   aid: Ledger,
+  today: Day,
 ) {
   require identical(aid.work, group.household.work)
     and every payment in aid.payments { group.programs().has(payment.program) }
-  require progress.blockers(:buy(job), group.checklist()).is_empty()
+  require progress.blockers(:buy(job), group.checklist(), today).is_empty()
 
   claim every payment in aid.payments {
     if payment.job == job
@@ -709,9 +763,14 @@ pub proof fn no_purchase_beats_its_approvals(
 }
 
 // She's never stuck, since the first step that she hasn't done is always unlocked.
-pub proof fn the_next_step_is_unlocked(progress: Progress, checklist: Checklist, next: Int) {
+pub proof fn the_next_step_is_unlocked(
+  progress: Progress,
+  checklist: Checklist,
+  next: Int,
+  today: Day,
+) {
   require 0 <= next < checklist.steps.size
   require every step in checklist.steps[..next] { progress.is_done(step, checklist.work) }
 
-  claim progress.blockers(checklist.steps[next], checklist).is_empty()
+  claim progress.blockers(checklist.steps[next], checklist, today).is_empty()
 }

@@ -63,7 +63,7 @@ test "a tick counts in another group, whose own approvals still lock the purchas
   var progress = finished(Checklist(attic_job, [:state_insulation]))
   progress.untick(:buy(:attic))
   other = Checklist(attic_job, [:state_insulation, :gas_insulation])
-  expect progress.blockers(:buy(:attic), other) == [:get_approval(:gas_insulation)]
+  expect progress.blockers(:buy(:attic), other, today) == [:get_approval(:gas_insulation)]
 }
 
 test "steps that were done in order have skipped nothing, whatever jobs are added later" (

@@ -1,7 +1,7 @@
 // What arrives when, and what's too slow. Papers are obtained side by side, and so are approvals.
 import ./catalog { Program }
+import ./checklist { Checklist }
 import ./days { Day }
-import ./group { Group }
 import ./household { Household }
 import ./ledger { Ledger }
 import ./progress { Progress }
@@ -56,19 +56,25 @@ pub fn Schedule.approval_day(self, program: Program, job: Job) -> Int? {
 
 // The day of the last approval that a purchase waits for, or none if it waits for none. Possible
 // programs count too, since buying before their approvals would lose them.
-pub fn Schedule.earliest_purchase(self, job: Job, group: Group) -> Int? {
-  spec work = group.household.work
-  claim every program in group.programs() {
-    if work.counts(program, job) and @approval_day(program, job) is some(day) {
+pub fn Schedule.earliest_purchase(self, job: Job, checklist: Checklist) -> Int? {
+  spec work = checklist.work
+  claim every program: Program {
+    if checklist.steps.has(:get_approval(program))
+        and work.counts(program, job)
+        and @approval_day(program, job) is some(day) {
       result is some(earliest) and day <= earliest
     }
   }
 
-  claim result is none or any program in group.programs() {
-    work.counts(program, job) and @approval_day(program, job) == result
+  claim result is none or any program: Program {
+    checklist.steps.has(:get_approval(program))
+      and work.counts(program, job)
+      and @approval_day(program, job) == result
   }
 
-  counted = group.programs().filter(program => group.household.work.counts(program, job))
+  counted = Program.all.filter(
+    program => checklist.work.counts(program, job) and checklist.steps.has(:get_approval(program))
+  )
   counted.filter_map(program => @approval_day(program, job)).max()
 }
 

@@ -85,7 +85,7 @@ test "whatever her dates, the expected days, the groups and the most are the mod
     for job in entered.work.jobs() {
       counted =
         group.programs().filter(program => program.covers(job) and not unpaid.has((program, job)))
-      expect schedule.earliest_purchase(job, group)
+      expect schedule.earliest_purchase(job, group.checklist())
         == counted.filter_map(program => diary.approval_day(program, job)).max()
     }
   }

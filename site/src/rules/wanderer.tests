@@ -234,7 +234,7 @@ test "whatever she does, a claim waits for just the jobs that she can buy in tim
       if progress.is_done(step, checklist.work) { continue }
 
       awaited = she.diary.awaited(program, checklist.work.jobs(), counted_in(group))
-      expect progress.blockers(step, checklist)
+      expect progress.blockers(step, checklist, today)
         == checklist.steps.filter(other => awaited.has(other))
 
       var ticked = copy progress

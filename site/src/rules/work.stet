@@ -176,6 +176,14 @@ pub fn Work.set_planned(edit self, job: Job, is_planned: Bool) {
   if is_planned { _ = @planned.add(job) } else { _ = @planned.swap_remove(job) }
 }
 
+// The same work, as if no other job were planned.
+pub fn Work.only(self, jobs: [Job]) -> Work {
+  claim every job: Job { result.has(job) == (@has(job) and jobs.has(job)) }
+  claim identical(result, Work { ..self, planned: result.planned })
+
+  Work { ..self, planned: Set.of(@jobs().filter(job => jobs.has(job))) }
+}
+
 pub fn Work.set_price(edit self, job: Job, price: Price) {
   claim @price(job) == price
   claim every other: Job { other == job or @price(other) == (old self).price(other) }

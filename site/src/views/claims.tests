@@ -2,7 +2,8 @@
 import clock { FakeClock }
 import test_tabs { BrowserTab, css, open_tab }
 import ./helpers {
-  click_each, enter_date, january_11_ms, last_days, open_family, tick_through, wait_until,
+  click_each, enter_date, january_11_ms, last_days, open_coop_member, open_family, tick_through,
+  wait_until,
 }
 
 with test_tabs, Clock = FakeClock { ms: january_11_ms }
@@ -135,4 +136,42 @@ test "a claim still waits for a job that can be bought on its last day" {
 
   enter_date(tab, "Bought on: {heat_pump}", "2027-01-21")
   expect tab.is_enabled(coop) and last_days(tab) == ["{coop}. Last day: March 7, 2027"]
+}
+
+// The family, with the Co-op, buys just a heat pump, with the Grant's approval. On March 31 it adds
+// a water heater, whose approval can't come until May 12, a day after the Grant's last day.
+fn open_late_water_heater(has_claimed_from_coop: Bool) -> BrowserTab {
+  first = open_family()
+  click_each(first, ["Valley Co-op", "Attic insulation", "Draft sealing", "Checklist"])
+  tick_through(first, if has_claimed_from_coop { coop } else { heat_pump })
+  tab = come_back_on("2027-03-31", first)
+  click_each(tab, ["Your home", "Heat pump water heater", "Checklist"])
+  tab
+}
+
+test "a claim doesn't wait for another that's only open for a job that's out of reach" {
+  tab = open_late_water_heater(true)
+  expect not tab.is_checked(coop) and tab.is_disabled(coop)
+  expect last_days(tab) == ["{grant}. Last day: May 11, 2027"]
+  tab.click(grant)
+  expect tab.is_checked(grant) and tab.count(css(".out-of-order")) == 0
+}
+
+test "a claim still waits for those that reduce it for a job that's bought" {
+  tab = open_late_water_heater(false)
+  for earlier in ["Claim Furnace Retirement Bonus", coop] {
+    expect tab.is_disabled(grant)
+    tab.click(earlier)
+  }
+
+  expect tab.is_enabled(grant)
+}
+
+test "an overdue claim doesn't wait for a job that she could buy today" {
+  first = open_coop_member()
+  first.click("Checklist")
+  tick_through(first, heat_pump)
+  on_last_day = come_back_on("2027-02-25", first)
+  expect on_last_day.is_disabled(coop)
+  expect come_back_on("2027-02-26", on_last_day).is_enabled(coop)
 }

@@ -100,12 +100,14 @@ view Members(group: Group) {
 }
 
 view Demands(group: Group) {
+  checklist = group.checklist()
+
   <ul class="demands">
     for job in group.household.work.jobs() if not state.ticks.is_bought(job) {
       <li class="earliest">
         <span>"Buy the {job.noun}"</span> " "
         <b>
-          match state.schedule.earliest_purchase(job, group) {
+          match state.schedule.earliest_purchase(job, checklist) {
             none => "Now"
             some(day) if day == state.schedule.today => "Now, once approved"
             some(day) => "From {day_name(day)}"

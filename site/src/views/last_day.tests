@@ -110,9 +110,11 @@ test "one purchase starts the clock for the other jobs of its claim" {
   // Bought 24 days earlier, it leaves just today for the quotes and the application.
   enter_date(tab, "Bought on: Buy the water heater", "2026-12-18")
   expect tab.count(css(".overdue")) == 0
+  expect last_days(tab)[0] == "Get written quotes. Last day: January 11, 2027"
+
+  // A day before that, the heat pump can't be bought in time, so the claim goes without it.
   enter_date(tab, "Bought on: Buy the water heater", "2026-12-17")
-  expect tab.texts(css(".box > li:has(.overdue) .step"))
-    == ["Get written quotes", "Apply for State Heat Pump Rebate"]
+  expect last_days(tab) == ["Claim Co-op Heat Pump Rebate. Last day: January 31, 2027"]
 }
 
 // The family has ticked Group 1 through its purchases, in the page as it was before it had dates.

@@ -12,7 +12,7 @@ import ./program_sheet
 
 pub view StepRow(step: Step) {
   live is_done = state.ticks.is_done(step, state.home.work)
-  live blockers = state.ticks.blockers(step, state.plan)
+  live blockers = state.ticks.blockers(step, state.plan, state.schedule.today)
   live is_locked = not @is_done and not @blockers.is_empty()
   live skipped = state.ticks.skipped(step, state.plan)
   live added = state.ticks.added_since(step, state.home.work)
