@@ -136,3 +136,33 @@ test "a date that's typed a key at a time leaves no part of itself behind if it'
   tab.reload()
   expect tab.value(bought) == "2027-01-11"
 }
+
+const too_early = "We can't take a date before 2000. Enter the year in four digits."
+
+test "a two-digit year is refused, so that it can't make slow aid firm" {
+  set_time_limit(2m)
+  (grant, buy_by) = ("Applied on: Apply for Older Home Retrofit Grant", "Buy by: Heat pump")
+  best = css(".running-total strong")
+  tab = open_family()
+  tab.click("Checklist")
+  tick_through(tab, "Apply for Older Home Retrofit Grant")
+  tab.focus(grant)
+  for key in ["0", "1", "1", "0", "2", "7", "enter"] { tab.press(key) }
+  expect refusals(tab) == ["{too_early} We're still using January 11, 2027."]
+  expect tab.value(grant) == "2027-01-11"
+
+  enter_date(tab, grant, "1999-12-31")
+  expect refusals(tab) == ["{too_early} We're still using January 11, 2027."]
+  expect tab.value(grant) == "2027-01-11"
+
+  tab.click("Your home")
+  enter_date(tab, buy_by, "0027-03-08")
+  expect refusals(tab) == ["{too_early} We haven't saved it."]
+  expect tab.value(buy_by) == "" and tab.texts(best) == ["$10,160"]
+  enter_date(tab, buy_by, "2027-01-25")
+  expect tab.texts(best) == ["$6,760"]
+
+  tab.click("Checklist")
+  enter_date(tab, grant, "2000-01-01")
+  expect refusals(tab) == [] and tab.texts(best) == ["$10,160"]
+}
