@@ -5,7 +5,7 @@ import ./rules/answers { Answer, Question }
 import ./rules/catalog { Program }
 import ./rules/checklist { Step }
 import ./rules/choice { Choice }
-import ./rules/days { Day }
+import ./rules/days { RecentDay }
 import ./rules/deadlines
 import ./rules/examples { Example }
 import ./rules/group { Group }
@@ -74,7 +74,7 @@ pub fn set_price(job: Job, price: Price) {
   @store.change(saved => saved.household.work.set_price(job, price))
 }
 
-pub fn set_buy_by(job: Job, day: Day?) {
+pub fn set_buy_by(job: Job, day: RecentDay?) {
   @store.change(saved => saved.household.work.set_buy_by(job, day))
 }
 
@@ -109,7 +109,7 @@ pub fn set_done(step: Step, is_done: Bool) {
 }
 
 // Returns false if the date is refused.
-pub fn set_date(step: Step, day: Day?) -> Bool {
+pub fn set_date(step: Step, day: RecentDay?) -> Bool {
   latest = today.day
   @store.change(saved => saved.progress.set_date(step, day, latest))
 }

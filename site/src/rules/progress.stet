@@ -2,7 +2,7 @@
 import json { Json }
 import ./catalog { Program }
 import ./checklist { Checklist, Step }
-import ./days { Day }
+import ./days { Day, RecentDay }
 import ./deadlines { is_out_of_reach }
 import ./group { Group }
 import ./household { Household }
@@ -657,7 +657,7 @@ pub fn Progress.takes_date(self, step: Step) -> Bool {
 }
 
 // Returns false if the date is refused. Only a paper's can be cleared.
-pub fn Progress.set_date(edit self, step: Step, day: Day?, today: Day) -> Bool {
+pub fn Progress.set_date(edit self, step: Step, day: RecentDay?, today: Day) -> Bool {
   claim result == match step {
     :obtain(_) => not (day is some(ordered) and ordered > today)
     :apply(_) | :buy(_) => @ticks.has(step) and day is some(done) and done <= today

@@ -2,7 +2,7 @@
 // that it can't have, and the amounts that have been approved for it or taken off its invoices.
 import json { Json }
 import ./catalog { Program }
-import ./days { Day }
+import ./days { Day, RecentDay }
 import ./money { Dollars, Price }
 
 pub table Job  | label: Str               | noun: Str          | typical_price: Price {
@@ -158,7 +158,7 @@ pub fn Work.set_invoices(edit self, take invoices: Invoices) {
 
 pub fn Work.buy_by(self, job: Job) -> Day? { @buy_by_dates.get(job) }
 
-pub fn Work.set_buy_by(edit self, job: Job, day: Day?) {
+pub fn Work.set_buy_by(edit self, job: Job, day: RecentDay?) {
   claim every other: Job {
     @buy_by(other) == if other == job { day } else { (old self).buy_by(other) }
   }
