@@ -77,7 +77,7 @@ Saved data is checked at run time, as it's read. If it has a price, an amount or
 
 ## Dates
 
-- Today is her device's date. A "Buy by" date that has passed counts as today, and she's told so. No other date may be after today.
+- Today is her device's date. A "Buy by" date that has passed counts as today, and she's told so. No other date may be after today. Every field refuses a date before January 1, 2000, and asks for the year in four digits.
 - Ticking an application or a purchase records today. She can correct that, which never changes the approvals that a purchase had, and unticking forgets it. She can also say when she ordered a paper.
 - A paper that isn't ticked is expected its weeks after she ordered it, or else after today. An approval is expected its weeks after an application that covered the job, or else after today or its last expected paper. Anything overdue is expected today, as is the approval of an undated application.
 - A program is *too slow* for an unbought job that it hasn't approved, if its approval is expected after the "Buy by" date. It then pays nothing for that job, as if the job were lost.

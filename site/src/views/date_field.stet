@@ -4,7 +4,7 @@ import widgets/toasts
 import ../instructions
 import ../navigation
 import ../rules/checklist { Step }
-import ../rules/days { Day, day_name, field_text, read_day }
+import ../rules/days { RecentDay, day_name, field_text, first_recent_day, read_day }
 import ../rules/work { Job }
 import ../state
 import ../today
@@ -79,6 +79,8 @@ pub view DateField(dated: Dated) {
     today.refresh()
     if entered is none and (is_partial or text != "") {
       refuse("That date is incomplete, or isn't in the calendar.")
+    } else if entered is some(early) and early < first_recent_day {
+      refuse("We can't take a date before 2000. Enter the year in four digits.")
     } else if save(entered) {
       @refusal = none
     } else if entered is some(future) {
@@ -88,7 +90,7 @@ pub view DateField(dated: Dated) {
     }
   }
 
-  fn save(entered: Day?) -> Bool {
+  fn save(entered: RecentDay?) -> Bool {
     match dated {
       :buy_by(job) => state.set_buy_by(job, entered)
       :step(step) => return state.set_date(step, entered)
@@ -116,6 +118,7 @@ pub view DateField(dated: Dated) {
       <span>{dated.label()}</span>
       <input
         type="date"
+        min={field_text(first_recent_day)}
         max={if dated is :buy_by(_) { "9999-12-31" } else { field_text(today.day) }}
         aria-label="{dated.label()}: {dated.subject()}"
         aria-describedby={@note_id}

@@ -166,3 +166,37 @@ test "a two-digit year is refused, so that it can't make slow aid firm" {
   enter_date(tab, grant, "2000-01-01")
   expect refusals(tab) == [] and tab.texts(best) == ["$10,160"]
 }
+
+test "every date field refuses a date before 2000" {
+  tab = open_bought()
+  tab.click("Get a home energy assessment")
+  field = each(ordered, applied, bought, "Buy by: Heat pump")
+  if field.starts_with("Buy by") { tab.click("Your home") }
+  enter_date(tab, field, "2027-01-04")
+  for date in ["0001-01-01", "0027-01-04", "1999-12-31"] {
+    enter_date(tab, field, date)
+    expect refusals(tab) == ["{too_early} We're still using January 4, 2027."]
+    expect tab.value(field) == "2027-01-04"
+  }
+
+  enter_date(tab, field, "2000-01-01")
+  tab.reload()
+  expect tab.value(field) == "2000-01-01"
+}
+
+test "an older save opens with its dates from the year 1, and she can correct them" {
+  tab = open_bought()
+  tab.click("Your home")
+  enter_date(tab, "Buy by: Heat pump", "2027-01-11")
+  saved = tab.stored(:local, "rebate-finder") else panic("nothing is saved")
+  tab.store(:local, "rebate-finder", saved.replace("20829", "-719162"))
+  tab.reload()
+  expect tab.value("Buy by: Heat pump") == "0001-01-01"
+  click_each(tab, ["Clear Buy by: Heat pump", "Programs", "Compare", "Checklist"])
+  expect (tab.value(applied), tab.value(bought)) == ("0001-01-01", "0001-01-01")
+  expect tab.texts(css(".figure")) == ["$10,160"] and refusals(tab) == []
+
+  enter_date(tab, bought, "2027-01-04")
+  tab.reload()
+  expect (tab.value(applied), tab.value(bought)) == ("0001-01-01", "2027-01-04")
+}
