@@ -190,6 +190,10 @@ pub proof fn no_discount_outruns_her_invoices(schedule: Schedule, entered: House
     promised = uninvoiced_aid(aid.payments, program, aid.work)
     promised <= 0 or spent + promised <= program.terms().cap
   }
+
+  prove every program: Program {
+    aid.work.spent(program) == Job.all.sum(job => Int(progress.invoiced(program, job) else 0))
+  }
 }
 
 pub fn Progress.is_done(self, step: Step, work: Work) -> Bool {

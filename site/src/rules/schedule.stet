@@ -75,6 +75,11 @@ pub fn Schedule.earliest_purchase(self, job: Job, checklist: Checklist) -> Int? 
   counted = Program.all.filter(
     program => checklist.work.counts(program, job) and checklist.steps.has(:get_approval(program))
   )
+  prove every program: Program {
+    counted.has(program)
+      == (checklist.work.counts(program, job) and checklist.steps.has(:get_approval(program)))
+  }
+
   counted.filter_map(program => @approval_day(program, job)).max()
 }
 

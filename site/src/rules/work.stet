@@ -146,6 +146,7 @@ pub fn Work.invoiced(self, program: Program, job: Job) -> Dollars? {
 // How much of the program's cap her invoices have used.
 pub fn Work.spent(self, program: Program) -> Int {
   claim result >= 0
+  claim result == Job.all.sum(job => Int(@invoiced(program, job) else 0))
 
   Job.all.sum(job => Int(@invoiced(program, job) else 0))
 }
