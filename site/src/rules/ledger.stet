@@ -27,13 +27,19 @@ pub type Ledger { pub readonly work: Work, pub readonly payments: List<Payment> 
   claim every job: Job { aid_for(@payments, job) <= @work.cost(job) }
   claim every program: Program { aid_by(@payments, program) <= program.terms().cap }
   claim every pool: Pool { aid_from(@payments, pool) <= pool.cap }
-  // No payment is above the discount that its job's invoice had from that program.
+  // No discount is above the one that its job's invoice had from that program.
   claim every payment in @payments {
-    if @work.invoiced(payment.program, payment.job) is some(discount) { payment.amount <= discount }
+    if payment.program.terms().payout == :discount
+        and @work.invoiced(payment.program, payment.job) is some(discount) {
+      payment.amount <= discount
+    }
   }
   // The jobs that have had no discount from a program share what the others' invoices have left.
   claim every program: Program {
-    uninvoiced_aid(@payments, program, @work) <= max(0, program.terms().cap - @work.spent(program))
+    if program.terms().payout == :discount {
+      uninvoiced_aid(@payments, program, @work)
+        <= max(0, program.terms().cap - @work.spent(program))
+    }
   }
   // A program only pays for a job that it covers, and pays nothing if the purchase has lost it.
   claim every payment in @payments { payment.program.terms().jobs.has(payment.job) }
@@ -67,7 +73,9 @@ spec fn is_due(payment: Payment, earlier: [Payment], work: Work) -> Bool {
   own_room = terms.cap - aid_by(earlier, payment.program)
   shared_room = if terms.pool is some(pool) { pool.cap - aid_from(earlier, pool) } else { own_room }
   invoiced = work.invoiced(payment.program, payment.job)
-  invoice_room = if invoiced is some(discount) {
+  invoice_room = if terms.payout != :discount {
+    own_room
+  } else if invoiced is some(discount) {
     Int(discount)
   } else {
     max(0, terms.cap - work.spent(payment.program)) - uninvoiced_aid(earlier, payment.program, work)
@@ -237,9 +245,11 @@ fn Ledger.pay(edit self, program: Program, job: Job) {
     payment.hold_to(pool.cap - @paid_from(pool), :shared_cap(pool))
   }
 
-  match @work.invoiced(program, job) {
-    some(discount) => payment.hold_to(discount, :invoice(discount))
-    none => payment.hold_to(@unspent(program), :spent_cap)
+  if terms.payout == :discount {
+    match @work.invoiced(program, job) {
+      some(discount) => payment.hold_to(discount, :invoice(discount))
+      none => payment.hold_to(@unspent(program), :spent_cap)
+    }
   }
 
   @payments.push(payment)
@@ -248,6 +258,7 @@ fn Ledger.pay(edit self, program: Program, job: Job) {
 // What her invoices, and the other jobs so far, have left of the program's cap. A tick from a tab
 // that's out of date can make her invoices come to more than the cap, which leaves nothing.
 fn Ledger.unspent(self, program: Program) -> Dollars {
+  proved require program.terms().payout == :discount
   claim result
     == max(0, program.terms().cap - @work.spent(program))
       - uninvoiced_aid(@payments, program, @work)

@@ -188,7 +188,9 @@ pub proof fn no_discount_outruns_her_invoices(schedule: Schedule, entered: House
   claim every program: Program {
     spent = Job.all.sum(job => Int(progress.invoiced(program, job) else 0))
     promised = uninvoiced_aid(aid.payments, program, aid.work)
-    promised <= 0 or spent + promised <= program.terms().cap
+    if program.terms().payout == :discount and promised > 0 {
+      spent + promised <= program.terms().cap
+    }
   }
 
   prove every program: Program {
