@@ -1,5 +1,7 @@
 # Reviews
 
+Bugs 1, 4, 5, 6 and 7 have since been fixed. Three questions are settled: a letter doesn't beat a cap, a bought job's discount stays spent when it's out of the plan, and a purchase that she has claimed for sets no last day. README.md gives the rest under Limits.
+
 ## January 9, 2027, at 417298a
 
 I used the released page in Chromium, with real keys and clicks. I tried amounts at and over each cap, leaving a field by Escape, the backdrop and Back, adding and removing jobs after approvals and purchases, odd dates, days passing, two tabs, a damaged save, printing and a phone's width. I also made about 2,000 random changes to 67 households, and checked the totals, exclusions, amounts and locked purchases against a separate model of README.md's rules. It agreed every time, and nothing panicked.
