@@ -175,3 +175,12 @@ test "a saved amount is read only along with its approval" {
   expect json.try_decode<Progress>(approved.replace("attic", "walls") + amounts) is none
   expect json.try_decode<Progress>(approved + amounts.replace("700", "0")) is none
 }
+
+test "a saved invoice, or a claim's record, is read only along with its tick" {
+  (tick, record) = each(
+    (`{"buy":"attic"}`, `"invoices":[["attic",[["weatherization",700]]]]}`),
+    (`{"collect":"state_insulation"}`, `"claimed":[["state_insulation",["attic"]]]}`),
+  )
+  expect json.try_decode<Progress>(`{"ticks":[[` + tick + `,["attic"]]],` + record) is not none
+  expect json.try_decode<Progress>(`{"ticks":[],` + record) is none
+}
