@@ -4,7 +4,7 @@ import test_tabs { BrowserTab, css, open_tab, wait }
 import ../navigation { Screen }
 import ./helpers {
   apply_in_a_hurry, click_each, enter_date, january_11_ms, open_coop_member, open_hurried,
-  tick_through, wait_until,
+  reason_for, tick_through, wait_until,
 }
 
 with test_tabs, Clock = FakeClock { ms: january_11_ms }
@@ -12,11 +12,6 @@ with test_tabs, Clock = FakeClock { ms: january_11_ms }
 fn totals(tab: BrowserTab) -> List<Text> {
   tab.click("Compare")
   tab.texts(css("article .figure"))
-}
-
-fn reason_for(tab: BrowserTab, title: Str) -> Text {
-  tab.click("Programs")
-  tab.texts(css(".reason"))[tab.texts(css(".program")).find(title) else panic("no such program")]
 }
 
 fn has_way_back(tab: BrowserTab, title: Str) -> Bool {

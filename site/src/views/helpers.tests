@@ -102,6 +102,11 @@ pub fn detail_of(tab: BrowserTab, step: Str) -> Text {
   tab.texts(css(".detail"))[tab.texts(css(".step")).find(step) else panic("no such step")]
 }
 
+pub fn reason_for(tab: BrowserTab, title: Str) -> Text {
+  tab.click("Programs")
+  tab.texts(css(".reason"))[tab.texts(css(".program")).find(title) else panic("no such program")]
+}
+
 // Each step that has a last day, with what it says of that.
 pub fn last_days(tab: BrowserTab) -> List<Text> {
   days = tab.texts(css(".last-day"))

@@ -1,6 +1,6 @@
 // What the discounts on a ticked purchase's invoice do to her totals and her other invoices.
 import test_tabs { BrowserTab, css }
-import ./helpers { click_each, detail_of, open_retiree, tick_through }
+import ./helpers { click_each, detail_of, open_retiree, reason_for, tick_through }
 
 with test_tabs
 
@@ -74,9 +74,7 @@ fn open_answered_too_late() -> BrowserTab {
 test "an answer brings no discount that her invoice didn't have, until she ticks it again" {
   tab = open_answered_too_late()
   expect tab.texts(css(".figure")) == ["$480"] and detail_of(tab, water_heater) == "You pay $3,200."
-  tab.click("Programs")
-  row = tab.texts(css(".program")).find(assist) else panic("no such program")
-  expect tab.texts(css(".reason"))[row] == "Ruled out because the work was bought first"
+  expect reason_for(tab, assist) == "Ruled out because your invoice had no discount from it"
 
   click_each(tab, ["Checklist", water_heater, water_heater])
   expect tab.is_checked(water_heater) and tab.texts(css(".figure")) == ["$2,720"]

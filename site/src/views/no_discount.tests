@@ -1,0 +1,179 @@
+// What she's told of a job that a program had approved, and that then had no discount from it.
+import clock { FakeClock }
+import test_tabs { BrowserTab, css }
+import ./helpers {
+  click_each, detail_of, enter_date, january_11_ms, open_family, open_retiree, reason_for,
+  tick_through,
+}
+
+with test_tabs, Clock = FakeClock { ms: january_11_ms }
+
+const assist = "Clean Heat Assist"
+const heat_pump = "Buy the heat pump"
+const water_heater = "Buy the water heater"
+
+const note =
+  "Your invoice had no discount from Clean Heat Assist, so none is counted for the water heater."
+
+const not_counted = "Not counted, because your invoice had no discount from it"
+
+// Each step that has a note, followed by that note.
+fn notes(tab: BrowserTab) -> List<Text> {
+  tab.texts(css(".box > li:has(.no-discount) :is(.step, .no-discount)"))
+}
+
+// Each step that has a warning, followed by that warning.
+fn warnings(tab: BrowserTab) -> List<Text> {
+  tab.texts(css(".box > li:has([role=alert]) :is(.step, [role=alert])"))
+}
+
+fn total(tab: BrowserTab) -> Text { tab.texts(css(".running-total strong")).join("") }
+
+// The retiree buys both jobs in order, and the heat pump takes the whole of the program's cap.
+fn open_cap_used() -> BrowserTab {
+  tab = open_retiree()
+  click_each(tab, ["Attic insulation", "Heat pump water heater"])
+  tab.type("Price of the heat pump", "14,000")
+  tab.click("Checklist")
+  tick_through(tab, water_heater)
+  tab
+}
+
+fn open_water_heater_only() -> BrowserTab {
+  tab = open_retiree()
+  click_each(tab, ["Attic insulation", "Heat pump", "Heat pump water heater"])
+  tab
+}
+
+// The program approves the job, but is only possible when she buys, so it's not on her invoice.
+fn buy_unsure_of_installer(tab: BrowserTab, purchase: Str) {
+  tab.click(css("#question-installer .unsure input"))
+  tab.click("Checklist")
+  tick_through(tab, purchase)
+  click_each(tab, ["Your home", "Certified"])
+}
+
+// She buys without the program's approval, and then finds that she qualifies.
+fn buy_with_wrong_income(tab: BrowserTab, purchase: Str) {
+  click_each(tab, ["$50,000 to $110,000", "Checklist"])
+  tick_through(tab, purchase)
+  click_each(tab, ["Your home", "Under $50,000"])
+}
+
+test "a job that the cap left nothing for has a note, and isn't said to be bought first" {
+  tab = open_cap_used()
+  if each(false, true) { tab.reload() }
+  expect total(tab) == "$12,300" and detail_of(tab, water_heater) == "You pay $3,200."
+  expect warnings(tab) == [] and tab.count(css(".caution")) == 0
+  expect notes(tab) == [water_heater, note]
+
+  tab.click("Enter approved amounts for {assist}")
+  expect tab.texts(css(".terms label small")) == ["We're using our estimate", not_counted]
+
+  click_each(tab, ["Close", "Compare"])
+  row = tab.texts(css(".working")).find(not_counted) else panic("no such row")
+  expect tab.texts(css("tbody tr"))[row].starts_with("{assist} Heat pump water heater")
+  expect tab.texts(css(".amount"))[row] == "$0"
+}
+
+test "the note is printed" {
+  set_time_limit(120s)
+  tab = open_cap_used()
+  tab.set_printing(true)
+  expect tab.is_visible(note) and not tab.is_visible("Start over")
+}
+
+test "only the purchase whose invoice had no discount has the note" {
+  tab = open_retiree()
+  click_each(tab, ["Heat pump", "Wall insulation", "Draft sealing", "Checklist"])
+  tick_through(tab, "Buy the draft sealing")
+  expect total(tab) == "$7,050" and warnings(tab) == []
+  expect notes(tab) == [
+    "Buy the draft sealing",
+    "Your invoice had no discount from Weatherization Grant, so none is counted for the draft sealing.",
+  ]
+}
+
+test "the note stays if the approval is unticked, and goes with its purchase's tick" {
+  tab = open_cap_used()
+  tab.click("Get approval for {assist}")
+  expect warnings(tab) == [
+    heat_pump,
+    "Done before “Get approval for {assist}”. That aid may be lost, so ask the office.",
+  ]
+  expect notes(tab) == [water_heater, note] and total(tab) == "$12,300"
+
+  tab.click(water_heater)
+  expect notes(tab) == []
+}
+
+test "a step can have both the note and the warning, each for its own programs" {
+  tab = open_cap_used()
+  click_each(tab, ["Your home", "In Millbrook", "Electrical panel", "Checklist"])
+  expect total(tab) == "$12,580" and notes(tab) == [water_heater, note]
+  expect warnings(tab) == [
+    heat_pump,
+    "Aid from Millbrook Top-Up isn't counted for the heat pump, since it was bought first.",
+    water_heater,
+    "Aid from Millbrook Top-Up isn't counted for the water heater, since it was bought first.",
+  ]
+}
+
+test "a program that had approved all of its lost jobs is ruled out by her invoice" {
+  tab = open_water_heater_only()
+  buy_unsure_of_installer(tab, water_heater)
+  expect total(tab) == "$480"
+  expect reason_for(tab, assist) == "Ruled out because your invoice had no discount from it"
+
+  // Her group doesn't have the program.
+  tab.click("Checklist")
+  expect notes(tab) == [] and warnings(tab) == []
+
+  click_each(tab, ["Your home", "Heat pump"])
+  enter_date(tab, "Buy by: Heat pump", "2027-01-25")
+  expect total(tab) == "$1,800"
+  expect reason_for(tab, assist)
+    == "Ruled out as too slow for the heat pump (approval is expected on February 15, 2027). The rest had no discount on your invoice"
+}
+
+test "a job that she bought before a discount's approval was bought first, even once that comes" {
+  tab = open_water_heater_only()
+  buy_with_wrong_income(tab, water_heater)
+  expect reason_for(tab, assist) == "Ruled out because the work was bought first"
+
+  click_each(tab, ["Your home", "Heat pump", "Checklist"])
+  tick_through(tab, "Get approval for {assist}")
+  expect total(tab) == "$8,775" and notes(tab) == []
+  expect warnings(tab) == [
+    water_heater,
+    "Aid from {assist} isn't counted for the water heater, since it was bought first.",
+  ]
+}
+
+test "a job that lacked a discount which needs no approval was bought first" {
+  tab = open_family()
+  tab.click("Checklist")
+  tick_through(tab, heat_pump)
+  expect total(tab) == "$10,160"
+  expect reason_for(tab, "Brightwater Instant Discount")
+    == "Ruled out because the work was bought first"
+}
+
+test "a program that has lost jobs in both ways goes by those that are planned" {
+  tab = open_water_heater_only()
+  buy_with_wrong_income(tab, water_heater)
+  tab.click("Heat pump")
+  buy_unsure_of_installer(tab, heat_pump)
+  expect reason_for(tab, assist) == "Ruled out because the work was bought first"
+
+  click_each(tab, ["Your home", "Heat pump water heater"])
+  expect reason_for(tab, assist) == "Ruled out because your invoice had no discount from it"
+}
+
+test "the arithmetic speaks of her invoice even if the offer rounds down to nothing" {
+  tab = open_cap_used()
+  tab.click("Your home")
+  tab.type("Price of the water heater", "1")
+  tab.click("Compare")
+  expect tab.is_visible(not_counted)
+}
