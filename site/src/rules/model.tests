@@ -51,6 +51,11 @@ pub fn lost_by(purchases: Purchases) -> List<(Program, Job)> {
   lost
 }
 
+// The lost jobs that she did everything in order for, whose invoices lacked the program's discount.
+pub fn undiscounted(purchases: Purchases) -> List<(Program, Job)> {
+  lost_by(purchases).filter(((program, job)) => purchases[job].approved.has(program))
+}
+
 // About half of the jobs are bought, each with about half of the approvals and discounts.
 pub fn random_losses(seed: u32) -> List<(Program, Job)> {
   var dice = random.stream(seed, 2), purchases = Purchases()

@@ -1,6 +1,7 @@
 // Lives through some months at random, and remembers what she did and was shown, apart from what
 // the rules record. It's far quicker than the page's shopper, so it can take many more turns.
 import random
+import ../wording
 import ./answers { Answer, Question }
 import ./catalog { Program }
 import ./checklist { Checklist, Step }
@@ -156,6 +157,51 @@ test "whatever she does, no group counts or hopes for a discount that her invoic
         if payment.program.terms().payout != :discount { continue }
         expect payment.amount <= (purchase.discounts.get(payment.program) else 0)
       }
+    }
+  }
+}
+
+test "whatever she does, the arithmetic says “bought first” of no job that was approved in time" (
+  seed: u32,
+) {
+  set_time_limit(5m)
+  var she = Wanderer(seed)
+  for _ in 0..turns {
+    she.wander()
+    (lost, undiscounted) = (model.lost_by(she.purchases), model.undiscounted(she.purchases))
+    work = she.groups[0].household.work
+    for program in Program.all {
+      for payment in Ledger(work, [program]).payments {
+        working = wording.working(payment, work)
+        is_in_order = undiscounted.has((program, payment.job))
+        expect is_in_order
+          == (working == "Not counted, because your invoice had no discount from it")
+        if working.contains("bought first") {
+          expect lost.has((program, payment.job)) and not is_in_order
+        }
+      }
+    }
+  }
+}
+
+test "whatever she does, Programs says “bought first” only if a planned job really was" (
+  seed: u32,
+) {
+  set_time_limit(5m)
+  var she = Wanderer(seed)
+  for _ in 0..turns {
+    she.wander()
+    (lost, undiscounted) = (model.lost_by(she.purchases), model.undiscounted(she.purchases))
+    household = she.groups[0].household
+    for program in Program.all {
+      jobs = household.work.jobs().filter(job => program.covers(job) and lost.has((program, job)))
+      reason = wording.reason(household, program)
+      is_ruled_out = not jobs.is_empty()
+        and household.status(program) == :not_eligible
+        and not reason.starts_with("Ruled out by")
+      is_in_order = jobs.all(job => undiscounted.has((program, job)))
+      expect reason.contains("bought first") == (is_ruled_out and not is_in_order)
+      expect reason.contains("no discount") == (is_ruled_out and is_in_order)
     }
   }
 }

@@ -1,12 +1,19 @@
 // What she's told of a job that a program had approved, and that then had no discount from it.
 import clock { FakeClock }
 import test_tabs { BrowserTab, css }
+import ../rules/answers { Answer }
+import ../rules/catalog { Program }
+import ../rules/model
 import ./helpers {
   click_each, detail_of, enter_date, january_11_ms, open_family, open_retiree, reason_for,
   tick_through,
 }
+import ./shopper { Shopper }
 
 with test_tabs, Clock = FakeClock { ms: january_11_ms }
+
+// Each takes a few seconds.
+const shoppers = 16
 
 const assist = "Clean Heat Assist"
 const heat_pump = "Buy the heat pump"
@@ -176,4 +183,49 @@ test "the arithmetic speaks of her invoice even if the offer rounds down to noth
   tab.type("Price of the water heater", "1")
   tab.click("Compare")
   expect tab.is_visible(not_counted)
+}
+
+// Only a household with a low income can have a discount that needs approval.
+fn low_income_shopper(seed: u32) -> Shopper {
+  var shopper = Shopper(seed)
+  for answer in [Answer.low_income, :before_1980, :certified] {
+    shopper.household.answers.give(answer)
+  }
+
+  shopper
+}
+
+test "whatever she does, each purchase's step and each amount's field says why its job is lost" {
+  set_time_limit(5m)
+  var shopper = low_income_shopper(u32(each(0..shoppers)))
+  tab = shopper.open()
+  for _ in 0..4 { shopper.wander(tab) }
+
+  if tab.count(css("article")) == 0 { return }
+  titles = tab.texts(css("#group-1 .program"))
+  tab.click(css("#group-1 footer button"))
+  (warned, noted) = (tab.texts(css("[role=alert]")), tab.texts(css(".no-discount")))
+  tab.click("Programs")
+
+  lost = model.lost_by(shopper.purchases)
+  undiscounted = model.undiscounted(shopper.purchases)
+  for job in shopper.household.work.jobs() {
+    warning = warned.first_where(text => text.ends_with("{job.noun}, since it was bought first."))
+    remark = noted.first_where(text => text.ends_with("none is counted for the {job.noun}."))
+    for program in Program.all.filter(program => program.covers(job)) {
+      is_in_order = undiscounted.has((program, job))
+      is_early = lost.has((program, job)) and not is_in_order
+      is_member = titles.has(program.title())
+      expect (warning else "").contains(program.title()) == (is_member and is_early)
+      expect (remark else "").contains(program.title()) == (is_member and is_in_order)
+
+      has_field = shopper.approved_jobs.get(program) is some(jobs) and jobs.has(job)
+      if has_field and (is_in_order or is_early) {
+        tab.click(program.title())
+        expect tab.texts(css("#money-note-Approved-amount-for-the-{job.noun.replace(" ", "-")}"))
+          == [if is_early { "Not counted, because the work was bought first" } else { not_counted }]
+        tab.click("Close")
+      }
+    }
+  }
 }
