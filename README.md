@@ -94,6 +94,8 @@ Saved data is checked at run time, as it's read. If it has a price, an amount or
 
 - What a purchase's step showed as a discount when she ticked it stays spent from that program's cap until she unticks it, even if its job leaves the plan or its price falls. Other jobs share what's left.
 - While a purchase is ticked, no group counts more of a discount for that job than its step showed at the tick. If it showed none from a program that pays by discount, the job is lost to that program, even if it was approved. A lower price or approved amount still lowers the discount, and the arithmetic says when either rule cuts an offer. To correct an invoice, she unticks the purchase and ticks it again.
+- If that program had approved the job by the tick, she's told that her invoice had no discount from it, whatever she does with the approval later. The arithmetic and the amount's field say so, and if her group has the program, the purchase's step has a plain note, which is printed too. Every other lost job "was bought first", with a warning, even if its discount needs no approval. A step can have both, each for its own programs.
+- Programs gives her invoice as the reason for ruling a program out, or for "the rest" of one that's too slow, only if that's so of every planned job that it has lost. If even one was bought first, it says that the work was.
 - A claim covers only the jobs that were bought, and that it was counted for, when she ticked it. Buying another job that it's counted for reopens it, and its step says why. However it's reopened, its days run only from the purchases that it hasn't covered, and ticking it again adds those. If a job was both added and bought since, the step speaks of adding it.
 - A finished claim warns only of steps that are missing for the jobs that it covered.
 - Unticking a claim forgets what it covered. Unticking a purchase doesn't, so correcting an invoice reopens no claim.
@@ -137,13 +139,12 @@ These can mislead her. [REVIEWS.md](REVIEWS.md) has examples of most.
 
 - A claim can still be locked past its last day, by an earlier claim that it waits for on another job's account, if that one's own last day is later and it waits for a job that's out of the first one's reach. That job's steps then show as overdue. Taking the job out of the plan for a moment lets her tick both claims.
 - A purchase that she unticks and ticks again stays covered by its claims, even if she hadn't really bought it the first time.
-- A job whose discount was $0, because other jobs had used the cap, is said to have been "bought first", though she did everything in order.
 - A purchase that's made in order can change her group, and lock another job for a new approval. If she opens a changed group's checklist from Compare, she isn't told that it has changed.
 - The way back for a program that's too slow is a dead end if no group has that program once her date is cleared.
 
 **Older saves**
 
-- A purchase that was saved without its discounts' amounts spends no cap, and its discounts can still rise. Unticking it and ticking it again records them.
+- A purchase that was saved without its discounts' amounts spends no cap, and its discounts can still rise. So a program that had approved it is still counted, and it has no note about her invoice. Unticking it and ticking it again records them.
 - A claim that was saved without its purchases isn't reopened by a later one. If a new job reopens it, its days run from all of them.
 - A saved date from before 2000 is believed until she corrects it.
 

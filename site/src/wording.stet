@@ -5,7 +5,7 @@ import ./rules/days { day_name }
 import ./rules/household { Household }
 import ./rules/ledger { Payment }
 import ./rules/money { dollars }
-import ./rules/work { Job, Work }
+import ./rules/work { Job, Loss, Work }
 
 pub fn listed(items: [Text], conjunction: Str = "and") -> Text {
   if items.size < 2 { return items.join("") }
@@ -41,7 +41,7 @@ pub fn working(payment: Payment, work: Work) -> Text {
 
   match payment.limit {
     none => formula
-    some(:bought_first) => "Not counted, because the work was bought first"
+    some(:lost(loss)) => not_counted(loss)
     some(:too_slow(day)) => "Not counted, because it's too slow: {expected(day)}"
     some(:cost_of_job) => "{formula}, cut to what's left of the cost"
     some(:own_cap) => "{formula}, cut by its {dollars(terms.cap)} cap"
@@ -55,6 +55,18 @@ pub fn working(payment: Payment, work: Work) -> Text {
       "{formula}, cut to the {dollars(discount)} that came off your invoice"
   }
 }
+
+table because(loss: Loss) -> Str {
+  :bought_first => "the work was bought first"
+  :no_discount  => "your invoice had no discount from it"
+}
+
+table the_rest(loss: Loss) -> Str {
+  :bought_first => "The rest was bought first"
+  :no_discount  => "The rest had no discount on your invoice"
+}
+
+pub fn not_counted(loss: Loss) -> Text { "Not counted, because {because(loss)}" }
 
 pub fn expected(day: Int) -> Text { "approval is expected on {day_name(day)}" }
 
@@ -87,9 +99,10 @@ pub fn reason(household: Household, program: Program) -> Text {
     :not_eligible => {
       missed = Question.all.filter(question => household.misses(program, question))
       if not missed.is_empty() { return "Ruled out by {topics(missed)}" }
-      jobs = slow else return "Ruled out because the work was bought first"
-      has_lost = household.work.jobs().any(job => household.work.has_lost(program, job))
-      "Ruled out as too slow {jobs}" + if has_lost { ". The rest was bought first" } else { "" }
+      losses = household.work.jobs().filter_map(job => household.work.loss(program, job))
+      loss: Loss = if losses.has(:bought_first) { :bought_first } else { :no_discount }
+      jobs = slow else return "Ruled out because {because(loss)}"
+      "Ruled out as too slow {jobs}" + if losses.is_empty() { "" } else { ". {the_rest(loss)}" }
     }
     :other_work => "Covers {job_names(program.terms().jobs)}"
   }

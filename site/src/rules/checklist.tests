@@ -1,3 +1,5 @@
+import ./model
+
 test "papers come first, then applications, approvals, purchases and claims" {
   work = Work.of([(:heat_pump, 9_000), (:attic, 2_000)])
   programs: List<Program> = [
@@ -42,8 +44,8 @@ test "each step waits for just those that it depends on" {
 
 test "nothing waits on account of a job that its program has lost" {
   var work = Work.of([(:heat_pump, 9_000), (:attic, 2_000)])
-  work.set_lost(:heat_pump, [:town_top_up])
-  work.set_lost(:attic, [:gas_insulation])
+  work.set_lost(:heat_pump, model.bought_before([:town_top_up]))
+  work.set_lost(:attic, model.bought_before([:gas_insulation]))
   steps = Checklist(work, [:state_heat_pump, :gas_insulation, :town_top_up]).steps
   expect steps.filter(other => Step.buy(:heat_pump).waits_for(other, work))
     == [:get_approval(:state_heat_pump)]

@@ -1,3 +1,5 @@
+import ./model
+
 fn buying_a_heat_pump(answers: [Answer]) -> Household {
   Household { answers: Answers.of(answers), work: Work.of([(:heat_pump, 10_000)]) }
 }
@@ -40,10 +42,10 @@ test "a program that's left out is neither eligible nor waiting on a question" {
 
 test "a program is ruled out once it has lost every planned job, even if it's left out" {
   var household = Household { work: Work.of([(:attic, 2_000), (:sealing, 800)]) }
-  household.work.set_lost(:attic, [:state_insulation])
+  household.work.set_lost(:attic, model.bought_before([:state_insulation]))
   expect household.status(:state_insulation) == :possible
 
-  household.work.set_lost(:sealing, [:state_insulation])
+  household.work.set_lost(:sealing, model.bought_before([:state_insulation]))
   expect household.status(:state_insulation) == :not_eligible
   _ = household.left_out.add(:state_insulation)
   expect household.status(:state_insulation) == :not_eligible

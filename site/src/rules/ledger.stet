@@ -2,11 +2,11 @@
 import ./catalog { Program }
 import ./money { Dollars }
 import ./terms { Formula, Payout, Pool }
-import ./work { Job, Work }
+import ./work { Job, Loss, Work }
 
 // What held a payment below its program's offer.
 pub type Limit =
-  | bought_first
+  | lost(Loss)
   | too_slow(expected: Int)
   | cost_of_job
   | own_cap
@@ -81,11 +81,11 @@ spec fn is_due(payment: Payment, earlier: [Payment], work: Work) -> Bool {
     max(0, terms.cap - work.spent(payment.program)) - uninvoiced_aid(earlier, payment.program, work)
   }
 
-  is_lost = work.has_lost(payment.program, payment.job)
+  loss = work.loss(payment.program, payment.job)
   late_approval = work.late_approval(payment.program, payment.job)
   is_explained = match payment.limit {
     none => payment.amount == offer
-    some(:bought_first) => is_lost
+    some(:lost(why)) => loss == why
     some(:too_slow(expected)) => late_approval == expected
     some(:cost_of_job) => payment.amount == unpaid < offer
     some(:own_cap) => payment.amount == own_room < offer
@@ -94,7 +94,7 @@ spec fn is_due(payment: Payment, earlier: [Payment], work: Work) -> Bool {
     some(:invoice(discount)) => invoiced == discount and payment.amount == discount < offer
   }
 
-  due = if is_lost or late_approval is not none {
+  due = if loss is not none or late_approval is not none {
     0
   } else {
     min(min(offer, unpaid), min(min(own_room, shared_room), invoice_room))
@@ -237,7 +237,13 @@ fn Ledger.pay(edit self, program: Program, job: Job) {
   offer: Dollars = @work.approved_amount(program, job) else estimate
 
   var payment = Payment { program, job, unpaid, amount: offer, limit: none }
-  if @work.has_lost(program, job) { payment.hold_to(0, :bought_first) }
+  if @work.loss(program, job) is some(loss) {
+    payment.hold_to(0, :lost(loss))
+
+    // She's told that her invoice had no discount even if the offer was nothing.
+    if loss == :no_discount { payment.limit = :lost(loss) }
+  }
+
   if @work.late_approval(program, job) is some(day) { payment.hold_to(0, :too_slow(day)) }
   payment.hold_to(unpaid, :cost_of_job)
   payment.hold_to(terms.cap - @paid_by(program), :own_cap)

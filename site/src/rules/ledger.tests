@@ -64,11 +64,11 @@ test "any programs, listed in any order, pay what the model does" (
 
 test "a lost job uses none of its program's own cap, nor of a shared one" {
   var work = Work.of([(:attic, 5_000), (:walls, 5_000), (:panel, 2_000), (:heat_pump, 12_000)])
-  work.set_lost(:attic, [:state_insulation])
-  work.set_lost(:heat_pump, [:state_heat_pump])
+  work.set_lost(:attic, model.bought_before([:state_insulation]))
+  work.set_lost(:heat_pump, model.bought_before([:state_heat_pump]))
   ledger = Ledger(work, [:state_heat_pump, :state_insulation, :state_wiring])
   expect ledger.payments.map(payment => (Int(payment.amount), payment.limit))
-    == [(0, Limit.bought_first), (0, Limit.bought_first), (2_000, none), (800, none)]
+    == [(0, Limit.lost(:bought_first)), (0, Limit.lost(:bought_first)), (2_000, none), (800, none)]
 }
 
 // The state approves this amount for a heat pump that costs 6,000, in place of 1,500.
@@ -95,8 +95,8 @@ test "an approved amount stops at its program's cap, and at the job's cost" {
 test "an approved amount stops at a shared cap, and isn't paid for a lost job" {
   var work = Work.of([(:attic, 5_000), (:walls, 2_000), (:heat_pump, 12_000)])
   work.set_approved(Map.of(Job.all, job => ((Program.state_insulation, job), Price(1_500))))
-  work.set_lost(:attic, [:state_insulation])
+  work.set_lost(:attic, model.bought_before([:state_insulation]))
   ledger = Ledger(work, [:state_heat_pump, :state_insulation])
   expect ledger.payments.map(payment => (Int(payment.amount), payment.limit))
-    == [(3_000, none), (0, Limit.bought_first), (1_000, Limit.shared_cap(:state))]
+    == [(3_000, none), (0, Limit.lost(:bought_first)), (1_000, Limit.shared_cap(:state))]
 }

@@ -7,7 +7,7 @@ import ./checklist { Step }
 import ./household { Household }
 import ./money { Price }
 import ./terms { Paper, Pool }
-import ./work { Job, Work }
+import ./work { Job, Loss, Work }
 
 // Most questions are answered, a few programs are left out, and prices range from tiny to large
 // enough to reach every cap.
@@ -67,9 +67,16 @@ pub fn random_losses(seed: u32) -> List<(Program, Job)> {
   lost_by(purchases)
 }
 
+pub fn bought_before(programs: [Program]) -> Map<Program, Loss> {
+  Map.of(programs, program => (program, Loss.bought_first))
+}
+
 pub fn having_lost(take household: Household, lost: [(Program, Job)]) -> Household {
   for job in Job.all {
-    household.work.set_lost(job, Program.all.filter(program => lost.has((program, job))))
+    household.work.set_lost(
+      job,
+      bought_before(Program.all.filter(program => lost.has((program, job)))),
+    )
   }
 
   household

@@ -10,7 +10,7 @@ import ./ledger { Ledger, uninvoiced_aid }
 import ./money { Dollars, Price }
 import ./schedule { Schedule }
 import ./terms { Paper }
-import ./work { Invoices, Job, Work }
+import ./work { Invoices, Job, Loss, Work }
 
 pub type Progress {
   // Each tick keeps the jobs that were planned then, since an approval doesn't cover later ones.
@@ -96,7 +96,7 @@ pub fn Progress.after_ticks(self, household: Household) -> Household {
   }
 
   claim every job: Job {
-    every program: Program { result.work.has_lost(program, job) == @is_lost(program, job) }
+    every program: Program { result.work.loss(program, job) == @loss(program, job) }
   }
 
   claim every job: Job {
@@ -111,15 +111,33 @@ pub fn Progress.after_ticks(self, household: Household) -> Household {
   work.set_invoices(@invoices)
   for at, job in Job.all {
     invariant every earlier in Job.all[..at] {
-      every program: Program {
-        work.has_lost(program, earlier) == @is_lost(program, earlier)
-      }
+      every program: Program { work.loss(program, earlier) == @loss(program, earlier) }
     }
 
-    work.set_lost(job, Program.all.filter(program => @is_lost(program, job)))
+    work.set_lost(job, @losses(job))
   }
 
   Household { ..household, work }
+}
+
+fn Progress.losses(self, job: Job) -> Map<Program, Loss> {
+  claim every program: Program { result.get(program) == @loss(program, job) }
+
+  var losses = Map<Program, Loss>()
+  for program in Program.all {
+    if @loss(program, job) is some(loss) { losses[program] = loss }
+  }
+
+  losses
+}
+
+// This goes by the approvals that the purchase had, whatever she has ticked or unticked since.
+pub fn Progress.loss(self, program: Program, job: Job) -> Loss? {
+  claim (result is not none) == @is_lost(program, job)
+
+  if not @is_lost(program, job) { return none }
+  was_unapproved = @approved_in_time.get(job) is some(approved) and not approved.has(program)
+  if was_unapproved or not program.needs_approval() { :bought_first } else { :no_discount }
 }
 
 // Nothing is lost for want of a record, which older saves don't have.

@@ -131,7 +131,7 @@ pub fn Schedule.household(self, entered: Household) -> Household {
 
   claim every job: Job {
     every program: Program {
-      result.work.has_lost(program, job) == @progress.is_lost(program, job)
+      result.work.loss(program, job) == @progress.loss(program, job)
         and result.work.late_approval(program, job) == @late_approval(program, job, entered.work)
         and result.work.approved_amount(program, job) == @progress.amount_of(program, job)
         and result.work.invoiced(program, job) == @progress.invoiced(program, job)

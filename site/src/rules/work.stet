@@ -17,13 +17,18 @@ pub table Job  | label: Str               | noun: Str          | typical_price: 
 // What each program took off a job's invoice, as its purchase's step showed when she ticked it.
 pub type Invoices = Map<Job, Map<Program, Dollars>>
 
+// Why a program pays nothing for a job that she has bought.
+pub type Loss =
+  | bought_first  // She had no approval, or went without a discount that needs none.
+  | no_discount   // She had its approval in time, but her invoice had no discount from it.
+
 // A job keeps its price and its date while it's out of the plan, in case it's put back.
 pub type Work {
   planned: Set<Job> = Set(),
   prices: Map<Job, Price> = Map(),
   buy_by_dates: Map<Job, Day> = Map(),
   // The programs that pay nothing for each job. This follows from her ticks, so it isn't saved.
-  lost: Map<Job, List<Program>> = Map(),
+  lost: Map<Job, Map<Program, Loss>> = Map(),
   // Nor do these, whose approvals are expected on the days given. This follows from her dates.
   too_slow: Map<Job, Map<Program, Int>> = Map(),
   // The amounts in her approval letters. They're saved with her ticks, and not here.
@@ -79,9 +84,9 @@ pub fn Work.total_cost(self) -> Int {
   Job.all.sum(job => Int(@cost(job)))
 }
 
-pub fn Work.has_lost(self, program: Program, job: Job) -> Bool {
-  @lost.get(job) is some(programs) and programs.has(program)
-}
+pub fn Work.loss(self, program: Program, job: Job) -> Loss? { (try @lost.get(job)).get(program) }
+
+pub fn Work.has_lost(self, program: Program, job: Job) -> Bool { @loss(program, job) is not none }
 
 // The day on which its approval is expected, if that's too late for this job.
 pub fn Work.late_approval(self, program: Program, job: Job) -> Int? {
@@ -108,12 +113,17 @@ pub fn Work.counts(self, program: Program, job: Job) -> Bool {
     and not @is_too_slow(program, job)
 }
 
-pub fn Work.set_lost(edit self, job: Job, programs: [Program]) {
-  claim every program: Program { @has_lost(program, job) == programs.has(program) }
-  claim every other: Job { other == job or @lost.get(other) == (old @lost).get(other) }
+pub fn Work.set_lost(edit self, job: Job, losses: Map<Program, Loss>) {
+  claim every program: Program { @loss(program, job) == losses.get(program) }
+  claim every other: Job {
+    every program: Program {
+      other == job or @loss(program, other) == (old self).loss(program, other)
+    }
+  }
+
   claim identical(@planned, old @planned) and identical(@prices, old @prices)
 
-  @lost[job] = programs
+  @lost[job] = losses
 }
 
 pub fn Work.set_too_slow(edit self, job: Job, approvals: Map<Program, Int>) {

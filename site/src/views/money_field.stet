@@ -2,8 +2,9 @@ import widgets/toasts
 import ../navigation
 import ../rules/catalog { Program }
 import ../rules/money { Price, dollars, max_price, read_price }
-import ../rules/work { Job }
+import ../rules/work { Job, Loss }
 import ../state
+import ../wording
 
 // What a sum of money is for.
 pub type Sum = price(Job) | approved(Program, Job)
@@ -24,7 +25,12 @@ pub view MoneyField(sum: Sum) {
     :approved(program, job) => state.ticks.amount_of(program, job)
   }
 
-  live is_lost = sum is :approved(program, job) and state.home.work.has_lost(program, job)
+  live loss: Loss? = if sum is :approved(program, job) {
+    state.home.work.loss(program, job)
+  } else {
+    none
+  }
+
   live in_use = @amount.map(kept => dollars(kept)) else "our estimate"
   live note_id: HtmlName = "money-note-{sum.label().replace(" ", "-")}"
 
@@ -87,11 +93,12 @@ pub view MoneyField(sum: Sum) {
   <small id={@note_id} class={if @refused is none { "muted" } else { "danger" }} aria-live="polite">
     if @refused is not none {
       "Enter $1 to {dollars(max_price)}. Until then we'll use {@in_use}."
+    } else if @loss is some(loss) {
+      {wording.not_counted(loss)}
     } else {
       match sum {
         :price(job) if state.home.work.is_quoted(job) => "Your price"
         :price(_) => "A typical price"
-        :approved(_, _) if @is_lost => "Not counted, because the work was bought first"
         :approved(_, _) if @amount is none => "We're using our estimate"
         :approved(_, _) => "Your amount. Empty it to use our estimate."
       }

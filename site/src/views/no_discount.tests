@@ -56,6 +56,7 @@ fn open_water_heater_only() -> BrowserTab {
 fn buy_unsure_of_installer(tab: BrowserTab, purchase: Str) {
   tab.click(css("#question-installer .unsure input"))
   tab.click("Checklist")
+  tick_through(tab, "Get approval for {assist}")
   tick_through(tab, purchase)
   click_each(tab, ["Your home", "Certified"])
 }
@@ -169,7 +170,10 @@ test "a job that lacked a discount which needs no approval was bought first" {
 test "a program that has lost jobs in both ways goes by those that are planned" {
   tab = open_water_heater_only()
   buy_with_wrong_income(tab, water_heater)
-  tab.click("Heat pump")
+
+  // That firm rival would keep a possible Clean Heat Assist out of her group.
+  click_each(tab, ["Programs", "Mobile Home Heating Grant", "Leave it out of my groups"])
+  click_each(tab, ["Your home", "Heat pump"])
   buy_unsure_of_installer(tab, heat_pump)
   expect reason_for(tab, assist) == "Ruled out because the work was bought first"
 

@@ -3,7 +3,7 @@ import ../instructions
 import ../rules/catalog { Program }
 import ../rules/checklist { Step }
 import ../rules/money { dollars }
-import ../rules/work { Job }
+import ../rules/work { Job, Loss }
 import ../state
 import ../wording
 import ./date_field { DateField }
@@ -92,11 +92,17 @@ view Amounts(program: Program) {
 }
 
 view NotCounted(job: Job) {
-  lost = state.chosen.programs().filter(program => state.home.work.has_lost(program, job))
+  undiscounted = programs_losing(job, :no_discount)
+  early = programs_losing(job, :bought_first)
 
-  if not lost.is_empty() {
+  if not undiscounted.is_empty() {
+    <small class="no-discount">
+      "Your invoice had no discount from {wording.titles(undiscounted)}, so none is counted for the {job.noun}."
+    </small>
+  }
+  if not early.is_empty() {
     <small class="not-counted" role="alert">
-      "Aid from {wording.titles(lost)} isn't counted for the {job.noun}, since it was bought first."
+      "Aid from {wording.titles(early)} isn't counted for the {job.noun}, since it was bought first."
     </small>
   }
   for program in state.chosen.programs() {
@@ -105,6 +111,11 @@ view NotCounted(job: Job) {
       "Aid from {program.title()} isn't counted for the {job.noun}, since it's too slow: {wording.expected(day)}."
     </small>
   }
+}
+
+// The programs in her group that have lost the job in this way.
+fn programs_losing(job: Job, loss: Loss) -> List<Program> {
+  state.chosen.programs().filter(program => state.home.work.loss(program, job) == loss)
 }
 
 fn is_only_possible(step: Step) -> Bool {
