@@ -47,6 +47,7 @@ These are proved of the code in site/src/rules, for every household, whenever th
 | A ticked step stays done until it's unticked, except that adding a job reopens the quotes, and the steps of the programs that cover it, and a purchase reopens a claim as below. | progress.stet |
 | Ticking a claim covers only jobs that are bought, and no other step changes what it covers. It's never done while it's counted for a bought job that it hasn't covered. | progress.stet |
 | Ticking a purchase records which programs had approved its job, and the discounts that its checklist gave for that job, with their amounts. That settles which programs the job is lost to, until she unticks it, and no total counts their aid for it. An old save that has no such record loses nothing. | progress.stet, ledger.stet |
+| A job never counts as bought first for a program that needs approval and had given it when she ticked the purchase. If that program pays by discount and the tick recorded none from it, the job's reason, and its payment's, is that her invoice had no discount. Every other lost job counts as bought first. | progress.stet, ledger.stet |
 | A ticked purchase has skipped an approval in its checklist exactly when that program is counted for its job, and hasn't approved it. | progress.stet |
 | A rival (a program that excludes another) is found if she has gone for it in any group: she has ticked its claim, taken it as a discount, or applied for it and it's still eligible or possible. This isn't proved of an application that a new job has reopened. | progress.stet |
 
@@ -66,6 +67,7 @@ The proofs take the catalog as given, and say nothing of what the page passes to
 - Which runners-up are offered, and that a tie goes to fewer programs, against a separate plain model.
 - Which possible programs join a group, and the reason given for a program that's set aside.
 - Which group is closest when all of them exclude something that she chose, and when she's told that her group has changed.
+- The words that a lost job's reason is put in, on its step, in the arithmetic, by its amount's field and under Programs, and which reason is given for a program that has lost several jobs. The random shopper and householder check these against the model.
 - That a rival which she hasn't gone for brings no warning, and what a step other than a purchase has skipped.
 - That no last day is earlier than it has to be, against the model. Also the order of claims by their days, and that no step is listed twice.
 - That the page applies her purchases, dates and amounts before it works out any total, that each amount's field saves to its own program and job, and that a purchase's step shows the discounts that its tick records. A random shopper, and random dates and amounts, check these against the model. A random householder checks invoices, claims, locks and last days against it too, over months of changes.

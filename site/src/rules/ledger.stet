@@ -50,6 +50,11 @@ pub type Ledger { pub readonly work: Work, pub readonly payments: List<Payment> 
   claim every payment in @payments {
     if @work.is_too_slow(payment.program, payment.job) { payment.amount == 0 }
   }
+  // If a job was approved in time and then had no discount, that's the reason that she's given.
+  claim every payment in @payments {
+    (payment.limit == :lost(:no_discount))
+      == (@work.loss(payment.program, payment.job) == :no_discount)
+  }
   // Any other payment is its program's whole offer, or as much of it as the limits leave room for.
   claim every at, payment in @payments { is_due(payment, @payments[..at], @work) }
 

@@ -124,7 +124,11 @@ fn Progress.losses(self, job: Job) -> Map<Program, Loss> {
   claim every program: Program { result.get(program) == @loss(program, job) }
 
   var losses = Map<Program, Loss>()
-  for program in Program.all {
+  for at, program in Program.all {
+    invariant every other: Program {
+      losses.get(other) == if Int(other) < at { @loss(other, job) } else { none }
+    }
+
     if @loss(program, job) is some(loss) { losses[program] = loss }
   }
 
@@ -134,6 +138,13 @@ fn Progress.losses(self, job: Job) -> Map<Program, Loss> {
 // This goes by the approvals that the purchase had, whatever she has ticked or unticked since.
 pub fn Progress.loss(self, program: Program, job: Job) -> Loss? {
   claim (result is not none) == @is_lost(program, job)
+  claim (result == :no_discount)
+    == (program.terms().payout == :discount
+      and program.terms().approval_weeks is not none
+      and program.terms().jobs.has(job)
+      and not @was_bought_without(program, job)
+      and @invoices.has(job)
+      and @invoiced(program, job) is none)
 
   if not @is_lost(program, job) { return none }
   was_unapproved = @approved_in_time.get(job) is some(approved) and not approved.has(program)
@@ -188,6 +199,24 @@ pub proof fn no_total_counts_lost_aid(schedule: Schedule, entered: Household, ai
 
   prove every payment in aid.payments {
     if payment.amount > 0 { not progress.is_lost(payment.program, payment.job) }
+  }
+}
+
+// The harm to avoid is that she's told that she bought a job too soon for a program that had
+// approved it in time. This holds of her work, and of every ledger for it.
+pub proof fn no_timely_purchase_is_blamed(schedule: Schedule, entered: Household, aid: Ledger) {
+  require identical(aid.work, schedule.household(entered).work)
+
+  claim every job, approvers in schedule.progress.approved_in_time {
+    every program in approvers {
+      if program.terms().approval_weeks is not none {
+        aid.work.loss(program, job) != :bought_first and every payment in aid.payments {
+          if payment.program == program and payment.job == job {
+            payment.limit != :lost(:bought_first)
+          }
+        }
+      }
+    }
   }
 }
 
