@@ -1,4 +1,3 @@
-import json
 import test_tabs { css, open_tab }
 import ./navigation { Screen }
 import ./rules/model
@@ -6,6 +5,7 @@ import ./rules/money { dollars }
 import ./rules/progress { Progress }
 import ./rules/search
 import ./views/helpers { open_older_house }
+import ./views/saves { save_of, write_save }
 
 with test_tabs
 
@@ -35,7 +35,7 @@ test "any household sees the model's totals, and each group's own approvals befo
   household = model.random_household(seed)
   groups = search.best_groups(household).filter(group => not group.programs().is_empty())
   tab = open_tab("/?screen=compare")
-  tab.store(:local, "rebate-finder", `{"household":` + json.encode(household) + "}")
+  write_save(tab, save_of(household))
 
   totals = model.offers(household).map(firm => dollars(model.total(household.work, firm)))
   expect tab.texts(css("article .figure")) == totals[..groups.size]
@@ -74,8 +74,7 @@ test "whatever she has done in one group, the others warn of just the programs t
   for step in done { progress.tick(step, first, 0) }
 
   tab = open_tab("/?screen=compare")
-  saved = `{"household":` + json.encode(household) + `,"progress":` + json.encode(progress) + "}"
-  tab.store(:local, "rebate-finder", saved)
+  write_save(tab, save_of(household, progress))
 
   for rank, group in search.best_groups(progress.after_ticks(household)) {
     tab.click(css("#group-{rank + 1} footer button"))
@@ -95,12 +94,11 @@ test "whatever she has done in one group, the others warn of just the programs t
 
 test "saved data that breaks a rule is set aside" {
   tab = open_tab("/")
-  tab.store(:local, "rebate-finder", `{"household":{"work":{"planned":["panel"],"prices":[]}}}`)
+  write_save(tab, `{"household":{"work":{"planned":["panel"],"prices":[]}}}`)
   expect tab.is_checked("Electrical panel")
 
-  tab.store(
-    :local,
-    "rebate-finder",
+  write_save(
+    tab,
     each(
       `{"household":{"work":{"planned":["panel"],"prices":[["panel",-5]]}}}`,
       `{"household":{"work":{"planned":["panel"],"prices":[]},"answers":{"given":[["tax","owner"]]}}}`,

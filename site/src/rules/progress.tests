@@ -1,7 +1,8 @@
 import ./catalog { Program }
 import ./ledger { Payment }
+import ./fixtures { january_11 }
 
-const today = 20_829
+const today = january_11
 const attic_job = Work.of([(:attic, 2_000)])
 
 fn finished(checklist: Checklist) -> Progress {

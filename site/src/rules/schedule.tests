@@ -5,8 +5,9 @@ import ./examples { Example }
 import ./model { Diary }
 import ./most_aid { most_aid }
 import ./search { best_groups }
+import ./fixtures { january_11 }
 
-const today = 20_829  // January 11, 2027.
+const today = january_11
 
 test "the same day is in time, and the day before isn't" {
   var family = Example.older_house.household()

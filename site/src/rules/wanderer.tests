@@ -15,18 +15,18 @@ import ./progress { Progress }
 import ./schedule { Schedule }
 import ./search { best_groups }
 import ./work { Job }
+import ./fixtures { january_11 }
 
 const turns = 40
-const first_day = 20_829  // January 11, 2027.
 
 data Wanderer {
   dice: random.Rng,
   entered: Household,
-  schedule: Schedule = Schedule { progress: Progress(), today: first_day },
+  schedule: Schedule = Schedule { progress: Progress(), today: january_11 },
   groups: List<Group> = [],
   rank: Int = 0,
   purchases: Purchases = Map(),
-  diary: Diary = Diary { today: first_day },
+  diary: Diary = Diary { today: january_11 },
   // The jobs that were bought when she ticked each claim.
   bought_by_then: Map<Program, List<Job>> = Map(),
 }

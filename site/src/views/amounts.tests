@@ -1,6 +1,5 @@
 // What the amounts in her approval letters do to her totals.
 import clock { FakeClock }
-import json
 import test_tabs { BrowserTab, css, open_tab }
 import ../rules/household { Household }
 import ../rules/model { Diary }
@@ -8,7 +7,9 @@ import ../rules/money { dollars }
 import ../rules/progress { Progress }
 import ../rules/search { best_groups }
 import ../rules/work { Job }
-import ./helpers { click_each, january_11_ms, open_family, tick_through }
+import ./helpers { best_total, click_each, january_11_ms, open_family, tick_through, totals }
+import ../rules/fixtures { january_11 }
+import ./saves { read_save, reload_without, save_of, write_save }
 
 with test_tabs, Clock = FakeClock { ms: january_11_ms }
 
@@ -19,7 +20,7 @@ const attic = "Approved amount for the attic insulation"
 const fields = css("dialog input")
 
 // The family, with Group 1 ticked through its three approvals.
-fn open_approved() -> BrowserTab {
+fn open_family_approved() -> BrowserTab {
   tab = open_family()
   tab.click("Checklist")
   tick_through(tab, "Get approval for {grant}")
@@ -32,13 +33,6 @@ fn enter(tab: BrowserTab, program: Str, field: Str, text: Str) {
   tab.click("Close")
 }
 
-fn totals(tab: BrowserTab) -> List<Text> {
-  tab.click("Compare")
-  tab.texts(css("article .figure"))
-}
-
-fn best_total(tab: BrowserTab) -> Text { tab.texts(css(".running-total strong")).join("") }
-
 // Each row of the chosen group's arithmetic, with what it pays.
 fn arithmetic(tab: BrowserTab) -> List<Text> {
   tab.click("Compare")
@@ -50,7 +44,7 @@ fn arithmetic(tab: BrowserTab) -> List<Text> {
 }
 
 test "a lower amount is used in every group that has its program, and later programs follow" {
-  tab = open_approved()
+  tab = open_family_approved()
   expect totals(tab) == ["$10,160", "$10,125", "$9,607"]
   enter(tab, rebate, heat_pump, "1,200")
   for _ in 0..2 {
@@ -70,7 +64,7 @@ test "a lower amount is used in every group that has its program, and later prog
 }
 
 test "the terms have a field for each planned job that the approval covered" {
-  tab = open_approved()
+  tab = open_family_approved()
   tab.click("Programs")
   for (program, count) in [(grant, 3), ("State Heat Pump Rebate", 0), ("Heat Pump Tax Credit", 0)] {
     tab.click(program)
@@ -80,7 +74,7 @@ test "the terms have a field for each planned job that the approval covered" {
 }
 
 test "a higher amount is used for its job alone, outlasts a new price, and can be emptied" {
-  tab = open_approved()
+  tab = open_family_approved()
   enter(tab, grant, heat_pump, "4,000")
   expect totals(tab) == ["$10,513", "$10,135", "$9,740"]
   rows = arithmetic(tab)
@@ -96,7 +90,7 @@ test "a higher amount is used for its job alone, outlasts a new price, and can b
 }
 
 test "her checklist stays with the programs that she chose, though they're ranked afresh" {
-  tab = open_approved()
+  tab = open_family_approved()
   steps = tab.texts(css(".step"))
   enter(tab, grant, attic, "700")
   expect totals(tab) == ["$10,297", "$9,950", "$9,744"]
@@ -106,7 +100,7 @@ test "her checklist stays with the programs that she chose, though they're ranke
 }
 
 test "an amount is read and refused as a price is, and unticking its approval forgets it" {
-  tab = open_approved()
+  tab = open_family_approved()
   click_each(tab, ["Programs", rebate])
   tab.type(heat_pump, "$1,200.75")
   tab.press("enter")
@@ -139,14 +133,14 @@ test "an approved discount comes off her invoice" {
 }
 
 test "the arithmetic says when a cap has cut her amount" {
-  tab = open_approved()
+  tab = open_family_approved()
   enter(tab, rebate, heat_pump, "999,999")
   expect arithmetic(tab)[4] == "Approved at $999,999, cut by its $1,600 cap: $1,600"
   expect best_total(tab) == "$10,160"
 }
 
 test "an amount isn't counted for a job that she bought before that approval" {
-  tab = open_approved()
+  tab = open_family_approved()
   click_each(tab, ["Buy the attic insulation", "Compare", "Choose Group 2"])
   tick_through(tab, "Get approval for Gas Saver Rebate")
   before = totals(tab)
@@ -160,7 +154,7 @@ test "an amount isn't counted for a job that she bought before that approval" {
 
 test "the approval's step opens the terms and lists her amounts, which are printed" {
   set_time_limit(2m)
-  tab = open_approved()
+  tab = open_family_approved()
   expect tab.count(css(".enter-amounts")) == 3 and tab.count(css(".approved")) == 0
   tab.click("Enter approved amounts for {rebate}")
   tab.type(heat_pump, "1,200")
@@ -186,7 +180,7 @@ test "the approval's step opens the terms and lists her amounts, which are print
 }
 
 test "a new job has no field until it's approved, and the old jobs keep their amounts" {
-  tab = open_approved()
+  tab = open_family_approved()
   enter(tab, grant, heat_pump, "4,000")
   click_each(tab, ["Your home", "Electrical panel", "Checklist"])
   for count in [3, 4] {
@@ -199,7 +193,7 @@ test "a new job has no field until it's approved, and the old jobs keep their am
 }
 
 test "an amount is kept, and isn't shown, while its job is out of the plan" {
-  tab = open_approved()
+  tab = open_family_approved()
   enter(tab, grant, attic, "700")
   click_each(tab, ["Your home", "Attic insulation", "Checklist"])
   expect tab.count(css(".approved")) == 0
@@ -210,7 +204,7 @@ test "an amount is kept, and isn't shown, while its job is out of the plan" {
 }
 
 test "entering an amount doesn't settle a choice that has changed" {
-  tab = open_approved()
+  tab = open_family_approved()
   click_each(tab, ["Your home", "Don't file"])
   enter(tab, grant, heat_pump, "4,000")
   tab.click("Checklist")
@@ -221,7 +215,7 @@ type Exit = button | escape | leave_out | reload | hide | close
 
 // Types an amount, and leaves the field in one of the ways that she can.
 fn type_and_leave(text: Str, exit: Exit) -> BrowserTab {
-  tab = open_approved()
+  tab = open_family_approved()
   click_each(tab, ["Programs", rebate])
   tab.type(heat_pump, text)
   match exit {
@@ -255,7 +249,7 @@ test "she's told if she closes the terms on an amount that couldn't be read" {
 
 test "amounts from two tabs are both kept, and none is taken once the other has unticked" {
   set_time_limit(2m)
-  one = open_approved()
+  one = open_family_approved()
   other = open_tab("/?screen=checklist")
   click_each(one, ["Programs", grant])
   one.type(attic, "700")
@@ -273,12 +267,9 @@ test "amounts from two tabs are both kept, and none is taken once the other has 
 }
 
 test "a save from before there were amounts opens with its totals, and takes one" {
-  tab = open_approved()
-  saved = tab.stored(:local, "rebate-finder") else panic("nothing is saved")
-  expect saved.contains(`,"amounts":[]`) and not saved.contains(`"approved"`)
-
-  tab.store(:local, "rebate-finder", saved.replace(`,"amounts":[]`, ""))
-  tab.reload()
+  tab = open_family_approved()
+  expect not read_save(tab).contains(`"approved"`)
+  reload_without(tab, "amounts", "[]")
   expect totals(tab) == ["$10,160", "$10,125", "$9,607"]
   enter(tab, rebate, heat_pump, "1,200")
   expect best_total(tab) == "$9,900"
@@ -287,7 +278,7 @@ test "a save from before there were amounts opens with its totals, and takes one
 // Her best group has approved all of her work but one job, which she has added since and has to buy
 // today.
 fn random_approvals(seed: u32) -> (Household, Progress, Diary) {
-  (today, added) = (20_829, Job.all[seed % Job.all.size])
+  (today, added) = (january_11, Job.all[seed % Job.all.size])
   var household = model.random_household(seed), progress = Progress(), diary = Diary { today }
   household.work.set_planned(added, false)
   checklist = best_groups(household)[0].checklist()
@@ -307,8 +298,7 @@ test "whatever her household and amounts, the page shows the model's totals" {
   seed = u32(each(0..24))
   (entered, progress, diary) = random_approvals(seed)
   tab = open_tab("/?screen=programs")
-  saved = `{"household":` + json.encode(entered) + `,"progress":` + json.encode(progress) + "}"
-  tab.store(:local, "rebate-finder", saved)
+  write_save(tab, save_of(entered, progress))
 
   var letters = model.random_letters(seed)
   letters.retain((key, _) => diary.approved_for.get(key.0) is some(jobs) and jobs.has(key.1))

@@ -3,16 +3,11 @@ import clock { FakeClock }
 import test_tabs { BrowserTab, css, open_tab, wait }
 import ../navigation { Screen }
 import ./helpers {
-  apply_in_a_hurry, click_each, enter_date, january_11_ms, open_coop_member, open_hurried,
-  reason_for, tick_through, wait_until,
+  apply_in_a_hurry, best_total, click_each, enter_date, january_11_ms, open_coop_member,
+  open_hurried, reason_for, tick_through, totals, wait_until,
 }
 
 with test_tabs, Clock = FakeClock { ms: january_11_ms }
-
-fn totals(tab: BrowserTab) -> List<Text> {
-  tab.click("Compare")
-  tab.texts(css("article .figure"))
-}
 
 fn has_way_back(tab: BrowserTab, title: Str) -> Bool {
   click_each(tab, ["Programs", title])
@@ -166,17 +161,16 @@ test "a paper that she ordered in time keeps its program, until it's overdue" {
   set_time_limit(2m)
   tab = open_hurried("2027-03-08")
   tab.click("Checklist")
-  best = css(".running-total strong")
-  expect tab.texts(best) == ["$10,160"]
+  expect best_total(tab) == "$10,160"
   wait_until("2027-01-20")
-  expect tab.texts(best) == ["$9,400"]
+  expect best_total(tab) == "$9,400"
 
   enter_date(tab, "Ordered on: Get a home energy assessment", "2027-01-11")
-  expect tab.texts(best) == ["$10,160"]
+  expect best_total(tab) == "$10,160"
   wait_until("2027-01-25")
-  expect tab.texts(best) == ["$10,160"]
+  expect best_total(tab) == "$10,160"
   wait_until("2027-01-26")
-  expect tab.texts(best) == ["$9,400"]
+  expect best_total(tab) == "$9,400"
 }
 
 test "a program that has lost one job and is too slow for the other gives both reasons" {

@@ -5,6 +5,7 @@ import ./helpers {
   click_each, enter_date, january_11_ms, last_days, open_coop_member, open_family, tick_through,
   wait_until,
 }
+import ./saves { reload_without }
 
 with test_tabs, Clock = FakeClock { ms: january_11_ms }
 
@@ -85,12 +86,11 @@ test "correcting an invoice doesn't reopen a claim that covered it" {
 
 test "a claim that was saved with no record of its purchases is only reopened by a new job" {
   tab = open_claimed_early()
-  saved = tab.stored(:local, "rebate-finder") else panic("nothing is saved")
-  record =
-    `,"claimed":[["gas_insulation",["attic","sealing"]],["deep_retrofit",["attic","sealing"]]]`
-  expect saved.contains(record)
-  tab.store(:local, "rebate-finder", saved.replace(record, ""))
-  tab.reload()
+  reload_without(
+    tab,
+    "claimed",
+    `[["gas_insulation",["attic","sealing"]],["deep_retrofit",["attic","sealing"]]]`,
+  )
   tick_through(tab, heat_pump)
   expect tab.is_checked(grant)
 

@@ -1,6 +1,10 @@
 import clock { FakeClock }
 import test_tabs { BrowserTab, css, open_blank_tab, open_tab, wait }
-import ./helpers { click_each, enter_date, january_11_ms, open_family, tick_through, wait_until }
+import ./helpers {
+  best_total, click_each, enter_date, january_11_ms, open_family, tick_through, wait_until,
+}
+import ../rules/fixtures { january_11 }
+import ./saves { read_save, write_save }
 
 with test_tabs, Clock = FakeClock { ms: january_11_ms }
 
@@ -91,9 +95,9 @@ test "a date that she's still typing is taken when she leaves, or she's told why
 test "ticking a step that another tab has just ticked doesn't change its date" {
   tab = open_bought()
   enter_date(tab, bought, "2027-01-04")
-  dated = tab.stored(:local, "rebate-finder")
+  dated = read_save(tab)
   tab.click("Buy the attic insulation")
-  tab.store(:local, "rebate-finder", dated, is_heard: false)
+  write_save(tab, dated, is_heard: false)
   tab.click("Buy the attic insulation")
   expect tab.value(bought) == "2027-01-04"
 }
@@ -106,13 +110,13 @@ test "dates from two tabs are all kept, and one can't date a step that the other
   other.reload()
   expect other.value("Buy by: Heat pump") == "2027-02-01" and one.value(bought) == "2027-01-04"
 
-  ticked = one.stored(:local, "rebate-finder")
+  ticked = read_save(one)
   one.click("Buy the attic insulation")
-  unticked = one.stored(:local, "rebate-finder")
-  one.store(:local, "rebate-finder", ticked)
-  one.store(:local, "rebate-finder", unticked, is_heard: false)
+  unticked = read_save(one)
+  write_save(one, ticked)
+  write_save(one, unticked, is_heard: false)
   enter_date(one, bought, "2027-01-05")
-  expect one.stored(:local, "rebate-finder") == unticked
+  expect read_save(one) == unticked
 }
 
 test "a half-typed date in a blank field is explained just once" {
@@ -142,7 +146,6 @@ const too_early = "We can't take a date before 2000. Enter the year in four digi
 test "a two-digit year is refused, so that it can't make slow aid firm" {
   set_time_limit(2m)
   (grant, buy_by) = ("Applied on: Apply for Older Home Retrofit Grant", "Buy by: Heat pump")
-  best = css(".running-total strong")
   tab = open_family()
   tab.click("Checklist")
   tick_through(tab, "Apply for Older Home Retrofit Grant")
@@ -158,13 +161,13 @@ test "a two-digit year is refused, so that it can't make slow aid firm" {
   tab.click("Your home")
   enter_date(tab, buy_by, "0027-03-08")
   expect refusals(tab) == ["{too_early} We haven't saved it."]
-  expect tab.value(buy_by) == "" and tab.texts(best) == ["$10,160"]
+  expect tab.value(buy_by) == "" and best_total(tab) == "$10,160"
   enter_date(tab, buy_by, "2027-01-25")
-  expect tab.texts(best) == ["$6,760"]
+  expect best_total(tab) == "$6,760"
 
   tab.click("Checklist")
   enter_date(tab, grant, "2000-01-01")
-  expect refusals(tab) == [] and tab.texts(best) == ["$10,160"]
+  expect refusals(tab) == [] and best_total(tab) == "$10,160"
 }
 
 test "every date field refuses a date before 2000" {
@@ -188,8 +191,8 @@ test "an older save opens with its dates from the year 1, and she can correct th
   tab = open_bought()
   tab.click("Your home")
   enter_date(tab, "Buy by: Heat pump", "2027-01-11")
-  saved = tab.stored(:local, "rebate-finder") else panic("nothing is saved")
-  tab.store(:local, "rebate-finder", saved.replace("20829", "-719162"))
+  saved = read_save(tab)
+  write_save(tab, saved.replace("{january_11}", "-719162"))
   tab.reload()
   expect tab.value("Buy by: Heat pump") == "0001-01-01"
   click_each(tab, ["Clear Buy by: Heat pump", "Programs", "Compare", "Checklist"])

@@ -1,6 +1,7 @@
 // Steps that several page tests share.
 import test_tabs { BrowserTab, css, open_tab, wait }
 import ../rules/days { read_day }
+import ../rules/fixtures { january_11 }
 
 // An owner of an older, gas-heated house, who hasn't given her income. At typical prices, her attic
 // costs 2,400 and her heat pump 14,000.
@@ -42,8 +43,8 @@ pub fn open_water_heater() -> BrowserTab {
   tab
 }
 
-// The ticket's cases start at nine in the morning on January 11, 2027.
-pub const january_11_ms = 1_799_658_000_000
+// A page test that has dates starts at nine in the morning.
+pub const january_11_ms = (Int(january_11) * 24 + 9) * 3_600_000
 
 pub fn open_family() -> BrowserTab {
   tab = open_tab("/")
@@ -97,6 +98,15 @@ pub fn open_retiree() -> BrowserTab {
   click_each(tab, ["Try an example", "A retiree in a mobile home"])
   tab
 }
+
+// Opens Compare, and reads each group's firm total.
+pub fn totals(tab: BrowserTab) -> List<Text> {
+  tab.click("Compare")
+  tab.texts(css("article .figure"))
+}
+
+// The best firm total, which every screen shows.
+pub fn best_total(tab: BrowserTab) -> Text { tab.texts(css(".running-total strong")).join("") }
 
 pub fn detail_of(tab: BrowserTab, step: Str) -> Text {
   tab.texts(css(".detail"))[tab.texts(css(".step")).find(step) else panic("no such step")]

@@ -1,6 +1,7 @@
 // What the discounts on a ticked purchase's invoice do to her totals and her other invoices.
 import test_tabs { BrowserTab, css }
 import ./helpers { click_each, detail_of, open_retiree, reason_for, tick_through }
+import ./saves { read_save, reload_without, write_save }
 
 with test_tabs
 
@@ -49,10 +50,10 @@ test "a discount stays spent, even out of the plan, until its purchase is untick
 test "a tab that's out of date can overspend a cap, which then leaves nothing for other jobs" {
   tab = open_attic_after_walls()
   tick_through(tab, "Get approval for Weatherization Grant")
-  walls_bought = tab.stored(:local, "rebate-finder")
+  walls_bought = read_save(tab)
   tab.click(walls)
   expect detail_of(tab, attic) == takes_off("$0", "$2,000", "Weatherization Grant")
-  tab.store(:local, "rebate-finder", walls_bought, is_heard: false)
+  write_save(tab, walls_bought, is_heard: false)
 
   click_each(tab, [attic, "Your home", "Draft sealing", "Checklist"])
   expect tab.is_checked(attic) and tab.is_checked(walls)
@@ -124,22 +125,15 @@ test "an approved amount can lower a purchase's discount, but can't raise it" {
   }
 }
 
-fn forget_invoices(tab: BrowserTab, record: Str) {
-  saved = tab.stored(:local, "rebate-finder") else panic("nothing is saved")
-  expect saved.contains(`,"invoices":` + record)
-  tab.store(:local, "rebate-finder", saved.replace(`,"invoices":` + record, ""))
-  tab.reload()
-}
-
 test "a purchase that was saved with no invoice spends no cap" {
   tab = open_attic_after_walls()
-  forget_invoices(tab, `[["walls",[["weatherization",5200]]]]`)
+  reload_without(tab, "invoices", `[["walls",[["weatherization",5200]]]]`)
   expect detail_of(tab, attic) == takes_off("$0", "$2,000", "Weatherization Grant")
   expect tab.is_checked(walls) and tab.texts(css(".figure")) == ["$6,000"]
 }
 
 test "a purchase that was saved with no invoice keeps a discount that had approved it" {
   tab = open_answered_too_late()
-  forget_invoices(tab, `[["water_heater",[]]]`)
+  reload_without(tab, "invoices", `[["water_heater",[]]]`)
   expect tab.is_checked(water_heater) and tab.texts(css(".figure")) == ["$2,720"]
 }

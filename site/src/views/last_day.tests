@@ -1,5 +1,4 @@
 import clock { FakeClock }
-import json
 import test_tabs { BrowserTab, css, open_tab }
 import ../instructions
 import ../rules/model
@@ -10,6 +9,7 @@ import ./helpers {
   apply_in_a_hurry, click_each, enter_date, january_11_ms, last_days, open_coop_member,
   open_hurried, wait_until,
 }
+import ./saves { save_of, write_save }
 
 with test_tabs, Clock = FakeClock { ms: january_11_ms }
 
@@ -150,7 +150,7 @@ fn undated_save() -> Text {
 
 test "an old save has no last days until she dates a purchase" {
   tab = open_tab("/?screen=checklist")
-  tab.store(:local, "rebate-finder", undated_save())
+  write_save(tab, undated_save())
   tab.reload()
   expect tab.texts(css(".figure, .done-count")) == ["$10,160", "11 of 16 steps done"]
   expect last_days(tab) == [] and tab.value(bought) == ""
@@ -168,9 +168,7 @@ test "whatever her dates, the page shows the model's totals, locks and last days
   set_time_limit(5m)
   (entered, schedule, diary) = random_schedule(u32(each(0..40)))
   tab = open_tab("/?screen=compare")
-  saved =
-    `{"household":` + json.encode(entered) + `,"progress":` + json.encode(schedule.progress) + "}"
-  tab.store(:local, "rebate-finder", saved)
+  write_save(tab, save_of(entered, schedule.progress))
 
   unpaid = diary.unpaid()
   best = model.best_total(entered, unpaid)

@@ -5,8 +5,8 @@ import ../rules/answers { Answer }
 import ../rules/catalog { Program }
 import ../rules/model
 import ./helpers {
-  click_each, detail_of, enter_date, january_11_ms, open_family, open_retiree, reason_for,
-  tick_through,
+  best_total, click_each, detail_of, enter_date, january_11_ms, open_family, open_retiree,
+  reason_for, tick_through,
 }
 import ./shopper { Shopper }
 
@@ -33,8 +33,6 @@ fn notes(tab: BrowserTab) -> List<Text> {
 fn warnings(tab: BrowserTab) -> List<Text> {
   tab.texts(css(".box > li:has([role=alert]) :is(.step, [role=alert])"))
 }
-
-fn total(tab: BrowserTab) -> Text { tab.texts(css(".running-total strong")).join("") }
 
 // The retiree buys both jobs in order, and the heat pump takes the whole of the program's cap.
 fn open_cap_used() -> BrowserTab {
@@ -71,7 +69,7 @@ fn buy_with_wrong_income(tab: BrowserTab, purchase: Str) {
 test "a job that the cap left nothing for has a note, and isn't said to be bought first" {
   tab = open_cap_used()
   if each(false, true) { tab.reload() }
-  expect total(tab) == "$12,300" and detail_of(tab, water_heater) == "You pay $3,200."
+  expect best_total(tab) == "$12,300" and detail_of(tab, water_heater) == "You pay $3,200."
   expect warnings(tab) == [] and tab.count(css(".caution")) == 0
   expect notes(tab) == [water_heater, note]
 
@@ -95,7 +93,7 @@ test "only the purchase whose invoice had no discount has the note" {
   tab = open_retiree()
   click_each(tab, ["Heat pump", "Wall insulation", "Draft sealing", "Checklist"])
   tick_through(tab, "Buy the draft sealing")
-  expect total(tab) == "$7,050" and warnings(tab) == []
+  expect best_total(tab) == "$7,050" and warnings(tab) == []
   expect notes(tab) == [
     "Buy the draft sealing",
     "Your invoice had no discount from Weatherization Grant, so none is counted for the draft sealing.",
@@ -109,7 +107,7 @@ test "the note stays if the approval is unticked, and goes with its purchase's t
     heat_pump,
     "Done before “Get approval for {assist}”. That aid may be lost, so ask the office.",
   ]
-  expect notes(tab) == [water_heater, note] and total(tab) == "$12,300"
+  expect notes(tab) == [water_heater, note] and best_total(tab) == "$12,300"
 
   tab.click(water_heater)
   expect notes(tab) == []
@@ -118,7 +116,7 @@ test "the note stays if the approval is unticked, and goes with its purchase's t
 test "a step can have both the note and the warning, each for its own programs" {
   tab = open_cap_used()
   click_each(tab, ["Your home", "In Millbrook", "Electrical panel", "Checklist"])
-  expect total(tab) == "$12,580" and notes(tab) == [water_heater, note]
+  expect best_total(tab) == "$12,580" and notes(tab) == [water_heater, note]
   expect warnings(tab) == [
     heat_pump,
     "Aid from Millbrook Top-Up isn't counted for the heat pump, since it was bought first.",
@@ -130,7 +128,7 @@ test "a step can have both the note and the warning, each for its own programs" 
 test "a program that had approved all of its lost jobs is ruled out by her invoice" {
   tab = open_water_heater_only()
   buy_unsure_of_installer(tab, water_heater)
-  expect total(tab) == "$480"
+  expect best_total(tab) == "$480"
   expect reason_for(tab, assist) == "Ruled out because your invoice had no discount from it"
 
   // Her group doesn't have the program.
@@ -139,7 +137,7 @@ test "a program that had approved all of its lost jobs is ruled out by her invoi
 
   click_each(tab, ["Your home", "Heat pump"])
   enter_date(tab, "Buy by: Heat pump", "2027-01-25")
-  expect total(tab) == "$1,800"
+  expect best_total(tab) == "$1,800"
   expect reason_for(tab, assist)
     == "Ruled out as too slow for the heat pump (approval is expected on February 15, 2027). The rest had no discount on your invoice"
 }
@@ -151,7 +149,7 @@ test "a job that she bought before a discount's approval was bought first, even 
 
   click_each(tab, ["Your home", "Heat pump", "Checklist"])
   tick_through(tab, "Get approval for {assist}")
-  expect total(tab) == "$8,775" and notes(tab) == []
+  expect best_total(tab) == "$8,775" and notes(tab) == []
   expect warnings(tab) == [
     water_heater,
     "Aid from {assist} isn't counted for the water heater, since it was bought first.",
@@ -162,7 +160,7 @@ test "a job that lacked a discount which needs no approval was bought first" {
   tab = open_family()
   tab.click("Checklist")
   tick_through(tab, heat_pump)
-  expect total(tab) == "$10,160"
+  expect best_total(tab) == "$10,160"
   expect reason_for(tab, "Brightwater Instant Discount")
     == "Ruled out because the work was bought first"
 }

@@ -1,5 +1,6 @@
 import test_tabs { BrowserTab, css, open_tab }
 import ./helpers { click_each, open_older_house }
+import ./saves { read_save, reload_without, write_save }
 
 with test_tabs
 
@@ -13,7 +14,8 @@ fn open_checklist() -> BrowserTab {
   tab
 }
 
-fn open_approved() -> BrowserTab {
+// She has then ticked the steps up to that approval.
+fn open_attic_approved() -> BrowserTab {
   tab = open_checklist()
   click_each(tab, [
     "Get written quotes",
@@ -62,7 +64,7 @@ test "every approval comes before the first purchase, even one that's only possi
 }
 
 test "an approval unlocks the purchase, and taking it back afterward is flagged" {
-  tab = open_approved()
+  tab = open_attic_approved()
   tab.click("Buy the attic insulation")
   tab.reload()
   expect tab.texts(css(".done-count")) == ["5 of 6 steps done"]
@@ -77,7 +79,7 @@ test "an approval unlocks the purchase, and taking it back afterward is flagged"
 }
 
 test "she isn't sent for an approval that would come after her only purchase" {
-  tab = open_approved()
+  tab = open_attic_approved()
   click_each(tab, ["Buy the attic insulation", "Your home", "Gas", "Checklist"])
   tab.reload()
   expect not tab.is_visible("Apply for Gas Saver Rebate") and tab.texts(css(".figure")) == ["$960"]
@@ -94,14 +96,9 @@ test "she isn't sent for an approval that would come after her only purchase" {
 }
 
 test "a purchase that was saved with no record of its approvals isn't called early" {
-  tab = open_approved()
+  tab = open_attic_approved()
   tab.click("Buy the attic insulation")
-  saved = tab.stored(:local, "rebate-finder") else panic("nothing is saved")
-  record = `,"approved_in_time":[["attic",["state_insulation"]]]`
-  expect saved.contains(record)
-
-  tab.store(:local, "rebate-finder", saved.replace(record, ""))
-  tab.reload()
+  reload_without(tab, "approved_in_time", `[["attic",["state_insulation"]]]`)
   expect tab.is_checked("Buy the attic insulation") and tab.count(css(".out-of-order")) == 0
 
   // Nor does it lose any aid, though she's warned of an approval that she hasn't got.
@@ -111,7 +108,7 @@ test "a purchase that was saved with no record of its approvals isn't called ear
 }
 
 test "an approval doesn't cover a job that's added later" {
-  tab = open_approved()
+  tab = open_attic_approved()
   click_each(tab, ["Your home", "Wall insulation", "Checklist"])
   expect tab.is_disabled("Buy the wall insulation") and tab.count(css(".redo")) == 3
   expect tab.is_checked("Get a home energy assessment")
@@ -122,7 +119,7 @@ test "an approval doesn't cover a job that's added later" {
 }
 
 test "adding a job doesn't say that aid for the finished one may be lost" {
-  tab = open_approved()
+  tab = open_attic_approved()
   click_each(tab, ["Buy the attic insulation", "Your home", "Wall insulation", "Checklist"])
   expect tab.is_checked("Buy the attic insulation") and tab.count(css(".out-of-order")) == 0
 
@@ -140,7 +137,7 @@ test "adding a job doesn't say that aid for the finished one may be lost" {
 
 test "she's told when an answer changes her group, and its new approval locks the purchase" {
   notice = "The group that you chose has changed, so this list is for the closest one now."
-  tab = open_approved()
+  tab = open_attic_approved()
   click_each(tab, ["Your home", "Gas", "Checklist"])
   expect tab.is_visible(notice) and tab.is_disabled("Buy the attic insulation")
   tab.click("Use this group")
@@ -232,7 +229,7 @@ test "each tick unlocks just the next step" {
 }
 
 test "ticks from two tabs are all kept, and an untick in one locks the purchase in the other" {
-  one = open_approved()
+  one = open_attic_approved()
   other = open_tab("/?screen=checklist")
   expect other.is_enabled("Buy the attic insulation")
   one.click("Get approval for State Insulation Rebate")
@@ -244,12 +241,12 @@ test "ticks from two tabs are all kept, and an untick in one locks the purchase 
 }
 
 test "a purchase isn't ticked if another tab has just taken back its approval" {
-  tab = open_approved()
-  approved = tab.stored(:local, "rebate-finder") else panic("nothing is saved")
+  tab = open_attic_approved()
+  approved = read_save(tab)
   tab.click("Get approval for State Insulation Rebate")
-  taken_back = tab.stored(:local, "rebate-finder")
-  tab.store(:local, "rebate-finder", approved)
-  tab.store(:local, "rebate-finder", taken_back, is_heard: false)
+  taken_back = read_save(tab)
+  write_save(tab, approved)
+  write_save(tab, taken_back, is_heard: false)
 
   tab.click("Buy the attic insulation")
   expect not tab.is_checked("Buy the attic insulation")

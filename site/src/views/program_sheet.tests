@@ -1,5 +1,5 @@
 import test_tabs { css }
-import ./helpers { click_each, open_older_house }
+import ./helpers { best_total, click_each, open_older_house }
 
 with test_tabs
 
@@ -26,9 +26,9 @@ test "a program that's left out stays out of every group until it's brought back
   tab.reload()
 
   // The state pays 3,000 and 960, the flat rebates are 2,800, and the credits are 2,000 and 432.
-  expect tab.texts(css(".running-total strong")) == ["$9,192"]
+  expect best_total(tab) == "$9,192"
   click_each(tab, ["Older Home Retrofit Grant", "Bring it back"])
-  expect tab.texts(css(".running-total strong")) == ["$10,028"]
+  expect best_total(tab) == "$10,028"
 }
 
 test "she can go without an approval, and undo that" {

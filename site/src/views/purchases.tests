@@ -3,8 +3,9 @@ import test_tabs { BrowserTab, css, open_tab }
 import ../rules/catalog { Program }
 import ../rules/model
 import ../rules/money { dollars }
-import ./helpers { click_each, open_water_heater, tick_through }
+import ./helpers { best_total, click_each, open_water_heater, tick_through }
 import ./shopper { Shopper }
+import ./saves { read_save, reload_without, write_save }
 
 with test_tabs
 
@@ -35,7 +36,7 @@ test "a corrected answer brings no aid that had to be approved before her purcha
   tab = open_corrected("Buy the heat pump", "Under $50,000")
   if each(false, true) { tab.reload() }
   expect tab.texts(css("article .figure")) == ["$10,160"]
-  expect tab.texts(css(".running-total strong")) == ["$10,160"]
+  expect best_total(tab) == "$10,160"
 
   tab.click("Checklist")
   expect tab.is_visible("Claim Older Home Retrofit Grant") and tab.is_visible("You pay $2,600.")
@@ -138,12 +139,8 @@ test "a purchase counts, and can be unticked, while its job is out of the plan" 
 test "a purchase that was saved with no record of its discounts neither loses nor claims one" {
   tab = open_water_heater()
   click_each(tab, ["Choose Group 2", "Get written quotes", "Buy the water heater", "Compare"])
-  saved = tab.stored(:local, "rebate-finder") else panic("nothing is saved")
-  record = `,"discounts_named":[["water_heater",["brightwater_instant"]]]`
-  expect saved.contains(record) and not saved.contains("lost")
-
-  tab.store(:local, "rebate-finder", saved.replace(record, ""))
-  tab.reload()
+  expect not read_save(tab).contains("lost")
+  reload_without(tab, "discounts_named", `[["water_heater",["brightwater_instant"]]]`)
   expect tab.texts(css("article .figure")) == ["$900", "$750"]
   tab.click("Choose Group 1")
   expect tab.is_checked("Buy the water heater") and tab.count(css(".clash")) == 0
@@ -152,9 +149,9 @@ test "a purchase that was saved with no record of its discounts neither loses no
 test "ticking a purchase that another tab has just ticked doesn't change what it had" {
   tab = open_water_heater()
   click_each(tab, ["Choose Group 2", "Get written quotes", "Buy the water heater"])
-  with_discount = tab.stored(:local, "rebate-finder")
+  with_discount = read_save(tab)
   click_each(tab, ["Buy the water heater", "Compare", "Choose Group 1"])
-  tab.store(:local, "rebate-finder", with_discount, is_heard: false)
+  write_save(tab, with_discount, is_heard: false)
 
   tab.click("Buy the water heater")
   expect tab.is_checked("Buy the water heater") and tab.count(css(".clash")) == 1

@@ -1,5 +1,4 @@
 // Uses the page at random, and remembers what she did and read there, apart from what it saves.
-import json
 import random
 import test_tabs { BrowserTab, css, open_tab }
 import ../rules/answers { Answer }
@@ -9,6 +8,7 @@ import ../rules/model { Purchase, Purchases }
 import ../rules/money { dollars }
 import ../rules/work { Job }
 import ./helpers { click_each }
+import ./saves { save_of, write_save }
 
 pub data Shopper {
   dice: random.Rng,
@@ -30,7 +30,7 @@ pub fn Shopper.new(seed: u32) -> Shopper {
 
 pub fn Shopper.open(self) -> BrowserTab {
   tab = open_tab("/?screen=compare")
-  tab.store(:local, "rebate-finder", `{"household":` + json.encode(@household) + "}")
+  write_save(tab, save_of(@household))
   tab
 }
 
