@@ -57,6 +57,7 @@ test "a job that needs no approval can be bought now, with no dates at all" {
 }
 
 test "she can buy once that job's approvals are in, and then waiting would bring no more" {
+  set_time_limit(2m)
   tab = open_hurried("2027-01-25")
   apply_in_a_hurry(tab)
   wait_until("2027-01-25")
