@@ -1,9 +1,9 @@
 // Which purchases a claim covers, and which it waits for.
 import clock { FakeClock }
-import test_tabs { BrowserTab, css, open_tab }
+import test_tabs { BrowserTab, css }
 import ./helpers {
-  click_each, enter_date, january_11_ms, last_days, open_coop_member, open_family, tick_through,
-  wait_until,
+  click_each, come_back_on, enter_date, january_11_ms, last_days, open_coop_member, open_family,
+  tick_through, why_reopened,
 }
 import ./saves { reload_without }
 
@@ -14,17 +14,6 @@ const gas_saver = "Claim Gas Saver Rebate"
 const coop = "Claim Co-op Heat Pump Rebate"
 const heat_pump = "Buy the heat pump"
 const water_heater = "Buy the water heater"
-
-// A tab that's left open looks at the clock each minute, which makes a long wait slow.
-fn come_back_on(date: Str, tab: BrowserTab) -> BrowserTab {
-  tab.close()
-  wait_until(date)
-  open_tab("/?screen=checklist")
-}
-
-fn why_reopened(tab: BrowserTab) -> List<Text> {
-  tab.texts(css(".box > li:has(.redo) :is(.step, .redo)"))
-}
 
 // The family claims for its insulation while the Grant is too slow for its heat pump, which then
 // turns out not to be urgent.

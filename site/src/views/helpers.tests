@@ -93,10 +93,33 @@ pub fn wait_until(date: Str) {
   wait(24h * (day - Clock.now().ms() / 86_400_000))
 }
 
+// A tab that's left open looks at the clock each minute, which makes a long wait slow.
+pub fn come_back_on(date: Str, tab: BrowserTab) -> BrowserTab {
+  tab.close()
+  wait_until(date)
+  open_tab("/?screen=checklist")
+}
+
 pub fn open_retiree() -> BrowserTab {
   tab = open_tab("/")
   click_each(tab, ["Try an example", "A retiree in a mobile home"])
   tab
+}
+
+// Clean Heat Assist approves the job, but is only possible when she buys, so gives no discount.
+pub fn buy_unsure_of_installer(tab: BrowserTab, purchase: Str) {
+  tab.click(css("#question-installer .unsure input"))
+  tab.click("Checklist")
+  tick_through(tab, "Get approval for Clean Heat Assist")
+  tick_through(tab, purchase)
+  click_each(tab, ["Your home", "Certified"])
+}
+
+// She buys without Clean Heat Assist's approval, and then finds that she qualifies.
+pub fn buy_with_wrong_income(tab: BrowserTab, purchase: Str) {
+  click_each(tab, ["$50,000 to $110,000", "Checklist"])
+  tick_through(tab, purchase)
+  click_each(tab, ["Your home", "Under $50,000"])
 }
 
 // Opens Compare, and reads each group's firm total.
@@ -126,4 +149,9 @@ pub fn last_days(tab: BrowserTab) -> List<Text> {
   }
 
   rows
+}
+
+// Each step that is open again, followed by its reason.
+pub fn why_reopened(tab: BrowserTab) -> List<Text> {
+  tab.texts(css(".box > li:has(.redo) :is(.step, .redo)"))
 }

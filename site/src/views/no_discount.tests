@@ -5,8 +5,8 @@ import ../rules/answers { Answer }
 import ../rules/catalog { Program }
 import ../rules/model
 import ./helpers {
-  best_total, click_each, detail_of, enter_date, january_11_ms, open_family, open_retiree,
-  reason_for, tick_through,
+  best_total, buy_unsure_of_installer, buy_with_wrong_income, click_each, detail_of, enter_date,
+  january_11_ms, open_family, open_retiree, reason_for, tick_through,
 }
 import ./shopper { Shopper }
 
@@ -48,22 +48,6 @@ fn open_water_heater_only() -> BrowserTab {
   tab = open_retiree()
   click_each(tab, ["Attic insulation", "Heat pump", "Heat pump water heater"])
   tab
-}
-
-// The program approves the job, but is only possible when she buys, so it's not on her invoice.
-fn buy_unsure_of_installer(tab: BrowserTab, purchase: Str) {
-  tab.click(css("#question-installer .unsure input"))
-  tab.click("Checklist")
-  tick_through(tab, "Get approval for {assist}")
-  tick_through(tab, purchase)
-  click_each(tab, ["Your home", "Certified"])
-}
-
-// She buys without the program's approval, and then finds that she qualifies.
-fn buy_with_wrong_income(tab: BrowserTab, purchase: Str) {
-  click_each(tab, ["$50,000 to $110,000", "Checklist"])
-  tick_through(tab, purchase)
-  click_each(tab, ["Your home", "Under $50,000"])
 }
 
 test "a job that the cap left nothing for has a note, and isn't said to be bought first" {
