@@ -37,7 +37,7 @@ test "any household sees the model's totals, and each group's own approvals befo
   tab = open_tab("/?screen=compare")
   write_save(tab, save_of(household))
 
-  totals = model.offers(household).map(firm => dollars(model.total(household.work, firm)))
+  totals = model.group_totals(household).map(total => dollars(total))
   expect tab.texts(css("article .figure")) == totals[..groups.size]
 
   for rank, group in groups {

@@ -288,6 +288,18 @@ pub fn Diary.last_day(
   (try limits.min()) - 7 * weeks
 }
 
+// What her ticks and dates have done to her aid. It's empty if she has done nothing yet.
+pub data History {
+  unpaid: List<(Program, Job)> = [],  // The jobs that each program has lost, or is too slow for.
+  letters: Letters = Map(),
+  purchases: Purchases = Map(),
+}
+
+// She has bought these, and has no letters or dates.
+pub fn after_buying(purchases: Purchases) -> History {
+  History { unpaid: lost_by(purchases), purchases }
+}
+
 // Every set of programs that she could claim together.
 fn choices(household: Household) -> List<List<Program>> {
   given = Question.all.filter_map(question => household.answers.to(question))
@@ -307,23 +319,19 @@ fn choices(household: Household) -> List<List<Program>> {
   all
 }
 
-pub fn best_total(
-  household: Household,
-  lost: [(Program, Job)] = [],
-  letters: Letters = Map(),
-) -> Int {
-  choices(household).map(chosen => total(household.work, chosen, lost, letters)).max() else 0
+pub fn best_total(household: Household, history: History = History {}) -> Int {
+  choices(household).map(chosen => total(household.work, chosen, history)).max() else 0
 }
 
 // The best total that any answers to her open questions would give.
-pub fn most(household: Household, lost: [(Program, Job)] = [], letters: Letters = Map()) -> Int {
+pub fn most(household: Household, history: History = History {}) -> Int {
   open = Question.all.first_where(question => household.answers.to(question) is none)
-    else return best_total(household, lost, letters)
+    else return best_total(household, history)
   open.choices()
       .map(answer => {
         var later = copy household
         later.answers.give(answer)
-        most(later, lost, letters)
+        most(later, history)
       })
       .max()
     else panic("a question has no answers")
@@ -331,16 +339,9 @@ pub fn most(household: Household, lost: [(Program, Job)] = [], letters: Letters 
 
 // The firm programs of the three groups to offer. After the best choice, each is the best that
 // clashes with those before it, and that gains by each member and would gain by no other.
-pub fn offers(
-  household: Household,
-  lost: [(Program, Job)] = [],
-  letters: Letters = Map(),
-  purchases: Purchases = Map(),
-) -> List<List<Program>> {
-  totals = Map.of(
-    choices(household),
-    chosen => (copy chosen, total(household.work, chosen, lost, letters, purchases)),
-  )
+pub fn groups(household: Household, history: History = History {}) -> List<List<Program>> {
+  totals =
+    Map.of(choices(household), chosen => (copy chosen, total(household.work, chosen, history)))
   var offered = List<List<Program>>()
   for chosen in totals.keys().sorted_by(chosen => (-totals[chosen], chosen.size)) {
     if offered.size == 3 { break }
@@ -358,6 +359,11 @@ pub fn offers(
   offered
 }
 
+// The firm total of each of those groups.
+pub fn group_totals(household: Household, history: History = History {}) -> List<Int> {
+  groups(household, history).map(firm => total(household.work, firm, history))
+}
+
 fn clash(ones: [Program], others: [Program]) -> Bool {
   ones.any(one => one.rivals().any(rival => others.has(rival)))
 }
@@ -367,54 +373,42 @@ fn qualifies(given: [Answer], program: Program) -> Bool {
   given.count(answer => accepts.has(answer)) == Set.of(accepts.map(answer => answer.question)).size
 }
 
-pub fn total(
-  work: Work,
-  programs: [Program],
-  lost: [(Program, Job)] = [],
-  letters: Letters = Map(),
-  purchases: Purchases = Map(),
-) -> Int {
-  aid_by_job(work, programs, lost, letters, purchases).sum()
+pub fn total(work: Work, programs: [Program], history: History = History {}) -> Int {
+  aid_by_job(work, programs, history).sum()
 }
 
 // The purchases' discounts come out of a program's budget first, whether or not they're planned.
-pub fn aid_by_job(
-  work: Work,
-  programs: [Program],
-  lost: [(Program, Job)],
-  letters: Letters,
-  purchases: Purchases,
-) -> List<Int> {
-  var unpaid = Job.all.map(job => Int(work.cost(job)))
+pub fn aid_by_job(work: Work, programs: [Program], history: History) -> List<Int> {
+  var left = Job.all.map(job => Int(work.cost(job)))
   var pools = Pool.all.map(pool => Int(pool.cap))
   for program in programs.sorted_by(program => Int(program)) {
     terms = program.terms()
     var budget = Int(terms.cap)
     if terms.pool is some(pool) { budget = min(budget, pools[Int(pool)]) }
-    for _, purchase in purchases { budget -= purchase.discounts.get(program) else 0 }
+    for _, purchase in history.purchases { budget -= purchase.discounts.get(program) else 0 }
 
     for job in terms.jobs {
-      if lost.has((program, job)) { continue }
+      if history.unpaid.has((program, job)) { continue }
       var wanted = match terms.formula {
         :flat(amount) => Int(amount)
         :of_price(percent) => Int(work.cost(job)) * percent / 100
-        :after_other_aid(percent) => unpaid[Int(job)] * percent / 100
+        :after_other_aid(percent) => left[Int(job)] * percent / 100
       }
 
-      if letters.get((program, job)) is some(amount) { wanted = amount }
+      if history.letters.get((program, job)) is some(amount) { wanted = amount }
 
-      shown: Int? = if purchases.get(job) is some(purchase) {
+      shown: Int? = if history.purchases.get(job) is some(purchase) {
         purchase.discounts.get(program)
       } else {
         none
       }
 
-      paid = min(wanted, min(shown else budget, unpaid[Int(job)]))
+      paid = min(wanted, min(shown else budget, left[Int(job)]))
       if shown is none { budget -= paid }
-      unpaid[Int(job)] -= paid
+      left[Int(job)] -= paid
       if terms.pool is some(pool) { pools[Int(pool)] -= paid }
     }
   }
 
-  Job.all.map(job => work.cost(job) - unpaid[Int(job)])
+  Job.all.map(job => work.cost(job) - left[Int(job)])
 }

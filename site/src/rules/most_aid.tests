@@ -1,6 +1,6 @@
 import ./answers { Answers }
 import ./examples { Example }
-import ./model
+import ./model { History }
 import ./work { Job, Work }
 
 test "the family, the renter, and every job with nothing answered" {
@@ -21,7 +21,8 @@ test "it's the most that the model finds by trying every answer" (seed: u32, has
   set_time_limit(5m)
   household = model.random_household(seed)
   lost: List<(Program, Job)> = if has_bought { model.random_losses(seed) } else { [] }
-  expect most_aid(model.having_lost(household, lost)).total == model.most(household, lost)
+  expect most_aid(model.having_lost(household, lost)).total
+    == model.most(household, History { unpaid: lost })
 }
 
 test "so it is with approved amounts" (seed: u32) {
@@ -29,5 +30,5 @@ test "so it is with approved amounts" (seed: u32) {
   (before, letters) = (model.random_household(seed), model.random_letters(seed))
   var household = copy before
   household.work.set_approved(letters)
-  expect most_aid(household).total == model.most(before, [], letters)
+  expect most_aid(household).total == model.most(before, History { letters })
 }

@@ -2,7 +2,7 @@ import json
 import random
 import ./checklist { Checklist }
 import ./examples { Example }
-import ./model { Diary }
+import ./model { Diary, History }
 import ./most_aid { most_aid }
 import ./search { best_groups }
 import ./fixtures { january_11 }
@@ -75,17 +75,17 @@ test "whatever her dates, the expected days, the groups and the most are the mod
     }
   }
 
-  unpaid = diary.unpaid()
+  history = History { unpaid: diary.unpaid() }
   household = schedule.household(entered)
   groups = best_groups(household)
-  expect groups.map(group => copy group.firm) == model.offers(entered, unpaid)
-  expect most_aid(household).total == model.most(entered, unpaid)
+  expect groups.map(group => copy group.firm) == model.groups(entered, history)
+  expect most_aid(household).total == model.most(entered, history)
   for group in groups {
-    expect group.firm_total() == model.total(entered.work, group.firm, unpaid)
-    expect group.hoped_total() == model.total(entered.work, group.programs(), unpaid)
+    expect group.firm_total() == model.total(entered.work, group.firm, history)
+    expect group.hoped_total() == model.total(entered.work, group.programs(), history)
     for job in entered.work.jobs() {
-      counted =
-        group.programs().filter(program => program.covers(job) and not unpaid.has((program, job)))
+      counted = group.programs()
+        .filter(program => program.covers(job) and not history.unpaid.has((program, job)))
       expect schedule.earliest_purchase(job, group.checklist())
         == counted.filter_map(program => diary.approval_day(program, job)).max()
     }

@@ -1,6 +1,6 @@
 import ./answers { Answers }
 import ./examples { Example }
-import ./model
+import ./model { History }
 import ./work { Job, Work }
 
 test "the family in the older house gets three groups that really differ" {
@@ -49,7 +49,7 @@ test "the groups agree with a model that tries everything" (seed: u32) {
   household = model.random_household(seed)
   groups = best_groups(household)
   expect groups[0].firm_total() == model.best_total(household)
-  expect groups.map(group => copy group.firm) == model.offers(household)
+  expect groups.map(group => copy group.firm) == model.groups(household)
 
   for rank, group in groups {
     expect group.firm_total() == model.total(household.work, group.firm)
@@ -71,12 +71,13 @@ test "after purchases, the groups agree with the model, and have no program that
   seed: u32,
 ) {
   (before, lost) = (model.random_household(seed), model.random_losses(seed))
+  history = History { unpaid: lost }
   groups = best_groups(model.having_lost(before, lost))
-  expect groups.map(group => copy group.firm) == model.offers(before, lost)
+  expect groups.map(group => copy group.firm) == model.groups(before, history)
 
   for group in groups {
-    expect group.firm_total() == model.total(before.work, group.firm, lost)
-    expect group.hoped_total() == model.total(before.work, group.programs(), lost)
+    expect group.firm_total() == model.total(before.work, group.firm, history)
+    expect group.hoped_total() == model.total(before.work, group.programs(), history)
     for program in group.programs() {
       expect before.work.jobs().any(job => program.covers(job) and not lost.has((program, job)))
     }
@@ -86,13 +87,14 @@ test "after purchases, the groups agree with the model, and have no program that
 test "with approved amounts, the groups agree with the model" (seed: u32, has_bought: Bool) {
   (before, letters) = (model.random_household(seed), model.random_letters(seed))
   lost: List<(Program, Job)> = if has_bought { model.random_losses(seed) } else { [] }
+  history = History { unpaid: lost, letters }
   var household = model.having_lost(before, lost)
   household.work.set_approved(letters)
   groups = best_groups(household)
-  expect groups.map(group => copy group.firm) == model.offers(before, lost, letters)
+  expect groups.map(group => copy group.firm) == model.groups(before, history)
 
   for group in groups {
-    expect group.firm_total() == model.total(before.work, group.firm, lost, letters)
-    expect group.hoped_total() == model.total(before.work, group.programs(), lost, letters)
+    expect group.firm_total() == model.total(before.work, group.firm, history)
+    expect group.hoped_total() == model.total(before.work, group.programs(), history)
   }
 }

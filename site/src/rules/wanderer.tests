@@ -10,7 +10,7 @@ import ./deadlines { last_days }
 import ./group { Group }
 import ./household { Household }
 import ./ledger { Ledger }
-import ./model { Diary, Letters, Purchase, Purchases }
+import ./model { Diary, Purchase, Purchases }
 import ./progress { Progress }
 import ./schedule { Schedule }
 import ./search { best_groups }
@@ -127,11 +127,20 @@ fn Wanderer.untick(edit self, step: Step) {
   if step is :buy(job) { _ = @purchases.swap_remove(job) }
 }
 
-test "whatever she does, no group promises a discount that her purchases have used up" (seed: u32) {
-  set_time_limit(5m)
-  var she = Wanderer(seed)
+// How she stands after each of her turns.
+fn after_each_turn(seed: u32) -> List<Wanderer> {
+  var she = Wanderer(seed), stages = List<Wanderer>()
   for _ in 0..turns {
     she.wander()
+    stages.push(she)
+  }
+
+  stages
+}
+
+test "whatever she does, no group promises a discount that her purchases have used up" (seed: u32) {
+  set_time_limit(5m)
+  for she in after_each_turn(seed) {
     for group in she.groups {
       to_come = group.checklist().discounts.filter(off => not she.purchases.has(off.job))
       for program in Program.all {
@@ -147,9 +156,7 @@ test "whatever she does, no group counts or hopes for a discount that her invoic
   seed: u32,
 ) {
   set_time_limit(5m)
-  var she = Wanderer(seed)
-  for _ in 0..turns {
-    she.wander()
+  for she in after_each_turn(seed) {
     for group in she.groups {
       hoped = Ledger(group.household.work, group.programs())
       for payment in group.firm_aid.payments + hoped.payments {
@@ -165,9 +172,7 @@ test "whatever she does, the arithmetic says “bought first” of no job that w
   seed: u32,
 ) {
   set_time_limit(5m)
-  var she = Wanderer(seed)
-  for _ in 0..turns {
-    she.wander()
+  for she in after_each_turn(seed) {
     (lost, undiscounted) = (model.lost_by(she.purchases), model.undiscounted(she.purchases))
     work = she.groups[0].household.work
     for program in Program.all {
@@ -188,9 +193,7 @@ test "whatever she does, Programs says “bought first” only if a planned job 
   seed: u32,
 ) {
   set_time_limit(5m)
-  var she = Wanderer(seed)
-  for _ in 0..turns {
-    she.wander()
+  for she in after_each_turn(seed) {
     (lost, undiscounted) = (model.lost_by(she.purchases), model.undiscounted(she.purchases))
     household = she.groups[0].household
     for program in Program.all {
@@ -208,30 +211,30 @@ test "whatever she does, Programs says “bought first” only if a planned job 
 
 test "whatever she does, the groups and their totals are the model's" (seed: u32) {
   set_time_limit(5m)
-  var she = Wanderer(seed)
-  for _ in 0..turns { she.wander() }
+  she = after_each_turn(seed)[turns - 1]
 
   // What's too slow, and which amounts stand, are checked against the model elsewhere.
-  var unpaid = model.lost_by(she.purchases), letters = Letters()
+  var history = model.after_buying(she.purchases)
   for program in Program.all {
     for job in Job.all {
-      if she.groups[0].household.work.is_too_slow(program, job) { unpaid.push((program, job)) }
+      if she.groups[0].household.work.is_too_slow(program, job) {
+        history.unpaid.push((program, job))
+      }
+
       if she.schedule.progress.amount_of(program, job) is some(amount) {
-        letters[(program, job)] = amount
+        history.letters[(program, job)] = amount
       }
     }
   }
 
   expect she.groups.map(group => (copy group.firm, group.firm_total()))
-    == model.offers(she.entered, unpaid, letters, she.purchases)
-      .map(firm => (copy firm, model.total(she.entered.work, firm, unpaid, letters, she.purchases)))
+    == model.groups(she.entered, history)
+      .map(firm => (copy firm, model.total(she.entered.work, firm, history)))
 }
 
 test "whatever she does, no claim is done while it's counted for a later purchase" (seed: u32) {
   set_time_limit(5m)
-  var she = Wanderer(seed)
-  for _ in 0..turns {
-    she.wander()
+  for she in after_each_turn(seed) {
     work = she.checklist().work
     for program, bought in she.bought_by_then {
       if not she.schedule.progress.is_done(:collect(program), work) { continue }
@@ -249,9 +252,7 @@ fn counted_in(group: Group) -> List<(Program, Job)> {
 
 test "whatever she does, the open claims and the last days are the model's" (seed: u32) {
   set_time_limit(5m)
-  var she = Wanderer(seed)
-  for _ in 0..turns {
-    she.wander()
+  for she in after_each_turn(seed) {
     for group in she.groups {
       (checklist, counted) = (group.checklist(), counted_in(group))
       left = checklist.steps.filter(step => not she.schedule.progress.is_done(step, checklist.work))
@@ -270,9 +271,7 @@ test "whatever she does, the open claims and the last days are the model's" (see
 
 test "whatever she does, a claim waits for just the jobs that she can buy in time" (seed: u32) {
   set_time_limit(5m)
-  var she = Wanderer(seed)
-  for _ in 0..turns {
-    she.wander()
+  for she in after_each_turn(seed) {
     (group, today) = (she.groups[0], she.schedule.today)
     (checklist, progress) = (group.checklist(), she.schedule.progress)
     for step in checklist.steps {

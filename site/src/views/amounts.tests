@@ -2,12 +2,14 @@
 import clock { FakeClock }
 import test_tabs { BrowserTab, css, open_tab }
 import ../rules/household { Household }
-import ../rules/model { Diary }
+import ../rules/model { Diary, History }
 import ../rules/money { dollars }
 import ../rules/progress { Progress }
 import ../rules/search { best_groups }
 import ../rules/work { Job }
-import ./helpers { best_total, click_each, january_11_ms, open_family, tick_through, totals }
+import ./helpers {
+  best_total, click_each, if_she_could_wait, january_11_ms, open_family, tick_through, totals,
+}
 import ../rules/fixtures { january_11 }
 import ./saves { read_save, reload_without, save_of, write_save }
 
@@ -313,15 +315,9 @@ test "whatever her household and amounts, the page shows the model's totals" {
     tab.click("Close")
   }
 
-  unpaid = diary.unpaid()
-  expected = model.offers(entered, unpaid, letters)
-    .map(firm => dollars(model.total(entered.work, firm, unpaid, letters)))
+  expected = model.group_totals(entered, History { unpaid: diary.unpaid(), letters })
+    .map(total => dollars(total))
   shown = totals(tab)
   expect expected == if tab.count(css(".empty")) == 1 { ["$0"] } else { shown }
-
-  best = model.best_total(entered, unpaid, letters)
-  unhurried = model.best_total(entered, Diary { ..diary, buy_by: Map() }.unpaid(), letters)
-  sentence =
-    "If you could wait, you'd get {dollars(unhurried)}, which is {dollars(unhurried - best)} more."
-  expect tab.texts(css(".if-you-wait")) == if unhurried > best { [sentence] } else { [] }
+  expect tab.texts(css(".if-you-wait")) == if_she_could_wait(entered, diary, letters)
 }

@@ -2,6 +2,9 @@
 import test_tabs { BrowserTab, css, open_tab, wait }
 import ../rules/days { read_day }
 import ../rules/fixtures { january_11 }
+import ../rules/household { Household }
+import ../rules/model { Diary, History, Letters }
+import ../rules/money { dollars }
 
 // An owner of an older, gas-heated house, who hasn't given her income. At typical prices, her attic
 // costs 2,400 and her heat pump 14,000.
@@ -154,4 +157,13 @@ pub fn last_days(tab: BrowserTab) -> List<Text> {
 // Each step that is open again, followed by its reason.
 pub fn why_reopened(tab: BrowserTab) -> List<Text> {
   tab.texts(css(".box > li:has(.redo) :is(.step, .redo)"))
+}
+
+// What Compare should say of waiting, if anything, by the model's totals.
+pub fn if_she_could_wait(entered: Household, diary: Diary, letters: Letters = Map()) -> List<Text> {
+  best = model.best_total(entered, History { unpaid: diary.unpaid(), letters })
+  undated = Diary { ..diary, buy_by: Map() }
+  unhurried = model.best_total(entered, History { unpaid: undated.unpaid(), letters })
+  if unhurried <= best { return [] }
+  ["If you could wait, you'd get {dollars(unhurried)}, which is {dollars(unhurried - best)} more."]
 }

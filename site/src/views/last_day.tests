@@ -1,13 +1,13 @@
 import clock { FakeClock }
 import test_tabs { BrowserTab, css, open_tab }
 import ../instructions
-import ../rules/model
+import ../rules/model { History }
 import ../rules/money { dollars }
 import ../rules/schedule { random_schedule }
 import ../rules/search { best_groups }
 import ./helpers {
-  apply_in_a_hurry, click_each, enter_date, january_11_ms, last_days, open_coop_member,
-  open_hurried, wait_until,
+  apply_in_a_hurry, click_each, enter_date, if_she_could_wait, january_11_ms, last_days,
+  open_coop_member, open_hurried, wait_until,
 }
 import ./saves { save_of, write_save }
 
@@ -170,19 +170,15 @@ test "whatever her dates, the page shows the model's totals, locks and last days
   tab = open_tab("/?screen=compare")
   write_save(tab, save_of(entered, schedule.progress))
 
-  unpaid = diary.unpaid()
-  best = model.best_total(entered, unpaid)
-  unhurried = model.best_total(entered, model.Diary { ..diary, buy_by: Map() }.unpaid())
-  sentence =
-    "If you could wait, you'd get {dollars(unhurried)}, which is {dollars(unhurried - best)} more."
-  expect tab.texts(css(".if-you-wait")) == if unhurried > best { [sentence] } else { [] }
+  expect tab.texts(css(".if-you-wait")) == if_she_could_wait(entered, diary)
 
+  history = History { unpaid: diary.unpaid() }
   for rank, group in best_groups(schedule.household(entered)) {
     if group.programs().is_empty() { continue }
     tab.click(css("#group-{rank + 1} footer button"))
-    expect tab.texts(css(".figure")) == [dollars(model.total(entered.work, group.firm, unpaid))]
+    expect tab.texts(css(".figure")) == [dollars(model.total(entered.work, group.firm, history))]
 
-    counted = model.counted(entered.work, group.programs(), unpaid)
+    counted = model.counted(entered.work, group.programs(), history.unpaid)
     for job in entered.work.jobs().filter(job => not diary.bought_on.has(job)) {
       expect tab.is_disabled("Buy the {job.noun}")
         == counted.any(pair => pair.1 == job and diary.approval_day(pair.0, job) is not none)

@@ -163,10 +163,8 @@ test "whatever she does, the totals are the model's, without the aid that her pu
   tab = shopper.open()
   for _ in 0..3 {
     shopper.wander(tab)
-    lost = model.lost_by(shopper.purchases)
-    totals = model.offers(shopper.household, lost, purchases: shopper.purchases).map(
-      firm => dollars(model.total(shopper.household.work, firm, lost, purchases: shopper.purchases))
-    )
+    history = model.after_buying(shopper.purchases)
+    totals = model.group_totals(shopper.household, history).map(total => dollars(total))
     has_no_aid = tab.count(css(".empty")) == 1
     expect totals == if has_no_aid { ["$0"] } else { tab.texts(css("article .figure")) }
   }

@@ -86,10 +86,10 @@ fn Shopper.buy(edit self, tab: BrowserTab, job: Job) {
   named = Program.all.filter(program => invoice.contains(program.title()))
 
   // The step gives one sum for all of its discounts, so the model says how that's divided.
+  history = model.after_buying(@purchases)
   var discounts = Map<Program, Int>(), off = 0
   for at, program in named {
-    lost = model.lost_by(@purchases)
-    so_far = model.aid_by_job(@household.work, named[..at + 1], lost, Map(), @purchases)[Int(job)]
+    so_far = model.aid_by_job(@household.work, named[..at + 1], history)[Int(job)]
     discounts[program] = so_far - off
     off = so_far
   }
