@@ -5,7 +5,8 @@ import ./rules/days { day_name }
 import ./rules/household { Household }
 import ./rules/ledger { Payment }
 import ./rules/money { dollars }
-import ./rules/work { Job, Loss, Work }
+import ./rules/work { Job, Work }
+import ./rules/purchase { Loss }
 
 pub fn listed(items: [Text], conjunction: Str = "and") -> Text {
   if items.size < 2 { return items.join("") }

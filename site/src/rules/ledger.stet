@@ -2,7 +2,8 @@
 import ./catalog { Program }
 import ./money { Dollars }
 import ./terms { Formula, Payout, Pool }
-import ./work { Job, Loss, Work }
+import ./work { Job, Work }
+import ./purchase { Loss }
 
 // What held a payment below its program's offer.
 pub type Limit =

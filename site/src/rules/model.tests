@@ -7,7 +7,8 @@ import ./checklist { Step }
 import ./household { Household }
 import ./money { Price }
 import ./terms { Paper, Pool }
-import ./work { Job, Loss, Work }
+import ./work { Job, Work }
+import ./purchase { Loss }
 
 // Most questions are answered, a few programs are left out, and prices range from tiny to large
 // enough to reach every cap.

@@ -10,33 +10,30 @@ import ./ledger { Ledger, uninvoiced_aid }
 import ./money { Dollars, Price }
 import ./schedule { Schedule }
 import ./terms { Paper }
-import ./work { Invoices, Job, Loss, Work }
+import ./work { Job, Work }
+import ./purchase { Discounts, Invoice, Loss, Purchase }
+
+part progress/saving
 
 pub type Progress {
   // Each tick keeps the jobs that were planned then, since an approval doesn't cover later ones.
   ticks: Map<Step, List<Job>> = Map(),
-  // The programs that had approved each job when its purchase was last ticked.
-  approved_in_time: Map<Job, List<Program>> = Map(),
-  // The discounts that each purchase's step named when it was last ticked.
-  discounts_named: Map<Job, List<Program>> = Map(),
+  // What each job had when she ticked its purchase.
+  purchases: Map<Job, Purchase> = Map(),
   // When she applied, bought, or ordered a paper. A tick from an older save has no date.
   dates: Map<Step, Day> = Map(),
   // What each program's approval letter gives for a job.
   amounts: Map<(Program, Job), Price> = Map(),
-  // How much each named discount was. A purchase from an older save has no entry.
-  invoices: Invoices = Map(),
   // The purchases that each ticked claim has covered. A claim from an older save has no entry.
   claimed: Map<Program, List<Job>> = Map(),
 }
-  // Neither of those records outlasts its tick.
-  claim every job, _ in @invoices { @ticks.has(:buy(job)) }
+  // A purchase's record comes and goes with its tick, and a claim's doesn't outlast its own.
+  claim every job: Job { @purchases.has(job) == @ticks.has(:buy(job)) }
   claim every program, _ in @claimed { @ticks.has(:collect(program)) }
   // No amount outlasts the approval that it came with.
   claim every key, _ in @amounts {
     @ticks.get(:get_approval(key.0)) is some(jobs) and jobs.has(key.1)
   }
-
-pub Progress is Json
 
 pub fn Progress.new() -> Progress {
   claim every step: Step { not result.ticks.has(step) }
@@ -49,19 +46,14 @@ spec fn Progress.is_ticked_for(self, step: Step, job: Job) -> Bool {
   @ticks.get(step) is some(jobs) and jobs.has(job)
 }
 
-// Whether the job was bought without this program's approval. Older saves have no record of that.
-spec fn Progress.was_bought_without(self, program: Program, job: Job) -> Bool {
-  @approved_in_time.get(job) is some(programs) and not programs.has(program)
-}
-
 // Whether the purchase is ticked, and its step named this discount when she ticked it.
 spec fn Progress.took_discount(self, program: Program, job: Job) -> Bool {
-  @ticks.has(:buy(job)) and @discounts_named.get(job) is some(programs) and programs.has(program)
+  @purchases.get(job) is some(purchase) and purchase.took_discount(program)
 }
 
 // What the purchase's step took off for this program when she ticked it, if anything.
 pub spec fn Progress.invoiced(self, program: Program, job: Job) -> Dollars? {
-  if @invoices.get(job) is some(invoice) { invoice.get(program) } else { none }
+  if @purchases.get(job) is some(purchase) { purchase.invoiced(program) } else { none }
 }
 
 pub fn Progress.is_bought(self, job: Job) -> Bool { @ticks.has(:buy(job)) }
@@ -108,7 +100,7 @@ pub fn Progress.after_ticks(self, household: Household) -> Household {
 
   var work = household.work
   work.set_approved(@amounts)
-  work.set_invoices(@invoices)
+  work.set_invoices(@invoices())
   for at, job in Job.all {
     invariant every earlier in Job.all[..at] {
       every program: Program { work.loss(program, earlier) == @loss(program, earlier) }
@@ -137,47 +129,33 @@ fn Progress.losses(self, job: Job) -> Map<Program, Loss> {
 
 // This goes by the approvals that the purchase had, whatever she has ticked or unticked since.
 pub fn Progress.loss(self, program: Program, job: Job) -> Loss? {
-  claim (result is not none) == @is_lost(program, job)
-  claim (result == :no_discount)
-    == (program.terms().payout == :discount
-      and program.terms().approval_weeks is not none
-      and program.terms().jobs.has(job)
-      and not @was_bought_without(program, job)
-      and @invoices.has(job)
-      and @invoiced(program, job) is none)
+  claim result == match @purchases.get(job) {
+    some(purchase) if program.terms().jobs.has(job) => purchase.loss(program)
+    else => none
+  }
 
-  if not @is_lost(program, job) { return none }
-  was_unapproved = @approved_in_time.get(job) is some(approved) and not approved.has(program)
-  if was_unapproved or not program.needs_approval() { :bought_first } else { :no_discount }
+  if not program.covers(job) { return none }
+  (try @purchases.get(job)).loss(program)
 }
 
-// Nothing is lost for want of a record, which older saves don't have.
 pub fn Progress.is_lost(self, program: Program, job: Job) -> Bool {
-  claim if not @ticks.has(:buy(job)) or not program.terms().jobs.has(job) {
-    not result
-  } else if program.terms().payout == :discount
-      and @invoices.has(job)
-      and @invoiced(program, job) is none {
-    result
-  } else if program.terms().approval_weeks is not none {
-    result == @was_bought_without(program, job)
-  } else if program == :brightwater_instant {
-    result == (@discounts_named.has(job) and not @took_discount(program, job))
-  } else {
-    not result
+  @loss(program, job) is not none
+}
+
+fn Progress.invoices(self) -> Map<Job, Invoice> {
+  claim every job: Job {
+    every program: Program {
+      @invoiced(program, job)
+        == if result.get(job) is some(invoice) { invoice.get(program) } else { none }
+    }
   }
 
-  if not @is_bought(job) or not program.covers(job) { return false }
-  is_discount = program.terms().payout == :discount
-  if is_discount and @invoices.get(job) is some(invoice) and not invoice.has(program) {
-    return true
+  var invoices = Map<Job, Invoice>()
+  for job, purchase in @purchases {
+    if purchase.discounts is :invoiced(invoice) { invoices[job] = invoice }
   }
 
-  if program.needs_approval() {
-    return @approved_in_time.get(job) is some(approved) and not approved.has(program)
-  }
-
-  is_discount and @discounts_named.get(job) is some(named) and not named.has(program)
+  invoices
 }
 
 // The harm to avoid is that she counts on aid for a job that she bought without the approval or the
@@ -188,11 +166,11 @@ pub proof fn no_total_counts_lost_aid(schedule: Schedule, entered: Household, ai
   spec progress = schedule.progress
   claim every payment in aid.payments {
     (program, job) = (payment.program, payment.job)
-    if payment.amount > 0 and progress.is_bought(job) {
+    if payment.amount > 0 and progress.purchases.get(job) is some(purchase) {
       if program.terms().approval_weeks is not none {
-        not progress.was_bought_without(program, job)
-      } else if program.terms().payout == :discount and progress.discounts_named.has(job) {
-        progress.took_discount(program, job)
+        not purchase.was_made_without(program)
+      } else if program.terms().payout == :discount and purchase.discounts != :unrecorded {
+        purchase.took_discount(program)
       }
     }
   }
@@ -207,9 +185,10 @@ pub proof fn no_total_counts_lost_aid(schedule: Schedule, entered: Household, ai
 pub proof fn no_timely_purchase_is_blamed(schedule: Schedule, entered: Household, aid: Ledger) {
   require identical(aid.work, schedule.household(entered).work)
 
-  claim every job, approvers in schedule.progress.approved_in_time {
-    every program in approvers {
-      if program.terms().approval_weeks is not none {
+  claim every job, purchase in schedule.progress.purchases {
+    every program: Program {
+      is_approved = purchase.approvers is some(approvers) and approvers.has(program)
+      if is_approved and program.terms().approval_weeks is not none {
         aid.work.loss(program, job) != :bought_first and every payment in aid.payments {
           if payment.program == program and payment.job == job {
             payment.limit != :lost(:bought_first)
@@ -227,7 +206,9 @@ pub proof fn no_discount_outruns_her_invoices(schedule: Schedule, entered: House
 
   spec progress = schedule.progress
   claim every payment in aid.payments {
-    if payment.program.terms().payout == :discount and progress.invoices.has(payment.job) {
+    if payment.program.terms().payout == :discount
+        and progress.purchases.get(payment.job) is some(purchase)
+        and purchase.discounts is :invoiced(_) {
       payment.amount <= (progress.invoiced(payment.program, payment.job) else 0)
     }
   }
@@ -451,7 +432,7 @@ pub fn Progress.rivals_taken(self, program: Program, household: Household) -> Li
 pub fn Progress.has_discount_from(self, program: Program) -> Bool {
   claim result == any job: Job { @took_discount(program, job) }
 
-  @discounts_named.any((job, programs) => @is_bought(job) and programs.has(program))
+  @purchases.any((_, purchase) => purchase.has_discount_from(program))
 }
 
 // This does nothing while the step is still waiting for another, or if it isn't in the checklist.
@@ -470,45 +451,25 @@ pub fn Progress.tick(edit self, step: Step, checklist: Checklist, today: Day) {
     other == step or @ticks.get(other) == before.ticks.get(other)
   }
 
-  // A purchase records the approvals that it lacked, and no tick changes that while it's ticked.
-  spec is_new = is_unlocked and not before.ticks.has(step)
+  // A new purchase records the approvals that it had and the discounts that its step showed. No
+  // tick changes that while it's ticked, so none changes what's lost.
   claim every job: Job {
-    every program: Program {
-      @was_bought_without(program, job)
-        == if is_new and step == :buy(job) {
-          not before.is_ticked_for(:get_approval(program), job)
-        } else {
-          before.was_bought_without(program, job)
+    if is_unlocked and step == :buy(job) and not before.is_bought(job) {
+      @purchases.get(job) is some(purchase)
+        and purchase.discounts is :invoiced(invoice)
+        and is_invoice_shown(invoice, checklist, job)
+        and every program: Program {
+          purchase.was_made_without(program)
+            == not before.is_ticked_for(:get_approval(program), job)
         }
-    }
-  }
-
-  // It also records the discounts that its step named, and she has then taken just those.
-  claim every job: Job {
-    every program: Program {
-      @took_discount(program, job)
-        == if is_new and step == :buy(job) {
-          any payment in checklist.discounts { payment.job == job and payment.program == program }
-        } else {
-          before.took_discount(program, job)
-        }
-    }
-  }
-
-  claim if is_new and step is :buy(job) { @discounts_named.has(job) }
-
-  // It records their amounts too, and no tick changes another purchase's.
-  claim every job: Job {
-    if is_new and step == :buy(job) {
-      @invoices.get(job) is some(invoice) and is_invoice_shown(invoice, checklist, job)
     } else {
-      @invoices.get(job) == before.invoices.get(job)
+      @purchases.get(job) == before.purchases.get(job)
     }
   }
 
   claim every job: Job {
     every program: Program {
-      if before.is_bought(job) { @is_lost(program, job) == before.is_lost(program, job) }
+      if before.is_bought(job) { @loss(program, job) == before.loss(program, job) }
     }
   }
 
@@ -547,14 +508,12 @@ pub fn Progress.tick(edit self, step: Step, checklist: Checklist, today: Day) {
   if not checklist.steps.has(step) or not @blockers(step, checklist, today).is_empty() { return }
   was_done = @is_done(step, checklist.work)
   @amounts.retain((key, _) => step != :get_approval(key.0) or checklist.work.has(key.1))
-  @ticks[step] = checklist.work.jobs()
-
   if step is :buy(job) and not was_done {
-    @approved_in_time[job] = @approvers_of(job)
-    @discounts_named[job] = discounts_named_in(checklist, job)
-    @invoices[job] = invoice_in(checklist, job)
+    invoice = invoice_in(checklist, job)
+    @purchases[job] = Purchase { approvers: @approvers_of(job), discounts: :invoiced(invoice) }
   }
 
+  @ticks[step] = checklist.work.jobs()
   if step is :collect(program) { @claimed[program] = @to_claim_for(program, checklist.work) }
   if step is :apply(_) | :buy(_) and not was_done { @dates[step] = today }
 }
@@ -593,23 +552,14 @@ fn Progress.approvers_of(self, job: Job) -> List<Program> {
   Program.all.filter(program => @has_approved(program, job))
 }
 
-fn discounts_named_in(checklist: Checklist, job: Job) -> List<Program> {
-  claim every program: Program {
-    result.has(program)
-      == any payment in checklist.discounts { payment.job == job and payment.program == program }
-  }
-
-  Program.all.filter(program => checklist.discounts_on(job).any(off => off.program == program))
-}
-
-fn invoice_in(checklist: Checklist, job: Job) -> Map<Program, Dollars> {
+fn invoice_in(checklist: Checklist, job: Job) -> Invoice {
   claim is_invoice_shown(result, checklist, job)
 
   Map.of(checklist.discounts_on(job), off => (off.program, off.amount))
 }
 
 // Whether this has each discount that the job's step shows, at its amount there, and no other.
-spec fn is_invoice_shown(invoice: Map<Program, Dollars>, checklist: Checklist, job: Job) -> Bool {
+spec fn is_invoice_shown(invoice: Invoice, checklist: Checklist, job: Job) -> Bool {
   (every off in checklist.discounts { off.job != job or invoice.has(off.program) })
     and every program, amount in invoice {
       any off in checklist.discounts {
@@ -673,10 +623,8 @@ pub fn Progress.untick(edit self, step: Step) {
     other == step or @ticks.get(other) == (old @ticks).get(other)
   }
 
-  claim identical(@approved_in_time, old @approved_in_time)
-  claim identical(@discounts_named, old @discounts_named)
   claim every job: Job {
-    @invoices.get(job) == if step == :buy(job) { none } else { (old @invoices).get(job) }
+    @purchases.get(job) == if step == :buy(job) { none } else { (old @purchases).get(job) }
   }
 
   claim every program: Program {
@@ -697,7 +645,7 @@ pub fn Progress.untick(edit self, step: Step) {
   }
 
   @amounts.retain((key, _) => step != :get_approval(key.0))
-  if step is :buy(job) { _ = @invoices.swap_remove(job) }
+  if step is :buy(job) { _ = @purchases.swap_remove(job) }
   if step is :collect(program) { _ = @claimed.swap_remove(program) }
   _ = @ticks.swap_remove(step)
   if step is not :obtain(_) { _ = @dates.swap_remove(step) }

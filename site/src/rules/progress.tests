@@ -185,3 +185,27 @@ test "a saved invoice, or a claim's record, is read only along with its tick" {
   expect json.try_decode<Progress>(`{"ticks":[[` + tick + `,["attic"]]],` + record) is not none
   expect json.try_decode<Progress>(`{"ticks":[],` + record) is none
 }
+
+const attic_bought = `{"ticks":[[{"buy":"attic"},["attic"]]]`
+
+test "each kind of purchase is read from its save, and written as it was" {
+  approved = `,"approved_in_time":[["attic",["weatherization"]]]`
+  named = `,"discounts_named":[["attic",["weatherization"]]]`
+  invoiced = `,"invoices":[["attic",[["weatherization",700]]]]`
+  approvers: List<Program> = [:weatherization]
+  invoice = Map.of(approvers, program => (program, Dollars(700)))
+  cases: List<(List<Text>, Purchase)> = [
+    ([], Purchase { approvers: none, discounts: :unrecorded }),
+    ([approved], Purchase { approvers, discounts: :unrecorded }),
+    ([approved, named], Purchase { approvers, discounts: :only_named([:weatherization]) }),
+    ([approved, named, invoiced], Purchase { approvers, discounts: :invoiced(invoice) }),
+  ]
+
+  for (records, purchase) in cases {
+    progress = json.decode<Progress>(attic_bought + records.join("") + "}")
+    expect progress.purchases.values() == [purchase]
+    for record in [approved, named, invoiced] {
+      expect json.encode(progress).contains(record) == records.has(record)
+    }
+  }
+}

@@ -4,6 +4,7 @@ import json { Json }
 import ./catalog { Program }
 import ./days { Day, RecentDay }
 import ./money { Dollars, Price }
+import ./purchase { Invoice, Loss }
 
 pub table Job  | label: Str               | noun: Str          | typical_price: Price {
   attic        | "Attic insulation"       | "attic insulation" | 2_400
@@ -13,14 +14,6 @@ pub table Job  | label: Str               | noun: Str          | typical_price: 
   water_heater | "Heat pump water heater" | "water heater"     | 3_200
   panel        | "Electrical panel"       | "electrical panel" | 2_800
 }
-
-// What each program took off a job's invoice, as its purchase's step showed when she ticked it.
-pub type Invoices = Map<Job, Map<Program, Dollars>>
-
-// Why a program pays nothing for a job that she has bought.
-pub type Loss =
-  | bought_first  // She had no approval, or went without a discount that needs none.
-  | no_discount   // She had its approval in time, but her invoice had no discount from it.
 
 // A job keeps its price and its date while it's out of the plan, in case it's put back.
 pub type Work {
@@ -34,7 +27,7 @@ pub type Work {
   // The amounts in her approval letters. They're saved with her ticks, and not here.
   approved: Map<(Program, Job), Price> = Map(),
   // So are the invoices of her ticked purchases, even those whose jobs are out of the plan.
-  invoices: Invoices = Map(),
+  invoices: Map<Job, Invoice> = Map(),
 }
 
 pub Work is Json { skip lost, too_slow, approved, invoices }
@@ -161,7 +154,7 @@ pub fn Work.spent(self, program: Program) -> Int {
   Job.all.sum(job => Int(@invoiced(program, job) else 0))
 }
 
-pub fn Work.set_invoices(edit self, take invoices: Invoices) {
+pub fn Work.set_invoices(edit self, take invoices: Map<Job, Invoice>) {
   claim identical(self, Work { ..old self, invoices })
 
   @invoices = invoices

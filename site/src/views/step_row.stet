@@ -3,12 +3,13 @@ import ../instructions
 import ../rules/catalog { Program }
 import ../rules/checklist { Step }
 import ../rules/money { dollars }
-import ../rules/work { Job, Loss }
+import ../rules/work { Job }
 import ../state
 import ../wording
 import ./date_field { DateField }
 import ./last_day { LastDay }
 import ./program_sheet
+import ../rules/purchase { Loss }
 
 pub view StepRow(step: Step) {
   live is_done = state.ticks.is_done(step, state.home.work)
