@@ -34,7 +34,7 @@ fn Saved.choose(edit self, group: Group) {
 
 live store = storage.slot("rebate-finder", Saved {})
 
-pub live schedule = Schedule { progress: @ticks, today: today.day }
+pub live schedule = Schedule { progress: @progress, today: today.day }
 pub live home = @schedule.household(@store.value.household)
 pub live has_work = not @home.work.jobs().is_empty()
 pub live groups = search.best_groups(@home)
@@ -42,7 +42,7 @@ pub live has_aid = not @groups[0].programs().is_empty()
 
 // The best firm total that she'd have with no "Buy by" dates.
 pub live unhurried_total = if @home.work.has_slow_aid() {
-  search.best_groups(@ticks.after_ticks(@store.value.household))[0].firm_total()
+  search.best_groups(@progress.after_ticks(@store.value.household))[0].firm_total()
 } else {
   @groups[0].firm_total()
 }
@@ -53,7 +53,7 @@ pub live chosen = @groups[@chosen_rank]
 pub live has_choice_changed = @choice is some(choice) and not choice.is_still(@chosen)
 pub live plan = @chosen.checklist()
 pub live last_days = deadlines.last_days(@schedule, @plan)
-pub live ticks = @store.value.progress
+pub live progress = @store.value.progress
 
 pub live has_own_entries = @store.value != Saved {}
   and Example.all.all(example => @store.value != Saved { household: example.household() })

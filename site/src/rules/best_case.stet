@@ -5,7 +5,7 @@ import ./catalog { Program }
 import ./group { Group, are_compatible, have_answers_in_common }
 import ./household { Household, allows }
 import ./ledger { total_aid_is_settled }
-import ./most_aid { most_aid, within_reach }
+import ./most_aid { most_aid, eligible_or_possible }
 import ./search { among, best_groups }
 
 // Whether all that has changed is that open questions have been answered.
@@ -99,13 +99,13 @@ pub proof fn no_answers_give_more(household: Household, later: Household) {
   require has_only_answered(household, later)
 
   spec best = best_groups(later)[0]
-  spec chosen = among(within_reach(household), best.firm)
+  spec chosen = among(eligible_or_possible(household), best.firm)
   claim if household.aid_from(chosen) returns _ { best.firm_total() <= most_aid(household).total }
 
   prove are_compatible(best.firm)
   eligible_programs_agree(later, best.firm)
   prove every program in best.firm { household.status(program) is :eligible | :possible }
-  prove every program in best.firm { within_reach(household).has(program) }
+  prove every program in best.firm { eligible_or_possible(household).has(program) }
   prove every program in best.firm { chosen.has(program) }
   total_aid_is_settled(household.work, chosen, best.firm)
 }

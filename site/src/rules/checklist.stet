@@ -34,6 +34,24 @@ pub fn Step.stage(self) -> Stage {
   }
 }
 
+// Whether the step has to be done again if this job is added to the plan.
+pub fn Step.has_to_cover(self, job: Job) -> Bool {
+  match self {
+    :get_quotes => true
+    :apply(program) | :get_approval(program) | :collect(program) => program.covers(job)
+    :obtain(_) | :buy(_) => false
+  }
+}
+
+// Whether the step is part of getting aid for this job.
+pub fn Step.leads_to_aid_for(self, job: Job) -> Bool {
+  match self {
+    :obtain(_) => true
+    :buy(bought) => bought == job
+    else => @has_to_cover(job)
+  }
+}
+
 // Whether `other` has to be done first, if it's in the same checklist. Her dates can let a claim
 // off, as `Progress.is_waiting` says.
 pub fn Step.waits_for(self, other: Step, work: Work) -> Bool {

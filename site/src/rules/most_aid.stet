@@ -16,13 +16,16 @@ pub fn most_aid(household: Household) -> MostAid {
   claim every choice: List<Program> {
     if are_compatible(choice)
         and have_answers_in_common(choice)
-        and household.aid_from(among(within_reach(household), choice)) returns total {
+        and household.aid_from(among(eligible_or_possible(household), choice)) returns total {
       total <= result.total
     }
   }
 
   var most = MostAid { programs: [], total: household.aid_from([]) }
-  sets = compatible_sets(within_reach(household), (one, other) => could_all_qualify([one, other]))
+  sets = compatible_sets(eligible_or_possible(household), (one, other) => could_all_qualify([
+    one,
+    other,
+  ]))
   for at, programs in sets {
     invariant have_answers_in_common(most.programs)
     invariant every earlier in sets[..at] {
@@ -46,20 +49,20 @@ pub fn most_aid(household: Household) -> MostAid {
 
   prove every choice: List<Program> {
     if have_answers_in_common(choice) {
-      have_answers_in_common(among(within_reach(household), choice))
+      have_answers_in_common(among(eligible_or_possible(household), choice))
     }
   }
 
   prove every choice: List<Program> {
     if are_compatible(choice) and have_answers_in_common(choice) {
-      any set in sets { set == among(within_reach(household), choice) }
+      any set in sets { set == among(eligible_or_possible(household), choice) }
     }
   }
 
   most
 }
 
-pub fn within_reach(household: Household) -> List<Program> {
+pub fn eligible_or_possible(household: Household) -> List<Program> {
   claim every program: Program {
     result.has(program) == (household.status(program) is :eligible | :possible)
   }

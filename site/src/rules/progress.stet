@@ -274,20 +274,12 @@ pub fn Progress.added_since(self, step: Step, work: Work) -> List<Job> {
     result.has(job)
       == (@ticks.has(step)
         and work.has(job)
-        and concerns(step, job)
+        and step.has_to_cover(job)
         and not @is_ticked_for(step, job))
   }
 
   covered = @ticks.get(step) else return []
-  work.jobs().filter(job => concerns(step, job) and not covered.has(job))
-}
-
-fn concerns(step: Step, job: Job) -> Bool {
-  match step {
-    :get_quotes => true
-    :apply(program) | :get_approval(program) | :collect(program) => program.covers(job)
-    :obtain(_) | :buy(_) => false
-  }
+  work.jobs().filter(job => step.has_to_cover(job) and not covered.has(job))
 }
 
 // A purchase needs each approval only for its own job, even if another job has reopened that step.
@@ -300,7 +292,7 @@ pub fn Progress.is_waiting(
   today: Day,
 ) -> Bool {
   spec work = if step is :collect(program) {
-    @within_reach(program, checklist, today)
+    @awaited_work(program, checklist, today)
   } else {
     checklist.work
   }
@@ -323,7 +315,7 @@ pub fn Progress.is_waiting(
   match (step, other) {
     (:buy(job), :get_approval(program)) => not @has_approved(program, job)
     (:collect(program), _) => {
-      awaited = @within_reach(program, checklist, today)
+      awaited = @awaited_work(program, checklist, today)
       step.waits_for(other, awaited) and not @is_done(other, awaited)
     }
     else => not @is_done(other, checklist.work)
@@ -331,7 +323,7 @@ pub fn Progress.is_waiting(
 }
 
 // Her work, without the jobs that can't be bought by the own last day of the program's claim.
-fn Progress.within_reach(self, program: Program, checklist: Checklist, today: Day) -> Work {
+fn Progress.awaited_work(self, program: Program, checklist: Checklist, today: Day) -> Work {
   claim every job: Job {
     is_kept = not is_out_of_reach(job, program, Schedule { progress: self, today }, checklist)
     result.has(job) == (checklist.work.has(job) and is_kept) and every other: Program {
@@ -377,7 +369,7 @@ pub fn Progress.skipped(self, step: Step, checklist: Checklist) -> List<Step> {
     checklist.work
   }
 
-  jobs = work.jobs().filter(job => is_for(step, job))
+  jobs = work.jobs().filter(job => step.leads_to_aid_for(job))
   checklist.steps.filter(
     other => step.waits_for(other, work) and jobs.any(job => @is_missing_for(other, job))
   )
@@ -392,19 +384,10 @@ fn Progress.is_missing_for(self, step: Step, job: Job) -> Bool {
         and not @is_ticked_for(step, job))
   }
 
-  if not is_for(step, job) { return false }
+  if not step.leads_to_aid_for(job) { return false }
   if step is :get_approval(program) and @is_lost(program, job) { return false }
   covered = @ticks.get(step) else return true
-  concerns(step, job) and not covered.has(job)
-}
-
-// Whether the step is part of getting aid for this job.
-fn is_for(step: Step, job: Job) -> Bool {
-  match step {
-    :obtain(_) => true
-    :buy(bought) => bought == job
-    else => concerns(step, job)
-  }
+  step.has_to_cover(job) and not covered.has(job)
 }
 
 // The programs that exclude this one, and that she has claimed or applied for, in any group. An

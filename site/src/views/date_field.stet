@@ -37,7 +37,7 @@ pub view DateField(dated: Dated) {
   var refusal: Text? = none
   live day = match dated {
     :buy_by(job) => state.home.work.buy_by(job)
-    :step(step) => state.ticks.date_of(step)
+    :step(step) => state.progress.date_of(step)
   }
 
   live note_id: HtmlName = "date-note-{dated.subject().replace(" ", "-")}"

@@ -103,7 +103,7 @@ view Demands(group: Group) {
   checklist = group.checklist()
 
   <ul class="demands">
-    for job in group.household.work.jobs() if not state.ticks.is_bought(job) {
+    for job in group.household.work.jobs() if not state.progress.is_bought(job) {
       <li class="earliest">
         <span>"Buy the {job.noun}"</span> " "
         <b>

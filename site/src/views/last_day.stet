@@ -6,7 +6,7 @@ import ../state
 
 pub view LastDay(step: Step) {
   if step is :obtain(paper)
-      and state.ticks.date_of(step) is not none
+      and state.progress.date_of(step) is not none
       and state.schedule.paper_day(paper) is some(day) {
     <small class="timing expected">"Expected on {day_name(day)}"</small>
   }

@@ -23,7 +23,7 @@ pub view MoneyField(sum: Sum) {
   var refused: Text? = none
   live amount: Price? = match sum {
     :price(job) => state.home.work.price(job)
-    :approved(program, job) => state.ticks.amount_of(program, job)
+    :approved(program, job) => state.progress.amount_of(program, job)
   }
 
   live loss: Loss? = if sum is :approved(program, job) {
@@ -57,7 +57,7 @@ pub view MoneyField(sum: Sum) {
     warning = match sum {
       :price(job) if navigation.screen != :home =>
         "“{text}” isn't a price we can read, so we're using {@in_use} for the {job.noun}."
-      :approved(program, job) if state.ticks.has_approved(program, job) => {
+      :approved(program, job) if state.progress.has_approved(program, job) => {
         "{program.title()}: “{text}” isn't an amount we can read, so we're using {@in_use} for the {job.noun}."
       }
       else => return

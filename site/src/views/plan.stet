@@ -60,7 +60,7 @@ view Cautions() {
     </div>
   }
   for program in state.chosen.programs() {
-    rivals = state.ticks.rivals_taken(program, state.home)
+    rivals = state.progress.rivals_taken(program, state.home)
     if rivals.is_empty() { continue }
     <div class="caution" role="alert">
       <span>
@@ -69,7 +69,7 @@ view Cautions() {
         </strong>
         " Choose another group."
         // A discount that she took can't be withdrawn.
-        if not rivals.any(rival => state.ticks.has_discount_from(rival)) {
+        if not rivals.any(rival => state.progress.has_discount_from(rival)) {
           " Or withdraw what you sent, and leave that out under Programs."
         }
       </span>
@@ -87,7 +87,7 @@ view Cautions() {
 
 view Summary() {
   steps = state.plan.steps
-  done = steps.count(step => state.ticks.is_done(step, state.home.work))
+  done = steps.count(step => state.progress.is_done(step, state.home.work))
 
   <aside class="box" aria-label="Summary">
     <div>

@@ -95,7 +95,7 @@ view Terms(program: Program) {
 }
 
 view ApprovedAmounts(program: Program) {
-  jobs = state.ticks.approved_jobs(program, state.home.work)
+  jobs = state.progress.approved_jobs(program, state.home.work)
 
   if jobs.is_empty() { return }
 

@@ -6,7 +6,7 @@ import ../state
 
 pub view UnlistedPurchases() {
   live listed: List<Job> = if state.has_aid { state.home.work.jobs() } else { [] }
-  live jobs = Job.all.filter(job => state.ticks.is_bought(job) and not @listed.has(job))
+  live jobs = Job.all.filter(job => state.progress.is_bought(job) and not @listed.has(job))
 
   if not @jobs.is_empty() {
     <section class="box screen-only">

@@ -12,12 +12,13 @@ import ./program_sheet
 import ../rules/purchase { Loss }
 
 pub view StepRow(step: Step) {
-  live is_done = state.ticks.is_done(step, state.home.work)
-  live blockers = state.ticks.blockers(step, state.plan, state.schedule.today)
+  live is_done = state.progress.is_done(step, state.home.work)
+  live blockers = state.progress.blockers(step, state.plan, state.schedule.today)
   live is_locked = not @is_done and not @blockers.is_empty()
-  live skipped = state.ticks.skipped(step, state.plan)
-  live added = state.ticks.added_since(step, state.home.work)
-  live bought = state.ticks.bought_since(step, state.home.work).filter(job => not @added.has(job))
+  live skipped = state.progress.skipped(step, state.plan)
+  live added = state.progress.added_since(step, state.home.work)
+  live bought =
+    state.progress.bought_since(step, state.home.work).filter(job => not @added.has(job))
 
   <li class.done={@is_done}>
     <div class="row">
@@ -66,16 +67,16 @@ pub view StepRow(step: Step) {
         "You did this before buying the {wording.job_names(@bought)}, so it needs doing again."
       </small>
     }
-    if state.ticks.takes_date(step) and not (step is :obtain(_) and @is_done) {
+    if state.progress.takes_date(step) and not (step is :obtain(_) and @is_done) {
       <div class="date"><DateField dated={:step(step)}/></div>
     }
   </li>
 }
 
 view Amounts(program: Program) {
-  jobs = state.ticks.approved_jobs(program, state.home.work)
+  jobs = state.progress.approved_jobs(program, state.home.work)
   amounts = jobs.filter_map(job => {
-    "{dollars(try state.ticks.amount_of(program, job))} for the {job.noun}"
+    "{dollars(try state.progress.amount_of(program, job))} for the {job.noun}"
   })
 
   if not amounts.is_empty() {
