@@ -2,9 +2,9 @@
 import ./rules/catalog { Program }
 import ./rules/checklist { Checklist, Step }
 import ./rules/group { Group }
+import ./rules/job { Job }
 import ./rules/money { dollars }
 import ./rules/schedule
-import ./rules/work { Job }
 import ./wording
 
 pub fn title(step: Step) -> Text {

@@ -10,11 +10,11 @@ import ./rules/deadlines
 import ./rules/examples { Example }
 import ./rules/group { Group }
 import ./rules/household { Household }
+import ./rules/job { Job }
 import ./rules/money { Price }
 import ./rules/progress { Progress }
 import ./rules/schedule { Schedule }
 import ./rules/search
-import ./rules/work { Job }
 import ./today
 
 data Saved {

@@ -3,10 +3,11 @@ import ./rules/answers { Question }
 import ./rules/catalog { Program }
 import ./rules/days { day_name }
 import ./rules/household { Household }
+import ./rules/job { Job }
 import ./rules/ledger { Payment }
 import ./rules/money { dollars }
-import ./rules/work { Job, Work }
 import ./rules/purchase { Loss }
+import ./rules/work { Work }
 
 pub fn listed(items: [Text], conjunction: Str = "and") -> Text {
   if items.size < 2 { return items.join("") }

@@ -1,7 +1,7 @@
 // The programs of Larch County. The county, its offices and their programs are all made up.
 import json { Json }
+import ./job { Job }
 import ./terms { Terms }
-import ./work { Job }
 
 // Programs pay in this order, so one that's worked out after other aid comes after that aid.
 pub type Program =

@@ -1,10 +1,11 @@
 // The steps for claiming a group, in an order that keeps each of its programs valid.
 import json { Json }
 import ./catalog { Program }
+import ./job { Job }
 import ./ledger { Payment }
 import ./schedule
 import ./terms { Paper }
-import ./work { Job, Work }
+import ./work { Work }
 
 pub type Step =
   | get_quotes

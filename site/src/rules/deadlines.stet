@@ -1,8 +1,9 @@
 // The last day for each step of a checklist.
 import ./catalog { Program }
 import ./checklist { Checklist, Step }
+import ./job { Job }
 import ./schedule { Schedule, approval_weeks }
-import ./work { Job, Work }
+import ./work { Work }
 
 // There's an entry for each of the checklist's steps, in order. A paper's is the day to order it
 // by.

@@ -1,9 +1,10 @@
 // Works out what a list of programs pays, job by job.
 import ./catalog { Program }
+import ./job { Job }
 import ./money { Dollars }
-import ./terms { Formula, Payout, Pool }
-import ./work { Job, Work }
 import ./purchase { Loss }
+import ./terms { Formula, Payout, Pool }
+import ./work { Work }
 
 // What held a payment below its program's offer.
 pub type Limit =

@@ -5,10 +5,11 @@ import ./answers { Answer, Question }
 import ./catalog { Program }
 import ./checklist { Step }
 import ./household { Household }
+import ./job { Job }
 import ./money { Price }
-import ./terms { Paper, Pool }
-import ./work { Job, Work }
 import ./purchase { Loss }
+import ./terms { Paper, Pool }
+import ./work { Work }
 
 // Most questions are answered, a few programs are left out, and prices range from tiny to large
 // enough to reach every cap.

@@ -1,7 +1,8 @@
 import ./answers { Answers }
 import ./examples { Example }
+import ./job { Job }
 import ./model { History }
-import ./work { Job, Work }
+import ./work { Work }
 
 test "the family, the renter, and every job with nothing answered" {
   expect most_aid(Example.older_house.household()).total == 15_644

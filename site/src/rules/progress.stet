@@ -6,12 +6,13 @@ import ./days { Day, RecentDay }
 import ./deadlines { is_out_of_reach }
 import ./group { Group }
 import ./household { Household }
+import ./job { Job }
 import ./ledger { Ledger, uninvoiced_aid }
 import ./money { Dollars, Price }
+import ./purchase { Discounts, Invoice, Loss, Purchase }
 import ./schedule { Schedule }
 import ./terms { Paper }
-import ./work { Job, Work }
-import ./purchase { Discounts, Invoice, Loss, Purchase }
+import ./work { Work }
 
 part progress/saving
 

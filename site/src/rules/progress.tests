@@ -1,6 +1,6 @@
 import ./catalog { Program }
-import ./ledger { Payment }
 import ./fixtures { january_11 }
+import ./ledger { Payment }
 
 const today = january_11
 const attic_job = Work.of([(:attic, 2_000)])

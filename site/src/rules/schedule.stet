@@ -3,10 +3,11 @@ import ./catalog { Program }
 import ./checklist { Checklist }
 import ./days { Day }
 import ./household { Household }
+import ./job { Job }
 import ./ledger { Ledger }
 import ./progress { Progress }
 import ./terms { Paper }
-import ./work { Job, Work }
+import ./work { Work }
 
 pub data Schedule { progress: Progress, today: Day }
 

@@ -2,10 +2,10 @@ import json
 import random
 import ./checklist { Checklist }
 import ./examples { Example }
+import ./fixtures { january_11 }
 import ./model { Diary, History }
 import ./most_aid { most_aid }
 import ./search { best_groups }
-import ./fixtures { january_11 }
 
 const today = january_11
 

@@ -1,7 +1,8 @@
 import ./answers { Answers }
 import ./examples { Example }
+import ./job { Job }
 import ./model { History }
-import ./work { Job, Work }
+import ./work { Work }
 
 test "the family in the older house gets three groups that really differ" {
   groups = best_groups(Example.older_house.household())

@@ -1,8 +1,8 @@
 // The words in which a program's terms are written.
 import json { Json }
 import ./answers { Answer }
+import ./job { Job }
 import ./money { Dollars, Percent }
-import ./work { Job }
 
 pub table Office | label: Str {
   county         | "Larch County Housing"

@@ -7,15 +7,15 @@ import ./catalog { Program }
 import ./checklist { Checklist, Step }
 import ./days { Day }
 import ./deadlines { last_days }
+import ./fixtures { january_11 }
 import ./group { Group }
 import ./household { Household }
+import ./job { Job }
 import ./ledger { Ledger }
 import ./model { Diary, Purchase, Purchases }
 import ./progress { Progress }
 import ./schedule { Schedule }
 import ./search { best_groups }
-import ./work { Job }
-import ./fixtures { january_11 }
 
 const turns = 40
 

@@ -3,17 +3,9 @@
 import json { Json }
 import ./catalog { Program }
 import ./days { Day, RecentDay }
+import ./job { Job }
 import ./money { Dollars, Price }
 import ./purchase { Invoice, Loss }
-
-pub table Job  | label: Str               | noun: Str          | typical_price: Price {
-  attic        | "Attic insulation"       | "attic insulation" | 2_400
-  walls        | "Wall insulation"        | "wall insulation"  | 5_200
-  sealing      | "Draft sealing"          | "draft sealing"    | 900
-  heat_pump    | "Heat pump"              | "heat pump"        | 14_000
-  water_heater | "Heat pump water heater" | "water heater"     | 3_200
-  panel        | "Electrical panel"       | "electrical panel" | 2_800
-}
 
 // A job keeps its price and its date while it's out of the plan, in case it's put back.
 pub type Work {

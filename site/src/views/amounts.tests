@@ -1,16 +1,16 @@
 // What the amounts in her approval letters do to her totals.
 import clock { FakeClock }
 import test_tabs { BrowserTab, css, open_tab }
+import ../rules/fixtures { january_11 }
 import ../rules/household { Household }
+import ../rules/job { Job }
 import ../rules/model { Diary, History }
 import ../rules/money { dollars }
 import ../rules/progress { Progress }
 import ../rules/search { best_groups }
-import ../rules/work { Job }
 import ./helpers {
   best_total, click_each, if_she_could_wait, january_11_ms, open_family, tick_through, totals,
 }
-import ../rules/fixtures { january_11 }
 import ./saves { read_save, reload_without, save_of, write_save }
 
 with test_tabs, Clock = FakeClock { ms: january_11_ms }

@@ -1,5 +1,5 @@
 import test_tabs { css, open_tab }
-import ../rules/work { Job }
+import ../rules/job { Job }
 import ./helpers { click_each, open_older_house, tick_through }
 
 with test_tabs

@@ -5,7 +5,7 @@ import ../instructions
 import ../navigation
 import ../rules/checklist { Step }
 import ../rules/days { RecentDay, day_name, field_text, first_recent_day, read_day }
-import ../rules/work { Job }
+import ../rules/job { Job }
 import ../state
 import ../today
 

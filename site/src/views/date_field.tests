@@ -1,9 +1,9 @@
 import clock { FakeClock }
 import test_tabs { BrowserTab, css, open_blank_tab, open_tab, wait }
+import ../rules/fixtures { january_11 }
 import ./helpers {
   best_total, click_each, enter_date, january_11_ms, open_family, tick_through, wait_until,
 }
-import ../rules/fixtures { january_11 }
 import ./saves { read_save, write_save }
 
 with test_tabs, Clock = FakeClock { ms: january_11_ms }

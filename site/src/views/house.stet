@@ -1,5 +1,6 @@
 // A cutaway of a house, in which each planned job is colored in.
-import ../rules/work { Job, Work }
+import ../rules/job { Job }
+import ../rules/work { Work }
 
 pub view House(work: Work) {
   <svg viewBox="0 0 340 200" aria-hidden="true">

@@ -1,6 +1,6 @@
 import icons { Icon }
+import ../rules/job { Job }
 import ../rules/money { dollars }
-import ../rules/work { Job }
 import ../state
 import ../wording
 import ./date_field { DateField }

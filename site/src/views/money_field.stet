@@ -1,11 +1,11 @@
 import widgets/toasts
 import ../navigation
 import ../rules/catalog { Program }
+import ../rules/job { Job }
 import ../rules/money { Price, dollars, max_price, read_price }
-import ../rules/work { Job }
+import ../rules/purchase { Loss }
 import ../state
 import ../wording
-import ../rules/purchase { Loss }
 
 // What a sum of money is for.
 pub type Sum = price(Job) | approved(Program, Job)

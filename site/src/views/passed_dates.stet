@@ -1,4 +1,4 @@
-import ../rules/work { Job }
+import ../rules/job { Job }
 import ../state
 import ../wording
 

@@ -1,7 +1,7 @@
 // A ticked purchase goes on counting when no checklist has its step, because no aid is left or its
 // job is out of the plan. So it's listed here, where she can untick it.
 import ../instructions
-import ../rules/work { Job }
+import ../rules/job { Job }
 import ../state
 
 pub view UnlistedPurchases() {

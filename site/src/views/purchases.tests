@@ -4,8 +4,8 @@ import ../rules/catalog { Program }
 import ../rules/model
 import ../rules/money { dollars }
 import ./helpers { best_total, click_each, open_water_heater, tick_through }
-import ./shopper { Shopper }
 import ./saves { read_save, reload_without, write_save }
+import ./shopper { Shopper }
 
 with test_tabs
 

@@ -4,9 +4,9 @@ import test_tabs { BrowserTab, css, open_tab }
 import ../rules/answers { Answer }
 import ../rules/catalog { Program }
 import ../rules/household { Household }
+import ../rules/job { Job }
 import ../rules/model { Purchase, Purchases }
 import ../rules/money { dollars }
-import ../rules/work { Job }
 import ./helpers { click_each }
 import ./saves { save_of, write_save }
 

@@ -2,14 +2,14 @@ import icons { Icon }
 import ../instructions
 import ../rules/catalog { Program }
 import ../rules/checklist { Step }
+import ../rules/job { Job }
 import ../rules/money { dollars }
-import ../rules/work { Job }
+import ../rules/purchase { Loss }
 import ../state
 import ../wording
 import ./date_field { DateField }
 import ./last_day { LastDay }
 import ./program_sheet
-import ../rules/purchase { Loss }
 
 pub view StepRow(step: Step) {
   live is_done = state.progress.is_done(step, state.home.work)
