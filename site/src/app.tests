@@ -1,8 +1,10 @@
 import test_tabs { css, open_tab }
 import ./navigation { Screen }
+import ./rules/fixtures { applied }
 import ./rules/model
 import ./rules/money { dollars }
 import ./rules/progress { Progress }
+import ./rules/schedule { Schedule }
 import ./rules/search
 import ./views/helpers { open_older_house }
 import ./views/saves { save_of, write_save }
@@ -33,7 +35,7 @@ test "any household sees the model's totals, and each group's own approvals befo
 ) {
   set_time_limit(5m)
   household = model.random_household(seed)
-  groups = search.best_groups(household).filter(group => not group.programs().is_empty())
+  groups = search.best_groups(applied(household)).filter(group => not group.programs().is_empty())
   tab = open_tab("/?screen=compare")
   write_save(tab, save_of(household))
 
@@ -65,7 +67,7 @@ test "whatever she has done in one group, the others warn of just the programs t
 ) {
   set_time_limit(5m)
   household = model.random_household(seed)
-  groups = search.best_groups(household)
+  groups = search.best_groups(applied(household))
   if groups.size == 1 { return }
 
   first = groups[seed % groups.size].checklist()
@@ -76,7 +78,7 @@ test "whatever she has done in one group, the others warn of just the programs t
   tab = open_tab("/?screen=compare")
   write_save(tab, save_of(household, progress))
 
-  for rank, group in search.best_groups(progress.after_ticks(household)) {
+  for rank, group in search.best_groups(Schedule { progress, today: 0 }.household(household)) {
     tab.click(css("#group-{rank + 1} footer button"))
     clashing = group.programs().filter(program => {
       program.rivals().any(rival => {

@@ -1,13 +1,11 @@
-import ./rules/answers { Answers }
-import ./rules/household { Household }
+import ./rules/answers { Answer }
+import ./rules/fixtures { applied, household_of, work_of }
 import ./rules/model
-import ./rules/work { Work }
 
 test "a discount whose cap is used up isn't promised on the next invoice" {
-  household = Household {
-    answers: Answers.of([:low_income, :certified, :brightwater]),
-    work: Work.of([(:heat_pump, 14_000), (:water_heater, 3_200)]),
-  }
+  household = household_of([:low_income, :certified, :brightwater], work_of([
+    (:heat_pump, 14_000), (:water_heater, 3_200),
+  ]))
 
   expect invoice(:water_heater, Group(household, [:clean_heat, :brightwater_instant]).checklist())
     == "You pay $2,450. Check that the invoice takes off $750 for Brightwater Instant Discount."
@@ -17,9 +15,9 @@ test "each invoice names just the discounts that lower it, and all add up to wha
   seed: u32,
 ) {
   // She's eligible for every discount, and none of them excludes another.
-  answers = Answers.of([:low_income, :before_1980, :certified, :brightwater])
-  work = model.random_household(seed).work
-  household = Household { answers, work }
+  answers: List<Answer> = [:low_income, :before_1980, :certified, :brightwater]
+  work = applied(model.random_household(seed)).work
+  household = household_of(answers, work)
   discounts = household.programs(:eligible).filter(program => program.terms().payout == :discount)
   group = Group(household, discounts)
 

@@ -7,9 +7,9 @@ import ./rules/checklist { Step }
 import ./rules/choice { Choice }
 import ./rules/days { RecentDay }
 import ./rules/deadlines
+import ./rules/entered { EnteredHousehold }
 import ./rules/examples { Example }
 import ./rules/group { Group }
-import ./rules/household { Household }
 import ./rules/job { Job }
 import ./rules/money { Price }
 import ./rules/progress { Progress }
@@ -18,7 +18,7 @@ import ./rules/search
 import ./today
 
 data Saved {
-  household: Household = Household {},
+  household: EnteredHousehold = EnteredHousehold {},
   // A group is remembered by its firm and possible programs, since its rank can change.
   choice: List<Program>? = none,
   hoped_for: List<Program> = [],
@@ -34,15 +34,19 @@ fn Saved.choose(edit self, group: Group) {
 
 live store = storage.slot("rebate-finder", Saved {})
 
+pub live entered = @store.value.household
+pub live progress = @store.value.progress
 pub live schedule = Schedule { progress: @progress, today: today.day }
-pub live home = @schedule.household(@store.value.household)
+
+// Every total and status comes from this, which has her ticks and dates applied.
+pub live home = @schedule.household(@entered)
 pub live has_work = not @home.work.jobs().is_empty()
 pub live groups = search.best_groups(@home)
 pub live has_aid = not @groups[0].programs().is_empty()
 
 // The best firm total that she'd have with no "Buy by" dates.
 pub live unhurried_total = if @home.work.has_slow_aid() {
-  search.best_groups(@progress.after_ticks(@store.value.household))[0].firm_total()
+  search.best_groups(@home.unhurried())[0].firm_total()
 } else {
   @groups[0].firm_total()
 }
@@ -53,7 +57,6 @@ pub live chosen = @groups[@chosen_rank]
 pub live has_choice_changed = @choice is some(choice) and not choice.is_still(@chosen)
 pub live plan = @chosen.checklist()
 pub live last_days = deadlines.last_days(@schedule, @plan)
-pub live progress = @store.value.progress
 
 pub live has_own_entries = @store.value != Saved {}
   and Example.all.all(example => @store.value != Saved { household: example.household() })
@@ -61,7 +64,7 @@ pub live has_own_entries = @store.value != Saved {}
 // The screens start afresh whenever this changes, so that they keep nothing of the last household.
 pub var fresh_starts = 0
 
-pub fn start_with(household: Household) {
+pub fn start_with(household: EnteredHousehold) {
   @store.set(Saved { household })
   @fresh_starts += 1
 }

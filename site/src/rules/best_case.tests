@@ -1,6 +1,5 @@
-import ./answers { Answers }
-import ./model
-import ./work { Work }
+import ./fixtures { applied, household_of, work_of }
+import ./model { History }
 
 test "answering the open questions brings each group's hoped total" (
   seed: u32,
@@ -9,17 +8,17 @@ test "answering the open questions brings each group's hoped total" (
   var household = model.random_household(seed)
   for question in open { household.answers.withdraw(question) }
 
-  for group in best_groups(household) {
+  for group in best_groups(applied(household)) {
     later = best_case(group)
     expect group.programs().all(program => later.status(program) == :eligible)
-    expect model.total(later.work, group.programs()) == group.hoped_total()
+    expect model.total(later.work.entered, group.programs()) == group.hoped_total()
     expect best_groups(later)[0].firm_total() >= group.hoped_total()
   }
 }
 
 test "she isn't given a hope that needs both suppliers" {
-  answers = Answers.of([:non_filer, :high_income, :uncertified])
-  group = best_groups(Household { answers, work: Work.of([(:water_heater, 8_000)]) })[0]
+  answers: List<Answer> = [:non_filer, :high_income, :uncertified]
+  group = best_groups(household_of(answers, work_of([(:water_heater, 8_000)])))[0]
 
   // The co-op's 15% beats Brightwater's flat 900.
   expect group.hoped_total() == 1_200
@@ -31,7 +30,8 @@ test "the answers for the most aid give just that firm total, however much is op
   seed: u32,
   open: List<Question>,
 ) {
-  var household = model.having_lost(model.random_household(seed), model.random_losses(seed))
+  var household =
+    applied(model.random_household(seed), History { unpaid: model.random_losses(seed) })
   for question in open { household.answers.withdraw(question) }
 
   most = most_aid(household)

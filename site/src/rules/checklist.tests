@@ -1,7 +1,8 @@
-import ./model
+import ./fixtures { work_of }
+import ./model { History }
 
 test "papers come first, then applications, approvals, purchases and claims" {
-  work = Work.of([(:heat_pump, 9_000), (:attic, 2_000)])
+  work = work_of([(:heat_pump, 9_000), (:attic, 2_000)])
   programs: List<Program> = [
     :heat_pump_credit, :furnace_retirement, :deep_retrofit, :brightwater_instant,
   ]
@@ -21,7 +22,7 @@ test "papers come first, then applications, approvals, purchases and claims" {
 }
 
 test "each step waits for just those that it depends on" {
-  work = Work.of([(:heat_pump, 9_000), (:attic, 2_000)])
+  work = work_of([(:heat_pump, 9_000), (:attic, 2_000)])
   steps = Checklist(work, [:state_heat_pump, :gas_insulation, :town_top_up]).steps
   cases: List<(Step, List<Step>)> = [
     (:obtain(:assessment), []),
@@ -43,9 +44,8 @@ test "each step waits for just those that it depends on" {
 }
 
 test "nothing waits on account of a job that its program has lost" {
-  var work = Work.of([(:heat_pump, 9_000), (:attic, 2_000)])
-  work.set_lost(:heat_pump, model.bought_before([:town_top_up]))
-  work.set_lost(:attic, model.bought_before([:gas_insulation]))
+  history = History { unpaid: [(:town_top_up, :heat_pump), (:gas_insulation, :attic)] }
+  work = work_of([(:heat_pump, 9_000), (:attic, 2_000)], history)
   steps = Checklist(work, [:state_heat_pump, :gas_insulation, :town_top_up]).steps
   expect steps.filter(other => Step.buy(:heat_pump).waits_for(other, work))
     == [:get_approval(:state_heat_pump)]
@@ -53,25 +53,25 @@ test "nothing waits on account of a job that its program has lost" {
 }
 
 test "no step is listed twice" {
-  steps = Checklist(Work.of(Job.all.map(job => (job, job.typical_price))), Program.all).steps
+  steps = Checklist(work_of(Job.all.map(job => (job, job.typical_price))), Program.all).steps
   expect Set.of(steps).size == steps.size
 }
 
 test "a paper that two programs ask for is only obtained once" {
-  checklist = Checklist(Work.of([(:attic, 2_000)]), [:state_insulation, :gas_insulation])
+  checklist = Checklist(work_of([(:attic, 2_000)]), [:state_insulation, :gas_insulation])
   expect checklist.steps.filter(step => step is :obtain(_)) == [:obtain(:assessment)]
 }
 
 test "a claim waits only for aid that reduces it" {
   (seniors, coop) = (Step.collect(:warm_seniors), Step.collect(:coop_heat))
-  heat_pump = Work.of([(:heat_pump, 9_000)])
+  heat_pump = work_of([(:heat_pump, 9_000)])
   expect seniors.waits_for(coop, heat_pump)
-  expect not seniors.waits_for(coop, Work.of([(:attic, 900), (:water_heater, 3_000)]))
+  expect not seniors.waits_for(coop, work_of([(:attic, 900), (:water_heater, 3_000)]))
   expect not coop.waits_for(:collect(:state_heat_pump), heat_pump)
 }
 
 test "a claim never comes after one with a later deadline" (programs: List<Program>) {
-  days = Checklist(Work.of([]), programs).steps.filter_map(step => {
+  days = Checklist(work_of([]), programs).steps.filter_map(step => {
     if step is :collect(program) { program.terms().claim_days } else { none }
   })
 

@@ -1,9 +1,10 @@
 import ./examples { Example }
+import ./fixtures { applied }
 import ./group { plus }
 import ./search { best_groups }
 
 // Her groups take the Furnace Retirement Bonus, the Gas Saver, and the instant discount.
-const family = Example.older_house.household()
+const family = applied(Example.older_house.household())
 
 test "if every group cancels something that she chose, she gets the one that cancels least" {
   choice = Choice { firm: [:state_heat_pump, :gas_insulation], possible: [] }

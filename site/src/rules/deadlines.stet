@@ -85,7 +85,7 @@ fn is_open(step: Step, schedule: Schedule, work: Work) -> Bool {
 
 fn own_deadline(step: Step, schedule: Schedule, work: Work) -> Int? {
   match step {
-    :buy(job) => Int(try schedule.buy_by(job, work))
+    :buy(job) => Int(try schedule.buy_by(job, work.entered))
     :collect(program) =>
       (try first_purchase(program, schedule, work)) + try program.terms().claim_days
     else => none
@@ -166,7 +166,7 @@ pub proof fn last_days_leave_time(
   claim every at, step in checklist.steps {
     if not progress.is_done(step, work) {
       match step {
-        :buy(own) if own == job and work.buy_by(job) is some(date) =>
+        :buy(own) if own == job and work.entered.buy_by(job) is some(date) =>
           is_by(days[at], max(Int(date), Int(schedule.today)))
         :collect(own)
           if own == program and program.terms().claim_days is some(allowed) => every other: Job {

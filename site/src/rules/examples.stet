@@ -1,7 +1,6 @@
 // Households to try the page with.
 import ./answers { Answers }
-import ./household { Household }
-import ./work { Work }
+import ./entered { EnteredHousehold, EnteredWork }
 
 pub table Example | label: Str {
   older_house     | "A family in an older house"
@@ -9,25 +8,25 @@ pub table Example | label: Str {
   renter          | "A renter with questions still open"
 }
 
-pub fn Example.household(self) -> Household {
+pub fn Example.household(self) -> EnteredHousehold {
   match self {
-    :older_house => Household {
+    :older_house => EnteredHousehold {
       answers: Answers.of([
         :owner, :house, :before_1980, :in_town, :gas, :brightwater, :under_65, :filer, :certified,
         :cold_climate,
       ]),
-      work: Work.of([(:attic, 2_600), (:sealing, 800), (:heat_pump, 13_000)]),
+      work: EnteredWork.of([(:attic, 2_600), (:sealing, 800), (:heat_pump, 13_000)]),
     }
-    :retiree => Household {
+    :retiree => EnteredHousehold {
       answers: Answers.of([
         :owner, :mobile_home, :from_1980, :out_of_town, :oil, :coop, :low_income, :senior,
         :non_filer, :certified, :standard,
       ]),
-      work: Work.of([(:attic, 2_000), (:heat_pump, 9_000)]),
+      work: EnteredWork.of([(:attic, 2_000), (:heat_pump, 9_000)]),
     }
-    :renter => Household {
+    :renter => EnteredHousehold {
       answers: Answers.of([:renter, :house, :in_town, :gas]),
-      work: Work.of([(:attic, 1_800), (:sealing, 500)]),
+      work: EnteredWork.of([(:attic, 1_800), (:sealing, 500)]),
     }
   }
 }

@@ -1,8 +1,8 @@
-import ./answers { Answer, Answers }
-import ./work { Work }
+import ./answers { Answer }
+import ./fixtures { household_of, work_of }
 
 fn buying_a_water_heater(answers: [Answer]) -> Household {
-  Household { answers: Answers.of(answers), work: Work.of([(:water_heater, 3_000)]) }
+  household_of(answers, work_of([(:water_heater, 3_000)]))
 }
 
 test "a possible program is in the hoped total, and doesn't change the firm one" {
@@ -28,10 +28,9 @@ test "a possible program stays out if a firm one excludes it" {
 }
 
 test "a possible program is dropped if those that joined after it leave it nothing to add" {
-  household = Household {
-    answers: Answers.of([:apartment, :high_income, :under_65, :filer, :standard]),
-    work: Work.of([(:attic, 1_320), (:sealing, 1_053), (:heat_pump, 14_840), (:panel, 3_668)]),
-  }
+  household = household_of([:apartment, :high_income, :under_65, :filer, :standard], work_of([
+    (:attic, 1_320), (:sealing, 1_053), (:heat_pump, 14_840), (:panel, 3_668),
+  ]))
 
   // The state's insulation rebate would use up the cap that it shares with the wiring's 800.
   group = Group(household, [:heat_pump_credit])

@@ -1,17 +1,13 @@
 // Narrows the catalog to the programs that one household can claim, or may be able to.
-import json { Json }
 import ./answers { Answer, Answers, Question }
 import ./catalog { Program }
+import ./job { Job }
 import ./ledger { Ledger, is_total_aid }
 import ./work { Work }
 
-pub data Household {
-  answers: Answers = Answers.of([]),
-  work: Work = Work.of([]),
-  left_out: Set<Program> = Set(),  // Those that she has chosen not to apply for.
-}
-
-pub Household is Json
+// Her household as it stands, with her ticks and dates applied. `Schedule.household` makes this
+// from an `EnteredHousehold`.
+pub data Household { answers: Answers, work: Work, left_out: Set<Program> }
 
 pub table Status | label: Str {
   eligible       | "Eligible"
@@ -64,6 +60,20 @@ pub fn Household.is_ruled_out_as_slow(self, program: Program) -> Bool {
   @status(program) == :not_eligible
     and not Question.all.any(question => @misses(program, question))
     and @work.jobs().any(job => @work.is_too_slow(program, job))
+}
+
+// The same household, as if she had no "Buy by" dates to keep.
+pub fn Household.unhurried(self) -> Household {
+  claim identical(result, Household {
+    ..self,
+    work: Work { ..@work, too_slow: result.work.too_slow },
+  })
+
+  claim every job: Job {
+    every program: Program { not result.work.is_too_slow(program, job) }
+  }
+
+  Household { ..self, work: Work { ..@work, too_slow: Map() } }
 }
 
 pub fn Household.open_questions(self, program: Program) -> List<Question> {

@@ -1,7 +1,9 @@
-import ./model
+import ./entered { EnteredHousehold, EnteredWork }
+import ./fixtures { applied, household_of, work_of }
+import ./model { History }
 
 fn buying_a_heat_pump(answers: [Answer]) -> Household {
-  Household { answers: Answers.of(answers), work: Work.of([(:heat_pump, 10_000)]) }
+  household_of(answers, work_of([(:heat_pump, 10_000)]))
 }
 
 // This bonus is for owners who replace gas or oil with a cold-climate heat pump.
@@ -26,7 +28,7 @@ test "a question that a program doesn't ask makes no difference" {
 }
 
 test "with no work planned, every program is for other work" {
-  expect Household {}.programs(:other_work) == Program.all
+  expect household_of([], work_of([])).programs(:other_work) == Program.all
 }
 
 test "a program that's left out is neither eligible nor waiting on a question" {
@@ -41,11 +43,12 @@ test "a program that's left out is neither eligible nor waiting on a question" {
 }
 
 test "a program is ruled out once it has lost every planned job, even if it's left out" {
-  var household = Household { work: Work.of([(:attic, 2_000), (:sealing, 800)]) }
-  household.work.set_lost(:attic, model.bought_before([:state_insulation]))
-  expect household.status(:state_insulation) == :possible
+  entered = EnteredHousehold { work: EnteredWork.of([(:attic, 2_000), (:sealing, 800)]) }
+  var history = History { unpaid: [(:state_insulation, :attic)] }
+  expect applied(entered, history).status(:state_insulation) == :possible
 
-  household.work.set_lost(:sealing, model.bought_before([:state_insulation]))
+  history.unpaid.push((:state_insulation, :sealing))
+  var household = applied(entered, history)
   expect household.status(:state_insulation) == :not_eligible
   _ = household.left_out.add(:state_insulation)
   expect household.status(:state_insulation) == :not_eligible

@@ -1,8 +1,9 @@
-import ./model
+import ./fixtures { applied, work_of }
+import ./model { History }
 import ./money { Price }
 
 fn amounts(quotes: [(Job, Price)], programs: [Program]) -> List<(Int, Limit?)> {
-  Ledger(Work.of(quotes), programs).payments.map(payment => (Int(payment.amount), payment.limit))
+  Ledger(work_of(quotes), programs).payments.map(payment => (Int(payment.amount), payment.limit))
 }
 
 test "a share of the price is rounded down, and stops at the program's cap" {
@@ -40,7 +41,7 @@ test "flat rebates stop at the cost of their job, even if other work is unpaid" 
 
 test "only a discount lowers what's due at the purchase" {
   programs: List<Program> = [:brightwater_instant, :furnace_retirement, :heat_pump_credit]
-  ledger = Ledger(Work.of([(:heat_pump, 10_000)]), programs)
+  ledger = Ledger(work_of([(:heat_pump, 10_000)]), programs)
   expect Payout.all.map(payout => ledger.paid_as(payout)) == [750, 1_200, 2_000]
   expect (ledger.total(), ledger.due_at_purchase(), ledger.left_to_pay()) == (3_950, 9_250, 6_050)
 }
@@ -57,15 +58,14 @@ test "any programs, listed in any order, pay what the model does" (
   seed: u32,
   programs: List<Program>,
 ) {
-  work = model.random_household(seed).work
-  expect Ledger(work, programs).total()
-    == model.total(work, Program.all.filter(program => programs.has(program)))
+  entered = model.random_household(seed)
+  expect Ledger(applied(entered).work, programs).total()
+    == model.total(entered.work, Program.all.filter(program => programs.has(program)))
 }
 
 test "a lost job uses none of its program's own cap, nor of a shared one" {
-  var work = Work.of([(:attic, 5_000), (:walls, 5_000), (:panel, 2_000), (:heat_pump, 12_000)])
-  work.set_lost(:attic, model.bought_before([:state_insulation]))
-  work.set_lost(:heat_pump, model.bought_before([:state_heat_pump]))
+  history = History { unpaid: [(:state_insulation, :attic), (:state_heat_pump, :heat_pump)] }
+  work = work_of([(:attic, 5_000), (:walls, 5_000), (:panel, 2_000), (:heat_pump, 12_000)], history)
   ledger = Ledger(work, [:state_heat_pump, :state_insulation, :state_wiring])
   expect ledger.payments.map(payment => (Int(payment.amount), payment.limit))
     == [(0, Limit.lost(:bought_first)), (0, Limit.lost(:bought_first)), (2_000, none), (800, none)]
@@ -73,8 +73,8 @@ test "a lost job uses none of its program's own cap, nor of a shared one" {
 
 // The state approves this amount for a heat pump that costs 6,000, in place of 1,500.
 fn paid_if_approved_at(amount: Price, programs: [Program]) -> List<(Int, Limit?)> {
-  var work = Work.of([(:heat_pump, 6_000), (:panel, 2_000)])
-  work.set_approved(Map.of([amount], it => ((Program.state_heat_pump, Job.heat_pump), it)))
+  letters = Map.of([amount], it => ((Program.state_heat_pump, Job.heat_pump), it))
+  work = work_of([(:heat_pump, 6_000), (:panel, 2_000)], History { letters })
   Ledger(work, programs).payments.map(payment => (Int(payment.amount), payment.limit))
 }
 
@@ -93,9 +93,9 @@ test "an approved amount stops at its program's cap, and at the job's cost" {
 }
 
 test "an approved amount stops at a shared cap, and isn't paid for a lost job" {
-  var work = Work.of([(:attic, 5_000), (:walls, 2_000), (:heat_pump, 12_000)])
-  work.set_approved(Map.of(Job.all, job => ((Program.state_insulation, job), Price(1_500))))
-  work.set_lost(:attic, model.bought_before([:state_insulation]))
+  letters = Map.of(Job.all, job => ((Program.state_insulation, job), Price(1_500)))
+  history = History { unpaid: [(:state_insulation, :attic)], letters }
+  work = work_of([(:attic, 5_000), (:walls, 2_000), (:heat_pump, 12_000)], history)
   ledger = Ledger(work, [:state_heat_pump, :state_insulation])
   expect ledger.payments.map(payment => (Int(payment.amount), payment.limit))
     == [(3_000, none), (0, Limit.lost(:bought_first)), (1_000, Limit.shared_cap(:state))]

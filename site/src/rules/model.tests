@@ -4,17 +4,16 @@ import random
 import ./answers { Answer, Question }
 import ./catalog { Program }
 import ./checklist { Step }
-import ./household { Household }
+import ./entered { EnteredHousehold, EnteredWork }
 import ./job { Job }
 import ./money { Price }
-import ./purchase { Loss }
 import ./terms { Paper, Pool }
 import ./work { Work }
 
 // Most questions are answered, a few programs are left out, and prices range from tiny to large
 // enough to reach every cap.
-pub fn random_household(seed: u32) -> Household {
-  var dice = random.new(seed), household = Household {}
+pub fn random_household(seed: u32) -> EnteredHousehold {
+  var dice = random.new(seed), household = EnteredHousehold {}
   for question in Question.all {
     choices = question.choices()
     if dice.below(5) > 0 { household.answers.give(choices[dice.below(choices.size)]) }
@@ -67,21 +66,6 @@ pub fn random_losses(seed: u32) -> List<(Program, Job)> {
   }
 
   lost_by(purchases)
-}
-
-pub fn bought_before(programs: [Program]) -> Map<Program, Loss> {
-  Map.of(programs, program => (program, Loss.bought_first))
-}
-
-pub fn having_lost(take household: Household, lost: [(Program, Job)]) -> Household {
-  for job in Job.all {
-    household.work.set_lost(
-      job,
-      bought_before(Program.all.filter(program => lost.has((program, job)))),
-    )
-  }
-
-  household
 }
 
 // The amount that each program's letter gives for a job.
@@ -198,7 +182,11 @@ pub fn Diary.unpaid(self) -> List<(Program, Job)> {
   unpaid
 }
 
-pub fn counted(work: Work, programs: [Program], unpaid: [(Program, Job)]) -> List<(Program, Job)> {
+pub fn counted(
+  work: EnteredWork,
+  programs: [Program],
+  unpaid: [(Program, Job)],
+) -> List<(Program, Job)> {
   covered = programs.flat_map(program => program.terms().jobs.map(job => (program, job)))
   covered.filter(pair => work.has(pair.1) and not unpaid.has(pair))
 }
@@ -303,7 +291,7 @@ pub fn after_buying(purchases: Purchases) -> History {
 }
 
 // Every set of programs that she could claim together.
-fn choices(household: Household) -> List<List<Program>> {
+fn choices(household: EnteredHousehold) -> List<List<Program>> {
   given = Question.all.filter_map(question => household.answers.to(question))
   eligible =
     Program.all.filter(program => qualifies(given, program) and not household.left_out.has(program))
@@ -321,12 +309,12 @@ fn choices(household: Household) -> List<List<Program>> {
   all
 }
 
-pub fn best_total(household: Household, history: History = History {}) -> Int {
+pub fn best_total(household: EnteredHousehold, history: History = History {}) -> Int {
   choices(household).map(chosen => total(household.work, chosen, history)).max() else 0
 }
 
 // The best total that any answers to her open questions would give.
-pub fn most(household: Household, history: History = History {}) -> Int {
+pub fn most(household: EnteredHousehold, history: History = History {}) -> Int {
   open = Question.all.first_where(question => household.answers.to(question) is none)
     else return best_total(household, history)
   open.choices()
@@ -341,7 +329,7 @@ pub fn most(household: Household, history: History = History {}) -> Int {
 
 // The firm programs of the three groups to offer. After the best choice, each is the best that
 // clashes with those before it, and that gains by each member and would gain by no other.
-pub fn groups(household: Household, history: History = History {}) -> List<List<Program>> {
+pub fn groups(household: EnteredHousehold, history: History = History {}) -> List<List<Program>> {
   totals =
     Map.of(choices(household), chosen => (copy chosen, total(household.work, chosen, history)))
   var offered = List<List<Program>>()
@@ -362,7 +350,7 @@ pub fn groups(household: Household, history: History = History {}) -> List<List<
 }
 
 // The firm total of each of those groups.
-pub fn group_totals(household: Household, history: History = History {}) -> List<Int> {
+pub fn group_totals(household: EnteredHousehold, history: History = History {}) -> List<Int> {
   groups(household, history).map(firm => total(household.work, firm, history))
 }
 
@@ -375,12 +363,12 @@ fn qualifies(given: [Answer], program: Program) -> Bool {
   given.count(answer => accepts.has(answer)) == Set.of(accepts.map(answer => answer.question)).size
 }
 
-pub fn total(work: Work, programs: [Program], history: History = History {}) -> Int {
+pub fn total(work: EnteredWork, programs: [Program], history: History = History {}) -> Int {
   aid_by_job(work, programs, history).sum()
 }
 
 // The purchases' discounts come out of a program's budget first, whether or not they're planned.
-pub fn aid_by_job(work: Work, programs: [Program], history: History) -> List<Int> {
+pub fn aid_by_job(work: EnteredWork, programs: [Program], history: History) -> List<Int> {
   var left = Job.all.map(job => Int(work.cost(job)))
   var pools = Pool.all.map(pool => Int(pool.cap))
   for program in programs.sorted_by(program => Int(program)) {

@@ -4,6 +4,7 @@ import ./catalog { Program }
 import ./checklist { Checklist, Step }
 import ./days { Day, RecentDay }
 import ./deadlines { is_out_of_reach }
+import ./entered { EnteredHousehold }
 import ./group { Group }
 import ./household { Household }
 import ./job { Job }
@@ -77,43 +78,7 @@ pub fn Progress.has_claimed(self, program: Program, job: Job) -> Bool {
   @claimed.get(program) is some(jobs) and jobs.has(job)
 }
 
-// Her household as it stands, with her amounts, her invoices and the aid that her purchases lost.
-pub fn Progress.after_ticks(self, household: Household) -> Household {
-  claim identical(result.answers, household.answers)
-    and identical(result.left_out, household.left_out)
-  claim every job: Job {
-    result.work.has(job) == household.work.has(job)
-      and result.work.price(job) == household.work.price(job)
-      and result.work.is_quoted(job) == household.work.is_quoted(job)
-      and result.work.buy_by(job) == household.work.buy_by(job)
-  }
-
-  claim every job: Job {
-    every program: Program { result.work.loss(program, job) == @loss(program, job) }
-  }
-
-  claim every job: Job {
-    every program: Program {
-      result.work.approved_amount(program, job) == @amount_of(program, job)
-        and result.work.invoiced(program, job) == @invoiced(program, job)
-    }
-  }
-
-  var work = household.work
-  work.set_approved(@amounts)
-  work.set_invoices(@invoices())
-  for at, job in Job.all {
-    invariant every earlier in Job.all[..at] {
-      every program: Program { work.loss(program, earlier) == @loss(program, earlier) }
-    }
-
-    work.set_lost(job, @losses(job))
-  }
-
-  Household { ..household, work }
-}
-
-fn Progress.losses(self, job: Job) -> Map<Program, Loss> {
+pub fn Progress.losses(self, job: Job) -> Map<Program, Loss> {
   claim every program: Program { result.get(program) == @loss(program, job) }
 
   var losses = Map<Program, Loss>()
@@ -143,7 +108,7 @@ pub fn Progress.is_lost(self, program: Program, job: Job) -> Bool {
   @loss(program, job) is not none
 }
 
-fn Progress.invoices(self) -> Map<Job, Invoice> {
+pub fn Progress.invoices(self) -> Map<Job, Invoice> {
   claim every job: Job {
     every program: Program {
       @invoiced(program, job)
@@ -161,7 +126,7 @@ fn Progress.invoices(self) -> Map<Job, Invoice> {
 
 // The harm to avoid is that she counts on aid for a job that she bought without the approval or the
 // discount that it needed. This holds of every ledger for her work, and so of every total.
-pub proof fn no_total_counts_lost_aid(schedule: Schedule, entered: Household, aid: Ledger) {
+pub proof fn no_total_counts_lost_aid(schedule: Schedule, entered: EnteredHousehold, aid: Ledger) {
   require identical(aid.work, schedule.household(entered).work)
 
   spec progress = schedule.progress
@@ -183,7 +148,11 @@ pub proof fn no_total_counts_lost_aid(schedule: Schedule, entered: Household, ai
 
 // The harm to avoid is that she's told that she bought a job too soon for a program that had
 // approved it in time. This holds of her work, and of every ledger for it.
-pub proof fn no_timely_purchase_is_blamed(schedule: Schedule, entered: Household, aid: Ledger) {
+pub proof fn no_timely_purchase_is_blamed(
+  schedule: Schedule,
+  entered: EnteredHousehold,
+  aid: Ledger,
+) {
   require identical(aid.work, schedule.household(entered).work)
 
   claim every job, purchase in schedule.progress.purchases {
@@ -202,7 +171,11 @@ pub proof fn no_timely_purchase_is_blamed(schedule: Schedule, entered: Household
 
 // The harm to avoid is that she's promised a discount that her invoice didn't have, or that her
 // purchases have used up. This holds of every ledger for her work, and so of every total.
-pub proof fn no_discount_outruns_her_invoices(schedule: Schedule, entered: Household, aid: Ledger) {
+pub proof fn no_discount_outruns_her_invoices(
+  schedule: Schedule,
+  entered: EnteredHousehold,
+  aid: Ledger,
+) {
   require identical(aid.work, schedule.household(entered).work)
 
   spec progress = schedule.progress
@@ -666,6 +639,8 @@ pub fn Progress.set_date(edit self, step: Step, day: RecentDay?, today: Day) -> 
   true
 }
 
+pub fn Progress.approved_amounts(self) -> Map<(Program, Job), Price> { @amounts }
+
 pub fn Progress.amount_of(self, program: Program, job: Job) -> Price? {
   @amounts.get((program, job))
 }
@@ -708,7 +683,7 @@ pub fn Progress.set_amount(edit self, program: Program, job: Job, amount: Price?
 // The harm to avoid is that she counts on more than her letter gives, or on a sum that was meant
 // for another program or job, or whose approval she has taken back. This holds of every ledger for
 // her work, and so of every total.
-pub proof fn no_amount_strays(schedule: Schedule, entered: Household, aid: Ledger) {
+pub proof fn no_amount_strays(schedule: Schedule, entered: EnteredHousehold, aid: Ledger) {
   require identical(aid.work, schedule.household(entered).work)
 
   spec progress = schedule.progress

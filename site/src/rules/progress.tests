@@ -1,15 +1,19 @@
 import ./catalog { Program }
-import ./fixtures { january_11 }
+import ./fixtures { january_11, work_of }
 import ./ledger { Payment }
 
 const today = january_11
-const attic_job = Work.of([(:attic, 2_000)])
+const attic_job = work_of([(:attic, 2_000)])
 
 fn finished(checklist: Checklist) -> Progress {
   var progress = Progress()
   for step in checklist.steps { progress.tick(step, checklist, today) }
 
   progress
+}
+
+fn as_it_stands(work: Work, progress: Progress) -> Work {
+  Schedule { progress, today }.household(EnteredHousehold { work: work.entered }).work
 }
 
 fn steps_left(progress: Progress, checklist: Checklist) -> List<Step> {
@@ -47,9 +51,9 @@ test "unticking a step leaves the others ticked" {
 test "a new job reopens the quotes and the programs that cover it, and a new price doesn't" {
   programs: List<Program> = [:state_insulation, :renters]
   progress = finished(Checklist(attic_job, programs))
-  expect steps_left(progress, Checklist(Work.of([(:attic, 9_000)]), programs)) == []
+  expect steps_left(progress, Checklist(work_of([(:attic, 9_000)]), programs)) == []
 
-  more_work = Work.of([(:attic, 2_000), (:walls, 5_000)])
+  more_work = work_of([(:attic, 2_000), (:walls, 5_000)])
   expect progress.added_since(:get_approval(:state_insulation), more_work) == [:walls]
   expect steps_left(progress, Checklist(more_work, programs)) == [
     :get_quotes,
@@ -74,7 +78,7 @@ test "steps that were done in order have skipped nothing, whatever jobs are adde
 ) {
   progress = finished(Checklist(work, programs))
   var more_work = copy work
-  for job in added { more_work.set_planned(job, true) }
+  for job in added { more_work.entered.set_planned(job, true) }
 
   for_new_jobs = Program.all.filter(program => not work.jobs().any(job => program.covers(job)))
   later = Checklist(more_work, programs + for_new_jobs)
@@ -112,7 +116,7 @@ test "a purchase loses just the programs for its job whose approvals were ticked
     progress.tick(step, checklist, today)
   }
 
-  bought = progress.after_ticks(Household { work }).work
+  bought = as_it_stands(work, progress)
   for job in work.jobs() {
     asked = (in_time + late).filter(program => program.needs_approval() and program.covers(job))
     expect asked.filter(program => bought.has_lost(program, job))
@@ -121,11 +125,11 @@ test "a purchase loses just the programs for its job whose approvals were ticked
   }
 }
 
-const two_jobs = Work.of([(:attic, 2_000), (:walls, 5_000)])
+const two_jobs = work_of([(:attic, 2_000), (:walls, 5_000)])
 const two_programs: List<Program> = [:state_insulation, :gas_insulation]
 
 fn amounts_used(progress: Progress) -> List<(Program, Job, Int)> {
-  work = progress.after_ticks(Household { work: two_jobs }).work
+  work = as_it_stands(two_jobs, progress)
   Program.all.flat_map(program => {
     Job.all.filter_map(job => (program, job, Int(try work.approved_amount(program, job))))
   })
@@ -160,7 +164,7 @@ test "an approval that's ticked again keeps its amounts for the jobs that it sti
   var progress = finished(Checklist(two_jobs, two_programs))
   for job in two_jobs.jobs() { progress.set_amount(:state_insulation, job, 700) }
 
-  for work in [Work.of([(:attic, 2_000), (:sealing, 900)]), copy two_jobs] {
+  for work in [work_of([(:attic, 2_000), (:sealing, 900)]), copy two_jobs] {
     checklist = Checklist(work, two_programs)
     for step in steps_left(progress, checklist) { progress.tick(step, checklist, today) }
   }

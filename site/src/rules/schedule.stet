@@ -2,6 +2,7 @@
 import ./catalog { Program }
 import ./checklist { Checklist }
 import ./days { Day }
+import ./entered { EnteredHousehold, EnteredWork }
 import ./household { Household }
 import ./job { Job }
 import ./ledger { Ledger }
@@ -89,19 +90,19 @@ fn Schedule.weeks_after(self, start: Int, weeks: Int) -> Int { max(start + 7 * w
 
 // A date that has passed counts as today, and one for a job that's bought or unplanned doesn't
 // count.
-pub fn Schedule.buy_by(self, job: Job, work: Work) -> Day? {
+pub fn Schedule.buy_by(self, job: Job, work: EnteredWork) -> Day? {
   if not work.has(job) or @progress.is_bought(job) { return none }
   max(try work.buy_by(job), @today)
 }
 
 // The "Buy by" date that she gave, if it's being counted as today.
-pub fn Schedule.passed_date(self, job: Job, work: Work) -> Day? {
+pub fn Schedule.passed_date(self, job: Job, work: EnteredWork) -> Day? {
   given = try work.buy_by(job)
   if given < try @buy_by(job, work) { given } else { none }
 }
 
 // The day on which the program's approval is expected, if that's too late for the job.
-fn Schedule.late_approval(self, program: Program, job: Job, work: Work) -> Int? {
+fn Schedule.late_approval(self, program: Program, job: Job, work: EnteredWork) -> Int? {
   claim result
     == if work.has(job)
         and not @progress.is_bought(job)
@@ -121,15 +122,9 @@ fn Schedule.late_approval(self, program: Program, job: Job, work: Work) -> Int? 
 }
 
 // Her household as it stands today, with her amounts and without the aid that's lost or too slow.
-pub fn Schedule.household(self, entered: Household) -> Household {
+pub fn Schedule.household(self, entered: EnteredHousehold) -> Household {
   claim identical(result.answers, entered.answers) and identical(result.left_out, entered.left_out)
-  claim every job: Job {
-    result.work.has(job) == entered.work.has(job)
-      and result.work.price(job) == entered.work.price(job)
-      and result.work.is_quoted(job) == entered.work.is_quoted(job)
-      and result.work.buy_by(job) == entered.work.buy_by(job)
-  }
-
+  claim identical(result.work.entered, entered.work)
   claim every job: Job {
     every program: Program {
       result.work.loss(program, job) == @progress.loss(program, job)
@@ -139,15 +134,18 @@ pub fn Schedule.household(self, entered: Household) -> Household {
     }
   }
 
-  var household = @progress.after_ticks(entered)
-  for job in Job.all {
-    household.work.set_too_slow(job, @late_approvals(job, entered.work))
+  work = Work {
+    entered: entered.work,
+    lost: Map.of(Job.all, job => (job, @progress.losses(job))),
+    too_slow: Map.of(Job.all, job => (job, @late_approvals(job, entered.work))),
+    approved: @progress.approved_amounts(),
+    invoices: @progress.invoices(),
   }
 
-  household
+  Household { answers: entered.answers, work, left_out: entered.left_out }
 }
 
-fn Schedule.late_approvals(self, job: Job, work: Work) -> Map<Program, Int> {
+fn Schedule.late_approvals(self, job: Job, work: EnteredWork) -> Map<Program, Int> {
   claim every program: Program { result.get(program) == @late_approval(program, job, work) }
 
   var approvals = Map<Program, Int>()
@@ -165,7 +163,7 @@ fn Schedule.late_approvals(self, job: Job, work: Work) -> Map<Program, Int> {
 // The harm to avoid is that she counts on aid whose approval can't come by the day that she has to
 // buy. This holds of every ledger for her work, and so of every total. It's stated from her ticks
 // and dates alone, so that a slip in `approval_day` can't hide in it.
-pub proof fn no_total_counts_late_aid(schedule: Schedule, entered: Household, aid: Ledger) {
+pub proof fn no_total_counts_late_aid(schedule: Schedule, entered: EnteredHousehold, aid: Ledger) {
   require identical(aid.work, schedule.household(entered).work)
 
   spec progress = schedule.progress

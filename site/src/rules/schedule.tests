@@ -2,7 +2,7 @@ import json
 import random
 import ./checklist { Checklist }
 import ./examples { Example }
-import ./fixtures { january_11 }
+import ./fixtures { applied, january_11 }
 import ./model { Diary, History }
 import ./most_aid { most_aid }
 import ./search { best_groups }
@@ -35,7 +35,7 @@ test "an application counts only for the jobs that it covered, and an undated on
 }
 
 // She does some of the paperwork for some of her jobs over the last weeks, and has dates for most.
-pub fn random_schedule(seed: u32) -> (Household, Schedule, Diary) {
+pub fn random_schedule(seed: u32) -> (EnteredHousehold, Schedule, Diary) {
   var dice = random.stream(seed, 3), household = model.random_household(seed)
   var progress = Progress(), diary = Diary { today }
   for job in Job.all {
@@ -50,8 +50,8 @@ pub fn random_schedule(seed: u32) -> (Household, Schedule, Diary) {
     _ = progress.set_date(:obtain(paper), Day(diary.ordered[paper]), today)
   }
 
-  var earlier = copy household.work
-  earlier.set_planned(Job.all[dice.below(Job.all.size)], false)
+  var earlier = applied(household).work
+  earlier.entered.set_planned(Job.all[dice.below(Job.all.size)], false)
   checklist = Checklist(earlier, dice.sample(Program.all, 6))
   for step in checklist.steps {
     day = Day(today - dice.below(40))

@@ -7,9 +7,9 @@ import ./catalog { Program }
 import ./checklist { Checklist, Step }
 import ./days { Day }
 import ./deadlines { last_days }
+import ./entered { EnteredHousehold }
 import ./fixtures { january_11 }
 import ./group { Group }
-import ./household { Household }
 import ./job { Job }
 import ./ledger { Ledger }
 import ./model { Diary, Purchase, Purchases }
@@ -21,7 +21,7 @@ const turns = 40
 
 data Wanderer {
   dice: random.Rng,
-  entered: Household,
+  entered: EnteredHousehold,
   schedule: Schedule = Schedule { progress: Progress(), today: january_11 },
   groups: List<Group> = [],
   rank: Int = 0,
@@ -247,7 +247,8 @@ test "whatever she does, no claim is done while it's counted for a later purchas
 // What's lost or too slow is checked against the model elsewhere.
 fn counted_in(group: Group) -> List<(Program, Job)> {
   work = group.household.work
-  model.counted(work, group.programs(), []).filter(((program, job)) => work.counts(program, job))
+  model.counted(work.entered, group.programs(), [])
+    .filter(((program, job)) => work.counts(program, job))
 }
 
 test "whatever she does, the open claims and the last days are the model's" (seed: u32) {

@@ -1,8 +1,8 @@
 // What the amounts in her approval letters do to her totals.
 import clock { FakeClock }
 import test_tabs { BrowserTab, css, open_tab }
-import ../rules/fixtures { january_11 }
-import ../rules/household { Household }
+import ../rules/entered { EnteredHousehold }
+import ../rules/fixtures { applied, january_11 }
 import ../rules/job { Job }
 import ../rules/model { Diary, History }
 import ../rules/money { dollars }
@@ -279,11 +279,11 @@ test "a save from before there were amounts opens with its totals, and takes one
 
 // Her best group has approved all of her work but one job, which she has added since and has to buy
 // today.
-fn random_approvals(seed: u32) -> (Household, Progress, Diary) {
+fn random_approvals(seed: u32) -> (EnteredHousehold, Progress, Diary) {
   (today, added) = (january_11, Job.all[seed % Job.all.size])
   var household = model.random_household(seed), progress = Progress(), diary = Diary { today }
   household.work.set_planned(added, false)
-  checklist = best_groups(household)[0].checklist()
+  checklist = best_groups(applied(household))[0].checklist()
   for step in checklist.steps.filter(step => step is not :buy(_) | :collect(_)) {
     progress.tick(step, checklist, today)
     if step is :get_approval(program) { diary.approved_for[program] = household.work.jobs() }

@@ -36,7 +36,7 @@ pub view DateField(dated: Dated) {
   var is_typing = false
   var refusal: Text? = none
   live day = match dated {
-    :buy_by(job) => state.home.work.buy_by(job)
+    :buy_by(job) => state.entered.work.buy_by(job)
     :step(step) => state.progress.date_of(step)
   }
 

@@ -1,8 +1,8 @@
 // Steps that several page tests share.
 import test_tabs { BrowserTab, css, open_tab, wait }
 import ../rules/days { read_day }
+import ../rules/entered { EnteredHousehold }
 import ../rules/fixtures { january_11 }
-import ../rules/household { Household }
 import ../rules/model { Diary, History, Letters }
 import ../rules/money { dollars }
 
@@ -160,7 +160,11 @@ pub fn why_reopened(tab: BrowserTab) -> List<Text> {
 }
 
 // What Compare should say of waiting, if anything, by the model's totals.
-pub fn if_she_could_wait(entered: Household, diary: Diary, letters: Letters = Map()) -> List<Text> {
+pub fn if_she_could_wait(
+  entered: EnteredHousehold,
+  diary: Diary,
+  letters: Letters = Map(),
+) -> List<Text> {
   best = model.best_total(entered, History { unpaid: diary.unpaid(), letters })
   undated = Diary { ..diary, buy_by: Map() }
   unhurried = model.best_total(entered, History { unpaid: undated.unpaid(), letters })

@@ -32,7 +32,7 @@ view JobTile(job: Job) {
     if @is_planned {
       <MoneyField sum={:price(job)}/>
       <DateField dated={:buy_by(job)}/>
-      if state.schedule.passed_date(job, state.home.work) is some(day) {
+      if state.schedule.passed_date(job, state.entered.work) is some(day) {
         <small class="passed is-possible" role="status">{wording.date_passed(job, day)}</small>
       }
     } else {

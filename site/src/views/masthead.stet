@@ -3,8 +3,8 @@ import icons { Icon }
 import widgets/dialog
 import widgets/menus
 import ../navigation
+import ../rules/entered { EnteredHousehold }
 import ../rules/examples { Example }
-import ../rules/household { Household }
 import ../state
 
 pub view Masthead() {
@@ -23,12 +23,12 @@ pub view Masthead() {
           </menus.MenuItem>
         }
       </menus.Menu>
-      <button class="ghost" on.click={start_with(Household {})}>"Start over"</button>
+      <button class="ghost" on.click={start_with(EnteredHousehold {})}>"Start over"</button>
     </div>
   </header>
 }
 
-action start_with(household: Household) {
+action start_with(household: EnteredHousehold) {
   skip if running
 
   if state.has_own_entries {

@@ -22,7 +22,7 @@ pub view MoneyField(sum: Sum) {
   var unfinished: Text? = none
   var refused: Text? = none
   live amount: Price? = match sum {
-    :price(job) => state.home.work.price(job)
+    :price(job) => state.entered.work.price(job)
     :approved(program, job) => state.progress.amount_of(program, job)
   }
 
@@ -98,7 +98,7 @@ pub view MoneyField(sum: Sum) {
       {wording.not_counted(loss)}
     } else {
       match sum {
-        :price(job) if state.home.work.is_quoted(job) => "Your price"
+        :price(job) if state.entered.work.is_quoted(job) => "Your price"
         :price(_) => "A typical price"
         :approved(_, _) if @amount is none => "We're using our estimate"
         :approved(_, _) => "Your amount. Empty it to use our estimate."

@@ -5,7 +5,7 @@ import ../wording
 // Your home says this beside the date itself.
 pub view PassedDates() {
   for job in Job.all {
-    day = state.schedule.passed_date(job, state.home.work) else continue
+    day = state.schedule.passed_date(job, state.entered.work) else continue
     <p class="passed" role="status">{wording.date_passed(job, day)}</p>
   }
 }

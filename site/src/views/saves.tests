@@ -1,7 +1,7 @@
 // Reads and writes what the page has saved, as another tab or an earlier version would.
 import json
 import test_tabs { BrowserTab }
-import ../rules/household { Household }
+import ../rules/entered { EnteredHousehold }
 import ../rules/progress { Progress }
 
 const key = "rebate-finder"
@@ -14,7 +14,7 @@ pub fn write_save(tab: BrowserTab, save: Str, is_heard: Bool = true) {
 }
 
 // The text of a save in which she hasn't chosen a group.
-pub fn save_of(household: Household, progress: Progress = Progress()) -> Text {
+pub fn save_of(household: EnteredHousehold, progress: Progress = Progress()) -> Text {
   `{"household":` + json.encode(household) + `,"progress":` + json.encode(progress) + "}"
 }
 

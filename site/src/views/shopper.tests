@@ -3,7 +3,7 @@ import random
 import test_tabs { BrowserTab, css, open_tab }
 import ../rules/answers { Answer }
 import ../rules/catalog { Program }
-import ../rules/household { Household }
+import ../rules/entered { EnteredHousehold }
 import ../rules/job { Job }
 import ../rules/model { Purchase, Purchases }
 import ../rules/money { dollars }
@@ -12,7 +12,7 @@ import ./saves { save_of, write_save }
 
 pub data Shopper {
   dice: random.Rng,
-  household: Household,
+  household: EnteredHousehold,
   approved_jobs: Map<Program, List<Job>> = Map(),
   purchases: Purchases = Map(),
 }

@@ -3,7 +3,7 @@ import ../wording
 
 // Goes near totals, to say which of the prices behind them aren't her own.
 pub view TypicalPrices() {
-  jobs = state.home.work.unquoted_jobs()
+  jobs = state.entered.work.unquoted_jobs()
 
   if jobs.is_empty() { return }
 
