@@ -4,11 +4,9 @@ import ./catalog { Program }
 import ./checklist { Checklist, Step }
 import ./days { Day, RecentDay }
 import ./deadlines { is_out_of_reach }
-import ./entered { EnteredHousehold }
 import ./group { Group }
-import ./household { Household }
 import ./job { Job }
-import ./ledger { Ledger, uninvoiced_aid }
+import ./ledger { Ledger }
 import ./money { Dollars, Price }
 import ./purchase { Discounts, Invoice, Loss, Purchase }
 import ./schedule { Schedule }
@@ -44,12 +42,12 @@ pub fn Progress.new() -> Progress {
 }
 
 // Whether the job was planned when this step was ticked.
-spec fn Progress.is_ticked_for(self, step: Step, job: Job) -> Bool {
+pub spec fn Progress.is_ticked_for(self, step: Step, job: Job) -> Bool {
   @ticks.get(step) is some(jobs) and jobs.has(job)
 }
 
 // Whether the purchase is ticked, and its step named this discount when she ticked it.
-spec fn Progress.took_discount(self, program: Program, job: Job) -> Bool {
+pub spec fn Progress.took_discount(self, program: Program, job: Job) -> Bool {
   @purchases.get(job) is some(purchase) and purchase.took_discount(program)
 }
 
@@ -58,6 +56,19 @@ pub spec fn Progress.invoiced(self, program: Program, job: Job) -> Dollars? {
   if @purchases.get(job) is some(purchase) { purchase.invoiced(program) } else { none }
 }
 
+// A step that's ticked may still be open again, as `is_done` says.
+pub fn Progress.is_ticked(self, step: Step) -> Bool { @ticks.has(step) }
+
+pub fn Progress.has_covered(self, step: Step, job: Job) -> Bool {
+  claim result == @is_ticked_for(step, job)
+
+  @ticks.get(step) is some(jobs) and jobs.has(job)
+}
+
+pub fn Progress.purchase(self, job: Job) -> read Purchase? { @purchases.get(job) }
+
+pub fn Progress.claimed_jobs(self, program: Program) -> read List<Job>? { @claimed.get(program) }
+
 pub fn Progress.is_bought(self, job: Job) -> Bool { @ticks.has(:buy(job)) }
 
 pub fn Progress.has_paper(self, paper: Paper) -> Bool { @ticks.has(:obtain(paper)) }
@@ -65,13 +76,13 @@ pub fn Progress.has_paper(self, paper: Paper) -> Bool { @ticks.has(:obtain(paper
 pub fn Progress.has_applied(self, program: Program, job: Job) -> Bool {
   claim result == @is_ticked_for(:apply(program), job)
 
-  @ticks.get(:apply(program)) is some(jobs) and jobs.has(job)
+  @has_covered(:apply(program), job)
 }
 
 pub fn Progress.has_approved(self, program: Program, job: Job) -> Bool {
   claim result == @is_ticked_for(:get_approval(program), job)
 
-  @ticks.get(:get_approval(program)) is some(jobs) and jobs.has(job)
+  @has_covered(:get_approval(program), job)
 }
 
 pub fn Progress.has_claimed(self, program: Program, job: Job) -> Bool {
@@ -122,82 +133,6 @@ pub fn Progress.invoices(self) -> Map<Job, Invoice> {
   }
 
   invoices
-}
-
-// The harm to avoid is that she counts on aid for a job that she bought without the approval or the
-// discount that it needed. This holds of every ledger for her work, and so of every total.
-pub proof fn no_total_counts_lost_aid(schedule: Schedule, entered: EnteredHousehold, aid: Ledger) {
-  require identical(aid.work, schedule.household(entered).work)
-
-  spec progress = schedule.progress
-  claim every payment in aid.payments {
-    (program, job) = (payment.program, payment.job)
-    if payment.amount > 0 and progress.purchases.get(job) is some(purchase) {
-      if program.terms().approval_weeks is not none {
-        not purchase.was_made_without(program)
-      } else if program.terms().payout == :discount and purchase.discounts != :unrecorded {
-        purchase.took_discount(program)
-      }
-    }
-  }
-
-  prove every payment in aid.payments {
-    if payment.amount > 0 { not progress.is_lost(payment.program, payment.job) }
-  }
-}
-
-// The harm to avoid is that she's told that she bought a job too soon for a program that had
-// approved it in time. This holds of her work, and of every ledger for it.
-pub proof fn no_timely_purchase_is_blamed(
-  schedule: Schedule,
-  entered: EnteredHousehold,
-  aid: Ledger,
-) {
-  require identical(aid.work, schedule.household(entered).work)
-
-  claim every job, purchase in schedule.progress.purchases {
-    every program: Program {
-      is_approved = purchase.approvers is some(approvers) and approvers.has(program)
-      if is_approved and program.terms().approval_weeks is not none {
-        aid.work.loss(program, job) != :bought_first and every payment in aid.payments {
-          if payment.program == program and payment.job == job {
-            payment.limit != :lost(:bought_first)
-          }
-        }
-      }
-    }
-  }
-}
-
-// The harm to avoid is that she's promised a discount that her invoice didn't have, or that her
-// purchases have used up. This holds of every ledger for her work, and so of every total.
-pub proof fn no_discount_outruns_her_invoices(
-  schedule: Schedule,
-  entered: EnteredHousehold,
-  aid: Ledger,
-) {
-  require identical(aid.work, schedule.household(entered).work)
-
-  spec progress = schedule.progress
-  claim every payment in aid.payments {
-    if payment.program.terms().payout == :discount
-        and progress.purchases.get(payment.job) is some(purchase)
-        and purchase.discounts is :invoiced(_) {
-      payment.amount <= (progress.invoiced(payment.program, payment.job) else 0)
-    }
-  }
-
-  claim every program: Program {
-    spent = Job.all.sum(job => Int(progress.invoiced(program, job) else 0))
-    promised = uninvoiced_aid(aid.payments, program, aid.work)
-    if program.terms().payout == :discount and promised > 0 {
-      spent + promised <= program.terms().cap
-    }
-  }
-
-  prove every program: Program {
-    aid.work.spent(program) == Job.all.sum(job => Int(progress.invoiced(program, job) else 0))
-  }
 }
 
 pub fn Progress.is_done(self, step: Step, work: Work) -> Bool {
@@ -315,75 +250,6 @@ pub fn Progress.blockers(self, step: Step, checklist: Checklist, today: Day) -> 
   }
 
   checklist.steps.filter(other => @is_waiting(step, other, checklist, today))
-}
-
-// The steps that a finished step was done without, which may have cost her aid.
-pub fn Progress.skipped(self, step: Step, checklist: Checklist) -> List<Step> {
-  claim every other in result { step.waits_for(other, checklist.work) }
-
-  // A purchase puts at risk just those programs that are counted for its job, with no approval now.
-  claim if step is :buy(job) and checklist.steps.has(step) {
-    every program: Program {
-      approval = Step.get_approval(program)
-      result.has(approval)
-        == (@ticks.has(step)
-          and checklist.steps.has(approval)
-          and checklist.work.counts(program, job)
-          and not @is_lost(program, job)
-          and not @is_ticked_for(approval, job))
-    }
-  }
-
-  if not @is_done(step, checklist.work) { return [] }
-
-  // A claim has skipped nothing for a job that it didn't cover, since buying that reopens it.
-  work = if step is :collect(program) and @claimed.get(program) is some(covered) {
-    checklist.work.only(covered)
-  } else {
-    checklist.work
-  }
-
-  jobs = work.jobs().filter(job => step.leads_to_aid_for(job))
-  checklist.steps.filter(
-    other => step.waits_for(other, work) and jobs.any(job => @is_missing_for(other, job))
-  )
-}
-
-// A job that's lost to a program has no more need of its approval.
-fn Progress.is_missing_for(self, step: Step, job: Job) -> Bool {
-  claim if step is :get_approval(program) {
-    result
-      == (program.terms().jobs.has(job)
-        and not @is_lost(program, job)
-        and not @is_ticked_for(step, job))
-  }
-
-  if not step.leads_to_aid_for(job) { return false }
-  if step is :get_approval(program) and @is_lost(program, job) { return false }
-  covered = @ticks.get(step) else return true
-  step.has_to_cover(job) and not covered.has(job)
-}
-
-// The programs that exclude this one, and that she has claimed or applied for, in any group. An
-// application lapses if its program is left out or ruled out. A claim doesn't, and a discount that
-// she took counts as one.
-pub fn Progress.rivals_taken(self, program: Program, household: Household) -> List<Program> {
-  claim every rival in result { program.excludes(rival) }
-
-  // The harm to avoid is that she's sent, unwarned, to claim two programs that cancel each other.
-  claim every rival: Program {
-    is_taken = @ticks.has(:collect(rival))
-      or (any job: Job { @took_discount(rival, job) })
-      or (@is_done(:apply(rival), household.work)
-        and household.status(rival) is :eligible | :possible)
-    if is_taken and rival.excludes(program) { result.has(rival) }
-  }
-
-  program.rivals().filter(rival => {
-    has_applied = @ticks.has(:apply(rival)) or @ticks.has(:get_approval(rival))
-    has_lapsed = household.left_out.has(rival) or household.status(rival) == :not_eligible
-    @ticks.has(:collect(rival)) or @has_discount_from(rival) or (has_applied and not has_lapsed)
-  })
 }
 
 pub fn Progress.has_discount_from(self, program: Program) -> Bool {
@@ -677,26 +543,6 @@ pub fn Progress.set_amount(edit self, program: Program, job: Job, amount: Price?
   match amount {
     some(given) => @amounts[(program, job)] = given
     none => _ = @amounts.swap_remove((program, job))
-  }
-}
-
-// The harm to avoid is that she counts on more than her letter gives, or on a sum that was meant
-// for another program or job, or whose approval she has taken back. This holds of every ledger for
-// her work, and so of every total.
-pub proof fn no_amount_strays(schedule: Schedule, entered: EnteredHousehold, aid: Ledger) {
-  require identical(aid.work, schedule.household(entered).work)
-
-  spec progress = schedule.progress
-  claim every payment in aid.payments {
-    (program, job) = (payment.program, payment.job)
-    most = match (progress.amounts.get((program, job)), program.terms().formula) {
-      (some(amount), _) if progress.is_ticked_for(:get_approval(program), job) => Int(amount)
-      (_, :flat(amount)) => Int(amount)
-      (_, :of_price(percent)) => entered.work.cost(job) * percent / 100
-      (_, :after_other_aid(percent)) => payment.unpaid * percent / 100
-    }
-
-    payment.amount <= most and (payment.amount == most or payment.limit is not none)
   }
 }
 

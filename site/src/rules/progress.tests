@@ -1,6 +1,8 @@
 import ./catalog { Program }
+import ./entered { EnteredHousehold }
 import ./fixtures { january_11, work_of }
 import ./ledger { Payment }
+import ./warnings { skipped }
 
 const today = january_11
 const attic_job = work_of([(:attic, 2_000)])
@@ -82,7 +84,7 @@ test "steps that were done in order have skipped nothing, whatever jobs are adde
 
   for_new_jobs = Program.all.filter(program => not work.jobs().any(job => program.covers(job)))
   later = Checklist(more_work, programs + for_new_jobs)
-  expect later.steps.flat_map(step => progress.skipped(step, later)) == []
+  expect later.steps.flat_map(step => skipped(progress, step, later)) == []
 }
 
 test "a step that's taken back was skipped by each later one that needed it" {
@@ -92,7 +94,7 @@ test "a step that's taken back was skipped by each later one that needed it" {
   progress.untick(taken_back)
   for step in checklist.steps {
     expected: List<Step> = if step.waits_for(taken_back, attic_job) { [taken_back] } else { [] }
-    expect progress.skipped(step, checklist) == expected
+    expect skipped(progress, step, checklist) == expected
   }
 }
 
@@ -121,7 +123,7 @@ test "a purchase loses just the programs for its job whose approvals were ticked
     asked = (in_time + late).filter(program => program.needs_approval() and program.covers(job))
     expect asked.filter(program => bought.has_lost(program, job))
       == asked.filter(program => not in_time.has(program))
-    expect progress.skipped(:buy(job), checklist) == []
+    expect skipped(progress, :buy(job), checklist) == []
   }
 }
 

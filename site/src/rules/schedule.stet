@@ -5,7 +5,6 @@ import ./days { Day }
 import ./entered { EnteredHousehold, EnteredWork }
 import ./household { Household }
 import ./job { Job }
-import ./ledger { Ledger }
 import ./progress { Progress }
 import ./terms { Paper }
 import ./work { Work }
@@ -158,32 +157,4 @@ fn Schedule.late_approvals(self, job: Job, work: EnteredWork) -> Map<Program, In
   }
 
   approvals
-}
-
-// The harm to avoid is that she counts on aid whose approval can't come by the day that she has to
-// buy. This holds of every ledger for her work, and so of every total. It's stated from her ticks
-// and dates alone, so that a slip in `approval_day` can't hide in it.
-pub proof fn no_total_counts_late_aid(schedule: Schedule, entered: EnteredHousehold, aid: Ledger) {
-  require identical(aid.work, schedule.household(entered).work)
-
-  spec progress = schedule.progress
-  spec today = Int(schedule.today)
-  claim every payment in aid.payments {
-    (program, job) = (payment.program, payment.job)
-    if payment.amount > 0
-        and not progress.is_bought(job)
-        and not progress.has_approved(program, job)
-        and entered.work.buy_by(job) is some(date)
-        and program.terms().approval_weeks is some(weeks) {
-      send_by = max(Int(date), today) - 7 * weeks
-      if progress.has_applied(program, job) {
-        if progress.date_of(:apply(program)) is some(applied) { applied <= send_by }
-      } else {
-        today <= send_by and every paper in program.terms().papers {
-          progress.has_paper(paper)
-            or (progress.date_of(:obtain(paper)) else schedule.today) + 7 * paper.weeks <= send_by
-        }
-      }
-    }
-  }
 }

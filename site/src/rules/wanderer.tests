@@ -16,6 +16,7 @@ import ./model { Diary, Purchase, Purchases }
 import ./progress { Progress }
 import ./schedule { Schedule }
 import ./search { best_groups }
+import ./warnings { skipped }
 
 const turns = 40
 
@@ -286,7 +287,7 @@ test "whatever she does, a claim waits for just the jobs that she can buy in tim
       var ticked = copy progress
       ticked.tick(step, checklist, today)
       expect ticked.is_done(step, checklist.work) == (awaited.size == 0)
-      expect ticked.skipped(step, checklist) == []
+      expect skipped(ticked, step, checklist) == []
     }
   }
 }

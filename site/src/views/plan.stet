@@ -4,6 +4,7 @@ import ../instructions
 import ../navigation
 import ../rules/checklist { Stage }
 import ../rules/money { dollars }
+import ../rules/warnings
 import ../state
 import ../wording
 import ./last_day { MostUrgent }
@@ -60,7 +61,7 @@ view Cautions() {
     </div>
   }
   for program in state.chosen.programs() {
-    rivals = state.progress.rivals_taken(program, state.home)
+    rivals = warnings.rivals_taken(state.progress, program, state.home)
     if rivals.is_empty() { continue }
     <div class="caution" role="alert">
       <span>

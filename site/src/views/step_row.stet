@@ -5,6 +5,7 @@ import ../rules/checklist { Step }
 import ../rules/job { Job }
 import ../rules/money { dollars }
 import ../rules/purchase { Loss }
+import ../rules/warnings
 import ../state
 import ../wording
 import ./date_field { DateField }
@@ -15,7 +16,7 @@ pub view StepRow(step: Step) {
   live is_done = state.progress.is_done(step, state.home.work)
   live blockers = state.progress.blockers(step, state.plan, state.schedule.today)
   live is_locked = not @is_done and not @blockers.is_empty()
-  live skipped = state.progress.skipped(step, state.plan)
+  live skipped = warnings.skipped(state.progress, step, state.plan)
   live added = state.progress.added_since(step, state.home.work)
   live bought =
     state.progress.bought_since(step, state.home.work).filter(job => not @added.has(job))
