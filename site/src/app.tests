@@ -1,6 +1,7 @@
 import test_tabs { css, open_tab }
 import ./navigation { Screen }
 import ./rules/fixtures { applied }
+import ./rules/locks
 import ./rules/model
 import ./rules/money { dollars }
 import ./rules/progress { Progress }
@@ -73,7 +74,7 @@ test "whatever she has done in one group, the others warn of just the programs t
   first = groups[seed % groups.size].checklist()
   done = first.steps[..first.steps.size - steps_done % first.steps.size]
   var progress = Progress()
-  for step in done { progress.tick(step, first, 0) }
+  for step in done { locks.tick(edit progress, step, first, 0) }
 
   tab = open_tab("/?screen=compare")
   write_save(tab, save_of(household, progress))

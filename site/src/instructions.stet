@@ -4,7 +4,6 @@ import ./rules/checklist { Checklist, Step }
 import ./rules/group { Group }
 import ./rules/job { Job }
 import ./rules/money { dollars }
-import ./rules/schedule
 import ./wording
 
 pub fn title(step: Step) -> Text {
@@ -31,7 +30,7 @@ pub fn detail(step: Step, group: Group, checklist: Checklist) -> Text {
       "Send your quotes{papers} to {program.terms().office.label}."
     }
     :get_approval(program) =>
-      "Allow {wording.weeks(schedule.approval_weeks(program))}, and get it in writing."
+      "Allow {wording.weeks(program.weeks_to_approve())}, and get it in writing."
     :buy(job) => invoice(job, checklist)
     :collect(program) => deadline(program) + aid_to_declare(program, group, checklist)
   }

@@ -11,6 +11,7 @@ import ./rules/entered { EnteredHousehold }
 import ./rules/examples { Example }
 import ./rules/group { Group }
 import ./rules/job { Job }
+import ./rules/locks
 import ./rules/money { Price }
 import ./rules/progress { Progress }
 import ./rules/schedule { Schedule }
@@ -107,7 +108,11 @@ pub fn set_done(step: Step, is_done: Bool) {
   day = today.day
   @store.change(saved => {
     saved.choose(group)
-    if is_done { saved.progress.tick(step, shown, day) } else { saved.progress.untick(step) }
+    if is_done {
+      locks.tick(edit saved.progress, step, shown, day)
+    } else {
+      saved.progress.untick(step)
+    }
   })
 }
 

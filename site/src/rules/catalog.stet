@@ -47,6 +47,7 @@ pub fn Program.terms(self) -> read Terms { all_terms[Int(self)] }
 pub fn Program.title(self) -> Text { @terms().title }
 pub fn Program.covers(self, job: Job) -> Bool { @terms().jobs.has(job) }
 pub fn Program.needs_approval(self) -> Bool { @terms().approval_weeks is not none }
+pub fn Program.weeks_to_approve(self) -> Int { @terms().approval_weeks else 0 }
 pub fn Program.counts_other_aid(self) -> Bool { @terms().formula is :after_other_aid(_) }
 
 const all_terms: List<Terms> = Program.all.map(terms_of)

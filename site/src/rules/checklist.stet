@@ -3,7 +3,6 @@ import json { Json }
 import ./catalog { Program }
 import ./job { Job }
 import ./ledger { Payment }
-import ./schedule
 import ./terms { Paper }
 import ./work { Work }
 
@@ -54,7 +53,7 @@ pub fn Step.leads_to_aid_for(self, job: Job) -> Bool {
 }
 
 // Whether `other` has to be done first, if it's in the same checklist. Her dates can let a claim
-// off, as `Progress.is_waiting` says.
+// off, as `locks.is_waiting` says.
 pub fn Step.waits_for(self, other: Step, work: Work) -> Bool {
   claim if self is :get_quotes | :obtain(_) { not result }
   claim if self is :apply(program) {
@@ -184,8 +183,8 @@ fn Step.is_needed(self, work: Work, programs: [Program]) -> Bool {
 // their deadlines, and are followed by those that count other aid, in the order that they pay.
 fn Step.place_in_stage(self) -> (Int, Int) {
   match self {
-    :apply(program) => (0, -schedule.approval_weeks(program))
-    :get_approval(program) => (0, schedule.approval_weeks(program))
+    :apply(program) => (0, -program.weeks_to_approve())
+    :get_approval(program) => (0, program.weeks_to_approve())
     :collect(program) if program.counts_other_aid() => (1, Int(program))
     :collect(program) => (0, program.terms().claim_days else 0)
     else => (0, 0)

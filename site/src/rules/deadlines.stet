@@ -2,7 +2,8 @@
 import ./catalog { Program }
 import ./checklist { Checklist, Step }
 import ./job { Job }
-import ./schedule { Schedule, approval_weeks }
+import ./locks { is_waiting }
+import ./schedule { Schedule }
 import ./work { Work }
 
 // There's an entry for each of the checklist's steps, in order. A paper's is the day to order it
@@ -32,10 +33,9 @@ fn due_day(step: Step, days: [Int?], schedule: Schedule, checklist: Checklist) -
   proved require days.size == checklist.steps.size
   claim is_due_day(result, step, days, schedule, checklist, days.size)
 
-  var due = own_deadline(step, schedule, checklist.work)
+  var due = schedule.own_deadline(step, checklist.work)
   for at, other in checklist.steps {
-    if days[at] is some(day)
-        and schedule.progress.is_waiting(other, step, checklist, schedule.today) {
+    if days[at] is some(day) and is_waiting(other, step, schedule, checklist) {
       due = min(day, due else day)
     }
   }
@@ -62,16 +62,15 @@ spec fn is_due_day(
   count: Int,
 ) -> Bool {
   (steps, work) = (checklist.steps, checklist.work)
-  own = own_deadline(step, schedule, work)
+  own = schedule.own_deadline(step, work)
   is_early_enough = (if own is some(limit) { is_by(due, limit) }) and every at in 0..count {
-    if schedule.progress.is_waiting(steps[at], step, checklist, schedule.today)
-        and days[at] is some(limit) {
+    if is_waiting(steps[at], step, schedule, checklist) and days[at] is some(limit) {
       is_by(due, limit)
     }
   }
 
   is_needed = due == own or any at in 0..count {
-    schedule.progress.is_waiting(steps[at], step, checklist, schedule.today) and due == days[at]
+    is_waiting(steps[at], step, schedule, checklist) and due == days[at]
   }
 
   is_early_enough and is_needed
@@ -83,69 +82,10 @@ fn is_open(step: Step, schedule: Schedule, work: Work) -> Bool {
   not is_ordered and not schedule.progress.is_done(step, work)
 }
 
-fn own_deadline(step: Step, schedule: Schedule, work: Work) -> Int? {
-  match step {
-    :buy(job) => Int(try schedule.buy_by(job, work.entered))
-    :collect(program) =>
-      (try first_purchase(program, schedule, work)) + try program.terms().claim_days
-    else => none
-  }
-}
-
-// Whether the job is unbought, and its earliest day is after the own last day of the program's
-// claim. One that waits for no approval can be bought today.
-pub fn is_out_of_reach(
-  job: Job,
-  program: Program,
-  schedule: Schedule,
-  checklist: Checklist,
-) -> Bool {
-  spec progress = schedule.progress
-  spec work = checklist.work
-  spec earliest = schedule.earliest_purchase(job, checklist) else schedule.today
-  claim result
-    == (not progress.is_bought(job) and any other: Job {
-      work.counts(program, other)
-        and not progress.has_claimed(program, other)
-        and progress.date_of(:buy(other)) is some(bought)
-        and program.terms().claim_days is some(allowed)
-        and earliest > bought + allowed
-    })
-
-  if schedule.progress.is_bought(job) { return false }
-  last_day = own_deadline(:collect(program), schedule, checklist.work) else return false
-  (schedule.earliest_purchase(job, checklist) else schedule.today) > last_day
-}
-
-// The earliest dated purchase that the program is counted for, and that its claim hasn't covered.
-fn first_purchase(program: Program, schedule: Schedule, work: Work) -> Int? {
-  claim every job: Job {
-    if work.counts(program, job)
-        and not schedule.progress.has_claimed(program, job)
-        and schedule.progress.date_of(:buy(job)) is some(day) {
-      result is some(first) and first <= day
-    }
-  }
-
-  claim if result is some(first) {
-    any job: Job {
-      work.counts(program, job)
-        and not schedule.progress.has_claimed(program, job)
-        and schedule.progress.date_of(:buy(job)) is some(day)
-        and day == first
-    }
-  }
-
-  unclaimed = Job.all.filter(
-    job => work.counts(program, job) and not schedule.progress.has_claimed(program, job)
-  )
-  Int(try unclaimed.filter_map(job => schedule.progress.date_of(:buy(job))).min())
-}
-
 fn weeks_taken(step: Step) -> Int {
   match step {
     :obtain(paper) => paper.weeks
-    :apply(program) => approval_weeks(program)
+    :apply(program) => program.weeks_to_approve()
     else => 0
   }
 }
@@ -193,7 +133,7 @@ pub proof fn last_days_leave_time(
           } else if step == :get_approval(program) and next == :buy(job) {
             progress.has_approved(program, job) or is_by(days[at], limit)
           } else if step == :buy(job) and next == :collect(program) {
-            is_out_of_reach(job, program, schedule, checklist) or is_by(days[at], limit)
+            schedule.is_out_of_reach(job, program, checklist) or is_by(days[at], limit)
           } else {
             true
           }

@@ -3,13 +3,9 @@ import json { Json }
 import ./catalog { Program }
 import ./checklist { Checklist, Step }
 import ./days { Day, RecentDay }
-import ./deadlines { is_out_of_reach }
-import ./group { Group }
 import ./job { Job }
-import ./ledger { Ledger }
 import ./money { Dollars, Price }
 import ./purchase { Discounts, Invoice, Loss, Purchase }
-import ./schedule { Schedule }
 import ./terms { Paper }
 import ./work { Work }
 
@@ -191,154 +187,86 @@ pub fn Progress.added_since(self, step: Step, work: Work) -> List<Job> {
   work.jobs().filter(job => step.has_to_cover(job) and not covered.has(job))
 }
 
-// A purchase needs each approval only for its own job, even if another job has reopened that step.
-// A claim waits as if the jobs that are out of its reach weren't planned.
-pub fn Progress.is_waiting(
-  self,
-  step: Step,
-  other: Step,
-  checklist: Checklist,
-  today: Day,
-) -> Bool {
-  spec work = if step is :collect(program) {
-    @awaited_work(program, checklist, today)
-  } else {
-    checklist.work
-  }
-
-  spec is_met = if step is :buy(job) { @is_ticked_for(other, job) } else { @is_done(other, work) }
-  claim result == (step.waits_for(other, work) and not is_met)
-  claim if result {
-    step.waits_for(other, checklist.work) and not @is_done(other, checklist.work)
-  }
-
-  // The harm to avoid is that a claim is locked by a purchase that can't be made by its last day.
-  claim if (step, other) is (:collect(program), :buy(job)) {
-    result
-      == (checklist.work.counts(program, job)
-        and not @is_bought(job)
-        and not is_out_of_reach(job, program, Schedule { progress: self, today }, checklist))
-  }
-
-  if not step.waits_for(other, checklist.work) { return false }
-  match (step, other) {
-    (:buy(job), :get_approval(program)) => not @has_approved(program, job)
-    (:collect(program), _) => {
-      awaited = @awaited_work(program, checklist, today)
-      step.waits_for(other, awaited) and not @is_done(other, awaited)
-    }
-    else => not @is_done(other, checklist.work)
-  }
-}
-
-// Her work, without the jobs that can't be bought by the own last day of the program's claim.
-fn Progress.awaited_work(self, program: Program, checklist: Checklist, today: Day) -> Work {
-  claim every job: Job {
-    is_kept = not is_out_of_reach(job, program, Schedule { progress: self, today }, checklist)
-    result.has(job) == (checklist.work.has(job) and is_kept) and every other: Program {
-      result.counts(other, job) == (checklist.work.counts(other, job) and is_kept)
-    }
-  }
-
-  schedule = Schedule { progress: self, today }
-  checklist.work.only(Job.all.filter(job => not is_out_of_reach(job, program, schedule, checklist)))
-}
-
-pub fn Progress.blockers(self, step: Step, checklist: Checklist, today: Day) -> List<Step> {
-  claim every other: Step {
-    result.has(other) == (checklist.steps.has(other) and @is_waiting(step, other, checklist, today))
-  }
-
-  checklist.steps.filter(other => @is_waiting(step, other, checklist, today))
-}
-
 pub fn Progress.has_discount_from(self, program: Program) -> Bool {
   claim result == any job: Job { @took_discount(program, job) }
 
   @purchases.any((_, purchase) => purchase.has_discount_from(program))
 }
 
-// This does nothing while the step is still waiting for another, or if it isn't in the checklist.
-pub fn Progress.tick(edit self, step: Step, checklist: Checklist, today: Day) {
-  spec before = old self
+// Her progress once the step is ticked. This doesn't ask if it's locked, so go through
+// `locks.tick`.
+internal fn Progress.with_tick(self, step: Step, checklist: Checklist, today: Day) -> Progress {
   spec work = checklist.work
-  spec is_unlocked = checklist.steps.has(step)
-    and every other in checklist.steps { not before.is_waiting(step, other, checklist, today) }
-
-  claim if is_unlocked { @is_done(step, work) } else { identical(self, before) }
-  claim if is_unlocked {
-    every job: Job { @is_ticked_for(step, job) == work.has(job) }
-  }
+  claim result.is_done(step, work)
+  claim every job: Job { result.is_ticked_for(step, job) == work.has(job) }
 
   claim every other: Step {
-    other == step or @ticks.get(other) == before.ticks.get(other)
+    other == step or result.ticks.get(other) == @ticks.get(other)
   }
 
   // A new purchase records the approvals that it had and the discounts that its step showed. No
   // tick changes that while it's ticked, so none changes what's lost.
   claim every job: Job {
-    if is_unlocked and step == :buy(job) and not before.is_bought(job) {
-      @purchases.get(job) is some(purchase)
+    if step == :buy(job) and not @is_bought(job) {
+      result.purchases.get(job) is some(purchase)
         and purchase.discounts is :invoiced(invoice)
         and is_invoice_shown(invoice, checklist, job)
         and every program: Program {
-          purchase.was_made_without(program)
-            == not before.is_ticked_for(:get_approval(program), job)
+          purchase.was_made_without(program) == not @is_ticked_for(:get_approval(program), job)
         }
     } else {
-      @purchases.get(job) == before.purchases.get(job)
+      result.purchases.get(job) == @purchases.get(job)
     }
   }
 
   claim every job: Job {
     every program: Program {
-      if before.is_bought(job) { @loss(program, job) == before.loss(program, job) }
+      if @is_bought(job) { result.loss(program, job) == @loss(program, job) }
     }
   }
 
-  // A claim covers the purchases that it's counted for now, and those that it had covered before.
-  claim if is_unlocked and step is :collect(program) { @claimed.has(program) }
+  // A claim covers the purchases that it's counted for now, and those that it had covered @
+  claim if step is :collect(program) { result.claimed.has(program) }
   claim every program: Program {
-    if is_unlocked and step == :collect(program) {
+    if step == :collect(program) {
       every job: Job {
-        @has_claimed(program, job)
-          == (before.is_bought(job)
-            and (work.counts(program, job) or before.has_claimed(program, job)))
+        result.has_claimed(program, job)
+          == (@is_bought(job) and (work.counts(program, job) or @has_claimed(program, job)))
       }
     } else {
-      @claimed.get(program) == before.claimed.get(program)
+      result.claimed.get(program) == @claimed.get(program)
     }
   }
 
   // An application or a purchase records today, unless it's done already.
-  spec is_dated = is_unlocked and step is :apply(_) | :buy(_) and not before.is_done(step, work)
+  spec is_dated = step is :apply(_) | :buy(_) and not @is_done(step, work)
   claim every other: Step {
-    @date_of(other) == if is_dated and other == step { some(today) } else { before.date_of(other) }
+    result.date_of(other) == if is_dated and other == step { some(today) } else { @date_of(other) }
   }
 
   // An approval that's ticked again keeps its amounts for the jobs that it still covers.
   claim every job: Job {
     every program: Program {
-      is_dropped = is_unlocked and step == :get_approval(program) and not work.has(job)
-      @amount_of(program, job) == if is_dropped { none } else { before.amount_of(program, job) }
+      is_dropped = step == :get_approval(program) and not work.has(job)
+      result.amount_of(program, job) == if is_dropped { none } else { @amount_of(program, job) }
     }
   }
 
-  // The harm to avoid is that she's led to take a step too soon, and loses aid by it.
-  claim if is_too_soon(before, step, checklist, today) { identical(self, before) }
-
-  proof too_soon_is_locked(self, step, checklist, today)
-  if not checklist.steps.has(step) or not @blockers(step, checklist, today).is_empty() { return }
   was_done = @is_done(step, checklist.work)
-  @amounts.retain((key, _) => step != :get_approval(key.0) or checklist.work.has(key.1))
+  var after = copy self
+  after.amounts.retain((key, _) => step != :get_approval(key.0) or checklist.work.has(key.1))
   if step is :buy(job) and not was_done {
     invoice = invoice_in(checklist, job)
-    @purchases[job] = Purchase { approvers: @approvers_of(job), discounts: :invoiced(invoice) }
+    after.purchases[job] = Purchase { approvers: @approvers_of(job), discounts: :invoiced(invoice) }
   }
 
-  @ticks[step] = checklist.work.jobs()
-  if step is :collect(program) { @claimed[program] = @to_claim_for(program, checklist.work) }
-  if step is :apply(_) | :buy(_) and not was_done { @dates[step] = today }
+  after.ticks[step] = checklist.work.jobs()
+  if step is :collect(program) {
+    after.claimed[program] = @to_claim_for(program, checklist.work)
+  }
+
+  if step is :apply(_) | :buy(_) and not was_done { after.dates[step] = today }
+  after
 }
 
 fn Progress.to_claim_for(self, program: Program, work: Work) -> List<Job> {
@@ -389,55 +317,6 @@ spec fn is_invoice_shown(invoice: Invoice, checklist: Checklist, job: Job) -> Bo
         off.job == job and off.program == program and off.amount == amount
       }
     }
-}
-
-// This is stated without `waits_for`, so that a slip there can't hide in it.
-spec fn is_too_soon(progress: Progress, step: Step, checklist: Checklist, today: Day) -> Bool {
-  work = checklist.work
-  match step {
-    :get_quotes | :obtain(_) => false
-    :apply(program) => not progress.is_done(:get_quotes, work)
-      or any paper in program.terms().papers { not progress.is_done(:obtain(paper), work) }
-    :get_approval(program) => not progress.is_done(:apply(program), work)
-    :buy(job) => any other in checklist.steps {
-      other is :get_approval(program)
-        and work.counts(program, job)
-        and not progress.is_ticked_for(other, job)
-    }
-    :collect(program) => any job in program.terms().jobs {
-      work.counts(program, job)
-        and not progress.is_done(:buy(job), work)
-        and not is_out_of_reach(job, program, Schedule { progress, today }, checklist)
-    }
-  }
-}
-
-proof fn too_soon_is_locked(progress: Progress, step: Step, checklist: Checklist, today: Day) {
-  claim if checklist.steps.has(step) and is_too_soon(progress, step, checklist, today) {
-    any other in checklist.steps { progress.is_waiting(step, other, checklist, today) }
-  }
-
-  prove if step is :apply(_) { step.waits_for(:get_quotes, checklist.work) }
-  prove if step is :apply(program) {
-    every paper in program.terms().papers {
-      progress.is_done(:obtain(paper), checklist.work)
-        or progress.is_waiting(step, :obtain(paper), checklist, today)
-    }
-  }
-
-  prove if step is :get_approval(program) {
-    progress.is_done(:apply(program), checklist.work)
-      or progress.is_waiting(step, :apply(program), checklist, today)
-  }
-
-  prove every job: Job {
-    if step is :collect(program)
-        and checklist.work.counts(program, job)
-        and not progress.is_done(:buy(job), checklist.work)
-        and not is_out_of_reach(job, program, Schedule { progress, today }, checklist) {
-      checklist.steps.has(:buy(job)) and progress.is_waiting(step, :buy(job), checklist, today)
-    }
-  }
 }
 
 pub fn Progress.untick(edit self, step: Step) {
@@ -544,39 +423,4 @@ pub fn Progress.set_amount(edit self, program: Program, job: Job, amount: Price?
     some(given) => @amounts[(program, job)] = given
     none => _ = @amounts.swap_remove((program, job))
   }
-}
-
-// The harm to avoid is that she buys a job before an approval that her group counts on for it,
-// whether in its firm total or in its hopes.
-pub proof fn no_purchase_beats_its_approvals(
-  progress: Progress,
-  group: Group,
-  job: Job,
-  aid: Ledger,
-  today: Day,
-) {
-  require identical(aid.work, group.household.work)
-    and every payment in aid.payments { group.programs().has(payment.program) }
-  require progress.blockers(:buy(job), group.checklist(), today).is_empty()
-
-  claim every payment in aid.payments {
-    if payment.job == job
-        and payment.amount > 0
-        and payment.program.terms().approval_weeks is not none {
-      progress.is_ticked_for(:get_approval(payment.program), job)
-    }
-  }
-}
-
-// She's never stuck, since the first step that she hasn't done is always unlocked.
-pub proof fn the_next_step_is_unlocked(
-  progress: Progress,
-  checklist: Checklist,
-  next: Int,
-  today: Day,
-) {
-  require 0 <= next < checklist.steps.size
-  require every step in checklist.steps[..next] { progress.is_done(step, checklist.work) }
-
-  claim progress.blockers(checklist.steps[next], checklist, today).is_empty()
 }

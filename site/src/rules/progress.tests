@@ -2,6 +2,8 @@ import ./catalog { Program }
 import ./entered { EnteredHousehold }
 import ./fixtures { january_11, work_of }
 import ./ledger { Payment }
+import ./locks
+import ./schedule { Schedule }
 import ./warnings { skipped }
 
 const today = january_11
@@ -9,7 +11,7 @@ const attic_job = work_of([(:attic, 2_000)])
 
 fn finished(checklist: Checklist) -> Progress {
   var progress = Progress()
-  for step in checklist.steps { progress.tick(step, checklist, today) }
+  for step in checklist.steps { locks.tick(edit progress, step, checklist, today) }
 
   progress
 }
@@ -26,7 +28,7 @@ test "ticking from the bottom up only gets one stage further each time" {
   checklist = Checklist(attic_job, [:state_insulation])
   var progress = Progress()
   for left in [4, 3, 2, 1, 0] {
-    for step in reverse checklist.steps { progress.tick(step, checklist, today) }
+    for step in reverse checklist.steps { locks.tick(edit progress, step, checklist, today) }
     expect steps_left(progress, checklist) == checklist.steps[6 - left..]
   }
 }
@@ -38,7 +40,12 @@ test "any checklist can be finished from the top down" (work: Work, programs: Li
 
 test "an approval can't be ticked from a checklist that doesn't have it" {
   var progress = Progress()
-  progress.tick(:get_approval(:state_insulation), Checklist(attic_job, [:coop_insulation]), today)
+  locks.tick(
+    edit progress,
+    :get_approval(:state_insulation),
+    Checklist(attic_job, [:coop_insulation]),
+    today,
+  )
   expect not progress.is_done(:get_approval(:state_insulation), attic_job)
 }
 
@@ -70,7 +77,8 @@ test "a tick counts in another group, whose own approvals still lock the purchas
   var progress = finished(Checklist(attic_job, [:state_insulation]))
   progress.untick(:buy(:attic))
   other = Checklist(attic_job, [:state_insulation, :gas_insulation])
-  expect progress.blockers(:buy(:attic), other, today) == [:get_approval(:gas_insulation)]
+  expect locks.blockers(:buy(:attic), Schedule { progress, today }, other)
+    == [:get_approval(:gas_insulation)]
 }
 
 test "steps that were done in order have skipped nothing, whatever jobs are added later" (
@@ -110,12 +118,12 @@ test "a purchase loses just the programs for its job whose approvals were ticked
 
   var progress = finished(Checklist(work, in_time, discounts))
   checklist = Checklist(work, in_time + late)
-  for step in steps_left(progress, checklist) { progress.tick(step, checklist, today) }
+  for step in steps_left(progress, checklist) { locks.tick(edit progress, step, checklist, today) }
 
   // Taking back a tick by mistake, and making it again, doesn't make it late.
   for step in checklist.steps.filter(step => step is :get_approval(_)) {
     progress.untick(step)
-    progress.tick(step, checklist, today)
+    locks.tick(edit progress, step, checklist, today)
   }
 
   bought = as_it_stands(work, progress)
@@ -158,7 +166,7 @@ test "unticking an approval forgets its amounts, and no other step does" {
   before = amounts_used(progress)
   step = each(checklist.steps)
   progress.untick(step)
-  progress.tick(step, checklist, today)
+  locks.tick(edit progress, step, checklist, today)
   expect amounts_used(progress) == before.filter(used => step != :get_approval(used.0))
 }
 
@@ -168,7 +176,9 @@ test "an approval that's ticked again keeps its amounts for the jobs that it sti
 
   for work in [work_of([(:attic, 2_000), (:sealing, 900)]), copy two_jobs] {
     checklist = Checklist(work, two_programs)
-    for step in steps_left(progress, checklist) { progress.tick(step, checklist, today) }
+    for step in steps_left(progress, checklist) {
+      locks.tick(edit progress, step, checklist, today)
+    }
   }
 
   expect amounts_used(progress) == [(:state_insulation, :attic, 700)]

@@ -1,6 +1,7 @@
-// What arrives when, and what's too slow. Papers are obtained side by side, and so are approvals.
+// What arrives when, what's too slow, and what's out of a claim's reach. Papers are obtained side
+// by side, and so are approvals.
 import ./catalog { Program }
-import ./checklist { Checklist }
+import ./checklist { Checklist, Step }
 import ./days { Day }
 import ./entered { EnteredHousehold, EnteredWork }
 import ./household { Household }
@@ -10,8 +11,6 @@ import ./terms { Paper }
 import ./work { Work }
 
 pub data Schedule { progress: Progress, today: Day }
-
-pub fn approval_weeks(program: Program) -> Int { program.terms().approval_weeks else 0 }
 
 // This is none once she has the paper.
 pub fn Schedule.paper_day(self, paper: Paper) -> Int? {
@@ -157,4 +156,57 @@ fn Schedule.late_approvals(self, job: Job, work: EnteredWork) -> Map<Program, In
   }
 
   approvals
+}
+
+// The last day that a step has of itself, apart from those of the steps that wait for it.
+pub fn Schedule.own_deadline(self, step: Step, work: Work) -> Int? {
+  match step {
+    :buy(job) => Int(try @buy_by(job, work.entered))
+    :collect(program) => (try @first_purchase(program, work)) + try program.terms().claim_days
+    else => none
+  }
+}
+
+// Whether the job is unbought, and its earliest day is after the own last day of the program's
+// claim. One that waits for no approval can be bought today.
+pub fn Schedule.is_out_of_reach(self, job: Job, program: Program, checklist: Checklist) -> Bool {
+  spec progress = @progress
+  spec work = checklist.work
+  spec earliest = @earliest_purchase(job, checklist) else @today
+  claim result
+    == (not progress.is_bought(job) and any other: Job {
+      work.counts(program, other)
+        and not progress.has_claimed(program, other)
+        and progress.date_of(:buy(other)) is some(bought)
+        and program.terms().claim_days is some(allowed)
+        and earliest > bought + allowed
+    })
+
+  if @progress.is_bought(job) { return false }
+  last_day = @own_deadline(:collect(program), checklist.work) else return false
+  (@earliest_purchase(job, checklist) else @today) > last_day
+}
+
+// The earliest dated purchase that the program is counted for, and that its claim hasn't covered.
+fn Schedule.first_purchase(self, program: Program, work: Work) -> Int? {
+  claim every job: Job {
+    if work.counts(program, job)
+        and not @progress.has_claimed(program, job)
+        and @progress.date_of(:buy(job)) is some(day) {
+      result is some(first) and first <= day
+    }
+  }
+
+  claim if result is some(first) {
+    any job: Job {
+      work.counts(program, job)
+        and not @progress.has_claimed(program, job)
+        and @progress.date_of(:buy(job)) is some(day)
+        and day == first
+    }
+  }
+
+  unclaimed =
+    Job.all.filter(job => work.counts(program, job) and not @progress.has_claimed(program, job))
+  Int(try unclaimed.filter_map(job => @progress.date_of(:buy(job))).min())
 }

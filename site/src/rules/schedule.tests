@@ -3,6 +3,7 @@ import random
 import ./checklist { Checklist }
 import ./examples { Example }
 import ./fixtures { applied, january_11 }
+import ./locks
 import ./model { Diary, History }
 import ./most_aid { most_aid }
 import ./search { best_groups }
@@ -59,7 +60,7 @@ pub fn random_schedule(seed: u32) -> (EnteredHousehold, Schedule, Diary) {
       continue
     }
 
-    progress.tick(step, checklist, day)
+    locks.tick(edit progress, step, checklist, day)
     if progress.is_done(step, earlier) { diary.note_tick(step, earlier, day) }
   }
 

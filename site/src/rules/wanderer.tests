@@ -12,6 +12,7 @@ import ./fixtures { january_11 }
 import ./group { Group }
 import ./job { Job }
 import ./ledger { Ledger }
+import ./locks
 import ./model { Diary, Purchase, Purchases }
 import ./progress { Progress }
 import ./schedule { Schedule }
@@ -111,7 +112,7 @@ fn Wanderer.claim_some(edit self) {
 fn Wanderer.tick(edit self, step: Step, checklist: Checklist) {
   if @schedule.progress.is_done(step, checklist.work) { return }
   today = @schedule.today
-  @schedule.progress.tick(step, checklist, today)
+  locks.tick(edit @schedule.progress, step, checklist, today)
   if not @schedule.progress.is_done(step, checklist.work) { return }
   @diary.note_tick(step, checklist.work, today)
   if step is :collect(program) { @bought_by_then[program] = @purchases.keys() }
@@ -281,11 +282,11 @@ test "whatever she does, a claim waits for just the jobs that she can buy in tim
       if progress.is_done(step, checklist.work) { continue }
 
       awaited = she.diary.awaited(program, checklist.work.jobs(), counted_in(group))
-      expect progress.blockers(step, checklist, today)
+      expect locks.blockers(step, she.schedule, checklist)
         == checklist.steps.filter(other => awaited.has(other))
 
       var ticked = copy progress
-      ticked.tick(step, checklist, today)
+      locks.tick(edit ticked, step, checklist, today)
       expect ticked.is_done(step, checklist.work) == (awaited.size == 0)
       expect skipped(ticked, step, checklist) == []
     }

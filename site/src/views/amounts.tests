@@ -4,6 +4,7 @@ import test_tabs { BrowserTab, css, open_tab }
 import ../rules/entered { EnteredHousehold }
 import ../rules/fixtures { applied, january_11 }
 import ../rules/job { Job }
+import ../rules/locks
 import ../rules/model { Diary, History }
 import ../rules/money { dollars }
 import ../rules/progress { Progress }
@@ -285,7 +286,7 @@ fn random_approvals(seed: u32) -> (EnteredHousehold, Progress, Diary) {
   household.work.set_planned(added, false)
   checklist = best_groups(applied(household))[0].checklist()
   for step in checklist.steps.filter(step => step is not :buy(_) | :collect(_)) {
-    progress.tick(step, checklist, today)
+    locks.tick(edit progress, step, checklist, today)
     if step is :get_approval(program) { diary.approved_for[program] = household.work.jobs() }
   }
 

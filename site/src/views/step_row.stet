@@ -3,6 +3,7 @@ import ../instructions
 import ../rules/catalog { Program }
 import ../rules/checklist { Step }
 import ../rules/job { Job }
+import ../rules/locks
 import ../rules/money { dollars }
 import ../rules/purchase { Loss }
 import ../rules/warnings
@@ -14,7 +15,7 @@ import ./program_sheet
 
 pub view StepRow(step: Step) {
   live is_done = state.progress.is_done(step, state.home.work)
-  live blockers = state.progress.blockers(step, state.plan, state.schedule.today)
+  live blockers = locks.blockers(step, state.schedule, state.plan)
   live is_locked = not @is_done and not @blockers.is_empty()
   live skipped = warnings.skipped(state.progress, step, state.plan)
   live added = state.progress.added_since(step, state.home.work)
