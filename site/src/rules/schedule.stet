@@ -132,12 +132,18 @@ pub fn Schedule.household(self, entered: EnteredHousehold) -> Household {
     }
   }
 
-  work = Work {
-    entered: entered.work,
-    lost: Map.of(Job.all, job => (job, @progress.losses(job))),
-    too_slow: Map.of(Job.all, job => (job, @late_approvals(job, entered.work))),
-    approved: @progress.approved_amounts(),
-    invoices: @progress.invoices(),
+  (approved, invoices) = (@progress.approved_amounts(), @progress.invoices())
+  var work = Work { entered: entered.work, lost: Map(), too_slow: Map(), approved, invoices }
+  for at, job in Job.all {
+    invariant every earlier in Job.all[..at] {
+      every program: Program {
+        work.loss(program, earlier) == @progress.loss(program, earlier)
+          and work.late_approval(program, earlier) == @late_approval(program, earlier, entered.work)
+      }
+    }
+
+    work.lost[job] = @progress.losses(job)
+    work.too_slow[job] = @late_approvals(job, entered.work)
   }
 
   Household { answers: entered.answers, work, left_out: entered.left_out }
