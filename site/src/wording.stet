@@ -9,6 +9,8 @@ import ./rules/money { dollars }
 import ./rules/purchase { Loss }
 import ./rules/work { Work }
 
+part wording/unpaid_aid
+
 pub fn listed(items: [Text], conjunction: Str = "and") -> Text {
   if items.size < 2 { return items.join("") }
   "{items[..items.size - 1].join(", ")} {conjunction} {items[items.size - 1]}"
@@ -44,7 +46,7 @@ pub fn working(payment: Payment, work: Work) -> Text {
   match payment.limit {
     none => formula
     some(:lost(loss)) => not_counted(loss)
-    some(:too_slow(day)) => "Not counted, because it's too slow: {expected(day)}"
+    some(:too_slow(day)) => not_counted_as_slow(day)
     some(:cost_of_job) => "{formula}, cut to what's left of the cost"
     some(:own_cap) => "{formula}, cut by its {dollars(terms.cap)} cap"
     some(:shared_cap(pool)) =>
@@ -58,53 +60,26 @@ pub fn working(payment: Payment, work: Work) -> Text {
   }
 }
 
-table because(loss: Loss) -> Str {
-  :bought_first => "the work was bought first"
-  :no_discount  => "your invoice had no discount from it"
-}
-
-table the_rest(loss: Loss) -> Str {
-  :bought_first => "The rest was bought first"
-  :no_discount  => "The rest had no discount on your invoice"
-}
-
-pub fn not_counted(loss: Loss) -> Text { "Not counted, because {because(loss)}" }
-
-pub fn expected(day: Int) -> Text { "approval is expected on {day_name(day)}" }
-
 pub fn date_passed(job: Job, day: Int) -> Text {
   "Your “Buy by” date for the {job.noun}, {day_name(day)}, has passed, so it counts as today."
 }
 
-// A job that was added after she applied has a later day than the others.
-fn too_slow_for(work: Work, program: Program) -> Text? {
-  var jobs_by_day = Map<Int, List<Job>>()
-  for job in work.jobs() {
-    if work.late_approval(program, job) is some(day) {
-      jobs_by_day.get_or_insert(day, []).push(job)
-    }
-  }
-
-  if jobs_by_day.is_empty() { return none }
-  listed(jobs_by_day.map((day, jobs) => "for the {job_names(jobs)} ({expected(day)})"))
-}
-
 // What she most needs to know about a program's status.
 pub fn reason(household: Household, program: Program) -> Text {
-  slow = too_slow_for(household.work, program)
-  but_slow = if slow is some(jobs) { ". Too slow {jobs}" } else { "" }
   match household.status(program) {
-    :eligible if program.needs_approval() => "Get approval before you buy{but_slow}"
+    :eligible if program.needs_approval() =>
+      "Get approval before you buy" + but_too_slow(household.work, program)
     :eligible => "No approval needed"
-    :possible => "Depends on {topics(household.open_questions(program))}{but_slow}"
+    :possible => "Depends on {topics(household.open_questions(program))}"
+      + but_too_slow(household.work, program)
     :left_out => "Open it to bring it back"
     :not_eligible => {
       missed = Question.all.filter(question => household.misses(program, question))
-      if not missed.is_empty() { return "Ruled out by {topics(missed)}" }
-      losses = household.work.jobs().filter_map(job => household.work.loss(program, job))
-      loss: Loss = if losses.has(:bought_first) { :bought_first } else { :no_discount }
-      jobs = slow else return "Ruled out because {because(loss)}"
-      "Ruled out as too slow {jobs}" + if losses.is_empty() { "" } else { ". {the_rest(loss)}" }
+      if missed.is_empty() {
+        ruled_out(household.work, program)
+      } else {
+        "Ruled out by {topics(missed)}"
+      }
     }
     :other_work => "Covers {job_names(program.terms().jobs)}"
   }

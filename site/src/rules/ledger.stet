@@ -243,15 +243,12 @@ fn Ledger.pay(edit self, program: Program, job: Job) {
   estimate = estimate_of(terms.formula, @work.cost(job), unpaid)
   offer: Dollars = @work.approved_amount(program, job) else estimate
 
-  var payment = Payment { program, job, unpaid, amount: offer, limit: none }
-  if @work.loss(program, job) is some(loss) {
-    payment.hold_to(0, :lost(loss))
-
-    // She's told that her invoice had no discount even if the offer was nothing.
-    if loss == :no_discount { payment.limit = :lost(loss) }
+  if @reason_for_nothing(program, job, offer) is some(reason) {
+    @payments.push(Payment { program, job, unpaid, amount: 0, limit: reason })
+    return
   }
 
-  if @work.late_approval(program, job) is some(day) { payment.hold_to(0, :too_slow(day)) }
+  var payment = Payment { program, job, unpaid, amount: offer, limit: none }
   payment.hold_to(unpaid, :cost_of_job)
   payment.hold_to(terms.cap - @paid_by(program), :own_cap)
   if terms.pool is some(pool) {
@@ -266,6 +263,16 @@ fn Ledger.pay(edit self, program: Program, job: Job) {
   }
 
   @payments.push(payment)
+}
+
+// Why the program isn't counted for the job. An offer of nothing needs no such reason, except that
+// she's always told if her invoice had no discount.
+fn Ledger.reason_for_nothing(self, program: Program, job: Job, offer: Dollars) -> Limit? {
+  match (@work.loss(program, job), @work.late_approval(program, job)) {
+    (some(loss), _) if offer > 0 or loss == :no_discount => :lost(loss)
+    (none, some(day)) if offer > 0 => :too_slow(day)
+    else => none
+  }
 }
 
 // What her invoices, and the other jobs so far, have left of the program's cap. A tick from a tab

@@ -71,6 +71,16 @@ test "a lost job uses none of its program's own cap, nor of a shared one" {
     == [(0, Limit.lost(:bought_first)), (0, Limit.lost(:bought_first)), (2_000, none), (800, none)]
 }
 
+test "a job that was bought first has that reason only if there was an offer to lose" {
+  history = History { unpaid: [(:state_heat_pump, :heat_pump)] }
+  cases: List<(Price, Limit?)> = [(3, none), (4, Limit.lost(:bought_first))]
+  for (price, limit) in cases {
+    [payment] = Ledger(work_of([(:heat_pump, price)], history), [:state_heat_pump]).payments
+      else panic("not one")
+    expect (payment.amount, payment.limit) == (0, limit)
+  }
+}
+
 // The state approves this amount for a heat pump that costs 6,000, in place of 1,500.
 fn paid_if_approved_at(amount: Price, programs: [Program]) -> List<(Int, Limit?)> {
   letters = Map.of([amount], it => ((Program.state_heat_pump, Job.heat_pump), it))

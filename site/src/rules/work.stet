@@ -30,6 +30,15 @@ pub fn Work.loss(self, program: Program, job: Job) -> Loss? { (try @lost.get(job
 
 pub fn Work.has_lost(self, program: Program, job: Job) -> Bool { @loss(program, job) is not none }
 
+// The one reason that she's given for all of the planned jobs that the program has lost, if any.
+pub fn Work.main_loss(self, program: Program) -> Loss? {
+  claim (result is none) == every job in @jobs() { not @has_lost(program, job) }
+  claim (result == :bought_first) == any job in @jobs() { @loss(program, job) == :bought_first }
+
+  losses = @jobs().filter_map(job => @loss(program, job))
+  if losses.has(:bought_first) { :bought_first } else { losses.first() }
+}
+
 // The day on which its approval is expected, if that's too late for this job.
 pub fn Work.late_approval(self, program: Program, job: Job) -> Int? {
   (try @too_slow.get(job)).get(program)

@@ -100,20 +100,14 @@ view NotCounted(job: Job) {
   early = programs_losing(job, :bought_first)
 
   if not undiscounted.is_empty() {
-    <small class="no-discount">
-      "Your invoice had no discount from {wording.titles(undiscounted)}, so none is counted for the {job.noun}."
-    </small>
+    <small class="no-discount">{wording.lost_note(:no_discount, undiscounted, job)}</small>
   }
   if not early.is_empty() {
-    <small class="not-counted" role="alert">
-      "Aid from {wording.titles(early)} isn't counted for the {job.noun}, since it was bought first."
-    </small>
+    <small class="not-counted" role="alert">{wording.lost_note(:bought_first, early, job)}</small>
   }
   for program in state.chosen.programs() {
     day = state.home.work.late_approval(program, job) else continue
-    <small class="not-counted" role="alert">
-      "Aid from {program.title()} isn't counted for the {job.noun}, since it's too slow: {wording.expected(day)}."
-    </small>
+    <small class="not-counted" role="alert">{wording.too_slow_note(program, job, day)}</small>
   }
 }
 
