@@ -1,6 +1,5 @@
 import browser
 import icons { Icon }
-import widgets/toasts
 import ../instructions
 import ../navigation
 import ../rules/checklist { Step }
@@ -8,6 +7,7 @@ import ../rules/days { RecentDay, day_name, field_text, first_recent_day, read_d
 import ../rules/job { Job }
 import ../state
 import ../today
+import ./draft { draft }
 
 // What a date is for.
 pub type Dated = buy_by(Job) | step(Step)
@@ -32,37 +32,18 @@ fn Dated.subject(self) -> Text {
 // from the calendar is taken at once.
 pub view DateField(dated: Dated) {
   var field: HTMLInputElement? = none
-  var unfinished: Text? = none
   var is_typing = false
-  var refusal: Text? = none
   live day = match dated {
     :buy_by(job) => state.entered.work.buy_by(job)
     :step(step) => state.progress.date_of(step)
   }
 
   live note_id: HtmlName = "date-note-{dated.subject().replace(" ", "-")}"
+  live entry = draft(@day, refusal => parting_warning(refusal), on.finish: finish())
 
-  task forget_mistake {
-    restart on @day
-
-    @refusal = none
-  }
-
-  // The browser reports no change if the page or the field goes while she's typing.
-  task finish_on_leaving {
-    on_exit(() => leave())
-    loop {
-      await Window.wait_for(["visibilitychange", "pagehide"])
-      finish()
-    }
-  }
-
-  fn leave() {
-    finish()
+  fn parting_warning(refusal: Str) -> Text? {
     own_screen: navigation.Screen = if dated is :buy_by(_) { :home } else { :checklist }
-    if navigation.screen != own_screen and @refusal is some(warning) {
-      toasts.show("{dated.subject()}: {warning}", kind: :warning, duration: 15s)
-    }
+    if navigation.screen != own_screen { "{dated.subject()}: {refusal}" } else { none }
   }
 
   fn finish() {
@@ -70,11 +51,11 @@ pub view DateField(dated: Dated) {
 
     // A date that's half typed has no text, just as a blank one has none.
     is_partial = @field is some(input) and input.validity.bad_input
-    if @unfinished is none and not is_partial { return }
+    if @entry.unfinished is none and not is_partial { return }
 
     // A refused date gives way to the last good one, so that the field never shows what isn't used.
     if is_partial and @field is some(input) { input.value = @day.map(field_text) else "" }
-    text = @unfinished.take() else ""
+    text = @entry.take_unfinished() else ""
     entered = read_day(text)
     today.refresh()
     if entered is none and (is_partial or text != "") {
@@ -82,7 +63,7 @@ pub view DateField(dated: Dated) {
     } else if entered is some(early) and early < first_recent_day {
       refuse("We can't take a date before 2000. Enter the year in four digits.")
     } else if save(entered) {
-      @refusal = none
+      @entry.clear_mistake()
     } else if entered is some(future) {
       refuse("{day_name(future)} is after today.")
     } else {
@@ -101,16 +82,18 @@ pub view DateField(dated: Dated) {
 
   // Clearing a date by its keys takes a press in each of its parts.
   fn clear() {
-    @unfinished = ""
+    @entry.set("")
     finish()
   }
 
   fn refuse(reason: Str) {
-    @refusal = if @day is some(kept) {
-      "{reason} We're still using {day_name(kept)}."
+    outcome = if @day is some(kept) {
+      "We're still using {day_name(kept)}."
     } else {
-      "{reason} We haven't saved it."
+      "We haven't saved it."
     }
+
+    @entry.refuse("{reason} {outcome}")
   }
 
   <div class="date-field">
@@ -122,11 +105,11 @@ pub view DateField(dated: Dated) {
         max={if dated is :buy_by(_) { "9999-12-31" } else { field_text(today.day) }}
         aria-label="{dated.label()}: {dated.subject()}"
         aria-describedby={@note_id}
-        value={@unfinished else @day.map(field_text) else ""}
+        value={@entry.unfinished else @day.map(field_text) else ""}
         on.mount={@field = element.as<HTMLInputElement>()}
         on.keydown={if event.key == "Enter" { finish() } else { @is_typing = true }}
         on.pointerdown={@is_typing = false}
-        on.input={@unfinished = value}
+        on.input={@entry.set(value)}
         on.change={if not @is_typing { finish() }}
         on.blur={finish()}
       />
@@ -141,7 +124,7 @@ pub view DateField(dated: Dated) {
       </button>
     }
     <small id={@note_id} class="refusal danger screen-only" aria-live="polite">
-      {@refusal else ""}
+      {@entry.mistake else ""}
     </small>
   </div>
 }

@@ -1,4 +1,3 @@
-import widgets/toasts
 import ../navigation
 import ../rules/catalog { Program }
 import ../rules/job { Job }
@@ -6,6 +5,7 @@ import ../rules/money { Price, dollars, max_price, read_price }
 import ../rules/purchase { Loss }
 import ../state
 import ../wording
+import ./draft { draft }
 
 // What a sum of money is for.
 pub type Sum = price(Job) | approved(Program, Job)
@@ -19,8 +19,6 @@ fn Sum.label(self) -> Text {
 
 // A sum is only taken once it's finished, so that "12k" can't leave $12 behind.
 pub view MoneyField(sum: Sum) {
-  var unfinished: Text? = none
-  var refused: Text? = none
   live amount: Price? = match sum {
     :price(job) => state.entered.work.price(job)
     :approved(program, job) => state.progress.amount_of(program, job)
@@ -35,45 +33,27 @@ pub view MoneyField(sum: Sum) {
   live in_use = @amount.map(kept => dollars(kept)) else "our estimate"
   live note_id: HtmlName = "money-note-{sum.label().replace(" ", "-")}"
 
-  // A mistyped entry mustn't hide a sum that another tab has set since.
-  task forget_mistake {
-    restart on @amount
+  live entry = draft(@amount, text => parting_warning(text), on.finish: finish())
 
-    @refused = none
-  }
-
-  // The browser reports no change if the page or the field goes while she's typing.
-  task finish_on_leaving {
-    on_exit(() => leave())
-    loop {
-      await Window.wait_for(["visibilitychange", "pagehide"])
-      finish()
-    }
-  }
-
-  fn leave() {
-    finish()
-    text = @refused else return
-    warning = match sum {
+  fn parting_warning(text: Str) -> Text? {
+    match sum {
       :price(job) if navigation.screen != :home =>
         "“{text}” isn't a price we can read, so we're using {@in_use} for the {job.noun}."
       :approved(program, job) if state.progress.has_approved(program, job) => {
         "{program.title()}: “{text}” isn't an amount we can read, so we're using {@in_use} for the {job.noun}."
       }
-      else => return
+      else => none
     }
-
-    toasts.show(warning, kind: :warning, duration: 15s)
   }
 
   fn finish() {
-    text = @unfinished.take() else return
-    @refused = none
+    text = @entry.take_unfinished() else return
+    @entry.clear_mistake()
     match (sum, read_price(text)) {
       (:price(job), some(price)) => state.set_price(job, price)
       (:approved(program, job), some(entered)) => state.set_amount(program, job, entered)
       (:approved(program, job), none) if text.is_blank() => state.set_amount(program, job, none)
-      else => @refused = text
+      else => @entry.refuse(text)
     }
   }
 
@@ -84,15 +64,21 @@ pub view MoneyField(sum: Sum) {
       autocomplete="off"
       aria-label={sum.label()}
       aria-describedby={@note_id}
-      aria-invalid={@refused is not none}
-      value={@unfinished else @refused else @amount.map(kept => kept.with_commas()) else ""}
-      on.input={@unfinished = value}
+      aria-invalid={@entry.mistake is not none}
+      value={
+        @entry.unfinished else @entry.mistake else @amount.map(kept => kept.with_commas()) else ""
+      }
+      on.input={@entry.set(value)}
       on.change={finish()}
       on.blur={finish()}
     />
   </div>
-  <small id={@note_id} class={if @refused is none { "muted" } else { "danger" }} aria-live="polite">
-    if @refused is not none {
+  <small
+    id={@note_id}
+    class={if @entry.mistake is none { "muted" } else { "danger" }}
+    aria-live="polite"
+  >
+    if @entry.mistake is not none {
       "Enter $1 to {dollars(max_price)}. Until then we'll use {@in_use}."
     } else if @loss is some(loss) {
       {wording.not_counted(loss)}
