@@ -126,7 +126,7 @@ test "a half-typed date in a blank field is explained just once" {
   tab.click(css("h1"))
   expect refusals(tab)
     == ["That date is incomplete, or isn't in the calendar. We haven't saved it."]
-  expect not tab.screen().contains("[Dismiss]")
+  expect not tab.screen().contains("[Dismiss")
 }
 
 // The simulated browser sets a date at once, where a real one passes through others on the way.
