@@ -239,8 +239,9 @@ fn Ledger.pay(edit self, program: Program, job: Job) {
   proved require program.terms().jobs.has(job)
 
   terms = program.terms()
-  unpaid = Dollars(@work.cost(job) - @paid_for(job))
-  estimate = estimate_of(terms.formula, @work.cost(job), unpaid)
+  cost = @work.cost(job)
+  unpaid = Dollars(cost - @paid_for(job))
+  estimate = estimate_of(terms.formula, cost, unpaid)
   offer: Dollars = @work.approved_amount(program, job) else estimate
 
   if @reason_for_nothing(program, job, offer) is some(reason) {

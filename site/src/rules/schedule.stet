@@ -135,6 +135,10 @@ pub fn Schedule.household(self, entered: EnteredHousehold) -> Household {
   (approved, invoices) = (@progress.approved_amounts(), @progress.invoices())
   var work = Work { entered: entered.work, lost: Map(), too_slow: Map(), approved, invoices }
   for at, job in Job.all {
+    invariant every other: Job {
+      Int(other) < at or not (work.lost.has(other) or work.too_slow.has(other))
+    }
+
     invariant every earlier in Job.all[..at] {
       every program: Program {
         work.loss(program, earlier) == @progress.loss(program, earlier)
@@ -142,8 +146,12 @@ pub fn Schedule.household(self, entered: EnteredHousehold) -> Household {
       }
     }
 
-    work.lost[job] = @progress.losses(job)
-    work.too_slow[job] = @late_approvals(job, entered.work)
+    // Every ledger copies these maps, so a job has an entry only if it may need one.
+    if @progress.is_bought(job) {
+      work.lost[job] = @progress.losses(job)
+    } else if entered.work.buy_by(job) is not none {
+      work.too_slow[job] = @late_approvals(job, entered.work)
+    }
   }
 
   Household { answers: entered.answers, work, left_out: entered.left_out }
