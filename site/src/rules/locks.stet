@@ -119,6 +119,7 @@ proof fn too_soon_is_locked(step: Step, schedule: Schedule, checklist: Checklist
     any other in checklist.steps { is_waiting(step, other, schedule, checklist) }
   }
 
+  // Each of these finds the step that is waited for, in one case of `is_too_soon`.
   prove if step is :apply(_) { step.waits_for(:get_quotes, checklist.work) }
   prove if step is :apply(program) {
     every paper in program.terms().papers {
