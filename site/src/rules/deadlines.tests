@@ -1,4 +1,4 @@
-import ./model { Diary }
+import ./model
 import ./schedule { random_schedule }
 import ./search { best_groups }
 

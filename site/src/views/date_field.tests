@@ -1,5 +1,5 @@
 import clock { FakeClock }
-import test_tabs { BrowserTab, css, open_blank_tab, open_tab, wait }
+import test_tabs { BrowserTab, css, open_blank_tab, open_tab }
 import ../rules/fixtures { january_11 }
 import ./helpers {
   best_total, click_each, enter_date, january_11_ms, open_family, tick_through, wait_until,

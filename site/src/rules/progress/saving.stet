@@ -69,6 +69,7 @@ fn SavedProgress.purchases(self) -> Map<Job, Purchase> {
   Map.of(Job.all.filter(job => @ticks.has(:buy(job))), job => (job, @purchase(job)))
 }
 
+// Every version that has written an invoice has written its names too.
 fn SavedProgress.purchase(self, job: Job) -> Purchase {
   var discounts = Discounts.unrecorded
   if @discounts_named.get(job) is some(named) {
